@@ -1,0 +1,35 @@
+# Notes
+
+## Open questions
+The brief leaves these open. Each says what the app does until the owner decides otherwise.
+
+1. **May someone pause two periods in a row?** No. "A pause lasts exactly one period" is read strictly, so after a pause they contribute or leave. Someone who leaves can join again in any later period.
+2. **Does a lower limit reach someone who is paused?** Yes. If they pause at 10% in a period whose limit is 6%, they come back at 6%, as they would have if they'd stayed silent. The form says so before they pause.
+3. **What does silence mean after a pause, when fresh answers are required?** The pause ends and nothing restarts, so they're out of the plan. They're listed and chased, like anyone else who would stop.
+4. **Is someone chased whose pause is ending at the percentage that they kept?** No, since their contribution neither drops nor stops. Their own screen says that it will restart.
+5. **May an administrator see employees' choices?** Yes, since the list and payroll need them. "Employees see only their own" is taken to be about everyone else.
+
+## Rules that always hold
+### Who may see and do what
+- A visitor can only sign in or reset a password. Nobody joins without an invitation.
+- An employee sees the periods' terms and their own choices, and nothing about anyone else's.
+- Only I can give, change or take back my answer. An administrator can't do it for me.
+- Only an administrator opens, extends or cancels a period, sees the lists, sends reminders, and manages people. They take part in the plan like any employee.
+
+### Percentages
+- Nobody sets aside more than the period's limit, whether they chose the percentage or it was carried forward.
+- My percentage never rises by itself. If a limit cut it, it stays cut when the limit goes back up.
+- If I do nothing, my percentage carries forward, unless the period requires fresh answers. Then it stops.
+- If I'm not in the plan, doing nothing never puts me in it.
+- A pause lasts exactly one period.
+- What I'm told will happen if I do nothing is what happens.
+
+### Periods
+- No answer is taken once the deadline has come, even from a screen that was already open.
+- One period is open at a time.
+- A period's limit, and whether it requires fresh answers, never change once it has opened. Its deadline can only move later.
+- Nothing about a closed period ever changes.
+- A period that anyone has answered can't be canceled.
+
+### Chasing
+- I'm listed and reminded only if I haven't answered, and my contribution would drop or stop because of that.
