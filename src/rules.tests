@@ -1,0 +1,64 @@
+// These tests break each rule on purpose. The mutations never do, so nothing else would notice if a
+// rule were weakened or removed.
+import server/saved_state
+import ./state { Period }
+import ../share/enrollment { Terms }
+
+// Spring has closed by noon, and Fall is open until midnight.
+const noon = Moment.epoch() + 12h
+const midnight = Moment.epoch() + 24h
+const terms = Terms { limit: 10, needs_fresh_answers: false }
+
+fn period(deadline: Moment) -> Period { Period { name: "A period", note: "", terms, deadline } }
+
+fn sample_state() -> State {
+  var sample = State {}
+  sample.periods.insert(1, period(noon - 1h))
+  sample.periods.insert(2, period(midnight))
+  sample
+}
+
+// Returns the name of the first rule that the edit breaks, or "" if it's allowed.
+fn broken_by(user_id: Str, at: Moment = noon, make_edit: fn(edit State)) -> Text {
+  role = if user_id == "admin" { Role.administrator } else { Role.employee }
+  before = sample_state()
+  var after = copy before, tx = saved_state.fake_tx(user_id, at, role.rank())
+  make_edit(edit after)
+  saved_state.run_rules(before, after, edit tx)
+  if tx.broken_rule is some(error) { "{error.text()}" } else { "" }
+}
+
+test "only an administrator can set someone else's name" {
+  expect broken_by(each("ann", "admin"), db => db.names.put("ann", "Ann")) == ""
+  expect broken_by("bo", db => db.names.put("ann", "Ann"))
+    == "only an administrator can set someone else's name"
+}
+
+test "only an administrator can open or change a period" {
+  rule = "only an administrator can open or change a period"
+  expect broken_by("ann", db => db.periods.put(2, period(midnight + 1h))) == rule
+  expect broken_by("ann", at: midnight, db => db.periods.put(3, period(midnight + 1h))) == rule
+}
+
+test "a period opens only after the last one closes" {
+  (rule, next) = ("a period opens only after the last one closes", period(midnight + 1h))
+  expect broken_by("admin", at: midnight, db => db.periods.put(3, next)) == ""
+  expect broken_by("admin", at: midnight - 1ms, db => db.periods.put(3, next)) == rule
+  expect broken_by("admin", at: midnight, db => db.periods.put(4, next)) == rule
+}
+
+test "a closed period never changes, even if the clock is set back" {
+  (rule, later) = ("a closed period never changes", period(midnight + 1h))
+  expect broken_by("admin", at: midnight, db => db.periods.put(2, later)) == rule
+  expect broken_by("admin", at: midnight, db => db.periods.remove(2)) == rule
+  expect broken_by("admin", at: each(noon, noon - 2h), db => db.periods.put(1, later)) == rule
+}
+
+test "terms never change, and a deadline only moves later" {
+  rule = "terms never change, and a deadline only moves later"
+  other_terms = each(Terms { ..terms, limit: 11 }, Terms { ..terms, needs_fresh_answers: true })
+  changed = Period { ..period(midnight), terms: other_terms }
+  expect broken_by("admin", db => db.periods.put(2, changed)) == rule
+  expect broken_by("admin", db => db.periods.put(2, period(midnight - 1ms))) == rule
+  expect broken_by("admin", db => db.periods.put(2, period(midnight + 1h))) == ""
+}
