@@ -1,7 +1,10 @@
+import calls { Seen }
 import server/access_test { Customer }
 import server/scenarios { anonymous }
 import server/two_worlds
 import ./account { signed_in }
+import ./answers { next_period, question_for, reply }
+import ./periods { open_period }
 import ./main { play }
 import ./people { invited }
 
@@ -9,7 +12,7 @@ import ./people { invited }
 // It finds each export by itself.
 test "each route keeps users apart" with scenarios {
   set_time_limit(5m)
-  access_test.run(play, set_up_users, [
+  access_test.run(play_with_open_period, set_up_users, [
     :shared("/_calls/reset/*"),
     // This can't work twice in a row, which the test needs. periods.tests has who may call it.
     :untested("POST /_calls/periods/open"),
@@ -31,11 +34,32 @@ test "only an administrator can tell what someone's email address is" with scena
   })
 }
 
+test "a colleague can't tell whether Ann has answered, or what she chose" with scenarios {
+  set_time_limit(5m)
+  two_worlds.run(play, worlds => {
+    (admin, (ann, _), (bo, _)) = (signed_in("admin"), invited("Ann"), invited("Bo"))
+    open_period(admin, "Spring", 15)
+    joining = Server.answers.give(Seen.of(question_for(ann)), :contribute(10))
+    _ = worlds.secretly(owner: ann, outsiders: [copy bo, anonymous()], () => ann.post_call(joining))
+    reply(bo, :contribute(5))
+    next_period(admin, "Summer", 8)
+    reply(bo, :pause)
+  })
+}
+
+fn play_with_open_period(scene: fn()) {
+  play(() => {
+    open_period(signed_in("admin"), "Spring", 100, lasts: 720h)
+    scene()
+  })
+}
+
 // This is called for each of two users, on one server.
 fn set_up_users(name: Str) -> Customer {
   ((employee, _), (signed_out, _)) = (invited(name), invited("old-{name}"))
   expect signed_out.post("/_calls/sign_out", "").status() == 204
   (admin, (leaver, leaver_id)) = (signed_in("admin"), invited("left-{name}"))
+  reply(employee, :contribute(7))
   Customer {
     people: [employee],
     staff: [copy admin],  // They may see every employee's data.

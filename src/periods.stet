@@ -1,8 +1,10 @@
 // Opening periods.
 import calls
 import server/backend { Now, Staff }
-import ../share/enrollment { Terms }
-import ./state { Period, PeriodNumber, State }
+import server/private_rows { Private }
+import ../share/enrollment { Enrollment, Terms }
+import ./access
+import ./state { Entry, Period, PeriodNumber, State }
 
 pub type PeriodName = state.PeriodName
 pub type Note = state.Note
@@ -13,7 +15,7 @@ pub data NewPeriod { name: PeriodName, note: Note, terms: Terms, deadline: Momen
 // long.
 const max_days_ahead = 90
 
-export mutation open(_: Staff, edit db: State, now: Now, new: NewPeriod) -> Int {
+export mutation open(staff: Staff, edit db: State, now: Now, new: NewPeriod) -> Int {
   last = db.latest_number()
   if db.is_open(last, now) {
     fail calls.invalid("A period is already open. The next can open once its deadline has passed.")
@@ -22,7 +24,39 @@ export mutation open(_: Staff, edit db: State, now: Now, new: NewPeriod) -> Int 
   check_deadline(new.deadline, now)
   NewPeriod { name, note, terms, deadline } = new
   db.periods.insert(last + 1, Period { name, note, terms, deadline })
+  carry_forward(edit db, staff, last, terms)
   last + 1
+}
+
+// Gives everyone who ended period `last` in the plan an entry in the next one.
+fn carry_forward(edit db: State, staff: Staff, last: PeriodNumber, terms: Terms) {
+  spec earlier = db
+  for (_, id) in db.entries.all().under(last).keys() {
+    // The proofs of `State.rules` need to know that the loop only adds these entries.
+    invariant identical(db, State { ..earlier, entries: db.entries })
+    invariant every key: (PeriodNumber, Text) {
+      identical(db.entries.row(key), earlier.entries.row(key))
+        or (key.0 == last + 1
+          and earlier.entries.row(key) is none
+          and identical(db.entries.row(key), carried_entry(earlier, staff, last, key.1, terms)))
+    }
+
+    if carried_entry(db, staff, last, id, terms) is some(entry) {
+      db.entries.insert((last + 1, id), entry)
+    }
+  }
+}
+
+fn carried_entry(
+  db: State,
+  staff: Staff,
+  last: PeriodNumber,
+  id: Str,
+  terms: Terms,
+) -> Private<Entry>? {
+  before = try access.entry_of(db, staff, last, id)?.outcome()
+  if before is :out { return none }
+  Private(id, Entry { enrollment: Enrollment { terms, before } })
 }
 
 fn check_deadline(deadline: Moment, now: Moment) {

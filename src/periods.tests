@@ -15,6 +15,17 @@ pub fn new_period(
   NewPeriod { name, note: "", terms, deadline: scene_time() + lasts }
 }
 
+// Opens a period that lasts an hour, unless `lasts` says otherwise.
+pub fn open_period(
+  admin: TestClient,
+  name: Str,
+  limit: Int,
+  is_fresh: Bool = false,
+  lasts: Duration = 1h,
+) {
+  _ = admin.send(Server.periods.open(new_period(name, limit, is_fresh: is_fresh, lasts: lasts)))
+}
+
 test "the next period opens only once the last one's deadline has passed" {
   play(() => {
     admin = signed_in("admin")

@@ -1,7 +1,9 @@
 // What each rule in `State.rules` tests. They compare the data before a change with the data after.
+import server/private_rows { Private }
 import server/saved_state { Tx }
+import ../share/enrollment { Standing }
 import ./roles { Role }
-import ./state { State }
+import ./state { Entry, PeriodNumber, State }
 
 fn is_administrator(tx: Tx) -> Bool { tx.role >= Role.administrator.rank() }
 
@@ -34,5 +36,59 @@ pub fn keeps_terms(before: State, after: State) -> Bool {
   after.periods.all_changes(before.periods, (_, old_period, new_period) => {
     (some(was), some(now)) = (old_period, new_period) else return true
     now.terms == was.terms and now.deadline >= was.deadline
+  })
+}
+
+// ## Entries
+
+// The claim in main.stet only lets this be reached from `State.rules`.
+fn inside(stored: Private<Entry>?) -> Entry? {
+  row = try stored
+  row.read(private_rows.read_as(row.owner))
+}
+
+fn result_of(db: State, number: PeriodNumber, id: Str) -> Standing {
+  inside(db.entries.get((number, id)))?.outcome() else :out
+}
+
+pub fn meets_deadline(before: State, after: State, tx: Tx) -> Bool {
+  after.entries.all_changes(before.entries, ((number, _), _, _) => {
+    if before.periods.has(number) {
+      before.is_open(number, tx.now)
+    } else {
+      after.is_open(number, tx.now)
+    }
+  })
+}
+
+pub fn answers_for_oneself(before: State, after: State, tx: Tx) -> Bool {
+  after.entries.all_changes(before.entries, ((_, id), old_row, new_row) => {
+    is_same_answer = inside(old_row)?.enrollment.answer == inside(new_row)?.enrollment.answer
+    (is_same_answer or id == tx.user_id) and (new_row is none or new_row?.owner == id)
+  })
+}
+
+// An Enrollment works out its outcome from its own fields, so this ties them to the other rows.
+pub fn starts_from_last_result(before: State, after: State) -> Bool {
+  after.entries.all_changes(before.entries, ((number, id), old_row, new_row) => {
+    now = inside(new_row)?.enrollment else return true
+    if inside(old_row)?.enrollment is some(was) {
+      return now.terms == was.terms and now.before == was.before
+    }
+
+    after.periods.get(number)?.terms == now.terms
+      and now.before == result_of(before, number - 1, id)
+  })
+}
+
+pub fn carries_everyone(before: State, after: State) -> Bool {
+  keeps_entries = after.entries.all_changes(before.entries, ((number, _), _, new_row) => {
+    new_row is not none or not after.periods.has(number)
+  })
+
+  last = before.latest_number()
+  if not after.periods.has(last + 1) { return keeps_entries }
+  keeps_entries and before.entries.all().under(last).keys().all(((_, id)) => {
+    result_of(before, last, id) is :out or after.entries.has((last + 1, id))
   })
 }

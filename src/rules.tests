@@ -2,7 +2,7 @@
 // rule were weakened or removed.
 import server/saved_state
 import ./state { Period }
-import ../share/enrollment { Terms }
+import ../share/enrollment { Answer, Enrollment, Terms }
 
 // Spring has closed by noon, and Fall is open until midnight.
 const noon = Moment.epoch() + 12h
@@ -11,10 +11,17 @@ const terms = Terms { limit: 10, needs_fresh_answers: false }
 
 fn period(deadline: Moment) -> Period { Period { name: "A period", note: "", terms, deadline } }
 
+fn entry(owner: Str, before: Standing, answer: Answer? = none) -> Private<Entry> {
+  Private(owner, Entry { enrollment: Enrollment { terms, before, answer } })
+}
+
+// Ann chose 8% in Spring, and hasn't answered in Fall.
 fn sample_state() -> State {
   var sample = State {}
   sample.periods.insert(1, period(noon - 1h))
   sample.periods.insert(2, period(midnight))
+  sample.entries.insert((1, "ann"), entry("ann", :out, :contribute(8)))
+  sample.entries.insert((2, "ann"), entry("ann", :contributing(8)))
   sample
 }
 
@@ -42,7 +49,11 @@ test "only an administrator can open or change a period" {
 
 test "a period opens only after the last one closes" {
   (rule, next) = ("a period opens only after the last one closes", period(midnight + 1h))
-  expect broken_by("admin", at: midnight, db => db.periods.put(3, next)) == ""
+  expect broken_by("admin", at: midnight, db => {
+    db.periods.put(3, next)
+    db.entries.put((3, "ann"), entry("ann", :contributing(8)))
+  }) == ""
+
   expect broken_by("admin", at: midnight - 1ms, db => db.periods.put(3, next)) == rule
   expect broken_by("admin", at: midnight, db => db.periods.put(4, next)) == rule
 }
@@ -61,4 +72,37 @@ test "terms never change, and a deadline only moves later" {
   expect broken_by("admin", db => db.periods.put(2, changed)) == rule
   expect broken_by("admin", db => db.periods.put(2, period(midnight - 1ms))) == rule
   expect broken_by("admin", db => db.periods.put(2, period(midnight + 1h))) == ""
+}
+
+test "nothing is entered after the deadline" {
+  (rule, leaving) =
+    ("nothing is entered after the deadline", entry("ann", :contributing(8), :leave))
+  expect broken_by("ann", at: midnight - 1ms, db => db.entries.put((2, "ann"), leaving)) == ""
+  expect broken_by("ann", at: midnight, db => db.entries.put((2, "ann"), leaving)) == rule
+  expect broken_by("ann", db => db.entries.put((1, "ann"), entry("ann", :out, :leave))) == rule
+  expect broken_by("ann", db => db.entries.put((3, "ann"), leaving)) == rule
+}
+
+test "nobody answers for someone else" {
+  (rule, leaving) = ("nobody answers for someone else", entry("ann", :contributing(8), :leave))
+  expect broken_by(each("bo", "admin"), db => db.entries.put((2, "ann"), leaving)) == rule
+  expect broken_by("admin", db => db.entries.put((2, "bo"), entry("bo", :out, :contribute(1))))
+    == rule
+  expect broken_by("bo", db => db.entries.put((2, "ann"), entry("bo", :contributing(8)))) == rule
+}
+
+test "an entry has its period's terms, and starts from the last period's result" {
+  rule = "an entry has its period's terms, and starts from the last period's result"
+  expect broken_by("ann", db => db.entries.put((2, "ann"), entry("ann", :contributing(9)))) == rule
+  expect broken_by("bo", db => db.entries.put((2, "bo"), entry("bo", :paused(5)))) == rule
+
+  looser = Enrollment { terms: Terms { ..terms, limit: 50 }, before: :out }
+  row = Private("bo", Entry { enrollment: looser })
+  expect broken_by("bo", db => db.entries.put((2, "bo"), row)) == rule
+}
+
+test "everyone in the plan is carried forward" {
+  rule = "everyone in the plan is carried forward"
+  expect broken_by("admin", at: midnight, db => db.periods.put(3, period(midnight + 1h))) == rule
+  expect broken_by("admin", db => db.entries.remove((2, "ann"))) == rule
 }

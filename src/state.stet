@@ -1,9 +1,10 @@
 // What the server saves. Rows are held in memory, and each change is synced to a log on disk before
 // the reply is sent.
 import server/members
+import server/private_rows { Private }
 import server/saved_state
 import server/store
-import ../share/enrollment { Terms }
+import ../share/enrollment { Enrollment, Standing, Terms }
 import ./roles { Role }
 import ./rules
 
@@ -21,9 +22,16 @@ pub type PeriodNumber = Int
 
 pub data Period { name: PeriodName, note: Note, terms: Terms, deadline: Moment }
 
+// One person's record for one period. Everyone who is in the plan gets one when a period opens, and
+// anyone else when they answer.
+pub data Entry { enrollment: Enrollment, answered_at: Moment? = none }
+
+pub fn Entry.outcome(self) -> Standing { @enrollment.outcome() }
+
 pub type State {
   pub names: store.Table<Text, UserName> = store.Table(),  // by user id
   pub periods: store.Table<PeriodNumber, Period> = store.Table(),
+  pub entries: store.Table<(PeriodNumber, Text), Private<Entry>> = store.Table(),  // and user id
 }
 
 pub State is store.Tables
@@ -58,7 +66,7 @@ pub State is saved_state.Stored {
   // is saved. Those with a `proved require` are also proved never to be broken.
   fn rules(before: State, after: State, edit tx: saved_state.Tx) {
     // A new table won't compile until it's listed here, which is the time to give it rules.
-    State { names: _, periods: _ } = after
+    State { names: _, periods: _, entries: _ } = after
 
     tx.guard_rule(
       "only an administrator can set someone else's name",
@@ -86,5 +94,23 @@ pub State is saved_state.Stored {
       rules.keeps_terms(before, after),
     )
     proved require terms_stay
+
+    in_time = tx.keeps_rule(
+      "nothing is entered after the deadline",
+      rules.meets_deadline(before, after, tx),
+    )
+    proved require in_time
+
+    own_answers =
+      tx.keeps_rule("nobody answers for someone else", rules.answers_for_oneself(before, after, tx))
+    proved require own_answers
+
+    follows_on = tx.keeps_rule(
+      "an entry has its period's terms, and starts from the last period's result",
+      rules.starts_from_last_result(before, after),
+    )
+    proved require follows_on
+
+    tx.guard_rule("everyone in the plan is carried forward", rules.carries_everyone(before, after))
   }
 }

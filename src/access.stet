@@ -1,0 +1,19 @@
+// Who may see what. Entries are private, so queries and mutations can only look inside them through
+// these functions, as a claim in main.stet makes sure.
+import server/backend { Staff, User }
+import server/private_rows
+import ./state { Entry, PeriodNumber, State }
+
+// An employee sees only their own entries.
+pub fn own_entry(db: State, user: User, number: PeriodNumber) -> Entry? {
+  claim if result is not none { db.entries.row((number, user.id))?.owner == user.id }
+
+  stored = try db.entries.get((number, user.id))
+  stored.read(private_rows.read_as(user.id)) else panic("an entry is saved under its owner's id")
+}
+
+// An administrator sees anyone's. Only the server library can make a `Staff`, and only for them.
+pub fn entry_of(db: State, _administrator: Staff, number: PeriodNumber, id: Str) -> Entry? {
+  stored = try db.entries.get((number, id))
+  stored.read(private_rows.read_as(stored.owner))
+}

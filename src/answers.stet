@@ -1,0 +1,71 @@
+// An employee's own enrollment: what they see of it, and giving or taking back an answer.
+import calls { Seen }
+import server/backend { Now, User }
+import server/private_rows { Private }
+import ../share/enrollment { Answer, Enrollment }
+import ./access
+import ./state { Entry, Period, PeriodNumber, State }
+
+// All that an answer depends on. The page sends it back with the answer, which is refused if this
+// has changed meanwhile, as when they've answered on another device.
+pub data Question { number: Int, period_name: Text, enrollment: Enrollment }
+
+pub data OpenPeriod { question: Question, note: Text, deadline: Moment, answered_at: Moment? }
+
+export query current(user: User, db: State, now: Now) -> OpenPeriod? {
+  number = db.latest_number()
+  if not db.is_open(number, now) { return none }
+  period = try db.periods.get(number)
+  entry = entry_in(db, user, number, period)
+  OpenPeriod {
+    question: Question { number, period_name: period.name, enrollment: entry.enrollment },
+    note: period.note,
+    deadline: period.deadline,
+    answered_at: entry.answered_at,
+  }
+}
+
+export mutation give(user: User, edit db: State, now: Now, seen: Seen<Question>, answer: Answer) {
+  save_answer(user, edit db, now, seen, answer)
+}
+
+// Goes back to silence.
+export mutation take_back(user: User, edit db: State, now: Now, seen: Seen<Question>) {
+  save_answer(user, edit db, now, seen, none)
+}
+
+fn save_answer(user: User, edit db: State, now: Moment, seen: Seen<Question>, answer: Answer?) {
+  number = seen.value.number
+  period = db.periods.get(number) else fail calls.not_found("That period has been canceled.")
+  if not db.is_open(number, now) {
+    fail calls.forbidden("The deadline for {period.name} has passed, so nothing was changed.")
+  }
+
+  entry = entry_in(db, user, number, period)
+  seen.check_unchanged(Question { number, period_name: period.name, enrollment: entry.enrollment })
+  if answer is some(given) { check_allowed(entry.enrollment, given) }
+
+  answered = Entry {
+    ..entry,
+    enrollment: Enrollment { ..entry.enrollment, answer },
+    answered_at: answer.map(_ => now),
+  }
+
+  db.entries.put((number, user.id), Private(user.id, answered))
+}
+
+fn check_allowed(current: Enrollment, answer: Answer) {
+  reason = enrollment.refusal(current.terms, current.before, answer) else return
+  fail calls.invalid(match reason {
+    :over_limit => "The limit for this period is {current.terms.limit}%."
+    :nothing_to_pause => "You aren't contributing, so there's nothing to pause."
+    :just_paused => "A pause lasts one period, and you paused the last one."
+  })
+}
+
+// Someone who brought nothing into a period has no entry in it until they answer.
+fn entry_in(db: State, user: User, number: PeriodNumber, period: Period) -> Entry {
+  if access.own_entry(db, user, number) is some(entry) { return entry }
+  before = access.own_entry(db, user, number - 1)?.outcome() else :out
+  Entry { enrollment: Enrollment { terms: period.terms, before } }
+}
