@@ -10,3 +10,18 @@
 .sign-in-again[open] { display: grid; gap: 1rem }
 .sign-in-again > .row { order: -1 }
 .sign-in-again::backdrop { background: var(--background) }
+
+/* The same three colors mean the same thing on every screen. */
+:root {
+  --drop: light-dark(#a15c07, #f0b455);
+  --stop: light-dark(#b42323, #f58f8a);
+  --settled: light-dark(#17724a, #6fcf9c);
+}
+
+.account { color: inherit; text-decoration: none; --gap: 0.5rem }
+.eyebrow { font: 600 0.8rem var(--font-sans); letter-spacing: 0.07em; text-transform: uppercase }
+.enrollment { display: grid; gap: 1.5rem; align-items: start }
+@media (min-width: 56rem) { .enrollment { grid-template-columns: 3fr 2fr } }
+.note { display: grid; gap: 0.25rem; padding-inline-start: 1rem; border-inline-start: 3px solid var(--border) }
+.note h2 { color: var(--muted-foreground) }
+.note p { white-space: pre-line; overflow-wrap: anywhere }

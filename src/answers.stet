@@ -3,6 +3,7 @@ import calls { Seen }
 import server/backend { Now, User }
 import server/private_rows { Private }
 import ../share/enrollment { Answer, Enrollment }
+import ../share/wording
 import ./access
 import ./state { Entry, Period, PeriodNumber, State }
 
@@ -56,11 +57,7 @@ fn save_answer(user: User, edit db: State, now: Moment, seen: Seen<Question>, an
 
 fn check_allowed(current: Enrollment, answer: Answer) {
   reason = enrollment.refusal(current.terms, current.before, answer) else return
-  fail calls.invalid(match reason {
-    :over_limit => "The limit for this period is {current.terms.limit}%."
-    :nothing_to_pause => "You aren't contributing, so there's nothing to pause."
-    :just_paused => "A pause lasts one period, and you paused the last one."
-  })
+  fail calls.invalid(wording.refusal_text(reason, current.terms))
 }
 
 // Someone who brought nothing into a period has no entry in it until they answer.

@@ -1,7 +1,8 @@
 import tasks
+import test_tabs { BrowserTab, css, open_blank_tab }
 import server/scenarios { TestClient, anonymous, kill, move_clock, start, wait }
 import ../share/enrollment { Standing }
-import ./account { signed_in }
+import ./account { sign_in_by_form, signed_in }
 import ./main { play }
 import ./people { invited }
 import ./periods { open_period }
@@ -134,5 +135,143 @@ test "an answer survives a crash, and a deadline passes while the server is down
     expect ann.send(Server.answers.current()) is none
     open_period(admin, "Summer", 15)
     expect outcome_for(ann) == :contributing(10)
+  })
+}
+
+// ## Through the page
+
+fn headline(tab: BrowserTab) -> Text { tab.texts(css(".headline")).join("|") }
+
+test "the page says what silence means, and that's what then happens" with test_tabs {
+  play(() => {
+    (was_paused, limit, is_fresh, expected, result) = each(
+      (false, 10, false, "You keep setting aside 10% of your pay.", "10%"),
+      (false, 6, false, "Your contribution drops from 10% to 6%.", "6%"),
+      (false, 15, true, "Your 10% contribution stops.", "Not in the plan"),
+      (true, 15, false, "Your pause ends, and you restart at 10%.", "10%"),
+      (true, 6, false, "Your pause ends, and you restart at 6%, down from 10%.", "6%"),
+      (true, 15, true, "Your pause ends, but your 10% doesn't restart.", "Not in the plan"),
+    )
+    (admin, ann) = ann_at_ten_percent()
+    next_period(admin, "Summer", 15)
+    if was_paused { reply(ann, :pause) }
+    next_period(admin, "Fall", limit, is_fresh: is_fresh)
+
+    tab = ann.open_tab("/")
+    expect headline(tab) == expected
+    expect tab.texts(css(".bar strong"))
+      == [if was_paused { "Paused at 10%" } else { "10%" }, result]
+    expect tab.has_text(css(".verdict"), "We won't chase you.") == (result == "10%")
+    expect tab.is_disabled("Pause for one period") == was_paused
+
+    next_period(admin, "Winter", 100)
+    tab.reload()
+    expect tab.texts(css(".bar strong")) == [result, result]
+  })
+}
+
+test "the bars and the limit are drawn to one scale" with test_tabs {
+  play(() => {
+    (admin, ann) = ann_at_ten_percent()
+    next_period(admin, "Summer", 6)
+    reply(ann, :contribute(3))
+    tab = ann.open_tab("/")
+    width_of = [".bar:nth-child(1) .fill", ".bar:nth-child(2) .fill", ".limit"]
+    expect width_of.map(part => tab.attribute(css(part), "style") else "")
+      == ["width: 100%;", "width: 30%;", "width: 60%;"]
+  })
+}
+
+test "a newcomer is told of mistakes, joins, and takes it back" with test_tabs {
+  play(() => {
+    open_period(signed_in("admin"), "Spring", 15)
+    tab = invited("Bo").0.open_tab("/")
+    expect headline(tab) == "You stay out of the plan."
+    tab.click("Send my answer")
+    expect tab.is_visible("Enter a percentage.")
+    tab.type("Percent of pay", "16")
+    tab.click("Send my answer")
+    expect tab.is_visible("The limit for this period is 15%.")
+
+    tab.type("Percent of pay", "7")
+    tab.type("Your paycheck", "2450.50")
+    expect tab.is_visible("That's about 171.53 from each paycheck.")
+    tab.click("Send my answer")
+    expect headline(tab) == "You'll set aside 7% of your pay."
+    tab.click("Take back my answer")
+    expect headline(tab) == "You stay out of the plan."
+  })
+}
+
+test "the form says where a pause will restart, before and after it's chosen" with test_tabs {
+  play(() => {
+    (admin, ann) = ann_at_ten_percent()
+    next_period(admin, "Summer", 6)
+    tab = ann.open_tab("/")
+    expect tab.value("Percent of pay") == "6" and tab.has_text(css(".answer"), "You restart at 6%")
+    tab.click("Pause for one period")
+    tab.click("Send my answer")
+    expect headline(tab) == "You'll pause for this period."
+    expect tab.has_text(css(".reason"), "You restart at 6%")
+    tab.click("Leave the plan")
+    tab.click("Send my answer")
+    expect headline(tab) == "You'll leave the plan."
+  })
+}
+
+test "an answer that's sent in time but arrives late is refused, with the reason" with test_tabs {
+  play(() => {
+    (admin, ann) = ann_at_ten_percent()
+    tab = ann.open_tab("/")
+    tab.click("Stay out of the plan")
+    wait(59m + 55s)
+    tab.set_network(:offline)
+    tab.click("Send my answer")
+    wait(8s)
+    tab.set_network(:ok)
+    wait(30s)
+    expect tab.has_text(css("body"), "The deadline for Spring has passed, so nothing was changed.")
+    open_period(admin, "Summer", 15)
+    expect outcome_for(ann) == :contributing(10)
+  })
+}
+
+test "a screen that's left open closes at the deadline" with test_tabs {
+  play(() => {
+    (_, tab) = (ann_at_ten_percent(), open_blank_tab())
+    tab.set_time_zone("America/New_York")
+    tab.visit("/")
+    sign_in_by_form(tab, "ann", "a-password")
+    expect tab.has_text(css(".deadline"), "on Monday, March 1, 2027 at 5:00")
+    wait(59m)
+    expect tab.is_visible("Send my answer")
+    wait(65s)
+    expect tab.is_visible("Enrollment is closed") and not tab.is_visible("Send my answer")
+  })
+}
+
+test "an answer from another device isn't overwritten unseen" with test_tabs {
+  play(() => {
+    (_, ann) = ann_at_ten_percent()
+    tab = ann.open_tab("/")
+    tab.type("Percent of pay", "12")
+    reply(ann, :contribute(4))
+    wait(5s)
+    tab.click("Send my answer")
+    expect tab.has_text(css("body"), "has changed since") and outcome_for(ann) == :contributing(4)
+    tab.click("Send my answer")
+    expect outcome_for(ann) == :contributing(12)
+  })
+}
+
+test "an answer is saved, and shown as saved, whatever the network does" with test_tabs {
+  play(() => {
+    tab = ann_at_ten_percent().1.open_tab("/")
+    tab.type("Percent of pay", "12")
+    tab.set_network(each(:lost_request(1), :lost_reply(1), :repeat(5s)))
+    tab.click("Send my answer")
+    wait(45s)
+    expect headline(tab) == "You'll set aside 12% of your pay."
+    expect not tab.has_text(css("body"), "has changed since")
   })
 }

@@ -1,7 +1,47 @@
-// An employee's own screen.
+// An employee's own screen, which leads with what happens if they do nothing.
+import ../../src/answers { OpenPeriod }
+import ./answer_form { AnswerForm }
+import ./deadline { Countdown }
 import ./layout { Shell }
+import ./outcome_card { AnswerCard, SilenceCard }
 
 view EnrollmentScreen() at "/" in Shell {
+  live current = await Server.answers.current()
+
   <title>"Your enrollment"</title>
-  <h1>"Your enrollment"</h1>
+  if @current is some(period) {
+    <OpenEnrollment period={period} key={period.question.number}/>
+  } else {
+    <header>
+      <hgroup>
+        <h1>"Enrollment is closed"</h1>
+        <p>"When a period opens, this page will say what happens if you don't reply."</p>
+      </hgroup>
+    </header>
+  }
+}
+
+view OpenEnrollment(period: OpenPeriod) {
+  <header>
+    <hgroup>
+      <h1>{period.question.period_name}</h1>
+      <p><Countdown deadline={period.deadline}/></p>
+    </hgroup>
+  </header>
+  <div class="enrollment">
+    <div class="stack">
+      if period.answered_at is some(answered_at) {
+        <AnswerCard question={period.question} answered_at={answered_at}/>
+      } else {
+        <SilenceCard enrollment={period.question.enrollment}/>
+      }
+      if not period.note.is_blank() {
+        <aside class="note">
+          <h2 class="eyebrow">"From your plan administrator"</h2>
+          <p>{period.note}</p>
+        </aside>
+      }
+    </div>
+    <AnswerForm question={period.question}/>
+  </div>
 }

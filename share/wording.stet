@@ -1,0 +1,60 @@
+// How an enrollment is put into words, so that the page and the reminders say the same thing.
+import ./enrollment { Enrollment, Refusal, Standing, Terms }
+
+// What happens if they don't reply.
+pub fn silence_headline(enrollment: Enrollment) -> Text {
+  (was, becomes) = (enrollment.before.kept_percent(), enrollment.if_silent().kept_percent())
+  was_paused = enrollment.before is :paused(_)
+  match enrollment.silence() {
+    :stays_out => "You stay out of the plan."
+    :continues => "You keep setting aside {becomes}% of your pay."
+    :restarts => "Your pause ends, and you restart at {becomes}%."
+    :drops if was_paused => "Your pause ends, and you restart at {becomes}%, down from {was}%."
+    :drops => "Your contribution drops from {was}% to {becomes}%."
+    :stops if was_paused => "Your pause ends, but your {was}% doesn't restart."
+    :stops => "Your {was}% contribution stops."
+  }
+}
+
+// Why that happens.
+pub fn silence_reason(enrollment: Enrollment) -> Text {
+  limit = enrollment.terms.limit
+  match enrollment.silence() {
+    :stays_out => "Nothing is taken from your pay unless you choose a percentage."
+    :continues =>
+      "Your percentage carries forward, since it's within this period's limit of {limit}%."
+    :restarts => "A pause lasts exactly one period, so money is taken from your pay again."
+    :drops => "This period's limit is {limit}%. Your percentage won't go back up by itself, even if the limit does."
+    :stops => "This period requires a fresh answer from everyone, so nothing carries forward. You'd be out of the plan until you join again."
+  }
+}
+
+// What their answer does, if they've given one.
+pub fn answer_headline(enrollment: Enrollment) -> Text {
+  match enrollment.outcome() {
+    :contributing(percent) => "You'll set aside {percent}% of your pay."
+    :paused(_) => "You'll pause for this period."
+    :out if enrollment.before is :out => "You'll stay out of the plan."
+    :out => "You'll leave the plan."
+  }
+}
+
+pub fn after_pause(kept_percent: Int) -> Text {
+  "You restart at {kept_percent}% in the next period, unless that has a lower limit or requires fresh answers."
+}
+
+pub fn refusal_text(refusal: Refusal, terms: Terms) -> Text {
+  match refusal {
+    :over_limit => "The limit for this period is {terms.limit}%."
+    :nothing_to_pause => "You aren't contributing, so there's nothing to pause."
+    :just_paused => "A pause lasts one period, and you paused the last one."
+  }
+}
+
+pub fn standing_label(standing: Standing) -> Text {
+  match standing {
+    :out => "Not in the plan"
+    :contributing(percent) => "{percent}%"
+    :paused(percent) => "Paused at {percent}%"
+  }
+}

@@ -1,0 +1,133 @@
+// Choosing a percentage, a pause or to leave.
+import calls
+import locale
+import widgets/toasts
+import ../../share/enrollment { Answer, Enrollment, Percent }
+import ../../share/wording
+import ../../src/answers { Question }
+
+type Choice = contribute | pause | leave
+
+pub view AnswerForm(question: Question) {
+  live decision = calls.deciding_on(question)
+  live current = question.enrollment
+  var choice = choice_of(question.enrollment.answer)
+  var percent = first_percent(question.enrollment)
+
+  fn chosen_answer() -> Answer {
+    match @choice {
+      :contribute => :contribute(@percent else fail calls.invalid("Enter a percentage."))
+      :pause => :pause
+      :leave => :leave
+    }
+  }
+
+  <form
+    class="card answer"
+    on.submit={
+      await Server.answers.give(@decision.seen, chosen_answer())
+      toasts.show("Your answer is saved.", kind: :success)
+    }
+  >
+    <h2>
+      if @current.answer is none { "Reply" } else { "Change your answer" }
+    </h2>
+    <Option title="Set aside part of my pay" option={:contribute} choice={edit @choice}>
+      <p>"From 1% to {@current.terms.limit}%, to buy company shares."</p>
+      if @choice is :contribute {
+        <PercentFields percent={edit @percent} limit={@current.terms.limit}/>
+      }
+    </Option>
+    <PauseOption current={@current} choice={edit @choice}/>
+    <Option
+      title={if @current.before is :out { "Stay out of the plan" } else { "Leave the plan" }}
+      option={:leave}
+      choice={edit @choice}
+    >
+      <p>"Nothing is taken from your pay. You can join in any later period."</p>
+    </Option>
+    <button class="primary">"Send my answer"</button>
+  </form>
+}
+
+table choice_of(answer: Answer?) -> Choice {
+  some(:pause) => :pause
+  some(:leave) => :leave
+  else         => :contribute
+}
+
+// This is blank for a newcomer, so that the form doesn't suggest how much of their pay to give up.
+fn first_percent(current: Enrollment) -> Percent? {
+  if current.answer is some(:contribute(percent)) { return percent }
+  Percent.of(min(current.before.kept_percent(), current.terms.limit))
+}
+
+view PauseOption(current: Enrollment, edit choice: Choice) {
+  live refusal = enrollment.refusal(current.terms, current.before, :pause)
+
+  <Option
+    title="Pause for one period"
+    option={:pause}
+    choice={edit @choice}
+    disabled={@refusal is not none}
+  >
+    <p>
+      match @refusal {
+        some(reason) => "{wording.refusal_text(reason, current.terms)}"
+        none => "{wording.after_pause(Enrollment { ..current, answer: :pause }.outcome().kept_percent())}"
+      }
+    </p>
+  </Option>
+}
+
+view Option(
+  title: Str,
+  option: Choice,
+  edit choice: Choice,
+  disabled: Bool = false,
+  children: view(),
+) {
+  <div class="option">
+    <label>
+      <input
+        type="radio"
+        name="choice"
+        checked={@choice == option}
+        disabled={disabled}
+        on.change={@choice = option}
+      />
+      {title}
+    </label>
+    children()
+  </div>
+}
+
+type Money = Decimal(2)
+type Pay = Money where 0 <= it.units <= 1 << 50, "Enter an amount, or leave this blank."
+
+view PercentFields(edit percent: Percent?, limit: Percent) {
+  var pay: Pay? = none
+
+  <div class="amounts">
+    <div>
+      <label>
+        "Percent of pay" <input inputmode="numeric" autocomplete="off" value={edit @percent}/>
+      </label>
+    </div>
+    <div>
+      <label>
+        "Your paycheck"
+        <input inputmode="decimal" autocomplete="off" data-never-store="" value={edit @pay}/>
+      </label>
+    </div>
+  </div>
+  <p class="estimate" role="status">
+    if @percent is some(chosen) and chosen > limit {
+      <span class="danger">"That's over the limit of {limit}%."</span>
+    } else if @percent is some(chosen) and @pay is some(whole) {
+      "That's about {locale.number(Money.units(whole.units * chosen / 100), decimals: 2)} from each paycheck."
+    } else {
+      "Add your paycheck for an estimate. It isn't sent or saved."
+    }
+  </p>
+}

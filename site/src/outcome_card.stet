@@ -1,0 +1,77 @@
+// The card that tells an employee what will happen at the deadline.
+import calls
+import icons { Icon }
+import locale
+import ../../share/enrollment { Enrollment, Silence, Standing }
+import ../../share/wording
+import ../../src/answers { Question }
+
+table tone_of(silence: Silence) -> Literal {
+  :stops => "stopping"
+  :drops => "dropping"
+  else   => "steady"
+}
+
+pub view SilenceCard(enrollment: Enrollment) {
+  <div class="outcome {tone_of(enrollment.silence())}">
+    <h2 class="eyebrow">"If you don't reply"</h2>
+    <p class="headline">{wording.silence_headline(enrollment)}</p>
+    <p class="reason">{wording.silence_reason(enrollment)}</p>
+    <Comparison enrollment={enrollment}/>
+    <p class="verdict">
+      if enrollment.needs_chasing() {
+        <Icon name={icons.bell_ring}/> "This affects you, so we'll remind you until you reply."
+      } else {
+        <Icon name={icons.bell_off}/>
+        "If that suits you, there's nothing to do. We won't chase you."
+      }
+    </p>
+  </div>
+}
+
+pub view AnswerCard(question: Question, answered_at: Moment) {
+  live decision = calls.deciding_on(question)
+  live enrollment = question.enrollment
+
+  <div class="outcome answered">
+    <h2 class="eyebrow">"You replied on {locale.date_time(answered_at)}"</h2>
+    <p class="headline">{wording.answer_headline(@enrollment)}</p>
+    <p class="reason">
+      if @enrollment.outcome() is :paused(kept) { "{wording.after_pause(kept)} " }
+      "You can change your answer until the deadline."
+    </p>
+    <Comparison enrollment={@enrollment}/>
+    <div class="verdict">
+      <p>"Without your answer: {wording.silence_headline(@enrollment)}"</p>
+      <button class="small" on.click={await Server.answers.take_back(@decision.seen)}>
+        "Take back my answer"
+      </button>
+    </div>
+  </div>
+}
+
+// Last period and this one as two bars, with a line across them at the limit.
+view Comparison(enrollment: Enrollment) {
+  live limit = enrollment.terms.limit
+  live scale = max(@limit, enrollment.before.kept_percent())
+
+  <div class="comparison">
+    <Bar label="Last period" standing={enrollment.before} scale={@scale}/>
+    <Bar label="This period" standing={enrollment.outcome()} scale={@scale}/>
+    <div class="limit" style.width="{@limit * 100 / @scale}%"><span>"Limit {@limit}%"</span></div>
+  </div>
+}
+
+view Bar(label: Str, standing: Standing, scale: Int) {
+  <div class="bar">
+    <span>{label}</span>
+    <div class="track">
+      <div
+        class="fill"
+        class.paused={standing is :paused(_)}
+        style.width="{standing.kept_percent() * 100 / scale}%"
+      ></div>
+    </div>
+    <strong>{wording.standing_label(standing)}</strong>
+  </div>
+}
