@@ -58,3 +58,18 @@ pub fn standing_label(standing: Standing) -> Text {
     :paused(percent) => "Paused at {percent}%"
   }
 }
+
+// Why a period ends as it does for someone.
+pub fn cause_label(enrollment: Enrollment) -> Str {
+  match (enrollment.answer, enrollment.silence()) {
+    (some(:contribute(_)), _) => "Chose a percentage"
+    (some(:pause), _) => "Chose to pause"
+    (some(:leave), :stays_out) => "Chose to stay out"
+    (some(:leave), _) => "Chose to leave"
+    (none, :stays_out) => "No reply"
+    (none, :continues) => "Carried forward"
+    (none, :restarts) => "Pause ended"
+    (none, :drops) => "Cut to the limit"
+    (none, :stops) => "No fresh answer"
+  }
+}

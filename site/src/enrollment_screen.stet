@@ -1,12 +1,15 @@
 // An employee's own screen, which leads with what happens if they do nothing.
 import ../../src/answers { OpenPeriod }
+import ../../src/history
 import ./answer_form { AnswerForm }
 import ./deadline { Countdown }
+import ./history_section { History }
 import ./layout { Shell }
-import ./outcome_card { AnswerCard, SilenceCard }
+import ./outcome_card { AnswerCard, ResultCard, SilenceCard }
 
 view EnrollmentScreen() at "/" in Shell {
   live current = await Server.answers.current()
+  live past = await Server.history.mine()
 
   <title>"Your enrollment"</title>
   if @current is some(period) {
@@ -18,7 +21,13 @@ view EnrollmentScreen() at "/" in Shell {
         <p>"When a period opens, this page will say what happens if you don't reply."</p>
       </hgroup>
     </header>
+    if @past.last() is some(latest) {
+      <ResultCard period={latest}/>
+    } else {
+      <p class="empty">"You aren't in the plan yet."</p>
+    }
   }
+  if not @past.is_empty() { <History past={@past}/> }
 }
 
 view OpenEnrollment(period: OpenPeriod) {

@@ -1,10 +1,11 @@
-// The card that tells an employee what will happen at the deadline.
+// The card that tells an employee what will happen at the deadline, or what did.
 import calls
 import icons { Icon }
 import locale
 import ../../share/enrollment { Enrollment, Silence, Standing }
 import ../../share/wording
 import ../../src/answers { Question }
+import ../../src/history { PastPeriod }
 
 table tone_of(silence: Silence) -> Literal {
   :stops => "stopping"
@@ -47,6 +48,30 @@ pub view AnswerCard(question: Question, answered_at: Moment) {
         "Take back my answer"
       </button>
     </div>
+  </div>
+}
+
+// How the latest period ended, for the time until the next one opens.
+pub view ResultCard(period: PastPeriod) {
+  <div class="outcome">
+    <h2 class="eyebrow">"Your result for {period.name}"</h2>
+    match period.enrollment.outcome() {
+      :contributing(percent) => {
+        <p class="headline">"You set aside {percent}% of your pay."</p>
+        <p class="reason">
+          "That carries forward, unless the next period has a lower limit or requires fresh answers."
+        </p>
+      }
+      :paused(kept) => {
+        <p class="headline">"You're paused for one period."</p>
+        <p class="reason">{wording.after_pause(kept)}</p>
+      }
+      :out => {
+        <p class="headline">"You aren't in the plan."</p>
+        <p class="reason">"You can join when the next period opens."</p>
+      }
+    }
+    <Comparison enrollment={period.enrollment}/>
   </div>
 }
 

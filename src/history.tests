@@ -1,0 +1,73 @@
+import test_tabs { BrowserTab, css }
+import server/scenarios { wait }
+import ./account { signed_in }
+import ./answers { ann_at_ten_percent, next_period, reply }
+import ./main { play }
+import ./people { invited }
+
+with scenarios, test_tabs
+
+// Returns each row of the screen's table, with a bar between its cells.
+pub fn table_rows(tab: BrowserTab) -> List<Text> {
+  cells = tab.texts(css("tbody td"))
+  cells.chunks(tab.count(css("thead th"))).map(row => row.join(" | "))
+}
+
+test "the table and the chart have each closed period, and why it ended as it did" {
+  play(() => {
+    (admin, ann) = ann_at_ten_percent()
+    next_period(admin, "Summer", 12)
+    next_period(admin, "Fall", 6)
+    next_period(admin, "Winter", 20)
+    reply(ann, :pause)
+    next_period(admin, "Spring 2", 20)
+    next_period(admin, "Summer 2", 20, is_fresh: true)
+    next_period(admin, "Fall 2", 10)
+    next_period(admin, "Still open", 10)
+
+    tab = ann.open_tab("/")
+    expect table_rows(tab) == [
+      "Fall 2 | 10% | Not in the plan | No reply",
+      "Summer 2 | 20% | Not in the plan | No fresh answer",
+      "Spring 2 | 20% | 6% | Pause ended",
+      "Winter | 20% | Paused at 6% | Chose to pause",
+      "Fall | 6% | 6% | Cut to the limit",
+      "Summer | 12% | 10% | Carried forward",
+      "Spring | 15% | 10% | Chose a percentage",
+    ]
+    expect tab.texts(css(".slot strong")) == ["10%", "10%", "6%", "Paused", "6%", "0%", "0%"]
+    expect heights(tab, ".level") == [50, 50, 30, 0, 30, 0, 0].map(n => "height: {n}%;")
+    expect heights(tab, ".ceiling") == [75, 60, 30, 100, 100, 100, 50].map(n => "height: {n}%;")
+  })
+}
+
+fn heights(tab: BrowserTab, part: Str) -> List<Text> {
+  List.filled_by(
+    tab.count(css(".slot")),
+    i => tab.attribute(css(".slot:nth-child({i + 1}) {part}"), "style") else "",
+  )
+}
+
+test "between periods, the page says how the last one ended" {
+  play(() => {
+    (admin, ann) = ann_at_ten_percent()
+    next_period(admin, "Summer", 6)
+    (is_pausing, expected) =
+      each((false, "You set aside 6% of your pay."), (true, "You're paused for one period."))
+    if is_pausing { reply(ann, :pause) }
+    wait(1h)
+    tab = ann.open_tab("/")
+    expect tab.is_visible("Your result for Summer") and tab.texts(css(".headline")) == [expected]
+    expect tab.texts(css(".bar strong")) == ["10%", if is_pausing { "Paused at 6%" } else { "6%" }]
+  })
+}
+
+test "a newcomer has no past, and doesn't see a colleague's" {
+  play(() => {
+    _ = ann_at_ten_percent()
+    wait(1h)
+    tab = invited("Bo").0.open_tab("/")
+    expect tab.is_visible("You aren't in the plan yet.") and not tab.is_visible("Your past periods")
+    expect signed_in("admin").send(Server.history.mine()).is_empty()
+  })
+}
