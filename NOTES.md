@@ -33,3 +33,10 @@ The brief leaves these open. Each says what the app does until the owner decides
 
 ### Chasing
 - I'm listed and reminded only if I haven't answered, and my contribution would drop or stop because of that.
+
+## Other rules that people will notice
+- Percentages are whole numbers, and a limit is from 1% to 100%.
+- Only someone who contributed in the last period can pause.
+- An answer can be changed or taken back until the deadline. Taking it back is the same as never having replied.
+- A deadline is at most 90 days away when it's set.
+- Marking someone as having left the company signs them out and stops their contribution, from the open period or else the next. Undoing that before the deadline restores their percentage and their answer.

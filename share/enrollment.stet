@@ -42,18 +42,22 @@ pub fn refusal(terms: Terms, before: Standing, answer: Answer) -> Refusal? {
 
 // One person's part in one period. `before` is where the previous period left them. No code can
 // make one whose answer would be refused.
-pub data Enrollment { terms: Terms, before: Standing, answer: Answer? = none }
-  where answer is none or (answer is some(given) and refusal(terms, before, given) is none)
+pub data Enrollment {
+  terms: Terms,
+  before: Standing,
+  answer: Answer? = none,
+  has_left_company: Bool = false,
+} where answer is none or (answer is some(given) and refusal(terms, before, given) is none)
 
 // Where they'll stand if they don't reply.
 pub fn Enrollment.if_silent(self) -> Standing {
-  claim if @terms.needs_fresh_answers or @before is :out {
+  claim if @terms.needs_fresh_answers or @has_left_company or @before is :out {
     result is :out
   } else {
     result is :contributing(percent) and percent == min(@before.kept_percent(), @terms.limit)
   }
 
-  if @terms.needs_fresh_answers { return :out }
+  if @terms.needs_fresh_answers or @has_left_company { return :out }
   match @before {
     :out => :out
     :contributing(percent) | :paused(percent) => :contributing(min(percent, @terms.limit))
@@ -64,9 +68,12 @@ pub fn Enrollment.if_silent(self) -> Standing {
 pub fn Enrollment.outcome(self) -> Standing {
   // What they're told about silence is what happens, and an answer is followed.
   claim if @answer is none { result == @if_silent() }
-  claim if @answer is some(:contribute(percent)) { result == :contributing(percent) }
-  claim if @answer is some(:leave) { result is :out }
-  claim if @answer is some(:pause) {
+  claim if @answer is some(:leave) or @has_left_company { result is :out }
+  claim if not @has_left_company and @answer is some(:contribute(percent)) {
+    result == :contributing(percent)
+  }
+
+  claim if not @has_left_company and @answer is some(:pause) {
     result is :paused(kept) and kept == min(@before.kept_percent(), @terms.limit)
   }
 
@@ -77,6 +84,7 @@ pub fn Enrollment.outcome(self) -> Standing {
   // A pause is only ever asked for, and never follows another.
   claim if result is :paused(_) { @answer is some(:pause) and @before is not :paused(_) }
 
+  if @has_left_company { return :out }
   match (@answer, @before) {
     (none, _) => @if_silent()
     (some(:contribute(percent)), _) => :contributing(percent)
@@ -99,9 +107,12 @@ pub fn Enrollment.silence(self) -> Silence {
 
 pub fn Enrollment.needs_chasing(self) -> Bool {
   // Exactly those are chased who are about to lose some of their percentage without having asked.
-  claim result == (@answer is none and @outcome().kept_percent() < @before.kept_percent())
+  claim result
+    == (not @has_left_company
+      and @answer is none
+      and @outcome().kept_percent() < @before.kept_percent())
 
-  @answer is none and @silence() is :drops | :stops
+  not @has_left_company and @answer is none and @silence() is :drops | :stops
 }
 
 // However the limit moves, two silent periods never bring back what the first one cut.
@@ -113,6 +124,7 @@ pub proof fn a_cut_stays_cut(before: Standing, first: Terms, second: Terms) {
 // A pause takes nothing from their pay, and is over in the next period, whatever they do then.
 pub proof fn a_pause_lasts_one_period(pausing: Enrollment, next: Enrollment) {
   require pausing.answer is some(:pause) and next.before == pausing.outcome()
+  require not pausing.has_left_company and not next.has_left_company
   claim pausing.outcome().deducted_percent() == 0
   claim next.outcome() is not :paused(_)
   claim if next.answer is none and not next.terms.needs_fresh_answers {

@@ -61,6 +61,7 @@ pub fn standing_label(standing: Standing) -> Text {
 
 // Why a period ends as it does for someone.
 pub fn cause_label(enrollment: Enrollment) -> Str {
+  if enrollment.has_left_company { return "Left the company" }
   match (enrollment.answer, enrollment.silence()) {
     (some(:contribute(_)), _) => "Chose a percentage"
     (some(:pause), _) => "Chose to pause"

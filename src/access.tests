@@ -65,6 +65,6 @@ fn set_up_users(name: Str) -> Customer {
     staff: [copy admin],  // They may see every employee's data.
     staff_only: ["/_calls/people/*", "/_calls/periods/*"],
     refused: [(signed_out, "/_calls/account/me")],
-    leavers: [(leaver, admin.new_call(Server.people.set_disabled(leaver_id, true)))],
+    leavers: [(leaver, admin.new_call(Server.people.set_has_left(leaver_id, true)))],
   }
 }

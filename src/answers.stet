@@ -63,6 +63,6 @@ fn check_allowed(current: Enrollment, answer: Answer) {
 // Someone who brought nothing into a period has no entry in it until they answer.
 fn entry_in(db: State, user: User, number: PeriodNumber, period: Period) -> Entry {
   if access.own_entry(db, user, number) is some(entry) { return entry }
-  before = access.own_entry(db, user, number - 1)?.outcome() else :out
+  before = access.own_entry(db, user, number - 1)?.enrollment.outcome() else :out
   Entry { enrollment: Enrollment { terms: period.terms, before } }
 }

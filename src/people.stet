@@ -3,9 +3,13 @@
 //
 // Nothing here sets a password or an address, since whoever can do that can sign in as anyone, and
 // read what's private to them. People choose their own passwords, by a link that's mailed to them.
+import fields
 import server/backend { After, Staff, Tx }
 import server/members
 import server/password_reset
+import server/private_rows { Private }
+import ../share/enrollment { Enrollment }
+import ./access
 import ./account
 import ./account { UserName }
 import ./account_mail
@@ -31,9 +35,11 @@ pub data Person {
   email: Text,
   role: Role,
   is_invited: Bool,
-  is_disabled: Bool,
-  may_change: Bool,
+  has_left: Bool,
+  is_me: Bool,
 }
+
+pub Person is fields.Fields
 
 export query list(staff: Staff) -> List<Person> {
   database.members().list().items.map(member => Person {
@@ -42,8 +48,8 @@ export query list(staff: Staff) -> List<Person> {
     email: member.name,
     role: roles.with_rank(member.role),
     is_invited: member.invited,
-    is_disabled: member.disabled,
-    may_change: member.id != staff.id,
+    has_left: member.disabled,
+    is_me: member.id == staff.id,
   })
 }
 
@@ -75,17 +81,23 @@ export mutation set_role(staff: Staff, edit _db: State, edit tx: Tx, id: Text, r
   members.set_role(edit tx, id, role.rank(), members.as_staff(staff), database)
 }
 
-// For someone who has left. They're signed out and can't sign in, and their rows stay.
-export mutation set_disabled(
-  staff: Staff,
-  edit _db: State,
-  edit tx: Tx,
-  id: Text,
-  is_disabled: Bool,
-) {
-  if is_disabled {
+// Someone who has left the company can't sign in to stop their own contribution, so this stops it,
+// from the open period or else the next. Their answer is kept, in case this is undone in time.
+export mutation set_has_left(staff: Staff, edit db: State, edit tx: Tx, id: Text, has_left: Bool) {
+  if has_left {
     members.disable(edit tx, id, members.as_staff(staff), database)
   } else {
     members.enable(edit tx, id, members.as_staff(staff), database)
   }
+
+  number = db.latest_number()
+  if not db.is_open(number, tx.now) { return }
+  var entry = access.entry_of(db, staff, number, id) else return
+  entry.enrollment = Enrollment { ..entry.enrollment, has_left_company: has_left }
+  db.entries.put((number, id), Private(id, entry))
+}
+
+// The ids of those who have left the company.
+pub fn leavers(accounts: members.Members) -> Set<Text> {
+  Set.of(accounts.list().items.filter(member => member.disabled).map(member => member.id))
 }

@@ -1,6 +1,8 @@
 import test_tabs { open_tab }
-import server/scenarios { TestClient, anonymous, checkpoint }
+import server/scenarios { TestClient, anonymous, checkpoint, wait }
 import ./account { mailed_code, signed_in }
+import ./answers { ann_at_ten_percent, next_period, question_for }
+import ./history { table_rows }
 import ./main { play }
 import ./people
 import ./reset
@@ -14,7 +16,7 @@ pub fn invited(name: Str, role: Role = :employee) -> (TestClient, Text) {
   (signed_in(name), id_of(admin, name))
 }
 
-fn id_of(admin: TestClient, name: Str) -> Text {
+pub fn id_of(admin: TestClient, name: Str) -> Text {
   everyone = admin.send(Server.people.list())
   copy (everyone.first_where(it => it.email == "{name.lower_ascii()}@example.com")
     else panic("not listed")).id
@@ -24,17 +26,27 @@ test "an admin invites another, demotes them, and disables them" with scenarios,
   play(() => {
     (office, since) = (signed_in("admin").open_tab("/account"), checkpoint())
     office.click("People")
+    office.click("Invite someone")
     office.type("Their name", "ann")
     office.type("Their email", "ann@example.com")
     office.type("Their role", "administrator")
-    office.click("Invite")
+    office.click("Send invitation")
     anonymous().send(Server.reset.set_password(mailed_code("ann", since), "a-password"))
 
     ann = signed_in("ann")
     expect ann.send(Server.people.list()).size == 2
-    office.click("Make ann@example.com employee")
+    wait(3s)  // The list asks for news every two seconds.
+    expect table_rows(office) == [
+      "Admin | admin@example.com | Administrator | Active | ",
+      "ann | ann@example.com | Administrator | Active | ",
+    ]
+    office.click("Manage ann")
+    office.click("Make an employee")
     expect ann.send(Server.people.list()) fails e and e.kind is :forbidden
-    office.click("Disable ann@example.com")
+    office.click("Manage ann")
+    office.click("Mark as left the company")
+    office.click("Mark as left")
+    expect table_rows(office)[1] == "ann | ann@example.com | Employee | Left the company | "
     expect ann.send(Server.people.list()) fails e and e.kind is :signed_out
   })
 }
@@ -51,8 +63,49 @@ test "an employee can't invite anyone, or make themselves an administrator" with
 test "an admin can disable another, even the first, but not themselves" with scenarios {
   play(() => {
     ((ann, ann_id), first) = (invited("ann", :administrator), signed_in("admin"))
-    ann.send(Server.people.set_disabled(id_of(ann, "admin"), true))
+    ann.send(Server.people.set_has_left(id_of(ann, "admin"), true))
     expect first.send(Server.people.list()) fails e and e.kind is :signed_out
-    expect ann.send(Server.people.set_disabled(ann_id, true)) fails e and e.kind is :forbidden
+    expect ann.send(Server.people.set_has_left(ann_id, true)) fails e and e.kind is :forbidden
+  })
+}
+
+test "leaving the company stops a contribution, from the open period or else the next"
+    with scenarios {
+  play(() => {
+    ((admin, _), is_between_periods) = (ann_at_ten_percent(), each(false, true))
+    if is_between_periods { wait(1h) }
+    admin.send(Server.people.set_has_left(id_of(admin, "Ann"), true))
+    next_period(admin, "Summer", 15)
+    next_period(admin, "Fall", 15)
+
+    admin.send(Server.people.set_has_left(id_of(admin, "Ann"), false))
+    ann = signed_in("Ann")
+    results = ann.send(Server.history.mine()).map(it => it.enrollment.outcome().deducted_percent())
+    expect results == [if is_between_periods { 10 } else { 0 }, 0]
+    expect question_for(ann).enrollment.outcome() is :out
+  })
+}
+
+test "someone who is marked as left by mistake gets their answer back" with scenarios {
+  play(() => {
+    (admin, _) = ann_at_ten_percent()
+    for has_left in [true, false] {
+      admin.send(Server.people.set_has_left(id_of(admin, "Ann"), has_left))
+    }
+
+    expect question_for(signed_in("Ann")).enrollment.outcome() == :contributing(10)
+  })
+}
+
+test "an invitation can be withdrawn until it's accepted" with scenarios, test_tabs {
+  play(() => {
+    admin = signed_in("admin")
+    admin.send(Server.people.invite("Bo", "bo@example.com", :employee))
+    office = admin.open_tab("/people")
+    expect table_rows(office)[1] == "Bo | bo@example.com | Employee | Invited | "
+    office.click("Manage Bo")
+    office.click("Withdraw invitation")
+    expect table_rows(office).size == 1
+    expect admin.send(Server.people.withdraw(invited("Cy").1)) fails _
   })
 }

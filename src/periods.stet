@@ -1,9 +1,10 @@
 // Opening periods.
 import calls
-import server/backend { Now, Staff }
+import server/backend { Staff, Tx }
 import server/private_rows { Private }
 import ../share/enrollment { Enrollment, Terms }
 import ./access
+import ./people
 import ./state { Entry, Period, PeriodNumber, State }
 
 pub type PeriodName = state.PeriodName
@@ -15,21 +16,27 @@ pub data NewPeriod { name: PeriodName, note: Note, terms: Terms, deadline: Momen
 // long.
 const max_days_ahead = 90
 
-export mutation open(staff: Staff, edit db: State, now: Now, new: NewPeriod) -> Int {
+export mutation open(staff: Staff, edit db: State, edit tx: Tx, new: NewPeriod) -> Int {
   last = db.latest_number()
-  if db.is_open(last, now) {
+  if db.is_open(last, tx.now) {
     fail calls.invalid("A period is already open. The next can open once its deadline has passed.")
   }
 
-  check_deadline(new.deadline, now)
+  check_deadline(new.deadline, tx.now)
   NewPeriod { name, note, terms, deadline } = new
   db.periods.insert(last + 1, Period { name, note, terms, deadline })
-  carry_forward(edit db, staff, last, terms)
+  carry_forward(edit db, staff, last, terms, people.leavers(tx.members))
   last + 1
 }
 
 // Gives everyone who ended period `last` in the plan an entry in the next one.
-fn carry_forward(edit db: State, staff: Staff, last: PeriodNumber, terms: Terms) {
+fn carry_forward(
+  edit db: State,
+  staff: Staff,
+  last: PeriodNumber,
+  terms: Terms,
+  leavers: Set<Text>,
+) {
   spec earlier = db
   for (_, id) in db.entries.all().under(last).keys() {
     // The proofs of `State.rules` need to know that the loop only adds these entries.
@@ -38,10 +45,13 @@ fn carry_forward(edit db: State, staff: Staff, last: PeriodNumber, terms: Terms)
       identical(db.entries.row(key), earlier.entries.row(key))
         or (key.0 == last + 1
           and earlier.entries.row(key) is none
-          and identical(db.entries.row(key), carried_entry(earlier, staff, last, key.1, terms)))
+          and identical(
+            db.entries.row(key),
+            carried_entry(earlier, staff, last, key.1, terms, leavers),
+          ))
     }
 
-    if carried_entry(db, staff, last, id, terms) is some(entry) {
+    if carried_entry(db, staff, last, id, terms, leavers) is some(entry) {
       db.entries.insert((last + 1, id), entry)
     }
   }
@@ -53,10 +63,11 @@ fn carried_entry(
   last: PeriodNumber,
   id: Str,
   terms: Terms,
+  leavers: Set<Text>,
 ) -> Private<Entry>? {
-  before = try access.entry_of(db, staff, last, id)?.outcome()
+  before = try access.entry_of(db, staff, last, id)?.enrollment.outcome()
   if before is :out { return none }
-  Private(id, Entry { enrollment: Enrollment { terms, before } })
+  Private(id, Entry { enrollment: Enrollment { terms, before, has_left_company: leavers.has(id) } })
 }
 
 fn check_deadline(deadline: Moment, now: Moment) {

@@ -48,7 +48,7 @@ fn inside(stored: Private<Entry>?) -> Entry? {
 }
 
 fn result_of(db: State, number: PeriodNumber, id: Str) -> Standing {
-  inside(db.entries.get((number, id)))?.outcome() else :out
+  inside(db.entries.get((number, id)))?.enrollment.outcome() else :out
 }
 
 pub fn meets_deadline(before: State, after: State, tx: Tx) -> Bool {
@@ -80,6 +80,14 @@ pub fn starts_from_last_result(before: State, after: State) -> Bool {
       and now.before == result_of(before, number - 1, id)
   })
 }
+
+pub fn leavers_by_administrator(before: State, after: State, tx: Tx) -> Bool {
+  is_administrator(tx) or after.entries.all_changes(before.entries, (_, old_row, new_row) => {
+    has_left(old_row) == has_left(new_row)
+  })
+}
+
+fn has_left(stored: Private<Entry>?) -> Bool { inside(stored)?.enrollment.has_left_company == true }
 
 pub fn carries_everyone(before: State, after: State) -> Bool {
   keeps_entries = after.entries.all_changes(before.entries, ((number, _), _, new_row) => {

@@ -106,3 +106,11 @@ test "everyone in the plan is carried forward" {
   expect broken_by("admin", at: midnight, db => db.periods.put(3, period(midnight + 1h))) == rule
   expect broken_by("admin", db => db.entries.remove((2, "ann"))) == rule
 }
+
+test "only an administrator can say who has left the company" {
+  gone = Enrollment { terms, before: :contributing(8), has_left_company: true }
+  row = Private("ann", Entry { enrollment: gone })
+  expect broken_by("admin", db => db.entries.put((2, "ann"), row)) == ""
+  expect broken_by(each("ann", "bo"), db => db.entries.put((2, "ann"), row))
+    == "only an administrator can say who has left the company"
+}

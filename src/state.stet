@@ -4,7 +4,7 @@ import server/members
 import server/private_rows { Private }
 import server/saved_state
 import server/store
-import ../share/enrollment { Enrollment, Standing, Terms }
+import ../share/enrollment { Enrollment, Terms }
 import ./roles { Role }
 import ./rules
 
@@ -25,8 +25,6 @@ pub data Period { name: PeriodName, note: Note, terms: Terms, deadline: Moment }
 // One person's record for one period. Everyone who is in the plan gets one when a period opens, and
 // anyone else when they answer.
 pub data Entry { enrollment: Enrollment, answered_at: Moment? = none }
-
-pub fn Entry.outcome(self) -> Standing { @enrollment.outcome() }
 
 pub type State {
   pub names: store.Table<Text, UserName> = store.Table(),  // by user id
@@ -110,6 +108,12 @@ pub State is saved_state.Stored {
       rules.starts_from_last_result(before, after),
     )
     proved require follows_on
+
+    leavers_by_administrator = tx.keeps_rule(
+      "only an administrator can say who has left the company",
+      rules.leavers_by_administrator(before, after, tx),
+    )
+    proved require leavers_by_administrator
 
     tx.guard_rule("everyone in the plan is carried forward", rules.carries_everyone(before, after))
   }
