@@ -74,3 +74,13 @@ pub fn cause_label(enrollment: Enrollment) -> Str {
     (none, :stops) => "No fresh answer"
   }
 }
+
+pub fn terms_text(terms: Terms) -> Text {
+  choices = if terms.needs_fresh_answers {
+    "Everyone has to answer afresh, or they stop."
+  } else {
+    "Earlier choices carry forward."
+  }
+
+  "The limit is {terms.limit}% of pay. {choices}"
+}

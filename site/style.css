@@ -11,12 +11,11 @@
 .sign-in-again > .row { order: -1 }
 .sign-in-again::backdrop { background: var(--background) }
 
-/* The same three colors mean the same thing on every screen. */
-:root {
-  --drop: light-dark(#a15c07, #f0b455);
-  --stop: light-dark(#b42323, #f58f8a);
-  --settled: light-dark(#17724a, #6fcf9c);
-}
+/* Each of these colors means the same thing on every screen. */
+.stopping { --tone: light-dark(#b42323, #f58f8a) }
+.dropping { --tone: light-dark(#a15c07, #f0b455) }
+.steady { --tone: var(--primary-text) }
+.answered { --tone: light-dark(#17724a, #6fcf9c) }
 
 .account { color: inherit; text-decoration: none; --gap: 0.5rem }
 .eyebrow { font: 600 0.8rem var(--font-sans); letter-spacing: 0.07em; text-transform: uppercase }

@@ -63,7 +63,7 @@ fn set_up_users(name: Str) -> Customer {
   Customer {
     people: [employee],
     staff: [copy admin],  // They may see every employee's data.
-    staff_only: ["/_calls/people/*", "/_calls/periods/*"],
+    staff_only: ["/_calls/people/*", "/_calls/periods/*", "/_calls/overview/*"],
     refused: [(signed_out, "/_calls/account/me")],
     leavers: [(leaver, admin.new_call(Server.people.set_has_left(leaver_id, true)))],
   }

@@ -5,6 +5,7 @@ import ./account
 import ./account_mail
 import ./answers
 import ./history
+import ./overview
 import ./people
 import ./periods
 import ./reset
@@ -22,6 +23,7 @@ pub fn add(edit router: backend.Router) {
   account.add_routes(edit router)
   answers.add_routes(edit router)
   history.add_routes(edit router)
+  overview.add_routes(edit router)
   people.add_routes(edit router)
   periods.add_routes(edit router)
   reset.add_routes(edit router)

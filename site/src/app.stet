@@ -6,6 +6,8 @@ import ./layout { Plain }
 import ./account_screen
 import ./enrollment_screen
 import ./people_screen
+import ./period_screen
+import ./periods_screen
 import ./reset_screens
 import ./sign_in { SignInForm }
 

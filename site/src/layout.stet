@@ -34,6 +34,9 @@ pub view Shell(children: view()) in Layout {
       if @me.is_administrator {
         <nav>
           <a href="/" aria-current={mark_if_in("")}><Icon name={icons.user}/>"My enrollment"</a>
+          <a href="/periods" aria-current={mark_if_in("periods")}>
+            <Icon name={icons.calendar_range}/>"Periods"
+          </a>
           <a href="/people" aria-current={mark_if_in("people")}>
             <Icon name={icons.users}/>"People"
           </a>

@@ -1,5 +1,4 @@
 .outcome {
-  --tone: var(--primary-text);
   display: grid;
   gap: 0.75rem;
   padding: clamp(1rem, 3vw, 2rem);
@@ -8,9 +7,6 @@
   border-radius: var(--radius);
   background: color-mix(in oklab, var(--tone) 6%, var(--card));
 }
-.dropping { --tone: var(--drop) }
-.stopping { --tone: var(--stop) }
-.answered { --tone: var(--settled) }
 
 .outcome > * { max-width: none; margin-block: 0 }
 .eyebrow { color: var(--tone) }

@@ -53,7 +53,7 @@ pub view AnswerCard(question: Question, answered_at: Moment) {
 
 // How the latest period ended, for the time until the next one opens.
 pub view ResultCard(period: PastPeriod) {
-  <div class="outcome">
+  <div class="outcome steady">
     <h2 class="eyebrow">"Your result for {period.name}"</h2>
     match period.enrollment.outcome() {
       :contributing(percent) => {

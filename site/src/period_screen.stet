@@ -1,0 +1,64 @@
+// One period, for an administrator: who to chase while it's open, and the results once it's closed.
+import widgets/tabs
+import ../../share/wording
+import ../../src/overview { PeriodDetails }
+import ./deadline { Countdown, deadline_text }
+import ./layout { Shell }
+import ./participant_tables { ChaseList, EveryoneTable }
+import ./tally_chart { TallyChart }
+
+view PeriodScreen(number: Int) at "/periods/{number}" in Shell {
+  live details = await Server.overview.period(number)
+  live period = @details.summary
+
+  <title>{@period.name}</title>
+  <header>
+    <hgroup>
+      <h1>{@period.name}</h1>
+      <p>
+        if @period.is_open {
+          <Countdown deadline={@period.deadline}/>
+        } else {
+          "Closed on {deadline_text(@period.deadline)}. These results are final."
+        }
+      </p>
+    </hgroup>
+  </header>
+  <div class="card stack">
+    <p class="terms">{wording.terms_text(@period.terms)}</p>
+    <TallyChart tally={@period.tally} is_past={not @period.is_open}/>
+  </div>
+  if @period.is_open {
+    <OpenLists details={@details}/>
+  } else {
+    <EveryoneTable participants={@details.participants} result_label="Result"/>
+  }
+}
+
+type Listing = to_chase | everyone
+
+view OpenLists(details: PeriodDetails) {
+  var listing = Listing.to_chase
+  live affected = details.participants.filter(it => it.enrollment.needs_chasing())
+
+  <tabs.Tabs
+    id="lists"
+    aria-label="Lists"
+    items={Listing.all}
+    selected={@listing}
+    on.select={@listing = value}
+  >
+    view label(tab) {
+      match tab {
+        :to_chase => "To chase ({@affected.size})"
+        :everyone => "Everyone taking part ({details.participants.size})"
+      }
+    }
+  </tabs.Tabs>
+  <tabs.Panel id="lists">
+    match @listing {
+      :to_chase => <ChaseList affected={@affected}/>
+      :everyone => <EveryoneTable participants={details.participants} result_label="As it stands"/>
+    }
+  </tabs.Panel>
+}

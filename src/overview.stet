@@ -1,0 +1,67 @@
+// What an administrator sees of the periods, and of everyone's part in them.
+import calls
+import server/backend { Now, Staff }
+import ../share/enrollment { Enrollment, Terms }
+import ../share/tally { Tally }
+import ./access
+import ./account
+import ./state { database, PeriodNumber, State }
+
+pub data PeriodSummary {
+  key number: Int,
+  name: Text,
+  terms: Terms,
+  deadline: Moment,
+  is_open: Bool,
+  tally: Tally,
+  contributing: Int,
+}
+
+pub data Participant { key id: Text, name: Text, email: Text, enrollment: Enrollment }
+
+pub data PeriodDetails { summary: PeriodSummary, note: Text, participants: List<Participant> }
+
+// Gives the newest first.
+export query periods(staff: Staff, db: State, now: Now) -> List<PeriodSummary> {
+  db.periods.all().reversed().keys().map(number => summary_of(db, staff, number, now))
+}
+
+// Email addresses are kept with the accounts, which a query that takes `db` can't read.
+export query period(staff: Staff, now: Now, number: Int) -> PeriodDetails {
+  db = database.state()
+  PeriodDetails {
+    summary: summary_of(db, staff, number, now),
+    note: db.periods.get(number)?.note else "",
+    participants: enrollments(db, staff, number).map((id, enrollment) => Participant {
+      id,
+      name: account.name_of(db, id),
+      email: database.members().get(id)?.name else "",
+      enrollment,
+    }),
+  }
+}
+
+fn summary_of(db: State, staff: Staff, number: PeriodNumber, now: Moment) -> PeriodSummary {
+  saved = db.periods.get(number) else fail calls.not_found("There's no such period.")
+  everyone = enrollments(db, staff, number).values()
+  PeriodSummary {
+    number,
+    name: saved.name,
+    terms: saved.terms,
+    deadline: saved.deadline,
+    is_open: db.is_open(number, now),
+    tally: Tally(everyone),
+    contributing: everyone.count(it => it.outcome() is :contributing(_)),
+  }
+}
+
+// Everyone who was in the plan when the period opened, or has answered, by id.
+pub fn enrollments(db: State, staff: Staff, number: PeriodNumber) -> Map<Text, Enrollment> {
+  var found = Map<Text, Enrollment>()
+  for (_, id) in db.entries.all().under(number).keys() {
+    enrollment = access.entry_of(db, staff, number, id)?.enrollment else continue
+    if enrollment.before is not :out or enrollment.answer is not none { found[id] = enrollment }
+  }
+
+  found
+}
