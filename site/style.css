@@ -19,8 +19,10 @@
 
 .account { color: inherit; text-decoration: none; --gap: 0.5rem }
 .eyebrow { font: 600 0.8rem var(--font-sans); letter-spacing: 0.07em; text-transform: uppercase }
-.enrollment { display: grid; gap: 1.5rem; align-items: start }
-@media (min-width: 56rem) { .enrollment { grid-template-columns: 3fr 2fr } }
+.main-and-side { display: grid; grid-template-columns: minmax(0, 1fr); gap: 1.5rem; align-items: start }
+@media (min-width: 56rem) { .main-and-side { grid-template-columns: minmax(0, 3fr) minmax(0, 2fr) } }
 .note { display: grid; gap: 0.25rem; padding-inline-start: 1rem; border-inline-start: 3px solid var(--border) }
 .note h2 { color: var(--muted-foreground) }
 .note p { white-space: pre-line; overflow-wrap: anywhere }
+.deadline-fields { display: grid; grid-template-columns: 3fr 2fr; gap: 0.25rem 0.75rem }
+.deadline-fields small { grid-column: 1 / -1 }

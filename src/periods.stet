@@ -2,10 +2,11 @@
 import calls
 import server/backend { Staff, Tx }
 import server/private_rows { Private }
-import ../share/enrollment { Enrollment, Terms }
+import ../share/enrollment { Enrollment, Percent, Standing, Terms }
 import ./access
+import ./overview
 import ./people
-import ./state { Entry, Period, PeriodNumber, State }
+import ./state { database, Entry, Period, PeriodNumber, State }
 
 pub type PeriodName = state.PeriodName
 pub type Note = state.Note
@@ -15,6 +16,21 @@ pub data NewPeriod { name: PeriodName, note: Note, terms: Terms, deadline: Momen
 // A deadline can never be brought forward, so a slip in the year would hold the plan up for as
 // long.
 const max_days_ahead = 90
+
+// What the next period would start from: a standing for each person who is in the plan.
+pub data Outlook { standings: List<Standing>, last_limit: Percent? }
+
+export query outlook(staff: Staff) -> Outlook {
+  (db, leavers) = (database.state(), people.leavers(database.members()))
+  last = db.latest_number()
+  results = overview.enrollments(db, staff, last)
+    .filter((id, _) => not leavers.has(id))
+    .map((_, it) => it.outcome())
+  Outlook {
+    standings: results.filter(it => it is not :out),
+    last_limit: db.periods.get(last)?.terms.limit,
+  }
+}
 
 export mutation open(staff: Staff, edit db: State, edit tx: Tx, new: NewPeriod) -> Int {
   last = db.latest_number()

@@ -1,7 +1,11 @@
+import tasks
+import test_tabs { css, open_blank_tab }
+import time
 import server/scenarios { TestClient, anonymous, day, wait }
-import ./account { signed_in }
+import ./account { sign_in_by_form, signed_in }
+import ./overview { company, figures }
 import ./main { play, scene_time }
-import ./people { invited }
+import ./people { id_of, invited }
 
 with scenarios
 
@@ -53,5 +57,72 @@ test "only an administrator opens a period" {
     opening = Server.periods.open(new_period("Spring", 10))
     expect invited("ann").0.send(opening) fails refusal and refusal.kind is :forbidden
     expect anonymous().send(opening) fails e and e.kind is :signed_out
+  })
+}
+
+test "of several periods that are opened at once, one opens" {
+  play(() => {
+    simulate(only: [], () => {
+      admins = [signed_in("admin"), invited("Ann", :administrator).0]
+      replies = tasks.map_index(
+        4,
+        i => admins[i % 2].post_call(Server.periods.open(new_period("Spring", i + 1))),
+      )
+      expect replies.count(it => it.status() == 200) == 1
+      expect admins[0].send(Server.overview.periods()).size == 1
+    })
+  })
+}
+
+// ## Through the page
+
+test "the forecast follows the terms as they're typed, and comes true" with test_tabs {
+  play(() => {
+    admin = company()
+    admin.send(Server.people.set_has_left(id_of(admin, "Ed"), true))
+    tab = admin.open_tab("/periods")
+    tab.click("Open a period")
+    expect tab.value("Limit, as a percentage of pay") == "15"
+    expect figures(tab) == ["Would stop 0", "Would drop 0", "Would carry on 4"]
+    tab.click("Require a fresh answer from everyone")
+    expect figures(tab) == ["Would stop 4", "Would drop 0", "Would carry on 0"]
+    tab.click("Require a fresh answer from everyone")
+    tab.type("Limit, as a percentage of pay", "7")
+    expect figures(tab) == ["Would stop 0", "Would drop 3", "Would carry on 1"]
+    expect tab.is_visible("You'd have 3 people to chase, of the 4 in the plan.")
+
+    tab.type("Name", "Fall")
+    tab.type("Deadline", "2027-03-15")
+    tab.type("Note to employees (optional)", "Deductions begin in April.")
+    tab.click("Open the period")
+    tab.click("Open it")
+    expect tab.address() == "/periods/3"
+    expect figures(tab) == ["Would stop 0", "Would drop 3", "Would carry on 1", "Replied 0"]
+    expect signed_in("Gus").open_tab("/").is_visible("Deductions begin in April.")
+  })
+}
+
+test "a deadline is read in the administrator's time zone, and a past one is explained"
+    with test_tabs {
+  play(() => {
+    tab = open_blank_tab()
+    tab.set_time_zone("America/New_York")
+    tab.visit("/new-period")
+    sign_in_by_form(tab, "admin", "a-password")
+    tab.type("Name", "Spring")
+    tab.type("Limit, as a percentage of pay", "10")
+    tab.click("Require a fresh answer from everyone")
+    tab.type("Deadline", "2027-02-15")
+    tab.click("Open the period")
+    tab.click("Open it")
+    expect tab.is_visible("That deadline has already passed.") and tab.value("Name") == "Spring"
+
+    // The clocks there go forward on March 14.
+    tab.type("Deadline", "2027-03-15")
+    tab.click("Open the period")
+    tab.click("Open it")
+    opened = copy signed_in("admin").send(Server.overview.periods())[0]
+    expect opened.deadline == time.parse("2027-03-15T21:00:00Z")
+    expect opened.terms == Terms { limit: 10, needs_fresh_answers: true }
   })
 }

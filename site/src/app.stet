@@ -5,6 +5,7 @@ import site
 import ./layout { Plain }
 import ./account_screen
 import ./enrollment_screen
+import ./new_period_screen
 import ./people_screen
 import ./period_screen
 import ./periods_screen

@@ -37,7 +37,7 @@ view OpenEnrollment(period: OpenPeriod) {
       <p><Countdown deadline={period.deadline}/></p>
     </hgroup>
   </header>
-  <div class="enrollment">
+  <div class="main-and-side">
     <div class="stack">
       if period.answered_at is some(answered_at) {
         <AnswerCard question={period.question} answered_at={answered_at}/>

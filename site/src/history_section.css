@@ -1,6 +1,3 @@
-.history { display: grid; grid-template-columns: minmax(0, 1fr); gap: 1.5rem; align-items: start }
-@media (min-width: 56rem) { .history { grid-template-columns: minmax(0, 3fr) minmax(0, 2fr) } }
-
 figure { display: grid; gap: 0.75rem; margin: 0 }
 .chart { display: flex; gap: 0.5rem }
 .slot { flex: 1; min-width: 0; max-width: 5.5rem; text-align: center; font-size: 0.9em }

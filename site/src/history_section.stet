@@ -10,7 +10,7 @@ const charted_periods = 8
 pub view History(past: List<PastPeriod>) {
   <section>
     <h2>"Your past periods"</h2>
-    <div class="history">
+    <div class="main-and-side">
       <HistoryTable past={past}/>
       <HistoryChart past={past[max(0, past.size - charted_periods)..]}/>
     </div>

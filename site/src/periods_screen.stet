@@ -21,7 +21,10 @@ view PeriodsScreen() at "/periods" in Shell {
   if @periods.first_where(period => period.is_open) is some(open) {
     <OpenPeriodCard period={open}/>
   } else {
-    <p class="empty">"No period is open."</p>
+    <div class="empty">
+      <p>"No period is open, so nobody can join or change their percentage."</p>
+      <a class="button primary" href="/new-period">"Open a period"</a>
+    </div>
   }
   if not @closed.is_empty() {
     <section>
