@@ -63,7 +63,9 @@ fn set_up_users(name: Str) -> Customer {
   Customer {
     people: [employee],
     staff: [copy admin],  // They may see every employee's data.
-    staff_only: ["/_calls/people/*", "/_calls/periods/*", "/_calls/overview/*"],
+    staff_only: [
+      "/_calls/people/*", "/_calls/periods/*", "/_calls/overview/*", "/_calls/amending/*",
+    ],
     refused: [(signed_out, "/_calls/account/me")],
     leavers: [(leaver, admin.new_call(Server.people.set_has_left(leaver_id, true)))],
   }

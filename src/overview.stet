@@ -15,6 +15,7 @@ pub data PeriodSummary {
   is_open: Bool,
   tally: Tally,
   contributing: Int,
+  has_answers: Bool,
 }
 
 pub data Participant { key id: Text, name: Text, email: Text, enrollment: Enrollment }
@@ -52,6 +53,7 @@ fn summary_of(db: State, staff: Staff, number: PeriodNumber, now: Moment) -> Per
     is_open: db.is_open(number, now),
     tally: Tally(everyone),
     contributing: everyone.count(it => it.outcome() is :contributing(_)),
+    has_answers: everyone.any(it => it.answer is not none),
   }
 }
 

@@ -86,7 +86,7 @@ fn carried_entry(
   Private(id, Entry { enrollment: Enrollment { terms, before, has_left_company: leavers.has(id) } })
 }
 
-fn check_deadline(deadline: Moment, now: Moment) {
+pub fn check_deadline(deadline: Moment, now: Moment) {
   if deadline <= now { fail calls.invalid("That deadline has already passed.") }
   if deadline > now + 24h * max_days_ahead {
     fail calls.invalid("Choose a deadline within the next {max_days_ahead} days.")

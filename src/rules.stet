@@ -89,6 +89,18 @@ pub fn leavers_by_administrator(before: State, after: State, tx: Tx) -> Bool {
 
 fn has_left(stored: Private<Entry>?) -> Bool { inside(stored)?.enrollment.has_left_company == true }
 
+pub fn keeps_answers(before: State, after: State) -> Bool {
+  after.entries.all_changes(before.entries, (_, old_row, new_row) => {
+    new_row is not none or inside(old_row)?.enrollment.answer is none
+  })
+}
+
+pub fn cancels_whole_periods(before: State, after: State) -> Bool {
+  after.periods.all_changes(before.periods, (number, _, new_period) => {
+    new_period is not none or after.entries.count_under(number) == 0
+  })
+}
+
 pub fn carries_everyone(before: State, after: State) -> Bool {
   keeps_entries = after.entries.all_changes(before.entries, ((number, _), _, new_row) => {
     new_row is not none or not after.periods.has(number)

@@ -114,3 +114,15 @@ test "only an administrator can say who has left the company" {
   expect broken_by(each("ann", "bo"), db => db.entries.put((2, "ann"), row))
     == "only an administrator can say who has left the company"
 }
+
+test "a period is canceled with all of its entries, and only if none has an answer" {
+  expect broken_by("admin", db => db.periods.remove(2)) == "a canceled period leaves no entries"
+
+  var before = sample_state()
+  before.entries.put((2, "admin"), entry("admin", :out, :contribute(5)))
+  var after = copy before
+  after.entries.remove((2, "ann"))
+  expect keeps_answers(before, after)
+  after.entries.remove((2, "admin"))
+  expect not keeps_answers(before, after)
+}

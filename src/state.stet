@@ -115,6 +115,13 @@ pub State is saved_state.Stored {
     )
     proved require leavers_by_administrator
 
+    answers_stay = tx.keeps_rule(
+      "an entry that has an answer is never removed",
+      rules.keeps_answers(before, after),
+    )
+    proved require answers_stay
+
+    tx.guard_rule("a canceled period leaves no entries", rules.cancels_whole_periods(before, after))
     tx.guard_rule("everyone in the plan is carried forward", rules.carries_everyone(before, after))
   }
 }

@@ -2,6 +2,7 @@
 import widgets/tabs
 import ../../share/wording
 import ../../src/overview { PeriodDetails }
+import ./amend_buttons { AmendButtons }
 import ./deadline { Countdown, deadline_text }
 import ./layout { Shell }
 import ./participant_tables { ChaseList, EveryoneTable }
@@ -23,6 +24,7 @@ view PeriodScreen(number: Int) at "/periods/{number}" in Shell {
         }
       </p>
     </hgroup>
+    if @period.is_open { <AmendButtons period={@period}/> }
   </header>
   <div class="card stack">
     <p class="terms">{wording.terms_text(@period.terms)}</p>

@@ -1,0 +1,95 @@
+import tasks
+import test_tabs { css }
+import server/scenarios { TestClient, day, wait }
+import ./answers { ann_at_ten_percent, next_period, question_for, reply }
+import ./main { play, scene_time }
+import ./people { id_of }
+import ./periods { open_period }
+import ./overview
+
+with scenarios
+
+pub fn latest_period(admin: TestClient) -> Seen<ShownPeriod> {
+  it = copy admin.send(Server.overview.periods())[0]
+  Seen.of(ShownPeriod { number: it.number, name: it.name, terms: it.terms, deadline: it.deadline })
+}
+
+test "a deadline moves later but not earlier, and answers are taken until then" with test_tabs {
+  play(() => {
+    (admin, ann) = ann_at_ten_percent()
+    tab = admin.open_tab("/periods/1")
+    tab.click("Extend deadline")
+    tab.type("Deadline", "2027-03-01")
+    tab.type("Time", "09:30")
+    tab.click("Extend")
+    expect tab.has_text(css("dialog"), "A deadline can only move later")
+    tab.type("Time", "12:00")
+    tab.click("Extend")
+    expect tab.has_text(css(".deadline"), "March 1, 2027 at 12:00")
+    tab.close()
+
+    wait(2h)
+    reply(ann, :contribute(3))
+    too_far = Server.amending.extend(latest_period(admin), scene_time() + day * 91)
+    expect admin.send(too_far) fails e and e.message.contains("within the next 90 days")
+  })
+}
+
+test "a closed period can't be extended or canceled, and an employee can do neither" {
+  play(() => {
+    (admin, ann) = ann_at_ten_percent()
+    next_period(admin, "Summer", 6)
+    seen = latest_period(admin)
+    call = each(Server.amending.extend(seen, scene_time() + day), Server.amending.cancel(seen))
+    expect ann.send(call) fails refusal and refusal.kind is :forbidden
+    wait(1h)
+    expect admin.send(call) fails e and e.message == "Summer has closed, and its results are final."
+  })
+}
+
+test "canceling a period with the wrong limit cuts nobody's percentage" with test_tabs {
+  play(() => {
+    (admin, ann) = ann_at_ten_percent()
+    next_period(admin, "Summer", 1)
+    (question, mistake) = (Seen.of(question_for(ann)), latest_period(admin))
+    tab = admin.open_tab("/periods/2")
+    tab.click("Cancel period")
+    tab.click("Cancel it")
+    expect tab.address() == "/periods" and tab.is_visible("Open a period")
+    expect ann.send(Server.answers.give(question, :leave)) fails gone
+      and gone.message == "That period has been canceled."
+
+    // Screens that still show the canceled period don't reach the one that takes its number.
+    open_period(admin, "Summer", 15)
+    expect ann.send(Server.answers.give(question, :leave)) fails old_form
+      and old_form.code == "changed_elsewhere"
+    expect admin.send(Server.amending.cancel(mistake)) fails e and e.code == "changed_elsewhere"
+    expect question_for(ann).enrollment.outcome() == :contributing(10)
+  })
+}
+
+test "a period that has an answer can't be canceled, even if its giver has left" with test_tabs {
+  play(() => {
+    (admin, _) = ann_at_ten_percent()
+    admin.send(Server.people.set_has_left(id_of(admin, "Ann"), each(false, true)))
+    expect not admin.open_tab("/periods/1").is_visible("Cancel period")
+    expect admin.send(Server.amending.cancel(latest_period(admin))) fails e
+      and e.message == "Someone has answered, so this period can't be canceled."
+  })
+}
+
+test "of an answer and a cancellation that are sent at once, exactly one is taken" {
+  play(() => {
+    simulate(only: [], () => {
+      (admin, ann) = ann_at_ten_percent()
+      next_period(admin, "Summer", 6)
+      requests = [
+        admin.new_call(Server.amending.cancel(latest_period(admin))),
+        ann.new_call(Server.answers.give(Seen.of(question_for(ann)), :leave)),
+      ]
+      were_taken = tasks.map_index(2, i => requests[i].send().status() == 200)
+      expect were_taken[0] != were_taken[1]
+      expect (ann.send(Server.answers.current()) is none) == were_taken[0]
+    })
+  })
+}
