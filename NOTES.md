@@ -40,3 +40,4 @@ The brief leaves these open. Each says what the app does until the owner decides
 - An answer can be changed or taken back until the deadline. Taking it back is the same as never having replied.
 - A deadline is at most 90 days away when it's set.
 - Marking someone as having left the company signs them out and stops their contribution, from the open period or else the next. Undoing that before the deadline restores their percentage and their answer.
+- Only those who are being chased get any mail about a period, and at most one reminder in 24 hours. One that's still waiting to be sent is dropped if they reply.

@@ -1,5 +1,6 @@
-// Who may see what. Entries are private, so queries and mutations can only look inside them through
-// these functions, as a claim in main.stet makes sure.
+// Who may see what. Entries are private, so a query can only look inside one through these
+// functions. A claim in main.stet makes sure of that, and lets in only the rules and the reminders
+// besides.
 import server/backend { Staff, User }
 import server/private_rows
 import ./state { Entry, PeriodNumber, State }

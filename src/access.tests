@@ -7,15 +7,17 @@ import ./answers { next_period, question_for, reply }
 import ./periods { open_period }
 import ./main { play }
 import ./people { invited }
+import ./reminders
 
 // This fails if a user can see or change what's another's, or use what's only for administrators.
 // It finds each export by itself.
 test "each route keeps users apart" with scenarios {
   set_time_limit(5m)
-  access_test.run(play_with_open_period, set_up_users, [
+  access_test.run(play, set_up_users, [
     :shared("/_calls/reset/*"),
-    // This can't work twice in a row, which the test needs. periods.tests has who may call it.
-    :untested("POST /_calls/periods/open"),
+    // Everyone sees the same periods. A test below shows that these give away nothing else.
+    :shared_reply("/_calls/answers/current"),
+    :shared_reply("/_calls/history/mine"),
   ])
 }
 
@@ -47,24 +49,24 @@ test "a colleague can't tell whether Ann has answered, or what she chose" with s
   })
 }
 
-fn play_with_open_period(scene: fn()) {
-  play(() => {
-    open_period(signed_in("admin"), "Spring", 100, lasts: 720h)
-    scene()
-  })
-}
-
 // This is called for each of two users, on one server.
 fn set_up_users(name: Str) -> Customer {
-  ((employee, _), (signed_out, _)) = (invited(name), invited("old-{name}"))
+  ((employee, id), (signed_out, _)) = (invited(name), invited("old-{name}"))
   expect signed_out.post("/_calls/sign_out", "").status() == 204
   (admin, (leaver, leaver_id)) = (signed_in("admin"), invited("left-{name}"))
-  reply(employee, :contribute(7))
+
+  // Each user gets a past, and is being chased in the period that's left open.
+  next_period(admin, "Spring", 100)
+  reply(employee, :contribute(if name == access_test.names[0] { 90 } else { 80 }))
+  next_period(admin, "Summer", 75)
+  _ = admin.send(Server.reminders.send(question_for(employee).number, [id]))
+
   Customer {
     people: [employee],
     staff: [copy admin],  // They may see every employee's data.
     staff_only: [
       "/_calls/people/*", "/_calls/periods/*", "/_calls/overview/*", "/_calls/amending/*",
+      "/_calls/reminders/*",
     ],
     refused: [(signed_out, "/_calls/account/me")],
     leavers: [(leaver, admin.new_call(Server.people.set_has_left(leaver_id, true)))],

@@ -164,9 +164,9 @@ test "the page says what silence means, and that's what then happens" with test_
     expect tab.has_text(css(".verdict"), "We won't chase you.") == (result == "10%")
     expect tab.is_disabled("Pause for one period") == was_paused
 
+    tab.close()
     next_period(admin, "Winter", 100)
-    tab.reload()
-    expect tab.texts(css(".bar strong")) == [result, result]
+    expect ann.open_tab("/").texts(css(".bar strong")) == [result, result]
   })
 }
 

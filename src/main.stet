@@ -14,11 +14,19 @@ import server/private_rows
 import server/saved_state
 import ./access
 import ./people
+import ./reminder_mail
+import ./reminders
 import ./routes
 import ./state { database }
 
 // Nothing else can look inside an entry, which has someone's choices.
-claim never uses private_rows.read_as except [access.own_entry, access.entry_of, state.State.rules]
+claim never uses private_rows.read_as except [
+  access.own_entry,
+  access.entry_of,
+  state.State.rules,
+  reminders.queue,
+  reminder_mail.send_queued,
+]
 
 fn main() {
   system.private_file_modes()  // so that this machine's other users can't read what it saves

@@ -2,10 +2,11 @@
 import calls
 import server/backend { Now, Staff }
 import ../share/enrollment { Enrollment, Terms }
+import ../share/reminder { Reminder }
 import ../share/tally { Tally }
 import ./access
 import ./account
-import ./state { database, PeriodNumber, State }
+import ./state { database, Entry, PeriodNumber, State }
 
 pub data PeriodSummary {
   key number: Int,
@@ -18,7 +19,14 @@ pub data PeriodSummary {
   has_answers: Bool,
 }
 
-pub data Participant { key id: Text, name: Text, email: Text, enrollment: Enrollment }
+pub data Participant {
+  key id: Text,
+  name: Text,
+  email: Text,
+  enrollment: Enrollment,
+  reminder: Reminder?,
+  may_remind: Bool,
+}
 
 pub data PeriodDetails { summary: PeriodSummary, note: Text, participants: List<Participant> }
 
@@ -33,18 +41,21 @@ export query period(staff: Staff, now: Now, number: Int) -> PeriodDetails {
   PeriodDetails {
     summary: summary_of(db, staff, number, now),
     note: db.periods.get(number)?.note else "",
-    participants: enrollments(db, staff, number).map((id, enrollment) => Participant {
+    participants: entries(db, staff, number).map((id, entry) => Participant {
       id,
       name: account.name_of(db, id),
       email: database.members().get(id)?.name else "",
-      enrollment,
+      enrollment: entry.enrollment,
+      reminder: entry.reminder,
+      may_remind: entry.enrollment.needs_chasing()
+        and not reminder.is_too_soon(entry.reminder, now),
     }),
   }
 }
 
 fn summary_of(db: State, staff: Staff, number: PeriodNumber, now: Moment) -> PeriodSummary {
   saved = db.periods.get(number) else fail calls.not_found("There's no such period.")
-  everyone = enrollments(db, staff, number).values()
+  everyone = entries(db, staff, number).map((_, entry) => entry.enrollment)
   PeriodSummary {
     number,
     name: saved.name,
@@ -58,11 +69,13 @@ fn summary_of(db: State, staff: Staff, number: PeriodNumber, now: Moment) -> Per
 }
 
 // Everyone who was in the plan when the period opened, or has answered, by id.
-pub fn enrollments(db: State, staff: Staff, number: PeriodNumber) -> Map<Text, Enrollment> {
-  var found = Map<Text, Enrollment>()
+pub fn entries(db: State, staff: Staff, number: PeriodNumber) -> Map<Text, Entry> {
+  var found = Map<Text, Entry>()
   for (_, id) in db.entries.all().under(number).keys() {
-    enrollment = access.entry_of(db, staff, number, id)?.enrollment else continue
-    if enrollment.before is not :out or enrollment.answer is not none { found[id] = enrollment }
+    entry = access.entry_of(db, staff, number, id) else continue
+    if entry.enrollment.before is not :out or entry.enrollment.answer is not none {
+      found[id] = entry
+    }
   }
 
   found

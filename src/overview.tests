@@ -45,8 +45,8 @@ test "a lower limit lists only those who are over it, until they reply or leave 
     admin.send(Server.people.set_has_left(id_of(admin, "Ed"), true))
     wait(3s)
     expect table_rows(tab) == [
-      "Ann | ann@example.com | 10% | Drops to 6%",
-      "Cy | cy@example.com | Paused at 8% | Drops to 6%",
+      "Ann | ann@example.com | 10% | Drops to 6% | Not yet | Remind",
+      "Cy | cy@example.com | Paused at 8% | Drops to 6% | Not yet | Remind",
     ]
     expect figures(tab) == ["Would stop 0", "Would drop 2", "Would carry on 1", "Replied 1"]
     shares = [".dropping", ".steady", ".answered"].map(
@@ -67,8 +67,10 @@ test "fresh answers list everyone in the plan, and the results follow at the dea
     admin.send(Server.people.set_has_left(id_of(admin, "Ed"), true))
     tab = admin.open_tab("/periods/3")
     expect tab.is_visible("The limit is 15% of pay. Everyone has to answer afresh, or they stop.")
-    expect table_rows(tab)
-      == ["Cy | cy@example.com | Paused at 8% | Stops", "Di | di@example.com | 12% | Stops"]
+    expect table_rows(tab) == [
+      "Cy | cy@example.com | Paused at 8% | Stops | Not yet | Remind",
+      "Di | di@example.com | 12% | Stops | Not yet | Remind",
+    ]
 
     results: List<Text> = [
       "Ann | ann@example.com | 10% | 10% | Chose a percentage",

@@ -1,5 +1,6 @@
 // Opening periods.
 import calls
+import tzdata
 import server/backend { Staff, Tx }
 import server/private_rows { Private }
 import ../share/enrollment { Enrollment, Percent, Standing, Terms }
@@ -11,7 +12,7 @@ import ./state { database, Entry, Period, PeriodNumber, State }
 pub type PeriodName = state.PeriodName
 pub type Note = state.Note
 
-pub data NewPeriod { name: PeriodName, note: Note, terms: Terms, deadline: Moment }
+pub data NewPeriod { name: PeriodName, note: Note, terms: Terms, deadline: Moment, time_zone: Text }
 
 // A deadline can never be brought forward, so a slip in the year would hold the plan up for as
 // long.
@@ -23,9 +24,9 @@ pub data Outlook { standings: List<Standing>, last_limit: Percent? }
 export query outlook(staff: Staff) -> Outlook {
   (db, leavers) = (database.state(), people.leavers(database.members()))
   last = db.latest_number()
-  results = overview.enrollments(db, staff, last)
+  results = overview.entries(db, staff, last)
     .filter((id, _) => not leavers.has(id))
-    .map((_, it) => it.outcome())
+    .map((_, it) => it.enrollment.outcome())
   Outlook {
     standings: results.filter(it => it is not :out),
     last_limit: db.periods.get(last)?.terms.limit,
@@ -39,8 +40,9 @@ export mutation open(staff: Staff, edit db: State, edit tx: Tx, new: NewPeriod) 
   }
 
   check_deadline(new.deadline, tx.now)
-  NewPeriod { name, note, terms, deadline } = new
-  db.periods.insert(last + 1, Period { name, note, terms, deadline })
+  NewPeriod { name, note, terms, deadline, .. } = new
+  time_zone = if tzdata.load(new.time_zone) is none { "UTC" } else { new.time_zone }
+  db.periods.insert(last + 1, Period { name, note, terms, deadline, time_zone })
   carry_forward(edit db, staff, last, terms, people.leavers(tx.members))
   last + 1
 }

@@ -16,7 +16,7 @@ pub fn new_period(
   lasts: Duration = 1h,
 ) -> NewPeriod {
   terms = Terms { limit, needs_fresh_answers: is_fresh }
-  NewPeriod { name, note: "", terms, deadline: scene_time() + lasts }
+  NewPeriod { name, note: "", terms, deadline: scene_time() + lasts, time_zone: "UTC" }
 }
 
 // Opens a period that lasts an hour, unless `lasts` says otherwise.

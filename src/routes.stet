@@ -9,6 +9,8 @@ import ./history
 import ./overview
 import ./people
 import ./periods
+import ./reminder_mail
+import ./reminders
 import ./reset
 import ./state { database }
 
@@ -28,9 +30,11 @@ pub fn add(edit router: backend.Router) {
   overview.add_routes(edit router)
   people.add_routes(edit router)
   periods.add_routes(edit router)
+  reminders.add_routes(edit router)
   reset.add_routes(edit router)
   backend.add_sign_out(edit router, database)
   router.background(() => account_mail.send_links(database))
+  router.background(() => reminder_mail.send_queued())
 }
 
 // Says who sent each request.

@@ -89,6 +89,17 @@ pub fn leavers_by_administrator(before: State, after: State, tx: Tx) -> Bool {
 
 fn has_left(stored: Private<Entry>?) -> Bool { inside(stored)?.enrollment.has_left_company == true }
 
+pub fn reminds_only_affected(before: State, after: State, tx: Tx) -> Bool {
+  after.entries.all_changes(before.entries, (_, old_row, new_row) => {
+    entry = inside(new_row) else return true
+    (last, next) = (inside(old_row)?.reminder?.queued_at, entry.reminder?.queued_at)
+    if next is none or next == last { return true }
+    entry.enrollment.needs_chasing()
+      and next == tx.now
+      and (last.map(at => tx.now >= at + 24h) else true)
+  })
+}
+
 pub fn keeps_answers(before: State, after: State) -> Bool {
   after.entries.all_changes(before.entries, (_, old_row, new_row) => {
     new_row is not none or inside(old_row)?.enrollment.answer is none

@@ -1,6 +1,7 @@
 // These tests break each rule on purpose. The mutations never do, so nothing else would notice if a
 // rule were weakened or removed.
 import server/saved_state
+import ../share/reminder { Reminder }
 import ./state { Period }
 import ../share/enrollment { Answer, Enrollment, Terms }
 
@@ -125,4 +126,23 @@ test "a period is canceled with all of its entries, and only if none has an answ
   expect keeps_answers(before, after)
   after.entries.remove((2, "admin"))
   expect not keeps_answers(before, after)
+}
+
+test "only those whom silence would affect are reminded, once a day at most" {
+  reminder = Reminder { queued_at: noon }
+  unaffected = Entry { enrollment: Enrollment { terms, before: :contributing(8) }, reminder }
+  expect broken_by("admin", db => db.entries.put((2, "ann"), Private("ann", unaffected)))
+    == "only those whom silence would affect are reminded, once a day at most"
+
+  (gap, is_allowed) = each((24h, true), (24h - 1ms, false))
+  dropping = Enrollment { terms, before: :contributing(11) }
+  var before = State {}
+  before.entries.put((2, "bo"), Private("bo", Entry {
+    enrollment: dropping,
+    reminder: Reminder { queued_at: noon - gap },
+  }))
+
+  var after = copy before
+  after.entries.put((2, "bo"), Private("bo", Entry { enrollment: dropping, reminder }))
+  expect reminds_only_affected(before, after, saved_state.fake_tx("admin", noon)) == is_allowed
 }

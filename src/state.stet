@@ -5,6 +5,7 @@ import server/private_rows { Private }
 import server/saved_state
 import server/store
 import ../share/enrollment { Enrollment, Terms }
+import ../share/reminder { Reminder }
 import ./roles { Role }
 import ./rules
 
@@ -20,11 +21,17 @@ pub type Note = Text where it.char_count() <= 1_000, "Keep the note to 1,000 cha
 // Periods are numbered from 1, in the order that they opened.
 pub type PeriodNumber = Int
 
-pub data Period { name: PeriodName, note: Note, terms: Terms, deadline: Moment }
+pub data Period {
+  name: PeriodName,
+  note: Note,
+  terms: Terms,
+  deadline: Moment,
+  time_zone: Text = "UTC",  // Mail gives the deadline in this, since it can't know the reader's.
+}
 
 // One person's record for one period. Everyone who is in the plan gets one when a period opens, and
 // anyone else when they answer.
-pub data Entry { enrollment: Enrollment, answered_at: Moment? = none }
+pub data Entry { enrollment: Enrollment, answered_at: Moment? = none, reminder: Reminder? = none }
 
 pub type State {
   pub names: store.Table<Text, UserName> = store.Table(),  // by user id
@@ -120,6 +127,12 @@ pub State is saved_state.Stored {
       rules.keeps_answers(before, after),
     )
     proved require answers_stay
+
+    chases_only_affected = tx.keeps_rule(
+      "only those whom silence would affect are reminded, once a day at most",
+      rules.reminds_only_affected(before, after, tx),
+    )
+    proved require chases_only_affected
 
     tx.guard_rule("a canceled period leaves no entries", rules.cancels_whole_periods(before, after))
     tx.guard_rule("everyone in the plan is carried forward", rules.carries_everyone(before, after))

@@ -26,6 +26,7 @@ view NewPeriodScreen() at "/new-period" in Shell {
       note,
       terms: chosen,
       deadline: local_moment(day, time_of_day),
+      time_zone: locale.zone_name() else "UTC",
     }
 
     detail = "{wording.terms_text(chosen)} That can't be changed later. It closes on {deadline_text(new.deadline)}."

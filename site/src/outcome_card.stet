@@ -21,7 +21,8 @@ pub view SilenceCard(enrollment: Enrollment) {
     <Comparison enrollment={enrollment}/>
     <p class="verdict">
       if enrollment.needs_chasing() {
-        <Icon name={icons.bell_ring}/> "This affects you, so we'll remind you until you reply."
+        <Icon name={icons.bell_ring}/>
+        "This affects you, so you're on our reminder list until you reply."
       } else {
         <Icon name={icons.bell_off}/>
         "If that suits you, there's nothing to do. We won't chase you."

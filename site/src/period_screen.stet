@@ -3,9 +3,10 @@ import widgets/tabs
 import ../../share/wording
 import ../../src/overview { PeriodDetails }
 import ./amend_buttons { AmendButtons }
+import ./chase_list { ChaseList }
 import ./deadline { Countdown, deadline_text }
+import ./everyone_table { EveryoneTable }
 import ./layout { Shell }
-import ./participant_tables { ChaseList, EveryoneTable }
 import ./tally_chart { TallyChart }
 
 view PeriodScreen(number: Int) at "/periods/{number}" in Shell {
@@ -59,7 +60,7 @@ view OpenLists(details: PeriodDetails) {
   </tabs.Tabs>
   <tabs.Panel id="lists">
     match @listing {
-      :to_chase => <ChaseList affected={@affected}/>
+      :to_chase => <ChaseList number={details.summary.number} affected={@affected}/>
       :everyone => <EveryoneTable participants={details.participants} result_label="As it stands"/>
     }
   </tabs.Panel>

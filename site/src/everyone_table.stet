@@ -1,4 +1,4 @@
-// The two lists of a period's people.
+// Everyone who takes part in a period, and how it ends for them.
 import fields
 import extra/data_table { DataTable }
 import ../../share/wording
@@ -26,34 +26,6 @@ fn Row.new(person: Participant) -> Row {
     result: person.enrollment.outcome().deducted_percent(),
     cause: wording.cause_label(person.enrollment),
     person,
-  }
-}
-
-pub view ChaseList(affected: List<Participant>) {
-  live columns = [
-    data_table.column("name", "Name"),
-    data_table.column("email", "Email"),
-    data_table.column("before", "Last period", searchable: false),
-    data_table.column("result", "If they don't reply", searchable: false),
-  ]
-  live rows = affected.map(person => Row(person))
-  live table = data_table.table(@rows, row => row.id, @columns, default_sort: "name")
-
-  if affected.is_empty() {
-    <p class="empty">
-      "There's nobody to chase. Silence won't drop or stop anyone's contribution."
-    </p>
-  } else {
-    <DataTable table={@table} label="People to chase">
-      view cell(row, field) {
-        match field {
-          "before" => "{wording.standing_label(row.person.enrollment.before)}"
-          "result" if row.result == 0 => <span class="badge danger">"Stops"</span>
-          "result" => <span class="badge warning">"Drops to {row.result}%"</span>
-          else => "{@table.cell_text(row, field)}"
-        }
-      }
-    </DataTable>
   }
 }
 

@@ -1,0 +1,104 @@
+// Writing to those who are being chased. Each mail tells one person what silence means for them.
+import error
+import json { Json }
+import smtp
+import tzdata
+import zone { Zone }
+import server/jobs
+import server/mail
+import server/private_rows { Private }
+import server/saved_state { Tx }
+import ../share/enrollment { Enrollment }
+import ../share/reminder { Reminder }
+import ../share/wording
+import ./account
+import ./mail_settings { Mailer }
+import ./state { database, Entry, Period, PeriodNumber, State }
+
+// A job holds only the entry's key, so each try goes by what's true at that time.
+data Recipient { number: Int, id: Text }
+
+Recipient is Json { is_saved = true }
+
+data Outbox {}
+
+Outbox is jobs.Queue {
+  name = "reminders"
+  Value = Recipient
+}
+
+pub fn add(edit tx: Tx, number: PeriodNumber, id: Str) {
+  Outbox {}.add(edit tx, "plan", Recipient { number, id })
+}
+
+// Runs until the server stops. account_mail.stet logs what's wrong with the settings.
+pub fn send_queued() {
+  (mailer, site_url) = (mail_settings.mailer(), mail_settings.site_url()) catch _ { return }
+  Outbox {}.run(database, :one_peer, job => send(mailer, site_url, job.value), mark_as_sent)
+}
+
+// Returns false if the mail is no longer wanted. If this fails, it's called again later.
+fn send(mailer: Mailer, site_url: Href, recipient: Recipient) -> Bool {
+  db = database.state()
+  entry = awaiting_mail(db, recipient, Clock.now()) else return false
+  if not entry.enrollment.needs_chasing() { return false }
+  period = db.periods.get(recipient.number) else panic("it's open")
+  member = database.members().get(recipient.id) else return false
+  address =
+    smtp.Address.parse_international(member.name) else fail jobs.give_up(error.other("bad address"))
+
+  message = smtp.Mail {
+    sender: smtp.Mailbox { name: "", address: mailer.sender },
+    to: [smtp.Mailbox { name: "", address }],
+    subject: subject(entry.enrollment),
+    text: letter(account.name_of(db, recipient.id), period, entry.enrollment, site_url),
+  }
+
+  with mail.Transport = mailer.relay { jobs.require_sent(mail.try_send("", message)) }
+  true
+}
+
+// A reminder that wasn't needed after all is forgotten, so that the list doesn't say it was sent.
+fn mark_as_sent(edit db: State, edit tx: Tx, recipient: Recipient, was_sent: Bool) {
+  var entry = awaiting_mail(db, recipient, tx.now) else return
+  entry.reminder = if was_sent {
+    entry.reminder.map(it => Reminder { ..it, is_sent: true })
+  } else {
+    none
+  }
+
+  db.entries.put((recipient.number, recipient.id), Private(recipient.id, entry))
+}
+
+fn awaiting_mail(db: State, recipient: Recipient, now: Moment) -> Entry? {
+  if not db.is_open(recipient.number, now) { return none }
+  stored = try db.entries.get((recipient.number, recipient.id))
+  entry = try stored.read(private_rows.read_as(recipient.id))
+  if entry.reminder?.is_sent == false { entry } else { none }
+}
+
+// This has no percentage in it, since a subject can show on a locked screen.
+fn subject(enrollment: Enrollment) -> Text {
+  change = if enrollment.silence() is :stops { "stop" } else { "drop" }
+  "If you don't reply, your share plan contribution will {change}"
+}
+
+fn letter(name: Str, period: Period, enrollment: Enrollment, site_url: Href) -> Text {
+  local = tzdata.load(period.time_zone) else Zone.new_utc()
+  deadline = local.format("%A, %B %-d, %Y at %-I:%M %p %Z", period.deadline)
+  link: Href = "{site_url}/"
+  """
+    Hello {name},
+
+    Enrollment for {period.name} closes on {deadline}. If you don't reply by then:
+
+    {wording.silence_headline(enrollment)}
+
+    {wording.silence_reason(enrollment)}
+
+    You can reply at {link}
+
+    We only write to people whose contribution would drop or stop.
+
+    """
+}

@@ -1,0 +1,129 @@
+import tasks
+import test_tabs { css }
+import server/scenarios { Checkpoint, TestClient, checkpoint, day, kill, set_peer, start, wait }
+import ./account { signed_in }
+import ./answers { ann_at_ten_percent, next_period, reply }
+import ./history { table_rows }
+import ./main { play }
+import ./overview { company }
+import ./people { id_of }
+import ./periods { new_period, NewPeriod, open_period }
+
+with scenarios
+
+// Waits for the mail to go, and returns a name for each one that has been sent.
+pub fn mailed(since: Checkpoint) -> List<Text> {
+  wait(10s)
+  names = since.outgoing_calls("MAIL ").map(it => Text(it.text["MAIL ".size..].cut('@').0))
+  names.sorted()
+}
+
+fn remind_everyone(admin: TestClient, number: Int) -> Int {
+  admin.send(Server.reminders.send(number, admin.send(Server.people.list()).map(it => it.id)))
+}
+
+test "only those who would drop are mailed, whoever is asked for, and at most once a day" {
+  play(() => {
+    admin = company()
+    open_period(admin, "Fall", 6, lasts: day * 10)
+    reply(signed_in("Di"), :contribute(5))
+    admin.send(Server.people.set_has_left(id_of(admin, "Ed"), true))
+    since = checkpoint()
+    expect remind_everyone(admin, 3) == 2 and mailed(since) == ["ann", "cy"]
+
+    wait(23h)
+    expect remind_everyone(admin, 3) fails e and e.message.contains("in the last 24 hours")
+    reply(signed_in("Cy"), :leave)
+    wait(1h)
+    expect remind_everyone(admin, 3) == 1 and mailed(since) == ["ann", "ann", "cy"]
+  })
+}
+
+test "a reminder says what silence means for its reader, and by when to reply" {
+  play(() => {
+    (is_fresh, change, headline) = each(
+      (false, "drop", "Your contribution drops from 10% to 6%."),
+      (true, "stop", "Your 10% contribution stops."),
+    )
+    (admin, _) = ann_at_ten_percent()
+    wait(1h)
+    summer = NewPeriod {
+      ..new_period("Summer", 6, is_fresh: is_fresh, lasts: day * 10),
+      time_zone: "America/Chicago",
+    }
+
+    _ = admin.send(Server.periods.open(summer))
+    since = checkpoint()
+    expect remind_everyone(admin, 2) == 1 and mailed(since) == ["ann"]
+    mail = copy since.outgoing_calls("MAIL ann")[0]
+    expect mail.contains("your share plan contribution will {change}")
+    expect mail.contains("Summer closes on Thursday, March 11, 2027 at 4:00 AM CST.")
+    expect mail.contains(headline) and mail.contains("You can reply at https://app.example/\n")
+  })
+}
+
+test "an employee can't send reminders, and nobody can after the deadline" {
+  play(() => {
+    (admin, ann) = ann_at_ten_percent()
+    next_period(admin, "Summer", 6)
+    expect ann.send(Server.reminders.send(2, [id_of(admin, "Ann")])) fails refusal
+      and refusal.kind is :forbidden
+    wait(1h)
+    expect remind_everyone(admin, 2) fails e
+      and e.message.starts_with("That period is no longer open")
+  })
+}
+
+test "presses at the same time send one mail" {
+  play(() => {
+    simulate(only: [], () => {
+      (admin, _) = ann_at_ten_percent()
+      next_period(admin, "Summer", 6)
+      (id, since) = (id_of(admin, "Ann"), checkpoint())
+      replies = tasks.map_index(3, _ => admin.post_call(Server.reminders.send(2, [id, id])))
+      expect replies.count(it => it.status() == 200) == 1 and mailed(since) == ["ann"]
+    })
+  })
+}
+
+test "a reminder waits out a mail outage and a restart, and is dropped if they reply meanwhile" {
+  play(() => {
+    admin = company()
+    open_period(admin, "Fall", 9, lasts: day * 10)
+    set_peer("smtp", :down)
+    expect remind_everyone(admin, 3) == 2
+    wait(1m)
+    waiting = admin.send(Server.overview.period(3)).participants
+    expect waiting.count(it => it.reminder?.is_sent == false) == 2
+
+    reply(signed_in("Di"), :contribute(9))
+    kill()
+    set_peer("smtp", :ok)
+    since = checkpoint()
+    start([])
+    wait(20m)
+    expect mailed(since) == ["ann"]
+    reminded =
+      admin.send(Server.overview.period(3)).participants.filter(it => it.reminder is not none)
+    expect reminded.map(it => (it.name, it.reminder?.is_sent)) == [("Ann", some(true))]
+  })
+}
+
+test "the list reminds one person or the rest, and shows who has been" with test_tabs {
+  play(() => {
+    admin = company()
+    open_period(admin, "Fall", 8)
+    (tab, since) = (admin.open_tab("/periods/3"), checkpoint())
+    tab.click("Remind Di")
+    expect mailed(since) == ["di"]
+    wait(2m)
+    expect table_rows(tab) == [
+      "Ann | ann@example.com | 10% | Drops to 8% | Not yet | Remind",
+      "Di | di@example.com | 12% | Drops to 8% | 2 minutes ago | ",
+      "Ed | ed@example.com | 9% | Drops to 8% | Not yet | Remind",
+    ]
+    tab.click("Remind 2 people")
+    expect tab.has_text(css("body"), "Reminding 2 people by email.")
+    expect mailed(since) == ["ann", "di", "ed"] and tab.is_disabled("All reminded in the last day")
+  })
+}
