@@ -21,8 +21,7 @@
 .eyebrow { font: 600 0.8rem var(--font-sans); letter-spacing: 0.07em; text-transform: uppercase }
 .main-and-side { display: grid; grid-template-columns: minmax(0, 1fr); gap: 1.5rem; align-items: start }
 @media (min-width: 56rem) { .main-and-side { grid-template-columns: minmax(0, 3fr) minmax(0, 2fr) } }
-.note { display: grid; gap: 0.25rem; padding-inline-start: 1rem; border-inline-start: 3px solid var(--border) }
+.note { display: grid; gap: 0.25rem; padding-inline-start: 1rem; border-inline-start: 3px solid var(--border); white-space: pre-line; overflow-wrap: anywhere }
 .note h2 { color: var(--muted-foreground) }
-.note p { white-space: pre-line; overflow-wrap: anywhere }
 .deadline-fields { display: grid; grid-template-columns: 3fr 2fr; gap: 0.25rem 0.75rem }
 .deadline-fields small { grid-column: 1 / -1 }

@@ -4,6 +4,7 @@ import calls { Seen }
 import server/backend { Now, Staff }
 import ../share/enrollment { Terms }
 import ./access
+import ./last_call
 import ./periods
 import ./state { Period, PeriodNumber, State }
 
@@ -24,6 +25,7 @@ export mutation extend(
 
   periods.check_deadline(deadline, now)
   db.periods.put(seen.value.number, Period { ..period, deadline })
+  db.last_calls.put(seen.value.number, last_call.time_for(deadline, now))
 }
 
 // For a period that was opened by mistake. Everyone is left as the last one left them.
@@ -31,6 +33,7 @@ export mutation cancel(staff: Staff, edit db: State, now: Now, seen: Seen<ShownP
   _ = still_open(db, now, seen)
   remove_entries(edit db, staff, seen.value.number)
   db.periods.remove(seen.value.number)
+  db.last_calls.remove(seen.value.number)
 }
 
 // Fails if any has an answer, which undoes the removals so far.

@@ -28,7 +28,12 @@ pub data Participant {
   may_remind: Bool,
 }
 
-pub data PeriodDetails { summary: PeriodSummary, note: Text, participants: List<Participant> }
+pub data PeriodDetails {
+  summary: PeriodSummary,
+  note: Text,
+  last_call: Moment?,
+  participants: List<Participant>,
+}
 
 // Gives the newest first.
 export query periods(staff: Staff, db: State, now: Now) -> List<PeriodSummary> {
@@ -41,6 +46,7 @@ export query period(staff: Staff, now: Now, number: Int) -> PeriodDetails {
   PeriodDetails {
     summary: summary_of(db, staff, number, now),
     note: db.periods.get(number)?.note else "",
+    last_call: db.last_calls.get(number),
     participants: entries(db, staff, number).map((id, entry) => Participant {
       id,
       name: account.name_of(db, id),

@@ -5,6 +5,7 @@ import server/backend { Staff, Tx }
 import server/private_rows { Private }
 import ../share/enrollment { Enrollment, Percent, Standing, Terms }
 import ./access
+import ./last_call
 import ./overview
 import ./people
 import ./state { database, Entry, Period, PeriodNumber, State }
@@ -43,6 +44,7 @@ export mutation open(staff: Staff, edit db: State, edit tx: Tx, new: NewPeriod) 
   NewPeriod { name, note, terms, deadline, .. } = new
   time_zone = if tzdata.load(new.time_zone) is none { "UTC" } else { new.time_zone }
   db.periods.insert(last + 1, Period { name, note, terms, deadline, time_zone })
+  db.last_calls.put(last + 1, last_call.time_for(deadline, tx.now))
   carry_forward(edit db, staff, last, terms, people.leavers(tx.members))
   last + 1
 }

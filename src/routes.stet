@@ -6,6 +6,7 @@ import ./account_mail
 import ./amending
 import ./answers
 import ./history
+import ./last_call
 import ./overview
 import ./people
 import ./periods
@@ -35,6 +36,7 @@ pub fn add(edit router: backend.Router) {
   backend.add_sign_out(edit router, database)
   router.background(() => account_mail.send_links(database))
   router.background(() => reminder_mail.send_queued())
+  router.background(() => last_call.run())
 }
 
 // Says who sent each request.

@@ -33,10 +33,20 @@ pub data Period {
 // anyone else when they answer.
 pub data Entry { enrollment: Enrollment, answered_at: Moment? = none, reminder: Reminder? = none }
 
+pub data LastCallIndexes { due: store.Due }
+
+pub LastCallIndexes is store.Indexes<PeriodNumber, Moment> {
+  fn add_keys(edit self, _number: PeriodNumber, time: Moment) { @due.add(time) }
+}
+
 pub type State {
   pub names: store.Table<Text, UserName> = store.Table(),  // by user id
   pub periods: store.Table<PeriodNumber, Period> = store.Table(),
   pub entries: store.Table<(PeriodNumber, Text), Private<Entry>> = store.Table(),  // and user id
+
+  // When the open period's automatic reminder is due, until it has been made.
+  pub last_calls: store.Table<PeriodNumber, Moment, store.InMemory, LastCallIndexes> =
+    store.Table(),
 }
 
 pub State is store.Tables
@@ -71,7 +81,7 @@ pub State is saved_state.Stored {
   // is saved. Those with a `proved require` are also proved never to be broken.
   fn rules(before: State, after: State, edit tx: saved_state.Tx) {
     // A new table won't compile until it's listed here, which is the time to give it rules.
-    State { names: _, periods: _, entries: _ } = after
+    State { names: _, periods: _, entries: _, last_calls: _ } = after
 
     tx.guard_rule(
       "only an administrator can set someone else's name",

@@ -28,7 +28,8 @@ view PeriodScreen(number: Int) at "/periods/{number}" in Shell {
     if @period.is_open { <AmendButtons period={@period}/> }
   </header>
   <div class="card stack">
-    <p class="terms">{wording.terms_text(@period.terms)}</p>
+    <p>{wording.terms_text(@period.terms)}</p>
+    if not @details.note.is_blank() { <p class="note muted">{@details.note}</p> }
     <TallyChart tally={@period.tally} is_past={not @period.is_open}/>
   </div>
   if @period.is_open {
@@ -60,7 +61,14 @@ view OpenLists(details: PeriodDetails) {
   </tabs.Tabs>
   <tabs.Panel id="lists">
     match @listing {
-      :to_chase => <ChaseList number={details.summary.number} affected={@affected}/>
+      :to_chase => {
+        if details.last_call is some(time) and not @affected.is_empty() {
+          <p class="last-call muted">
+            "Anyone still listed on {deadline_text(time)} is reminded automatically."
+          </p>
+        }
+        <ChaseList number={details.summary.number} affected={@affected}/>
+      }
       :everyone => <EveryoneTable participants={details.participants} result_label="As it stands"/>
     }
   </tabs.Panel>
