@@ -1,6 +1,7 @@
 // The server's routes.
 import server/backend
 import server/http
+import server/verbs { Verbs }
 import ./account
 import ./account_mail
 import ./amending
@@ -8,6 +9,7 @@ import ./answers
 import ./history
 import ./last_call
 import ./overview
+import ./payroll
 import ./people
 import ./periods
 import ./reminder_mail
@@ -33,6 +35,7 @@ pub fn add(edit router: backend.Router) {
   periods.add_routes(edit router)
   reminders.add_routes(edit router)
   reset.add_routes(edit router)
+  router.read("GET /payroll/:number", payroll.download)
   backend.add_sign_out(edit router, database)
   router.background(() => account_mail.send_links(database))
   router.background(() => reminder_mail.send_queued())

@@ -1,4 +1,5 @@
 // One period, for an administrator: who to chase while it's open, and the results once it's closed.
+import icons { Icon }
 import widgets/tabs
 import ../../share/wording
 import ../../src/overview { PeriodDetails }
@@ -25,7 +26,13 @@ view PeriodScreen(number: Int) at "/periods/{number}" in Shell {
         }
       </p>
     </hgroup>
-    if @period.is_open { <AmendButtons period={@period}/> }
+    if @period.is_open {
+      <AmendButtons period={@period}/>
+    } else {
+      <a class="button primary" href="/payroll/{number}" download="">
+        <Icon name={icons.download}/>"Download for payroll"
+      </a>
+    }
   </header>
   <div class="card stack">
     <p>{wording.terms_text(@period.terms)}</p>

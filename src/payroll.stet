@@ -1,0 +1,34 @@
+// The spreadsheet that tells payroll what to deduct.
+import csv
+import error
+import server/backend { Staff }
+import server/http
+import server/sheets
+import ../share/wording
+import ./account
+import ./overview
+import ./state { database, PeriodNumber, State }
+
+// Those who pause or stop are listed at 0, since payroll has to act on them too.
+pub fn download(staff: Staff, number: Int, _request: http.Request) -> http.Response {
+  (db, now) = (database.state(), Clock.now())
+  if not db.periods.has(number) { fail error.not_found() }
+  if db.is_open(number, now) {
+    fail error.new(409, "The results aren't final until the deadline.")
+  }
+
+  var sheet = csv.Writer.for_people(',', [:words, :words])
+  sheet.write_row(["Name", "Email", "Percent deducted last period", "Percent to deduct", "Why"])
+  for row in rows(db, staff, number).sorted() { sheet.write_row(row) }
+  sheets.download("payroll-period-{number}.csv", sheet)
+}
+
+fn rows(db: State, staff: Staff, number: PeriodNumber) -> List<List<Text>> {
+  overview.entries(db, staff, number).map((id, entry) => [
+    account.name_of(db, id),
+    database.members().get(id)?.name else "",
+    "{entry.enrollment.before.deducted_percent()}",
+    "{entry.enrollment.outcome().deducted_percent()}",
+    wording.cause_label(entry.enrollment),
+  ])
+}

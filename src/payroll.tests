@@ -1,0 +1,46 @@
+import test_tabs
+import server/scenarios { anonymous, wait }
+import ./account { signed_in }
+import ./answers { ann_at_ten_percent, reply }
+import ./main { play }
+import ./overview { company }
+import ./people { id_of }
+import ./periods { open_period }
+
+with scenarios
+
+test "payroll gets each person's final percentage, and later changes leave it alone"
+    with test_tabs {
+  play(() => {
+    admin = company()
+    open_period(admin, "Fall", 9)
+    reply(signed_in("Bo"), :pause)
+    reply(signed_in("Di"), :leave)
+    reply(signed_in("Gus"), :contribute(3))
+    wait(1h)
+    admin.send(Server.people.set_has_left(id_of(admin, "Ed"), true))
+    open_period(admin, "Winter", 2)
+
+    link = admin.open_tab("/periods/3").attribute("Download for payroll", "href") else ""
+    expect admin.get(link).body.replace("\u{feff}", "").replace("\"", "").lines() == [
+      "Name,Email,Percent deducted last period,Percent to deduct,Why",
+      "Ann,ann@example.com,10,9,Cut to the limit",
+      "Bo,bo@example.com,6,0,Chose to pause",
+      "Cy,cy@example.com,0,8,Pause ended",
+      "Di,di@example.com,12,0,Chose to leave",
+      "Ed,ed@example.com,9,9,Carried forward",
+      "Gus,gus@example.com,0,3,Chose a percentage",
+    ]
+  })
+}
+
+test "only an administrator gets it, and only once the period has closed" with test_tabs {
+  play(() => {
+    (admin, ann) = ann_at_ten_percent()
+    tab = admin.open_tab("/periods/1")
+    expect not tab.is_visible("Download for payroll") and admin.get("/payroll/1").status() == 409
+    tab.close()
+    wait(1h)
+    expect [admin, ann, anonymous()].map(it => it.get("/payroll/1").status()) == [200, 403, 401]
+  })
+}
