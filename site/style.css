@@ -4,6 +4,12 @@
 
 :root { --font-heading: Charter, "Bitstream Charter", "Iowan Old Style", Georgia, serif }
 
+main:has(> .welcome) { max-width: 60rem; margin-inline: auto; padding-inline: 1rem }
+.welcome { display: grid; grid-template-columns: repeat(auto-fit, minmax(min(20rem, 100%), 1fr)); gap: 2rem 3rem; align-items: center; align-content: center; min-height: 80dvh }
+.welcome .stack > * { margin: 0 }
+.welcome .eyebrow { color: var(--primary-text) }
+.welcome h1 { font-size: clamp(2.4rem, 6vw, 3.4rem); line-height: 1.05 }
+.welcome h1 + p { font-size: 1.2rem; color: var(--muted-foreground) }
 .sign-in { width: 100%; max-width: 24rem; margin-inline: auto }
 .signed-out { visibility: hidden }
 .sign-in-again { width: 26rem; border: 0; background: none; box-shadow: none }
@@ -25,3 +31,5 @@
 .note h2 { color: var(--muted-foreground) }
 .deadline-fields { display: grid; grid-template-columns: 3fr 2fr; gap: 0.25rem 0.75rem }
 .deadline-fields small { grid-column: 1 / -1 }
+.short-form { max-width: 28rem }
+.hint { margin-top: -0.75rem }

@@ -37,3 +37,15 @@ test "signing in takes the right password, which its owner can change" with scen
     expect tab.is_visible("Your password has been changed.")
   })
 }
+
+test "a visitor is welcomed, and the first administrator is led to open a period"
+    with scenarios, test_tabs {
+  play(() => {
+    tab = open_tab("/")
+    expect tab.is_visible("New here? Your plan administrator can invite you.")
+    sign_in_by_form(tab, "admin", "a-password")
+    tab.click("Open a period")
+    expect tab.is_visible("Nobody is in the plan yet, so silence will change nothing for anyone.")
+    expect not invited("Ann").0.open_tab("/").is_visible("Open a period")
+  })
+}

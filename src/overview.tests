@@ -83,7 +83,8 @@ test "fresh answers list everyone in the plan, and the results follow at the dea
     tab.click("Everyone taking part (6)")
     expect table_rows(tab) == results
     wait(1m)
-    expect figures(tab) == ["Stopped 2", "Dropped 0", "Carried on 0", "Replied 3"]
+    expect figures(tab)
+      == ["Stopped by silence 2", "Dropped by silence 0", "Carried on 0", "Replied 3"]
     expect table_rows(tab) == results
 
     tab.click("Periods")

@@ -11,7 +11,7 @@ import ./state { database, PeriodNumber, State }
 
 // Those who pause or stop are listed at 0, since payroll has to act on them too.
 pub fn download(staff: Staff, number: Int, _request: http.Request) -> http.Response {
-  (db, now) = (database.state(), Clock.now())
+  (now, db) = (Clock.now(), database.state())
   if not db.periods.has(number) { fail error.not_found() }
   if db.is_open(number, now) {
     fail error.new(409, "The results aren't final until the deadline.")

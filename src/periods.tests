@@ -107,7 +107,7 @@ test "a deadline is read in the administrator's time zone, and a past one is exp
   play(() => {
     tab = open_blank_tab()
     tab.set_time_zone("America/New_York")
-    tab.visit("/new-period")
+    tab.visit("/periods/new")
     sign_in_by_form(tab, "admin", "a-password")
     tab.type("Name", "Spring")
     tab.type("Limit, as a percentage of pay", "10")

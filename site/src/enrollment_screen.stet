@@ -1,4 +1,5 @@
 // An employee's own screen, which leads with what happens if they do nothing.
+import ../../src/account
 import ../../src/answers { OpenPeriod }
 import ../../src/history
 import ./answer_form { AnswerForm }
@@ -9,6 +10,7 @@ import ./outcome_card { AnswerCard, ResultCard, SilenceCard }
 
 view EnrollmentScreen() at "/" in Shell {
   live current = await Server.answers.current()
+  live me = await Server.account.me()
   live past = await Server.history.mine()
 
   <title>"Your enrollment"</title>
@@ -20,6 +22,9 @@ view EnrollmentScreen() at "/" in Shell {
         <h1>"Enrollment is closed"</h1>
         <p>"When a period opens, this page will say what happens if you don't reply."</p>
       </hgroup>
+      if @me.is_administrator {
+        <a class="button primary" href="/periods/new">"Open a period"</a>
+      }
     </header>
     if @past.last() is some(latest) {
       <ResultCard period={latest}/>

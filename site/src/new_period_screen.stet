@@ -11,7 +11,7 @@ import ./deadline { DeadlineFields, deadline_text, local_moment }
 import ./layout { Field, Shell }
 import ./tally_chart { TallyChart }
 
-view NewPeriodScreen() at "/new-period" in Shell {
+view NewPeriodScreen() at "/periods/new" in Shell {
   live outlook = await Server.periods.outlook()
   var limit: Percent? = @outlook.last_limit
   var is_fresh = false
@@ -57,6 +57,9 @@ view NewPeriodScreen() at "/new-period" in Shell {
         <input type="checkbox" checked={edit @is_fresh}/>
         "Require a fresh answer from everyone"
       </label>
+      <small class="muted hint">
+        "Then nothing carries forward, and anyone who doesn't reply stops contributing."
+      </small>
       <DeadlineFields/>
       <label>
         "Note to employees (optional)"

@@ -23,7 +23,7 @@ view PeriodsScreen() at "/periods" in Shell {
   } else {
     <div class="empty">
       <p>"No period is open, so nobody can join or change their percentage."</p>
-      <a class="button primary" href="/new-period">"Open a period"</a>
+      <a class="button primary" href="/periods/new">"Open a period"</a>
     </div>
   }
   if not @closed.is_empty() {
@@ -38,7 +38,7 @@ view OpenPeriodCard(period: PeriodSummary) {
   <div class="card stack">
     <div class="row">
       <hgroup>
-        <h2>"{period.name} " <span class="badge success">"Open"</span></h2>
+        <h2 class="row">{period.name} <span class="badge success">"Open"</span></h2>
         <p><Countdown deadline={period.deadline}/></p>
       </hgroup>
       <a class="button primary end" href="/periods/{period.number}">"See who to chase"</a>

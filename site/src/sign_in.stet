@@ -2,9 +2,22 @@
 import ../../src/account
 import ./layout { Field }
 
-pub view SignInForm() {
+pub view Welcome() {
+  <div class="welcome">
+    <div class="stack">
+      <p class="eyebrow">"Employee share plan"</p>
+      <h1>"If You Don't Reply"</h1>
+      <p>
+        "See exactly what happens to your contribution if you do nothing. We only chase you when it would drop or stop."
+      </p>
+    </div>
+    <SignInForm/>
+  </div>
+}
+
+view SignInForm() {
   <form class="card sign-in" on.submit={await Server.account.sign_in(form)}>
-    <h1>"Welcome"</h1>
+    <h2>"Your account"</h2>
     <Field label="Email" name="email" type="email" required autocomplete="username"/>
     <Field
       label="Password"
@@ -16,6 +29,7 @@ pub view SignInForm() {
     <button class="primary">"Sign in"</button>
     // This loads a new page, so that SignInAgain doesn't stay over it.
     <a href="/forgot-password" rel="external">"Forgot your password?"</a>
+    <small class="muted">"New here? Your plan administrator can invite you."</small>
   </form>
 }
 
@@ -28,7 +42,7 @@ pub view SignInAgain() {
     // This follows the form so that it doesn't get the focus, where a typed space would press it.
     <div class="row">
       <p>"Your session has ended."</p>
-      <button class="end" on.click={Nav.reload()}>"Continue as a visitor"</button>
+      <button class="end" on.click={Nav.reload()}>"Start over"</button>
     </div>
   </dialog>
 }

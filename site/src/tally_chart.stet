@@ -7,12 +7,12 @@ fn parts_of(tally: Tally, is_past: Bool) -> List<Part> {
   [
     Part {
       tone: "stopping",
-      label: if is_past { "Stopped" } else { "Would stop" },
+      label: if is_past { "Stopped by silence" } else { "Would stop" },
       count: tally.stopping,
     },
     Part {
       tone: "dropping",
-      label: if is_past { "Dropped" } else { "Would drop" },
+      label: if is_past { "Dropped by silence" } else { "Would drop" },
       count: tally.dropping,
     },
     Part {
