@@ -42,3 +42,4 @@ The brief leaves these open. Each says what the app does until the owner decides
 - Marking someone as having left the company signs them out and stops their contribution, from the open period or else the next. Undoing that before the deadline restores their percentage and their answer.
 - Only those who are being chased get any mail about a period, and at most one reminder in 24 hours. One that's still waiting to be sent is dropped if they reply.
 - A reminder goes out by itself two days before the deadline, or halfway to one that's less than four days off. Extending the deadline sets a new one.
+- Only an administrator changes a name, since payroll goes by them. Past periods show the current name.

@@ -109,3 +109,33 @@ test "an invitation can be withdrawn until it's accepted" with scenarios, test_t
     expect admin.send(Server.people.withdraw(invited("Cy").1)) fails _
   })
 }
+
+test "an invitation that has expired can be sent again" with scenarios, test_tabs {
+  play(() => {
+    admin = signed_in("admin")
+    admin.send(Server.people.invite("Bo", "bo@example.com", :employee))
+    wait(200h)
+    (office, since) = (admin.open_tab("/people"), checkpoint())
+    office.click("Manage Bo")
+    office.click("Send a new invitation")
+    anonymous().send(Server.reset.set_password(mailed_code("Bo", since), "a-password"))
+    expect signed_in("Bo").send(Server.account.me()).name == "Bo"
+  })
+}
+
+test "an administrator corrects a name, even their own, but an employee can't"
+    with scenarios, test_tabs {
+  play(() => {
+    office = signed_in("admin").open_tab("/people")
+    office.click("Manage Admin")
+    expect not office.is_visible("Make an employee")
+    office.click("Change name")
+    office.type("Name for admin@example.com", "Priya Nair")
+    office.click("Save")
+    expect table_rows(office) == ["Priya Nair | admin@example.com | Administrator | Active | "]
+
+    (ann, id) = invited("Ann")
+    expect ann.send(Server.people.rename(id, Edit.of("Ann", "Priya Nair"))) fails e
+      and e.kind is :forbidden
+  })
+}

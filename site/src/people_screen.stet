@@ -7,12 +7,8 @@ import widgets/menus
 import widgets/toasts
 import ../../src/people { Person }
 import ../../src/roles { Role }
-import ./layout { Field, Shell }
-
-table role_label(role: Role) -> Str {
-  :employee      => "Employee"
-  :administrator => "Administrator"
-}
+import ./layout { Shell }
+import ./people_dialogs { InviteDialog, RenameDialog, role_label }
 
 view PeopleScreen() at "/people" in Shell {
   live everyone = await Server.people.list()
@@ -25,6 +21,7 @@ view PeopleScreen() at "/people" in Shell {
   ]
   live table = data_table.table(@everyone, person => person.id, @columns, default_sort: "name")
   var is_inviting = false
+  var renaming_id: Text? = none
 
   <title>"People"</title>
   <header>
@@ -39,12 +36,15 @@ view PeopleScreen() at "/people" in Shell {
       match field {
         "role" => "{role_label(person.role)}"
         "status" => <AccountStatus person={person}/>
-        "actions" => if not person.is_me { <PersonMenu person={person}/> }
+        "actions" => <PersonMenu person={person} on.rename={@renaming_id = person.id}/>
         else => "{@table.cell_text(person, field)}"
       }
     }
   </DataTable>
   if @is_inviting { <InviteDialog on.close={@is_inviting = false}/> }
+  if @everyone.first_where(person => person.id == @renaming_id) is some(person) {
+    <RenameDialog person={person} on.close={@renaming_id = none}/>
+  }
 }
 
 view AccountStatus(person: Person) {
@@ -57,65 +57,47 @@ view AccountStatus(person: Person) {
   }
 }
 
-view PersonMenu(person: Person) {
-  action mark_as_left() {
-    skip if running
-
-    is_sure = await dialog.confirm(
-      "Has {person.name} left the company?",
-      detail: "They'll be signed out, and their contribution will stop from the open period, or else the next.",
-      accept: "Mark as left",
-      is_destructive: true,
-    )
-    if is_sure { await Server.people.set_has_left(person.id, true) }
-  }
-
+view PersonMenu(person: Person, on.rename) {
   <menus.Menu class="ghost icon" aria-label="Manage {person.name}">
     view label() { <Icon name={icons.ellipsis}/> }
-    for role in Role.all if role != person.role {
-      <menus.MenuItem on.click={await Server.people.set_role(person.id, role)}>
-        "Make an {role.name}"
-      </menus.MenuItem>
-    }
-    if person.has_left {
-      <menus.MenuItem on.click={await Server.people.set_has_left(person.id, false)}>
-        "Mark as working here"
-      </menus.MenuItem>
-    } else if person.is_invited {
-      <menus.MenuItem on.click={await Server.people.withdraw(person.id)}>
-        "Withdraw invitation"
-      </menus.MenuItem>
-    } else {
-      <menus.MenuItem on.click={mark_as_left()}>"Mark as left the company"</menus.MenuItem>
+    <menus.MenuItem on.click={on.rename()}>"Change name"</menus.MenuItem>
+    if not person.is_me {
+      for role in Role.all if role != person.role {
+        <menus.MenuItem on.click={await Server.people.set_role(person.id, role)}>
+          "Make an {role.name}"
+        </menus.MenuItem>
+      }
+      if person.has_left {
+        <menus.MenuItem on.click={await Server.people.set_has_left(person.id, false)}>
+          "Mark as working here"
+        </menus.MenuItem>
+      } else if person.is_invited {
+        <menus.MenuItem on.click={await invite_again(person)}>
+          "Send a new invitation"
+        </menus.MenuItem>
+        <menus.MenuItem on.click={await Server.people.withdraw(person.id)}>
+          "Withdraw invitation"
+        </menus.MenuItem>
+      } else {
+        <menus.MenuItem on.click={await mark_as_left(person)}>
+          "Mark as left the company"
+        </menus.MenuItem>
+      }
     }
   </menus.Menu>
 }
 
-view InviteDialog(on.close) {
-  <dialog.Dialog aria-label="Invitation" on.close={on.close()}>
-    <form
-      on.submit={
-        await Server.people.invite(form)
-        toasts.show("The invitation is on its way.", kind: :success)
-        on.close()
-      }
-    >
-      <h2>"Invite someone"</h2>
-      <Field label="Their name" name="name" required autocomplete="off"/>
-      <Field label="Their email" name="email" type="email" required autocomplete="off"/>
-      <label>
-        "Their role"
-        <select name="role">
-          for role in Role.all { <option value={role}>{role_label(role)}</option> }
-        </select>
-      </label>
-      <p class="muted">
-        "An administrator sees everyone's choices, and can demote any other, including you."
-      </p>
-      <footer>
-        <button type="button" on.click={on.close()}>"Cancel"</button>
-        <button class="primary">"Send invitation"</button>
-      </footer>
-    </form>
-  </dialog.Dialog>
+fn invite_again(person: Person) {
+  await Server.people.invite(person.name, person.email, person.role)
+  toasts.show("A new invitation is on its way.", kind: :success)
+}
+
+fn mark_as_left(person: Person) {
+  is_sure = await dialog.confirm(
+    "Has {person.name} left the company?",
+    detail: "They'll be signed out, and their contribution will stop from the open period, or else the next.",
+    accept: "Mark as left",
+    is_destructive: true,
+  )
+  if is_sure { await Server.people.set_has_left(person.id, true) }
 }
