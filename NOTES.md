@@ -8,6 +8,8 @@ The brief leaves these open. Each says what the app does until the owner decides
 3. **What does silence mean after a pause, when fresh answers are required?** The pause ends and nothing restarts, so they're out of the plan. They're listed and chased, like anyone else who would stop.
 4. **Is someone chased whose pause is ending at the percentage that they kept?** No, since their contribution neither drops nor stops. Their own screen says that it will restart.
 5. **May an administrator see employees' choices?** Yes, since the list and payroll need them. "Employees see only their own" is taken to be about everyone else.
+6. **Can a mistake in an open period's terms be put right?** Only by canceling it, and only until someone answers. Changing the terms would change what silence means for people who have already read them. So the form shows a forecast, and asks before it opens a period.
+7. **Is everyone told when a period opens?** Not by the app, which mails only those whom silence would affect. Announcing it to those who might want to join is left to the company.
 
 ## Rules that always hold
 ### Who may see and do what
@@ -19,7 +21,7 @@ The brief leaves these open. Each says what the app does until the owner decides
 ### Percentages
 - Nobody sets aside more than the period's limit, whether they chose the percentage or it was carried forward.
 - My percentage never rises by itself. If a limit cut it, it stays cut when the limit goes back up.
-- If I do nothing, my percentage carries forward, unless the period requires fresh answers. Then it stops.
+- If I do nothing, my percentage carries forward, unless the period requires fresh answers or I've left the company. Then it stops.
 - If I'm not in the plan, doing nothing never puts me in it.
 - A pause lasts exactly one period.
 - What I'm told will happen if I do nothing is what happens.
@@ -40,6 +42,6 @@ The brief leaves these open. Each says what the app does until the owner decides
 - An answer can be changed or taken back until the deadline. Taking it back is the same as never having replied.
 - A deadline is at most 90 days away when it's set.
 - Marking someone as having left the company signs them out and stops their contribution, from the open period or else the next. Undoing that before the deadline restores their percentage and their answer.
-- Only those who are being chased get any mail about a period, and at most one reminder in 24 hours. One that's still waiting to be sent is dropped if they reply.
+- Only those who are being chased get any mail about a period. Within it, each can be reminded once in 24 hours. A reminder that's still waiting to be sent is dropped if they reply.
 - A reminder goes out by itself two days before the deadline, or halfway to one that's less than four days off. Extending the deadline sets a new one.
 - Only an administrator changes a name, since payroll goes by them. Past periods show the current name.

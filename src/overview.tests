@@ -116,3 +116,11 @@ test "an employee isn't offered the lists, and is refused them" {
     expect ann.send(Server.overview.period(1)) fails e and e.kind is :forbidden
   })
 }
+
+test "no run of presses breaks the page" {
+  play(() => {
+    (admin, _) = ann_at_ten_percent()
+    next_period(admin, "Summer", 6)
+    admin.open_tab(each("/", "/periods/2", "/people")).run_random_steps(40)
+  })
+}

@@ -4,6 +4,7 @@ import time
 import server/scenarios { TestClient, anonymous, day, wait }
 import ./account { sign_in_by_form, signed_in }
 import ./overview { company, figures }
+import ./answers { ann_at_ten_percent, question_for }
 import ./main { play, scene_time }
 import ./people { id_of, invited }
 
@@ -71,6 +72,19 @@ test "of several periods that are opened at once, one opens" {
       expect replies.count(it => it.status() == 200) == 1
       expect admins[0].send(Server.overview.periods()).size == 1
     })
+  })
+}
+
+test "a period opens once, with everyone carried into it, even if the server or its disk fails" {
+  play(() => {
+    (admin, ann) = ann_at_ten_percent()
+    wait(1h)
+    same_call = admin.with_header("idempotency-key", "summer")
+    opening = Server.periods.open(new_period("Summer", 6, lasts: day * 30))
+    _ = simulate(() => same_call.post_call(opening))
+    expect same_call.send(opening) == 2
+    expect admin.send(Server.overview.period(2)).summary.tally.dropping == 1
+    expect question_for(ann).enrollment.outcome() == :contributing(6)
   })
 }
 

@@ -54,6 +54,12 @@ pub State is store.Tables
 // A period closes by the clock alone, so there's no job that could run late and let an answer in.
 // The last test keeps an earlier period closed even if the clock is set back.
 pub fn State.is_open(self, number: PeriodNumber, now: Moment) -> Bool {
+  // The rules and the mutations both call this, so only a claim would notice a mistake in it.
+  claim if result { @periods.row(number) is some(saved) and now < saved.deadline }
+  claim if @periods.row(@periods.size()) is some(latest) and now < latest.deadline {
+    result == (number == @periods.size())
+  }
+
   @periods.get(number) is some(period) and now < period.deadline and number == @latest_number()
 }
 

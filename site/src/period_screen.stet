@@ -71,7 +71,7 @@ view OpenLists(details: PeriodDetails) {
       :to_chase => {
         if details.last_call is some(time) and not @affected.is_empty() {
           <p class="last-call muted">
-            "Anyone still listed on {deadline_text(time)} is reminded automatically."
+            "Anyone still listed on {deadline_text(time)} is reminded automatically, unless they just were."
           </p>
         }
         <ChaseList number={details.summary.number} affected={@affected}/>
