@@ -1,5 +1,5 @@
 // How an enrollment is put into words, so that the page and the reminders say the same thing.
-import ./enrollment { Enrollment, Refusal, Standing, Terms }
+import ./enrollment { Enrollment, Percent, Refusal, Standing, Terms }
 
 // What happens if they don't reply.
 pub fn silence_headline(enrollment: Enrollment) -> Text {
@@ -46,7 +46,7 @@ pub fn after_pause(kept_percent: Int) -> Text {
 pub fn refusal_text(refusal: Refusal, terms: Terms) -> Text {
   match refusal {
     :over_limit => "The limit for this period is {terms.limit}%."
-    :nothing_to_pause => "You aren't contributing, so there's nothing to pause."
+    :nothing_to_pause => "You weren't contributing last period, so there's nothing to pause."
     :just_paused => "A pause lasts one period, and you paused the last one."
   }
 }
@@ -84,3 +84,10 @@ pub fn terms_text(terms: Terms) -> Text {
 
   "The limit is {terms.limit}% of pay. {choices}"
 }
+
+// Reads what someone has typed, with or without the sign.
+pub fn read_percent(typed: Str) -> Percent? {
+  Percent.of(try typed.replace("%", "").trim().to_int())
+}
+
+expect read_percent(" 7 %") == 7 and read_percent("7.5") is none and read_percent("0") is none

@@ -188,7 +188,7 @@ test "a newcomer is told of mistakes, joins, and takes it back" with test_tabs {
     tab = invited("Bo").0.open_tab("/")
     expect headline(tab) == "You stay out of the plan."
     tab.click("Send my answer")
-    expect tab.is_visible("Enter a percentage.")
+    expect tab.is_visible("Enter a whole percentage from 1 to 15.")
     tab.type("Percent of pay", "16")
     tab.click("Send my answer")
     expect tab.is_visible("The limit for this period is 15%.")
@@ -200,6 +200,30 @@ test "a newcomer is told of mistakes, joins, and takes it back" with test_tabs {
     expect headline(tab) == "You'll set aside 7% of your pay."
     tab.click("Take back my answer")
     expect headline(tab) == "You stay out of the plan."
+  })
+}
+
+test "a percentage that isn't whole is explained, and nothing else is sent in its place"
+    with test_tabs {
+  play(() => {
+    (_, ann) = ann_at_ten_percent()
+    tab = ann.open_tab("/")
+    tab.type("Percent of pay", "7")
+    tab.type("Percent of pay", each("7.5", "0", "ten"))
+    tab.click("Send my answer")
+    expect tab.is_visible("Enter a whole percentage from 1 to 15.")
+    expect outcome_for(ann) == :contributing(10)
+  })
+}
+
+test "a paycheck gives an estimate, and isn't kept on the device" with test_tabs {
+  play(() => {
+    tab = ann_at_ten_percent().1.open_tab("/")
+    tab.type("Your paycheck", "2,450.50")
+    expect tab.is_visible("That's about 245.05 from each paycheck.")
+    wait(5s)
+    tab.reload()
+    expect tab.value("Your paycheck") == ""
   })
 }
 

@@ -140,3 +140,14 @@ test "a deadline is read in the administrator's time zone, and a past one is exp
     expect opened.terms == Terms { limit: 10, needs_fresh_answers: true }
   })
 }
+
+test "a limit that isn't a whole percentage is explained" with test_tabs {
+  play(() => {
+    tab = signed_in("admin").open_tab("/periods/new")
+    tab.type("Name", "Spring")
+    tab.type("Deadline", "2027-03-15")
+    tab.type("Limit, as a percentage of pay", each("7.5", "0", "101"))
+    tab.click("Open the period")
+    expect tab.is_visible("The limit has to be a whole percentage from 1 to 100.")
+  })
+}

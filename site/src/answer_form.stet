@@ -12,11 +12,14 @@ pub view AnswerForm(question: Question) {
   live decision = calls.deciding_on(question)
   live current = question.enrollment
   var choice = choice_of(question.enrollment.answer)
-  var percent = first_percent(question.enrollment)
+  var percent = first_percent(question.enrollment).map(it => "{it}") else ""
 
   fn chosen_answer() -> Answer {
     match @choice {
-      :contribute => :contribute(@percent else fail calls.invalid("Enter a percentage."))
+      :contribute => :contribute(
+        wording.read_percent(@percent)
+          else fail calls.invalid("Enter a whole percentage from 1 to {@current.terms.limit}.")
+      )
       :pause => :pause
       :leave => :leave
     }
@@ -103,10 +106,13 @@ view Option(
 }
 
 type Money = Decimal(2)
-type Pay = Money where 0 <= it.units <= 1 << 50, "Enter an amount, or leave this blank."
 
-view PercentFields(edit percent: Percent?, limit: Percent) {
+// The upper limit only keeps the estimate from overflowing.
+type Pay = Money where 0 <= it.units <= 1 << 50
+
+view PercentFields(edit percent: Text, limit: Percent) {
   var pay: Pay? = none
+  live typed = wording.read_percent(@percent)
 
   <div class="amounts">
     <div>
@@ -122,9 +128,9 @@ view PercentFields(edit percent: Percent?, limit: Percent) {
     </div>
   </div>
   <p class="estimate" role="status">
-    if @percent is some(chosen) and chosen > limit {
+    if @typed is some(chosen) and chosen > limit {
       <span class="danger">"That's over the limit of {limit}%."</span>
-    } else if @percent is some(chosen) and @pay is some(whole) {
+    } else if @typed is some(chosen) and @pay is some(whole) {
       "That's about {locale.number(Money.units(whole.units * chosen / 100), decimals: 2)} from each paycheck."
     } else {
       "Add your paycheck for an estimate. It isn't sent or saved."

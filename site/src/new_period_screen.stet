@@ -1,9 +1,10 @@
 // Opening a period. Its terms can't be changed afterward, so this shows whom they'd affect first.
+import calls
 import locale
 import router
 import time
 import widgets/dialog
-import ../../share/enrollment { Enrollment, Percent, Standing, Terms }
+import ../../share/enrollment { Enrollment, Standing, Terms }
 import ../../share/tally { Tally }
 import ../../share/wording
 import ../../src/periods { NewPeriod, Note, PeriodName }
@@ -13,14 +14,15 @@ import ./tally_chart { TallyChart }
 
 view NewPeriodScreen() at "/periods/new" in Shell {
   live outlook = await Server.periods.outlook()
-  var limit: Percent? = @outlook.last_limit
+  var limit = @outlook.last_limit.map(it => "{it}") else ""
   var is_fresh = false
-  live terms = @limit.map(percent => Terms { limit: percent, needs_fresh_answers: @is_fresh })
+  live terms = wording.read_percent(@limit)
+    .map(percent => Terms { limit: percent, needs_fresh_answers: @is_fresh })
 
   action open(name: PeriodName, note: Note, day: time.Date, time_of_day: time.TimeOfDay) {
     skip if running
 
-    chosen = @terms else return
+    chosen = @terms else fail calls.invalid("The limit has to be a whole percentage from 1 to 100.")
     new = NewPeriod {
       name: name.trim(),
       note,

@@ -20,6 +20,7 @@
   padding-top: 1rem;
   border-top: 1px solid color-mix(in oklab, var(--tone) 20%, transparent);
 }
+.verdict > p { margin: 0 }
 div.verdict { flex-wrap: wrap; justify-content: space-between }
 
 .comparison { display: grid; grid-template-columns: auto 1fr auto; gap: 0.5rem 0.75rem; padding-top: 1rem }
