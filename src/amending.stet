@@ -4,7 +4,6 @@ import calls { Seen }
 import server/backend { Now, Staff }
 import ../share/enrollment { Terms }
 import ./access
-import ./last_call
 import ./periods
 import ./state { Period, PeriodNumber, State }
 
@@ -25,15 +24,17 @@ export mutation extend(
 
   periods.check_deadline(deadline, now)
   db.periods.put(seen.value.number, Period { ..period, deadline })
-  db.last_calls.put(seen.value.number, last_call.time_for(deadline, now))
+  periods.schedule(edit db, seen.value.number, deadline, now)
 }
 
 // For a period that was opened by mistake. Everyone is left as the last one left them.
 export mutation cancel(staff: Staff, edit db: State, now: Now, seen: Seen<ShownPeriod>) {
   _ = still_open(db, now, seen)
-  remove_entries(edit db, staff, seen.value.number)
-  db.periods.remove(seen.value.number)
-  db.last_calls.remove(seen.value.number)
+  number = seen.value.number
+  remove_entries(edit db, staff, number)
+  db.periods.remove(number)
+  db.last_calls.remove(number)
+  db.closings.remove(number)
 }
 
 // Fails if any has an answer, which undoes the removals so far.

@@ -101,6 +101,16 @@ test "after the deadline nothing is taken, even once the next period is open" {
   })
 }
 
+test "a period that has closed stays closed if the clock is set back" {
+  play(() => {
+    (_, ann) = ann_at_ten_percent()
+    leaving = Server.answers.give(Seen.of(question_for(ann)), :leave)
+    wait(61m)
+    move_clock(0s - 30m)
+    expect ann.send(leaving) fails e and e.message.starts_with("The deadline for Spring has passed")
+  })
+}
+
 test "a caller can't make up their own terms, or answer without signing in" {
   play(() => {
     (_, ann) = ann_at_ten_percent()

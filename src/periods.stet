@@ -44,7 +44,7 @@ export mutation open(staff: Staff, edit db: State, edit tx: Tx, new: NewPeriod) 
   NewPeriod { name, note, terms, deadline, .. } = new
   time_zone = if tzdata.load(new.time_zone) is none { "UTC" } else { new.time_zone }
   db.periods.insert(last + 1, Period { name, note, terms, deadline, time_zone })
-  db.last_calls.put(last + 1, last_call.time_for(deadline, tx.now))
+  schedule(edit db, last + 1, deadline, tx.now)
   carry_forward(edit db, staff, last, terms, people.leavers(tx.members))
   last + 1
 }
@@ -88,6 +88,11 @@ fn carried_entry(
   before = try access.entry_of(db, staff, last, id)?.enrollment.outcome()
   if before is :out { return none }
   Private(id, Entry { enrollment: Enrollment { terms, before, has_left_company: leavers.has(id) } })
+}
+
+pub fn schedule(edit db: State, number: PeriodNumber, deadline: Moment, now: Moment) {
+  db.last_calls.put(number, last_call.time_for(deadline, now))
+  db.closings.put(number, deadline)
 }
 
 pub fn check_deadline(deadline: Moment, now: Moment) {

@@ -6,6 +6,7 @@ import ./account
 import ./account_mail
 import ./amending
 import ./answers
+import ./closing
 import ./history
 import ./last_call
 import ./overview
@@ -40,6 +41,7 @@ pub fn add(edit router: backend.Router) {
   router.background(() => account_mail.send_links(database))
   router.background(() => reminder_mail.send_queued())
   router.background(() => last_call.run())
+  router.background(() => closing.run())
 }
 
 // Says who sent each request.

@@ -32,6 +32,19 @@ pub fn leaves_closed_periods(before: State, after: State, tx: Tx) -> Bool {
   })
 }
 
+pub fn never_reopens(before: State, after: State) -> Bool {
+  after.closings.all_changes(before.closings, (number, old_time, _) => {
+    old_time is not none or not before.periods.has(number)
+  })
+}
+
+pub fn never_closes_early(before: State, after: State, tx: Tx) -> Bool {
+  after.closings.all_changes(before.closings, (number, _, new_time) => {
+    period = after.periods.get(number) else return true
+    new_time is not none or tx.now >= period.deadline
+  })
+}
+
 pub fn keeps_terms(before: State, after: State) -> Bool {
   after.periods.all_changes(before.periods, (_, old_period, new_period) => {
     (some(was), some(now)) = (old_period, new_period) else return true

@@ -21,6 +21,7 @@ fn sample_state() -> State {
   var sample = State {}
   sample.periods.insert(1, period(noon - 1h))
   sample.periods.insert(2, period(midnight))
+  sample.closings.insert(2, midnight)
   sample.entries.insert((1, "ann"), entry("ann", :out, :contribute(8)))
   sample.entries.insert((2, "ann"), entry("ann", :contributing(8)))
   sample
@@ -52,6 +53,7 @@ test "a period opens only after the last one closes" {
   (rule, next) = ("a period opens only after the last one closes", period(midnight + 1h))
   expect broken_by("admin", at: midnight, db => {
     db.periods.put(3, next)
+    db.closings.put(3, next.deadline)
     db.entries.put((3, "ann"), entry("ann", :contributing(8)))
   }) == ""
 
@@ -64,6 +66,13 @@ test "a closed period never changes, even if the clock is set back" {
   expect broken_by("admin", at: midnight, db => db.periods.put(2, later)) == rule
   expect broken_by("admin", at: midnight, db => db.periods.remove(2)) == rule
   expect broken_by("admin", at: each(noon, noon - 2h), db => db.periods.put(1, later)) == rule
+}
+
+test "a period never closes early, and never reopens" {
+  expect broken_by("", at: midnight, db => db.closings.remove(2)) == ""
+  expect broken_by("", at: midnight - 1ms, db => db.closings.remove(2))
+    == "a period never closes early"
+  expect broken_by("admin", db => db.closings.put(1, midnight)) == "a closed period never reopens"
 }
 
 test "terms never change, and a deadline only moves later" {

@@ -34,8 +34,13 @@ pub data Period {
 pub data Entry { enrollment: Enrollment, answered_at: Moment? = none, reminder: Reminder? = none }
 
 pub data LastCallIndexes { due: store.Due }
+pub data ClosingIndexes { due: store.Due }
 
 pub LastCallIndexes is store.Indexes<PeriodNumber, Moment> {
+  fn add_keys(edit self, _number: PeriodNumber, time: Moment) { @due.add(time) }
+}
+
+pub ClosingIndexes is store.Indexes<PeriodNumber, Moment> {
   fn add_keys(edit self, _number: PeriodNumber, time: Moment) { @due.add(time) }
 }
 
@@ -44,23 +49,26 @@ pub type State {
   pub periods: store.Table<PeriodNumber, Period> = store.Table(),
   pub entries: store.Table<(PeriodNumber, Text), Private<Entry>> = store.Table(),  // and user id
 
-  // When the open period's automatic reminder is due, until it has been made.
+  // When the open period's two jobs are due. Each removes its row once it has run.
   pub last_calls: store.Table<PeriodNumber, Moment, store.InMemory, LastCallIndexes> =
     store.Table(),
+  pub closings: store.Table<PeriodNumber, Moment, store.InMemory, ClosingIndexes> = store.Table(),
 }
 
 pub State is store.Tables
 
-// A period closes by the clock alone, so there's no job that could run late and let an answer in.
-// The last test keeps an earlier period closed even if the clock is set back.
+// A period closes by the clock, so a job that runs late can't let an answer in. The other two tests
+// keep it closed if the clock is then set back.
 pub fn State.is_open(self, number: PeriodNumber, now: Moment) -> Bool {
   // The rules and the mutations both call this, so only a claim would notice a mistake in it.
-  claim if result { @periods.row(number) is some(saved) and now < saved.deadline }
-  claim if @periods.row(@periods.size()) is some(latest) and now < latest.deadline {
-    result == (number == @periods.size())
-  }
+  claim result
+    == (@periods.row(number) is some(saved)
+      and now < saved.deadline
+      and number == @periods.size()
+      and @closings.row(number) is not none)
 
-  @periods.get(number) is some(period) and now < period.deadline and number == @latest_number()
+  period = @periods.get(number) else return false
+  now < period.deadline and number == @latest_number() and @closings.has(number)
 }
 
 // Returns 0 if no period has opened yet.
@@ -87,7 +95,7 @@ pub State is saved_state.Stored {
   // is saved. Those with a `proved require` are also proved never to be broken.
   fn rules(before: State, after: State, edit tx: saved_state.Tx) {
     // A new table won't compile until it's listed here, which is the time to give it rules.
-    State { names: _, periods: _, entries: _, last_calls: _ } = after
+    State { names: _, periods: _, entries: _, last_calls: _, closings: _ } = after
 
     tx.guard_rule(
       "only an administrator can set someone else's name",
@@ -109,6 +117,10 @@ pub State is saved_state.Stored {
     closed_periods_stay =
       tx.keeps_rule("a closed period never changes", rules.leaves_closed_periods(before, after, tx))
     proved require closed_periods_stay
+
+    never_reopens =
+      tx.keeps_rule("a closed period never reopens", rules.never_reopens(before, after))
+    proved require never_reopens
 
     terms_stay = tx.keeps_rule(
       "terms never change, and a deadline only moves later",
@@ -150,6 +162,7 @@ pub State is saved_state.Stored {
     )
     proved require chases_only_affected
 
+    tx.guard_rule("a period never closes early", rules.never_closes_early(before, after, tx))
     tx.guard_rule("a canceled period leaves no entries", rules.cancels_whole_periods(before, after))
     tx.guard_rule("everyone in the plan is carried forward", rules.carries_everyone(before, after))
   }
