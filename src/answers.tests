@@ -180,6 +180,21 @@ test "the page says what silence means, and that's what then happens" with test_
   })
 }
 
+test "the page gives the reason, with this period's limit" with test_tabs {
+  play(() => {
+    (limit, is_fresh, reason) = each(
+      (12, false, "Your percentage carries forward, since it's within this period's limit of 12%."),
+      (6, false, "This period's limit is 6%. Your percentage won't go back up by itself"),
+      (12, true, "This period requires a fresh answer from everyone"),
+    )
+    (admin, ann) = ann_at_ten_percent()
+    next_period(admin, "Summer", limit, is_fresh: is_fresh)
+    tab = ann.open_tab("/")
+    expect tab.has_text(css(".reason"), reason)
+    expect tab.is_visible("From 1% to {limit}%, to buy company shares.")
+  })
+}
+
 test "the bars and the limit are drawn to one scale" with test_tabs {
   play(() => {
     (admin, ann) = ann_at_ten_percent()
@@ -189,6 +204,8 @@ test "the bars and the limit are drawn to one scale" with test_tabs {
     width_of = [".bar:nth-child(1) .fill", ".bar:nth-child(2) .fill", ".limit"]
     expect width_of.map(part => tab.attribute(css(part), "style") else "")
       == ["width: 100%;", "width: 30%;", "width: 60%;"]
+    expect tab.texts(css(".limit")) == ["Limit 6%"]
+    expect tab.is_visible("Without your answer: Your contribution drops from 10% to 6%.")
   })
 }
 

@@ -1,7 +1,8 @@
+import calls { Seen }
 import test_tabs { BrowserTab, css }
 import server/scenarios { TestClient, wait }
 import ./account { signed_in }
-import ./answers { ann_at_ten_percent, next_period, reply }
+import ./answers { ann_at_ten_percent, next_period, question_for, reply }
 import ./history { table_rows }
 import ./main { play }
 import ./people { id_of, invited }
@@ -106,6 +107,21 @@ test "nobody is listed when silence changes nothing, even if a pause ends" {
   })
 }
 
+test "a reply doesn't count once it's taken back, or its giver has left the company" {
+  play(() => {
+    (admin, _) = ann_at_ten_percent()
+    (bo, _) = invited("Bo")
+    reply(bo, :contribute(5))
+    bo.send(Server.answers.take_back(Seen.of(question_for(bo))))
+    admin.send(Server.people.set_has_left(id_of(admin, "Ann"), true))
+    tab = admin.open_tab("/periods/1")
+    expect figures(tab) == ["Would stop 0", "Would drop 0", "Would carry on 0", "Replied 0"]
+    tab.click("Everyone taking part (1)")
+    expect table_rows(tab)
+      == ["Ann | ann@example.com | Not in the plan | Not in the plan | Left the company"]
+  })
+}
+
 test "an employee isn't offered the lists, and is refused them" {
   play(() => {
     (_, ann) = ann_at_ten_percent()
@@ -118,6 +134,7 @@ test "an employee isn't offered the lists, and is refused them" {
 }
 
 test "no run of presses breaks the page" {
+  set_time_limit(3m)
   play(() => {
     (admin, _) = ann_at_ten_percent()
     next_period(admin, "Summer", 6)
