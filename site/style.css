@@ -4,8 +4,8 @@
 
 :root { --font-heading: Charter, "Bitstream Charter", "Iowan Old Style", Georgia, serif }
 
-main:has(> .welcome) { max-width: 60rem; margin-inline: auto; padding-inline: 1rem }
-.welcome { display: grid; grid-template-columns: repeat(auto-fit, minmax(min(20rem, 100%), 1fr)); gap: 2rem 3rem; align-items: center; align-content: center; min-height: 80dvh }
+.welcome { max-width: 60rem; margin-inline: auto; padding: 2rem 1rem }
+.welcome { display: grid; grid-template-columns: repeat(auto-fit, minmax(min(20rem, 100%), 1fr)); gap: 2rem 3rem; align-items: center; align-content: center; min-height: 90dvh }
 .welcome .stack > * { margin: 0 }
 .welcome .eyebrow { color: var(--primary-text) }
 .welcome h1 { font-size: clamp(2.4rem, 6vw, 3.4rem); line-height: 1.05 }
@@ -33,3 +33,5 @@ main:has(> .welcome) { max-width: 60rem; margin-inline: auto; padding-inline: 1r
 .deadline-fields small { grid-column: 1 / -1 }
 .short-form { max-width: 28rem }
 .hint { margin-top: -0.75rem }
+.last-call { max-width: none }
+.problem { padding-block: 2rem; text-align: center }

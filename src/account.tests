@@ -1,5 +1,5 @@
 // Scenes get their users from `signed_in`, and from `invited` in people.tests.
-import test_tabs { BrowserTab, open_tab }
+import test_tabs { BrowserTab, css, open_tab }
 import server/scenarios { Checkpoint, TestClient, anonymous, as_user, becomes_true, last_as_reply }
 import ./main { play }
 import ./people { invited }
@@ -43,6 +43,7 @@ test "a visitor is welcomed, and the first administrator is led to open a period
   play(() => {
     tab = open_tab("/")
     expect tab.is_visible("New here? Your plan administrator can invite you.")
+    expect tab.count(css("main")) == 1
     sign_in_by_form(tab, "admin", "a-password")
     tab.click("Open a period")
     expect tab.is_visible("Nobody is in the plan yet, so silence will change nothing for anyone.")

@@ -50,7 +50,7 @@ pub view AmendButtons(period: PeriodSummary) {
       <form on.submit={extend(form)}>
         <h2>"Extend the deadline"</h2>
         <p>
-          "It's now {deadline_text(period.deadline)}. Once it's later, it can't be brought back."
+          "The deadline is {deadline_text(period.deadline)}. You can't move it earlier afterward."
         </p>
         <DeadlineFields/>
         <footer>

@@ -22,7 +22,9 @@ view ErrorPage(error: CallError) at else in Plain {
   if error.kind is :signed_out and not Server.session_ended {
     <Welcome/>
   } else {
-    <h1>{error.message}</h1>
-    <a href="/">"Go to your enrollment"</a>
+    <div class="stack problem">
+      <h1>{error.message}</h1>
+      <a href="/">"Go to your enrollment"</a>
+    </div>
   }
 }

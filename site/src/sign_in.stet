@@ -3,7 +3,7 @@ import ../../src/account
 import ./layout { Field }
 
 pub view Welcome() {
-  <div class="welcome">
+  <main class="welcome">
     <div class="stack">
       <p class="eyebrow">"Employee share plan"</p>
       <h1>"If You Don't Reply"</h1>
@@ -12,7 +12,7 @@ pub view Welcome() {
       </p>
     </div>
     <SignInForm/>
-  </div>
+  </main>
 }
 
 view SignInForm() {
