@@ -22,6 +22,16 @@ pub table Standing.deducted_percent(self) -> Int {
   else                   => 0
 }
 
+// The claims below lean on those two, so a slip in either would otherwise go unnoticed.
+claim Standing.out.kept_percent() == 0 and Standing.out.deducted_percent() == 0
+
+claim every percent: Percent {
+  Standing.contributing(percent).kept_percent() == percent
+    and Standing.contributing(percent).deducted_percent() == percent
+    and Standing.paused(percent).kept_percent() == percent
+    and Standing.paused(percent).deducted_percent() == 0
+}
+
 pub type Answer = contribute(Percent) | pause | leave
 
 pub type Refusal = over_limit | nothing_to_pause | just_paused
