@@ -76,6 +76,7 @@ test "of several periods that are opened at once, one opens" {
 }
 
 test "a period opens once, with everyone carried into it, even if the server or its disk fails" {
+  set_time_limit(3m)
   play(() => {
     (admin, ann) = ann_at_ten_percent()
     wait(1h)
