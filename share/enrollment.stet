@@ -108,6 +108,15 @@ pub fn Enrollment.outcome(self) -> Standing {
 pub type Silence = stays_out | continues | restarts | drops | stops
 
 pub fn Enrollment.silence(self) -> Silence {
+  // The headline, the mail's subject and the counts all go by this, so each case has to be true.
+  claim match result {
+    :stays_out => @before is :out and @if_silent() is :out
+    :continues => @before is :contributing(kept) and @if_silent() == :contributing(kept)
+    :restarts => @before is :paused(kept) and @if_silent() == :contributing(kept)
+    :drops => @if_silent() is :contributing(less) and less < @before.kept_percent()
+    :stops => @before is not :out and @if_silent() is :out
+  }
+
   (was, becomes) = (@before.kept_percent(), @if_silent().kept_percent())
   if was == 0 { return :stays_out }
   if becomes == 0 { return :stops }

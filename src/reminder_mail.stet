@@ -79,6 +79,10 @@ fn awaiting_mail(db: State, recipient: Recipient, now: Moment) -> Entry? {
 
 // This has no percentage in it, since a subject can show on a locked screen.
 fn subject(enrollment: Enrollment) -> Text {
+  proved require enrollment.needs_chasing()
+  claim result.ends_with("will stop") == (enrollment.outcome() is :out)
+  claim result.ends_with("will drop") == (enrollment.outcome() is :contributing(_))
+
   change = if enrollment.silence() is :stops { "stop" } else { "drop" }
   "If you don't reply, your share plan contribution will {change}"
 }

@@ -1,0 +1,54 @@
+// The sentence is worked out here from the bare figures, for every percentage and every limit.
+test "the headline has the right words and figures, whatever the percentage and the limit" {
+  for was in 1..=100 {
+    for limit in 1..=100 {
+      (usual, fresh) =
+        (Terms { limit, needs_fresh_answers: false }, Terms { limit, needs_fresh_answers: true })
+      headlines = [usual, fresh].flat_map(terms => {
+        [Standing.out, :contributing(was), :paused(was)].map(before => {
+          silence_headline(Enrollment { terms, before })
+        })
+      })
+
+      expect headlines == [
+        "You stay out of the plan.",
+        if was > limit {
+          "Your contribution drops from {was}% to {limit}%."
+        } else {
+          "You keep setting aside {was}% of your pay."
+        },
+        if was > limit {
+          "Your pause ends, and you restart at {limit}%, down from {was}%."
+        } else {
+          "Your pause ends, and you restart at {was}%."
+        },
+        "You stay out of the plan.",
+        "Your {was}% contribution stops.",
+        "Your pause ends, but your {was}% doesn't restart.",
+      ]
+    }
+  }
+}
+
+test "the reason that's given for silence is the one that applies" {
+  (before, limit, needs_fresh_answers, reason) = each(
+    (Standing.out, 6, true, "Nothing is taken from your pay unless you choose a percentage."),
+    (Standing.contributing(10), 10, false, "Your percentage carries forward"),
+    (Standing.paused(10), 10, false, "A pause lasts exactly one period"),
+    (Standing.paused(10), 9, false, "This period's limit is 9%."),
+    (Standing.paused(10), 9, true, "This period requires a fresh answer"),
+  )
+  terms = Terms { limit, needs_fresh_answers }
+  expect silence_reason(Enrollment { terms, before }).starts_with(reason)
+}
+
+test "leaving is told apart from staying out" {
+  (before, headline, cause) = each(
+    (Standing.out, "You'll stay out of the plan.", "Chose to stay out"),
+    (Standing.contributing(10), "You'll leave the plan.", "Chose to leave"),
+    (Standing.paused(10), "You'll leave the plan.", "Chose to leave"),
+  )
+  terms = Terms { limit: 6, needs_fresh_answers: each(false, true) }
+  leaving = Enrollment { terms, before, answer: :leave }
+  expect answer_headline(leaving) == headline and cause_label(leaving) == cause
+}
