@@ -11,7 +11,9 @@ import ./state { Entry, Period, PeriodNumber, State }
 // has changed meanwhile, as when they've answered on another device.
 pub data Question { number: Int, period_name: Text, enrollment: Enrollment }
 
+// The screen chooses between "If you don't reply" and "You replied" by `answered_at`.
 pub data OpenPeriod { question: Question, note: Text, deadline: Moment, answered_at: Moment? }
+  where (answered_at is none) == (question.enrollment.answer is none)
 
 export query current(user: User, db: State, now: Now) -> OpenPeriod? {
   number = db.latest_number()

@@ -24,6 +24,7 @@ claim never uses private_rows.read_as except [
   access.own_entry,
   access.entry_of,
   state.State.rules,
+  state.State.invariants,
   reminders.queue,
   reminder_mail.send_queued,
 ]

@@ -1,4 +1,5 @@
-// What each rule in `State.rules` tests. They compare the data before a change with the data after.
+// What each rule in `State.rules` and `State.invariants` tests. They compare the data before a
+// change with the data after.
 import server/private_rows { Private }
 import server/saved_state { Tx }
 import ../share/enrollment { Standing }
@@ -54,7 +55,7 @@ pub fn keeps_terms(before: State, after: State) -> Bool {
 
 // ## Entries
 
-// The claim in main.stet only lets this be reached from `State.rules`.
+// The claim in main.stet only lets this be reached from those two.
 fn inside(stored: Private<Entry>?) -> Entry? {
   row = try stored
   row.read(private_rows.read_as(row.owner))
@@ -79,6 +80,29 @@ pub fn answers_for_oneself(before: State, after: State, tx: Tx) -> Bool {
     is_same_answer = inside(old_row)?.enrollment.answer == inside(new_row)?.enrollment.answer
     (is_same_answer or id == tx.user_id) and (new_row is none or new_row?.owner == id)
   })
+}
+
+pub fn times_answers_truly(before: State, after: State, tx: Tx) -> Bool {
+  after.entries.all_changes(before.entries, ((_, id), old_row, new_row) => {
+    (was, now) = (inside(old_row), inside(new_row))
+    if now?.enrollment.answer is none { return true }
+    is_untouched =
+      was?.enrollment.answer == now?.enrollment.answer and was?.answered_at == now?.answered_at
+    is_untouched or (id == tx.user_id and now?.answered_at == tx.now)
+  })
+}
+
+// The screen goes by an entry's time, and the result by its answer. A proof starts from any rows at
+// all, so this lets off a row that was wrong already. At a start, every row counts as new.
+pub fn times_match_answers(before: State, after: State) -> Bool {
+  after.entries.all_changes(before.entries, (_, old_row, new_row) => {
+    time_matches_answer(new_row) or not time_matches_answer(old_row)
+  })
+}
+
+fn time_matches_answer(stored: Private<Entry>?) -> Bool {
+  entry = inside(stored) else return true
+  (entry.answered_at is none) == (entry.enrollment.answer is none)
 }
 
 // An Enrollment works out its outcome from its own fields, so this ties them to the other rows.

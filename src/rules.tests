@@ -12,8 +12,14 @@ const terms = Terms { limit: 10, needs_fresh_answers: false }
 
 fn period(deadline: Moment) -> Period { Period { name: "A period", note: "", terms, deadline } }
 
-fn entry(owner: Str, before: Standing, answer: Answer? = none) -> Private<Entry> {
-  Private(owner, Entry { enrollment: Enrollment { terms, before, answer } })
+fn entry(
+  owner: Str,
+  before: Standing,
+  answer: Answer? = none,
+  at: Moment = noon,
+) -> Private<Entry> {
+  enrollment = Enrollment { terms, before, answer }
+  Private(owner, Entry { enrollment, answered_at: answer.map(_ => at) })
 }
 
 // Ann chose 8% in Spring, and hasn't answered in Fall.
@@ -87,7 +93,8 @@ test "terms never change, and a deadline only moves later" {
 test "nothing is entered after the deadline" {
   (rule, leaving) =
     ("nothing is entered after the deadline", entry("ann", :contributing(8), :leave))
-  expect broken_by("ann", at: midnight - 1ms, db => db.entries.put((2, "ann"), leaving)) == ""
+  just_in_time = entry("ann", :contributing(8), :leave, at: midnight - 1ms)
+  expect broken_by("ann", at: midnight - 1ms, db => db.entries.put((2, "ann"), just_in_time)) == ""
   expect broken_by("ann", at: midnight, db => db.entries.put((2, "ann"), leaving)) == rule
   expect broken_by("ann", db => db.entries.put((1, "ann"), entry("ann", :out, :leave))) == rule
   expect broken_by("ann", db => db.entries.put((3, "ann"), leaving)) == rule
@@ -99,6 +106,34 @@ test "nobody answers for someone else" {
   expect broken_by("admin", db => db.entries.put((2, "bo"), entry("bo", :out, :contribute(1))))
     == rule
   expect broken_by("bo", db => db.entries.put((2, "ann"), entry("bo", :contributing(8)))) == rule
+}
+
+test "an answer's time is when its owner gave it" {
+  leaving = Enrollment { terms, before: :contributing(8), answer: :leave }
+  row = Private("ann", Entry { enrollment: leaving, answered_at: each(none, some(noon - 1ms)) })
+  expect broken_by("ann", db => db.entries.put((2, "ann"), row))
+    == "an answer's time is when its owner gave it"
+
+  var before = State {}
+  before.entries.put((2, "ann"), entry("ann", :out, :leave, at: noon - 1h))
+  var after = copy before
+  after.entries.put((2, "ann"), entry("ann", :out, :leave, at: noon))
+  expect times_answers_truly(before, after, saved_state.fake_tx("ann", noon))
+  expect not times_answers_truly(before, after, saved_state.fake_tx("admin", noon))
+}
+
+test "an entry has a time exactly when it has an answer" {
+  silent = Enrollment { terms, before: :contributing(8) }
+  row = Private("ann", Entry { enrollment: silent, answered_at: noon })
+  expect broken_by("ann", db => db.entries.put((2, "ann"), row))
+    == "an entry has a time exactly when it has an answer"
+
+  var restored = State {}
+  restored.entries.put((2, "ann"), Private("ann", Entry {
+    enrollment: Enrollment { ..silent, answer: :leave },
+  }))
+
+  expect not times_match_answers(State {}, restored)
 }
 
 test "an entry has its period's terms, and starts from the last period's result" {

@@ -138,6 +138,12 @@ pub State is saved_state.Stored {
       tx.keeps_rule("nobody answers for someone else", rules.answers_for_oneself(before, after, tx))
     proved require own_answers
 
+    true_times = tx.keeps_rule(
+      "an answer's time is when its owner gave it",
+      rules.times_answers_truly(before, after, tx),
+    )
+    proved require true_times
+
     follows_on = tx.keeps_rule(
       "an entry has its period's terms, and starts from the last period's result",
       rules.starts_from_last_result(before, after),
@@ -165,5 +171,14 @@ pub State is saved_state.Stored {
     tx.guard_rule("a period never closes early", rules.never_closes_early(before, after, tx))
     tx.guard_rule("a canceled period leaves no entries", rules.cancels_whole_periods(before, after))
     tx.guard_rule("everyone in the plan is carried forward", rules.carries_everyone(before, after))
+  }
+
+  // This runs after every change too, and on all the rows when another build has saved them.
+  fn invariants(before: State, after: State, edit checks: saved_state.Checks) {
+    times_match = checks.keeps_rule(
+      "an entry has a time exactly when it has an answer",
+      rules.times_match_answers(before, after),
+    )
+    proved require times_match
   }
 }
