@@ -40,8 +40,10 @@ export mutation cancel(staff: Staff, edit db: State, now: Now, seen: Seen<ShownP
 // Fails if any has an answer, which undoes the removals so far.
 fn remove_entries(edit db: State, staff: Staff, number: PeriodNumber) {
   spec earlier = db
-  for (_, id) in db.entries.all().under(number).keys() {
-    // The proofs of `State.rules` need to know that the loop only removes these entries.
+  keys = db.entries.all().under(number).keys()
+  for done, (_, id) in keys {
+    // The proofs of `State.rules` need to know that the loop removes these entries, and no others.
+    invariant every key in keys[..done] { db.entries.row(key) is none }
     invariant identical(db, State { ..earlier, entries: db.entries })
     invariant every key: (PeriodNumber, Text) {
       identical(db.entries.row(key), earlier.entries.row(key))

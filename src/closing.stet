@@ -9,4 +9,9 @@ pub fn run() {
   jobs.when_due(database, db => db.closings.times(it => it.due), close)
 }
 
-fn close(edit db: State, edit _tx: Tx, number: PeriodNumber) { db.closings.remove(number) }
+// A closing can't be undone, so this goes by the period's own deadline. If it's called too soon, it
+// leaves its row, and is called again.
+fn close(edit db: State, edit tx: Tx, number: PeriodNumber) {
+  if db.periods.get(number) is some(period) and tx.now < period.deadline { return }
+  db.closings.remove(number)
+}

@@ -58,8 +58,14 @@ fn carry_forward(
   leavers: Set<Text>,
 ) {
   spec earlier = db
-  for (_, id) in db.entries.all().under(last).keys() {
-    // The proofs of `State.rules` need to know that the loop only adds these entries.
+  keys = db.entries.all().under(last).keys()
+  for done, (_, id) in keys {
+    // The proofs of `State.rules` need to know that the loop adds these entries, and no others.
+    invariant every (_, passed) in keys[..done] {
+      carried_entry(earlier, staff, last, passed, terms, leavers) is none
+        or db.entries.row((last + 1, passed)) is not none
+    }
+
     invariant identical(db, State { ..earlier, entries: db.entries })
     invariant every key: (PeriodNumber, Text) {
       identical(db.entries.row(key), earlier.entries.row(key))

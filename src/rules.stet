@@ -154,9 +154,9 @@ pub fn carries_everyone(before: State, after: State) -> Bool {
     new_row is not none or not after.periods.has(number)
   })
 
-  last = before.latest_number()
-  if not after.periods.has(last + 1) { return keeps_entries }
-  keeps_entries and before.entries.all().under(last).keys().all(((_, id)) => {
-    result_of(before, last, id) is :out or after.entries.has((last + 1, id))
+  keeps_entries and after.periods.all_changes(before.periods, (number, old_period, _) => {
+    old_period is not none or before.entries.all().under(number - 1).keys().all(((_, id)) => {
+      result_of(before, number - 1, id) is :out or after.entries.has((number, id))
+    })
   })
 }

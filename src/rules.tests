@@ -152,6 +152,16 @@ test "everyone in the plan is carried forward" {
   expect broken_by("admin", db => db.entries.remove((2, "ann"))) == rule
 }
 
+test "someone who is paused has to be carried forward, and someone who has left the plan needn't be" {
+  (answer, must_be_carried) = each((Answer.pause, true), (Answer.leave, false))
+  var before = sample_state()
+  before.entries.put((2, "bo"), entry("bo", :contributing(5), answer))
+  var after = copy before
+  after.periods.put(3, period(midnight + 1h))
+  after.entries.put((3, "ann"), entry("ann", :contributing(8)))
+  expect carries_everyone(before, after) == not must_be_carried
+}
+
 test "only an administrator can say who has left the company" {
   gone = Enrollment { terms, before: :contributing(8), has_left_company: true }
   row = Private("ann", Entry { enrollment: gone })

@@ -92,15 +92,16 @@ pub State is saved_state.Stored {
   staff_role = Role.administrator.rank()
 
   // This runs after every change, whichever mutation or job made it. If a rule is broken, nothing
-  // is saved. Those with a `proved require` are also proved never to be broken.
+  // is saved. The `proved require` after each has it proved never to be broken.
   fn rules(before: State, after: State, edit tx: saved_state.Tx) {
     // A new table won't compile until it's listed here, which is the time to give it rules.
     State { names: _, periods: _, entries: _, last_calls: _, closings: _ } = after
 
-    tx.guard_rule(
+    own_name = tx.keeps_rule(
       "only an administrator can set someone else's name",
       rules.sets_only_own_name(before, after, tx),
     )
+    proved require own_name
 
     by_administrator = tx.keeps_rule(
       "only an administrator can open or change a period",
@@ -168,9 +169,21 @@ pub State is saved_state.Stored {
     )
     proved require chases_only_affected
 
-    tx.guard_rule("a period never closes early", rules.never_closes_early(before, after, tx))
-    tx.guard_rule("a canceled period leaves no entries", rules.cancels_whole_periods(before, after))
-    tx.guard_rule("everyone in the plan is carried forward", rules.carries_everyone(before, after))
+    closes_on_time =
+      tx.keeps_rule("a period never closes early", rules.never_closes_early(before, after, tx))
+    proved require closes_on_time
+
+    cancels_whole = tx.keeps_rule(
+      "a canceled period leaves no entries",
+      rules.cancels_whole_periods(before, after),
+    )
+    proved require cancels_whole
+
+    nobody_is_lost = tx.keeps_rule(
+      "everyone in the plan is carried forward",
+      rules.carries_everyone(before, after),
+    )
+    proved require nobody_is_lost
   }
 
   // This runs after every change too, and on all the rows when another build has saved them.
