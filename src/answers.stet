@@ -1,10 +1,11 @@
 // An employee's own enrollment: what they see of it, and giving or taking back an answer.
 import calls { Seen }
-import server/backend { Now, User }
+import server/backend { Now, Tx, User }
 import server/private_rows { Private }
 import ../share/enrollment { Answer, Enrollment }
 import ../share/wording
 import ./access
+import ./people
 import ./state { Entry, Period, PeriodNumber, State }
 
 // All that an answer depends on. The page sends it back with the answer, which is refused if this
@@ -28,19 +29,30 @@ export query current(user: User, db: State, now: Now) -> OpenPeriod? {
   }
 }
 
-export mutation give(user: User, edit db: State, now: Now, seen: Seen<Question>, answer: Answer) {
-  save_answer(user, edit db, now, seen, answer)
+export mutation give(
+  user: User,
+  edit db: State,
+  edit tx: Tx,
+  seen: Seen<Question>,
+  answer: Answer,
+) {
+  save_answer(user, edit db, tx, seen, answer)
 }
 
 // Goes back to silence.
-export mutation take_back(user: User, edit db: State, now: Now, seen: Seen<Question>) {
-  save_answer(user, edit db, now, seen, none)
+export mutation take_back(user: User, edit db: State, edit tx: Tx, seen: Seen<Question>) {
+  save_answer(user, edit db, tx, seen, none)
 }
 
-fn save_answer(user: User, edit db: State, now: Moment, seen: Seen<Question>, answer: Answer?) {
+fn save_answer(user: User, edit db: State, tx: Tx, seen: Seen<Question>, answer: Answer?) {
+  // They've been signed out too. If they got this far, a new entry would lack their mark.
+  if people.has_left_company(tx.members, user.id) {
+    fail calls.forbidden("You've been marked as having left the company.")
+  }
+
   number = seen.value.number
   period = db.periods.get(number) else fail calls.not_found("That period has been canceled.")
-  if not db.is_open(number, now) {
+  if not db.is_open(number, tx.now) {
     fail calls.forbidden("The deadline for {period.name} has passed, so nothing was changed.")
   }
 
@@ -51,7 +63,7 @@ fn save_answer(user: User, edit db: State, now: Moment, seen: Seen<Question>, an
   answered = Entry {
     ..entry,
     enrollment: Enrollment { ..entry.enrollment, answer },
-    answered_at: answer.map(_ => now),
+    answered_at: answer.map(_ => tx.now),
   }
 
   db.entries.put((number, user.id), Private(user.id, answered))

@@ -10,6 +10,7 @@ import server/compression
 import server/config
 import server/earlier_pages
 import server/http
+import server/members
 import server/private_rows
 import server/saved_state
 import ./access
@@ -28,6 +29,12 @@ claim never uses private_rows.read_as except [
   reminders.queue,
   reminder_mail.send_queued,
 ]
+
+// No account is shut, reopened or removed in a way that leaves its owner's entry as it was.
+claim never uses members.disable except [people.set_has_left]
+claim never uses members.enable except [people.set_has_left]
+claim never uses members.remove_account
+claim never uses members.delete_account
 
 fn main() {
   system.private_file_modes()  // so that this machine's other users can't read what it saves

@@ -15,7 +15,7 @@ import ./account { UserName }
 import ./account_mail
 import ./roles
 import ./roles { Role }
-import ./state { database, State }
+import ./state { database, Entry, State }
 
 // If the role went to whoever joined first, a stranger could take over a new server. If no admin
 // can sign in, a new ADMIN_EMAIL adds another, who can then disable the old ones.
@@ -91,6 +91,21 @@ export mutation set_role(staff: Staff, edit _db: State, edit tx: Tx, id: Text, r
 // Someone who has left the company can't sign in to stop their own contribution, so this stops it,
 // from the open period or else the next. Their answer is kept, in case this is undone in time.
 export mutation set_has_left(staff: Staff, edit db: State, edit tx: Tx, id: Text, has_left: Bool) {
+  // Their entry in the open period follows their account, and keeps everything else.
+  spec open = (old db).latest_number()
+  spec earlier = access.entry_of(old db, staff, open, id)
+  claim if succeeds and db.is_open(open, tx.now) and earlier is some(was) {
+    access.entry_of(db, staff, open, id) == Entry {
+      ..was,
+      enrollment: Enrollment {
+        ..was.enrollment,
+        has_left_company: tx.members.get(id)?.disabled == true,
+      },
+    }
+  }
+
+  claim db.entries.differs_only_at((old db).entries, (open, id))
+
   if has_left {
     members.disable(edit tx, id, members.as_staff(staff), database)
   } else {
@@ -100,11 +115,14 @@ export mutation set_has_left(staff: Staff, edit db: State, edit tx: Tx, id: Text
   number = db.latest_number()
   if not db.is_open(number, tx.now) { return }
   var entry = access.entry_of(db, staff, number, id) else return
-  entry.enrollment = Enrollment { ..entry.enrollment, has_left_company: has_left }
+  entry.enrollment = Enrollment {
+    ..entry.enrollment,
+    has_left_company: has_left_company(tx.members, id),
+  }
+
   db.entries.put((number, id), Private(id, entry))
 }
 
-// The ids of those who have left the company.
-pub fn leavers(accounts: members.Members) -> Set<Text> {
-  Set.of(accounts.list().items.filter(member => member.disabled).map(member => member.id))
+pub fn has_left_company(accounts: members.Members, id: Str) -> Bool {
+  accounts.get(id)?.disabled == true
 }

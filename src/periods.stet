@@ -2,6 +2,7 @@
 import calls
 import tzdata
 import server/backend { Staff, Tx }
+import server/members { Members }
 import server/private_rows { Private }
 import ../share/enrollment { Enrollment, Percent, Standing, Terms }
 import ./access
@@ -23,10 +24,10 @@ const max_days_ahead = 90
 pub data Outlook { standings: List<Standing>, last_limit: Percent? }
 
 export query outlook(staff: Staff) -> Outlook {
-  (db, leavers) = (database.state(), people.leavers(database.members()))
+  (db, accounts) = (database.state(), database.members())
   last = db.latest_number()
   results = overview.entries(db, staff, last)
-    .filter((id, _) => not leavers.has(id))
+    .filter((id, _) => not people.has_left_company(accounts, id))
     .map((_, it) => it.enrollment.outcome())
   Outlook {
     standings: results.filter(it => it is not :out),
@@ -45,7 +46,7 @@ export mutation open(staff: Staff, edit db: State, edit tx: Tx, new: NewPeriod) 
   time_zone = if tzdata.load(new.time_zone) is none { "UTC" } else { new.time_zone }
   db.periods.insert(last + 1, Period { name, note, terms, deadline, time_zone })
   schedule(edit db, last + 1, deadline, tx.now)
-  carry_forward(edit db, staff, last, terms, people.leavers(tx.members))
+  carry_forward(edit db, staff, last, terms, tx.members)
   last + 1
 }
 
@@ -55,14 +56,14 @@ fn carry_forward(
   staff: Staff,
   last: PeriodNumber,
   terms: Terms,
-  leavers: Set<Text>,
+  accounts: Members,
 ) {
   spec earlier = db
   keys = db.entries.all().under(last).keys()
   for done, (_, id) in keys {
     // The proofs of `State.rules` need to know that the loop adds these entries, and no others.
     invariant every (_, passed) in keys[..done] {
-      carried_entry(earlier, staff, last, passed, terms, leavers) is none
+      carried_entry(earlier, staff, last, passed, terms, accounts) is none
         or db.entries.row((last + 1, passed)) is not none
     }
 
@@ -73,11 +74,11 @@ fn carry_forward(
           and earlier.entries.row(key) is none
           and identical(
             db.entries.row(key),
-            carried_entry(earlier, staff, last, key.1, terms, leavers),
+            carried_entry(earlier, staff, last, key.1, terms, accounts),
           ))
     }
 
-    if carried_entry(db, staff, last, id, terms, leavers) is some(entry) {
+    if carried_entry(db, staff, last, id, terms, accounts) is some(entry) {
       db.entries.insert((last + 1, id), entry)
     }
   }
@@ -89,11 +90,12 @@ fn carried_entry(
   last: PeriodNumber,
   id: Str,
   terms: Terms,
-  leavers: Set<Text>,
+  accounts: Members,
 ) -> Private<Entry>? {
   before = try access.entry_of(db, staff, last, id)?.enrollment.outcome()
   if before is :out { return none }
-  Private(id, Entry { enrollment: Enrollment { terms, before, has_left_company: leavers.has(id) } })
+  has_left_company = people.has_left_company(accounts, id)
+  Private(id, Entry { enrollment: Enrollment { terms, before, has_left_company } })
 }
 
 pub fn schedule(edit db: State, number: PeriodNumber, deadline: Moment, now: Moment) {

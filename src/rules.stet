@@ -124,6 +124,16 @@ pub fn leavers_by_administrator(before: State, after: State, tx: Tx) -> Bool {
   })
 }
 
+// The mark stops a contribution, so it's tested whenever it's set, cleared or first written. A rule
+// can't see which accounts have changed, so `people.set_has_left` claims that the mark follows
+// them.
+pub fn leavers_match_accounts(before: State, after: State, tx: Tx) -> Bool {
+  after.entries.all_changes(before.entries, ((_, id), old_row, new_row) => {
+    is_same_mark = old_row is not none and has_left(old_row) == has_left(new_row)
+    new_row is none or is_same_mark or has_left(new_row) == (tx.members.get(id)?.disabled == true)
+  })
+}
+
 fn has_left(stored: Private<Entry>?) -> Bool { inside(stored)?.enrollment.has_left_company == true }
 
 pub fn reminds_only_affected(before: State, after: State, tx: Tx) -> Bool {

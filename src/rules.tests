@@ -1,8 +1,9 @@
 // These tests break each rule on purpose. The mutations never do, so nothing else would notice if a
 // rule were weakened or removed.
+import server/members
 import server/saved_state
 import ../share/reminder { Reminder }
-import ./state { Period }
+import ./state { database, Period }
 import ../share/enrollment { Answer, Enrollment, Terms }
 
 // Spring has closed by noon, and Fall is open until midnight.
@@ -40,6 +41,10 @@ fn broken_by(user_id: Str, at: Moment = noon, make_edit: fn(edit State)) -> Text
   var after = copy before, tx = saved_state.fake_tx(user_id, at, role.rank())
   make_edit(edit after)
   saved_state.run_rules(before, after, edit tx)
+  first_broken(tx)
+}
+
+fn first_broken(tx: Tx) -> Text {
   if tx.broken_rule is some(error) { "{error.text()}" } else { "" }
 }
 
@@ -165,9 +170,29 @@ test "someone who is paused has to be carried forward, and someone who has left 
 test "only an administrator can say who has left the company" {
   gone = Enrollment { terms, before: :contributing(8), has_left_company: true }
   row = Private("ann", Entry { enrollment: gone })
-  expect broken_by("admin", db => db.entries.put((2, "ann"), row)) == ""
   expect broken_by(each("ann", "bo"), db => db.entries.put((2, "ann"), row))
     == "only an administrator can say who has left the company"
+}
+
+test "an entry says that someone has left exactly when their account does" {
+  (is_disabled, is_marked, is_new) = (each(false, true), each(false, true), each(false, true))
+  var tx = saved_state.fake_tx("admin", noon, Role.administrator.rank())
+  id = copy members.add_account(edit tx, "bo@example.com", members.no_password(), database).id
+  if is_disabled {
+    members.disable(edit tx, id, members.allowed_by_app(), database)
+  }
+
+  var before = sample_state()
+  if not is_new { before.entries.put((2, id), marked_entry(id, not is_marked)) }
+  var after = copy before
+  after.entries.put((2, id), marked_entry(id, is_marked))
+  saved_state.run_rules(before, after, edit tx)
+  rule = "an entry says that someone has left exactly when their account does"
+  expect first_broken(tx) == if is_marked == is_disabled { "" } else { rule }
+}
+
+fn marked_entry(owner: Str, has_left_company: Bool) -> Private<Entry> {
+  Private(owner, Entry { enrollment: Enrollment { terms, before: :out, has_left_company } })
 }
 
 test "a period is canceled with all of its entries, and only if none has an answer" {

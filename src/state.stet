@@ -157,6 +157,12 @@ pub State is saved_state.Stored {
     )
     proved require leavers_by_administrator
 
+    leavers_are_real = tx.keeps_rule(
+      "an entry says that someone has left exactly when their account does",
+      rules.leavers_match_accounts(before, after, tx),
+    )
+    proved require leavers_are_real
+
     answers_stay = tx.keeps_rule(
       "an entry that has an answer is never removed",
       rules.keeps_answers(before, after),
