@@ -2,12 +2,15 @@
 // functions. A claim in main.stet makes sure of that, and lets in only the rules and the reminders
 // besides.
 import server/backend { Staff, User }
-import server/private_rows
+import server/private_rows { Private }
 import ./state { Entry, PeriodNumber, State }
 
 // An employee sees only their own entries.
 pub fn own_entry(db: State, user: User, number: PeriodNumber) -> Entry? {
-  claim if result is not none { db.entries.row((number, user.id))?.owner == user.id }
+  claim match db.entries.row((number, user.id)) {
+    some(row) => result is some(entry) and identical(row, Private(user.id, entry))
+    none => result is none
+  }
 
   stored = try db.entries.get((number, user.id))
   stored.read(private_rows.read_as(user.id)) else panic("an entry is saved under its owner's id")
@@ -15,6 +18,11 @@ pub fn own_entry(db: State, user: User, number: PeriodNumber) -> Entry? {
 
 // An administrator sees anyone's. Only the server library can make a `Staff`, and only for them.
 pub fn entry_of(db: State, _administrator: Staff, number: PeriodNumber, id: Str) -> Entry? {
+  claim match db.entries.row((number, id)) {
+    some(row) => result is some(entry) and identical(row, Private(row.owner, entry))
+    none => result is none
+  }
+
   stored = try db.entries.get((number, id))
   stored.read(private_rows.read_as(stored.owner))
 }

@@ -17,6 +17,12 @@ pub data OpenPeriod { question: Question, note: Text, deadline: Moment, answered
   where (answered_at is none) == (question.enrollment.answer is none)
 
 export query current(user: User, db: State, now: Now) -> OpenPeriod? {
+  claim succeeds and (result is not none) == db.is_open(db.latest_number(), now)
+  claim if succeeds and result is some(shown) {
+    shown.question == question_in(db, user, db.latest_number())
+      and shown.deadline == db.periods.row(db.latest_number())?.deadline
+  }
+
   number = db.latest_number()
   if not db.is_open(number, now) { return none }
   period = try db.periods.get(number)
@@ -36,11 +42,17 @@ export mutation give(
   seen: Seen<Question>,
   answer: Answer,
 ) {
+  claim succeeds == may_answer(old db, old tx, user, seen.value, answer)
+  claim if succeeds { is_saved(old db, db, user, seen.value, answer) }
+
   save_answer(user, edit db, tx, seen, answer)
 }
 
 // Goes back to silence.
 export mutation take_back(user: User, edit db: State, edit tx: Tx, seen: Seen<Question>) {
+  claim succeeds == may_answer(old db, old tx, user, seen.value, none)
+  claim if succeeds { is_saved(old db, db, user, seen.value, none) }
+
   save_answer(user, edit db, tx, seen, none)
 }
 
@@ -79,4 +91,38 @@ fn entry_in(db: State, user: User, number: PeriodNumber, period: Period) -> Entr
   if access.own_entry(db, user, number) is some(entry) { return entry }
   before = access.own_entry(db, user, number - 1)?.enrollment.outcome() else :out
   Entry { enrollment: Enrollment { terms: period.terms, before } }
+}
+
+// ## What the claims above mean
+
+// What a period asks of someone, as the saved rows have it.
+spec fn question_in(db: State, user: User, number: PeriodNumber) -> Question? {
+  period = try db.periods.row(number)
+  last_result = access.own_entry(db, user, number - 1)?.enrollment.outcome() else :out
+  enrollment = access.own_entry(db, user, number)?.enrollment
+    else Enrollment { terms: period.terms, before: last_result }
+  Question { number, period_name: period.name, enrollment }
+}
+
+// These are the only reasons to refuse an answer.
+spec fn may_answer(db: State, tx: Tx, user: User, seen: Question, answer: Answer?) -> Bool {
+  db.is_open(seen.number, tx.now)
+    and tx.members.get(user.id)?.disabled != true
+    and question_in(db, user, seen.number) == seen
+    and match answer {
+      some(:contribute(percent)) => percent <= seen.enrollment.terms.limit
+      some(:pause) => seen.enrollment.before is :contributing(_)
+      else => true
+    }
+}
+
+// Their entry is what they saw, with the answer that they sent. Nothing else has changed.
+spec fn is_saved(before: State, after: State, user: User, seen: Question, answer: Answer?) -> Bool {
+  saved = access.own_entry(after, user, seen.number) else return false
+  saved.enrollment.answer == answer
+    and Enrollment { ..saved.enrollment, answer: none }
+      == Enrollment { ..seen.enrollment, answer: none }
+    and saved.reminder == access.own_entry(before, user, seen.number)?.reminder
+    and after.entries.differs_only_at(before.entries, (seen.number, user.id))
+    and identical(after, State { ..before, entries: after.entries })
 }
