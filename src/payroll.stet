@@ -11,10 +11,13 @@ import ./state { database, PeriodNumber, State }
 
 // Those who pause or stop are listed at 0, since payroll has to act on them too.
 pub fn download(staff: Staff, number: Int, _request: http.Request) -> http.Response {
-  (now, db) = (Clock.now(), database.state())
+  db = database.state()
   if not db.periods.has(number) { fail error.not_found() }
-  if db.is_open(number, now) {
-    fail error.new(409, "The results aren't final until the deadline.")
+
+  // The clock isn't enough, since an answer that was just in time may still be on its way to the
+  // disk. The closing is saved after any such answer.
+  if db.closings.has(number) {
+    fail error.new(409, "The results aren't final until the period has closed.")
   }
 
   var sheet = csv.Writer.for_people(',', [:words, :words])

@@ -1,5 +1,6 @@
+import tasks
 import test_tabs
-import server/scenarios { anonymous, wait }
+import server/scenarios { anonymous, set_disk_fault, wait }
 import ./account { signed_in }
 import ./answers { ann_at_ten_percent, reply }
 import ./main { play }
@@ -42,5 +43,26 @@ test "only an administrator gets it, and only once the period has closed" with t
     tab.close()
     wait(1h)
     expect [admin, ann, anonymous()].map(it => it.get("/payroll/1").status()) == [200, 403, 401]
+  })
+}
+
+test "the file is held back while a last answer is still on its way to the disk" {
+  play(() => {
+    (admin, ann) = ann_at_ten_percent()
+    wait(59m + 58s)
+    set_disk_fault(:slow(4s))
+    (_, first_try) = tasks.all(
+      () => reply(ann, :contribute(3)),
+      () => {
+        wait(3s)
+        admin.get("/payroll/1")
+      },
+    )
+
+    set_disk_fault(:ok)
+    wait(10s)
+    final = admin.get("/payroll/1")
+    expect final.body.replace("\"", "").contains("Ann,ann@example.com,0,3,")
+    expect first_try.status() == 409
   })
 }
