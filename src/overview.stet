@@ -76,6 +76,14 @@ fn summary_of(db: State, staff: Staff, number: PeriodNumber, now: Moment) -> Per
 
 // Everyone who was in the plan when the period opened, or has answered, by id.
 pub fn entries(db: State, staff: Staff, number: PeriodNumber) -> Map<Text, Entry> {
+  claim every id: Text {
+    result.get(id) == match access.entry_of(db, staff, number, id) {
+      some(entry) if entry.enrollment.before is not :out or entry.enrollment.answer is not none =>
+        some(entry)
+      else => none
+    }
+  }
+
   var found = Map<Text, Entry>()
   for (_, id) in db.entries.all().under(number).keys() {
     entry = access.entry_of(db, staff, number, id) else continue
