@@ -1,7 +1,8 @@
 import calls { Seen }
 import server/access_test { Customer }
-import server/scenarios { anonymous }
+import server/scenarios { Reply, TestClient, anonymous }
 import server/two_worlds
+import ../share/enrollment { Answer }
 import ./account { signed_in }
 import ./answers { next_period, question_for, reply }
 import ./periods { open_period }
@@ -15,7 +16,7 @@ test "each route keeps users apart" with scenarios {
   set_time_limit(5m)
   access_test.run(play, set_up_users, [
     :shared("/_calls/reset/*"),
-    // Everyone sees the same periods. A test below shows that these give away nothing else.
+    // Everyone sees the same periods. privacy.stet proves that these give away nothing else.
     :shared_reply("/_calls/answers/current"),
     :shared_reply("/_calls/history/mine"),
   ])
@@ -49,11 +50,70 @@ test "a colleague can't tell whether Ann has answered, or what she chose" with s
   })
 }
 
+type Secret = pause | leaving | taking_back | cut | reminder | left_company
+
+// privacy.stet proves this of today's exports. These scenes call every route, even a new one.
+test "a colleague can't tell of Ann's pause, leaving, cut or reminder" with scenarios {
+  set_time_limit(5m)
+  secret = each(Secret.pause, :leaving, :taking_back, :cut, :reminder, :left_company)
+  is_past = each(false, true)
+
+  // Signing in with Ann's own password is meant to say that she's been shut out.
+  meant_to_tell: List<Str> = if secret is :left_company {
+    ["POST /_calls/account/sign_in"]
+  } else {
+    []
+  }
+
+  two_worlds.run(play, except: meant_to_tell, worlds => {
+    (admin, (ann, ann_id), (bo, _)) = (signed_in("admin"), invited("Ann"), invited("Bo"))
+    outsiders: List<TestClient> = [copy bo, anonymous()]
+    open_period(admin, "Spring", 15)
+    reply(bo, :contribute(12))
+    if secret is :cut {
+      _ = worlds.secretly_either(
+        owner: ann,
+        outsiders: outsiders,
+        () => post_answer(ann, :contribute(10)),
+        () => post_answer(ann, :contribute(5)),
+      )
+    } else {
+      reply(ann, :contribute(10))
+    }
+
+    next_period(admin, "Summer", 8)
+    if secret is :taking_back { reply(ann, :contribute(3)) }
+    seen = Seen.of(question_for(ann))
+    if secret is not :cut {
+      owner = if secret is :reminder | :left_company { copy admin } else { copy ann }
+      _ = worlds.secretly(owner: owner, outsiders: outsiders, () => match secret {
+        :pause => ann.post_call(Server.answers.give(seen, :pause))
+        :leaving => ann.post_call(Server.answers.give(seen, :leave))
+        :taking_back => ann.post_call(Server.answers.take_back(seen))
+        :reminder => admin.post_call(Server.reminders.send(2, [ann_id]))
+        :left_company => admin.post_call(Server.people.set_has_left(ann_id, true))
+        :cut => never
+      })
+    }
+
+    if is_past { next_period(admin, "Fall", 8) }
+
+    // An answer has to agree with its question, so made-up writes wouldn't get this far.
+    _ = post_answer(bo, :contribute(9))
+    _ = post_answer(bo, :pause)
+    _ = bo.post_call(Server.answers.take_back(Seen.of(question_for(bo))))
+  })
+}
+
+fn post_answer(employee: TestClient, answer: Answer) -> Reply {
+  employee.post_call(Server.answers.give(Seen.of(question_for(employee)), answer))
+}
+
 // This is called for each of two users, on one server.
 fn set_up_users(name: Str) -> Customer {
   ((employee, id), (signed_out, _)) = (invited(name), invited("old-{name}"))
   expect signed_out.post("/_calls/sign_out", "").status() == 204
-  (admin, (leaver, leaver_id)) = (signed_in("admin"), invited("left-{name}"))
+  (admin, (leaver, leaver_id)) = (signed_in("admin"), invited("left-{name}", :administrator))
 
   // Each user gets a past, and is being chased in the period that's left open.
   next_period(admin, "Spring", 100)

@@ -21,7 +21,7 @@ fn outcome_for(employee: TestClient) -> Standing { question_for(employee).enroll
 
 // Lets the open period's hour run out, and opens another.
 pub fn next_period(admin: TestClient, name: Str, limit: Int, is_fresh: Bool = false) {
-  wait(1h)
+  wait(1h, jumps: 4)
   open_period(admin, name, limit, is_fresh: is_fresh)
 }
 

@@ -2,18 +2,40 @@
 import server/backend { Now, User }
 import ../share/enrollment { Enrollment }
 import ./access
-import ./state { State }
+import ./state { Period, PeriodNumber, State }
 
 pub data PastPeriod { key number: Int, name: Text, deadline: Moment, enrollment: Enrollment }
 
 // Gives the oldest first, beginning with the first period that they took part in.
 export query mine(user: User, db: State, now: Now) -> List<PastPeriod> {
+  // Each result is the saved one, which payroll goes by too, and an open period has none yet.
+  claim succeeds and every past in result {
+    not db.is_open(past.number, now) and match access.own_entry(db, user, past.number) {
+      some(entry) => past.enrollment == entry.enrollment
+      none => past.enrollment.outcome() is :out
+    }
+  }
+
+  // The entries are read here, and not in a loop, so that privacy.stet's proof can follow them.
+  parts = db.periods.all().to_list().map(((number, period)) => Part {
+    number,
+    period,
+    is_open: db.is_open(number, now),
+    enrollment: access.own_entry(db, user, number)?.enrollment,
+  })
+
+  past_periods(parts)
+}
+
+// Someone's part in one period. They have no enrollment if they stayed out by silence.
+data Part { number: PeriodNumber, period: Period, is_open: Bool, enrollment: Enrollment? }
+
+fn past_periods(parts: [Part]) -> List<PastPeriod> {
   var past = List<PastPeriod>()
-  for row in db.periods.all() {
-    (number, period) = (row.key(), row.value())
-    entry = access.own_entry(db, user, number)
-    if db.is_open(number, now) or (entry is none and past.is_empty()) { continue }
-    enrollment = entry?.enrollment else Enrollment { terms: period.terms, before: :out }
+  for part in parts {
+    if part.is_open or (part.enrollment is none and past.is_empty()) { continue }
+    (number, period) = (part.number, part.period)
+    enrollment = part.enrollment else Enrollment { terms: period.terms, before: :out }
     past.push(PastPeriod { number, name: period.name, deadline: period.deadline, enrollment })
   }
 
