@@ -1,10 +1,10 @@
-import tasks
+import sim
 import test_tabs { css }
 import server/scenarios { TestClient, day, wait }
 import ./answers { ann_at_ten_percent, next_period, question_for, reply }
-import ./main { play, scene_time }
+import ./main { play, race, scene_time, wait_until_nearly }
 import ./people { id_of }
-import ./periods { open_period }
+import ./periods { new_period, open_period }
 import ./overview
 
 with scenarios
@@ -78,18 +78,37 @@ test "a period that has an answer can't be canceled, even if its giver has left"
   })
 }
 
-test "of an answer and a cancellation that are sent at once, exactly one is taken" {
+test "of an answer and a cancellation that are sent at once, exactly one is taken" (
+  seed: sim.Seed,
+) {
   play(() => {
-    simulate(only: [], () => {
-      (admin, ann) = ann_at_ten_percent()
-      next_period(admin, "Summer", 6)
-      requests = [
-        admin.new_call(Server.amending.cancel(latest_period(admin))),
-        ann.new_call(Server.answers.give(Seen.of(question_for(ann)), :leave)),
-      ]
-      were_taken = tasks.map_index(2, i => requests[i].send().status() == 200)
-      expect were_taken[0] != were_taken[1]
-      expect (ann.send(Server.answers.current()) is none) == were_taken[0]
-    })
+    (admin, ann) = ann_at_ten_percent()
+    next_period(admin, "Summer", 6)
+    were_taken = race(seed, [
+      admin.new_call(Server.amending.cancel(latest_period(admin))),
+      ann.new_call(Server.answers.give(Seen.of(question_for(ann)), :leave)),
+    ])
+    expect were_taken[0] != were_taken[1]
+    expect (ann.send(Server.answers.current()) is none) == were_taken[0]
+  })
+}
+
+test "an extension that races the deadline keeps the period open exactly if it's taken" (
+  seed: sim.Seed,
+) {
+  play(() => {
+    (admin, ann) = ann_at_ten_percent()
+    spring = latest_period(admin)
+    later = spring.value.deadline + 1h
+    extending = admin.new_call(Server.amending.extend(spring, later))
+    opening = admin.new_call(Server.periods.open(new_period("Summer", 15, lasts: 2h)))
+    wait_until_nearly(spring.value.deadline)
+    were_taken = race(seed, [extending, opening])
+    wait(1m)
+
+    expect not (were_taken[0] and were_taken[1])
+    shown = ann.send(Server.answers.current())
+    expect (shown?.question.period_name == "Spring") == were_taken[0]
+    expect admin.get("/payroll/1").status() == if were_taken[0] { 409 } else { 200 }
   })
 }

@@ -1,11 +1,12 @@
-import tasks
+import sim
 import test_tabs { BrowserTab, css, open_blank_tab }
 import server/scenarios { TestClient, anonymous, kill, move_clock, start, wait }
 import ../share/enrollment { Standing }
 import ./account { sign_in_by_form, signed_in }
-import ./main { play }
+import ./main { play, race, wait_until_nearly }
 import ./people { invited }
-import ./periods { open_period }
+import ./periods { new_period, open_period }
+import ./history
 
 with scenarios
 
@@ -122,17 +123,34 @@ test "a caller can't make up their own terms, or answer without signing in" {
   })
 }
 
-test "of answers that are sent at once from the same screen, one is saved" {
+test "of answers that are sent at once from the same screen, one is saved" (seed: sim.Seed) {
   play(() => {
-    simulate(only: [], () => {
-      (_, ann) = ann_at_ten_percent()
-      seen = Seen.of(question_for(ann))
-      replies =
-        tasks.map_index(4, i => ann.post_call(Server.answers.give(seen, :contribute(i + 1))))
-      expect replies.count(it => it.status() == 200) == 1
-      winner = replies.find_where(it => it.status() == 200) else never
-      expect outcome_for(ann) == :contributing(winner + 1)
-    })
+    (_, ann) = ann_at_ten_percent()
+    seen = Seen.of(question_for(ann))
+    answers = List.filled_by(4, i => ann.new_call(Server.answers.give(seen, :contribute(i + 1))))
+    were_taken = race(seed, answers)
+    expect were_taken.count(it => it) == 1
+    winner = were_taken.find(true) else never
+    expect outcome_for(ann) == :contributing(winner + 1)
+  })
+}
+
+test "an answer that races the deadline and the next period counts exactly if it's taken" (
+  seed: sim.Seed,
+) {
+  play(() => {
+    (admin, ann) = ann_at_ten_percent()
+    spring = ann.send(Server.answers.current()) else never
+    answering = ann.new_call(Server.answers.give(Seen.of(spring.question), :contribute(3)))
+    opening = admin.new_call(Server.periods.open(new_period("Summer", 15, lasts: 2h)))
+    wait_until_nearly(spring.deadline)
+    were_taken = race(seed, [answering, opening])
+    wait(1s)
+    if not were_taken[1] { open_period(admin, "Summer", 15) }
+
+    result = Standing.contributing(if were_taken[0] { 3 } else { 10 })
+    expect ann.send(Server.history.mine()).map(it => it.enrollment.outcome()) == [result]
+    expect outcome_for(ann) == result
   })
 }
 

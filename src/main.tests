@@ -1,5 +1,8 @@
 // Scenes run the real main on a simulated network, disk and clock.
-import server/scenarios
+import random
+import sim
+import tasks
+import server/scenarios { Call, set_disk_fault, wait }
 
 // Starts the server and runs a scene. Put any settings that the server needs here, as in "LIMIT=5".
 pub fn play(scene: fn()) {
@@ -17,4 +20,29 @@ pub fn play(scene: fn()) {
 // The time by the server's clock. A scene starts on Monday, March 1, 2027, at 09:00 UTC.
 pub fn scene_time() -> Moment {
   Moment.checked_from_ms(scenarios.checkpoint().at) else panic("a scene's date is in range")
+}
+
+// Sends the calls within 80 ms of each other, and returns whether each was taken. Any other has to
+// have been refused, and not have failed.
+//
+// A simulation of a whole server only tries about ten orders, so each seed gets one of its own. The
+// seed also staggers the calls, and may slow the disk so that one comes while another is unsaved.
+pub fn race(seed: sim.Seed, calls: [Call]) -> List<Bool> {
+  var rng = random.new(seed)
+  delays = List.filled_by(calls.size, _ => 40ms * rng.below(3))
+  if seed % 2 == 1 { set_disk_fault(:slow(100ms)) }
+  statuses = simulate(only: [], () => tasks.map_index(calls.size, i => {
+    wait(delays[i])
+    calls[i].send().status()
+  }))
+
+  set_disk_fault(:ok)
+  expect statuses.all(status => status == 200 or 400 <= status < 500)
+  statuses.map(status => status == 200)
+}
+
+// Waits until a race that begins then would straddle the deadline.
+pub fn wait_until_nearly(deadline: Moment) {
+  wait(deadline - scene_time() - 1s, jumps: 4)
+  wait(deadline - scene_time() - 60ms)
 }

@@ -1,10 +1,15 @@
+import calls { Seen }
+import sim
 import test_tabs { open_tab }
 import server/scenarios { TestClient, anonymous, checkpoint, wait }
+import ../share/enrollment { Standing }
 import ./account { mailed_code, signed_in }
 import ./answers { ann_at_ten_percent, next_period, question_for }
 import ./history { table_rows }
-import ./main { play }
+import ./main { play, race }
+import ./overview
 import ./people
+import ./periods { new_period, open_period }
 import ./reset
 import ./roles { Role }
 
@@ -83,6 +88,36 @@ test "leaving the company stops a contribution, from the open period or else the
     results = ann.send(Server.history.mine()).map(it => it.enrollment.outcome().deducted_percent())
     expect results == [if is_between_periods { 10 } else { 0 }, 0]
     expect question_for(ann).enrollment.outcome() is :out
+  })
+}
+
+test "nothing is deducted for a newcomer who joins just as they're marked as left" (seed: sim.Seed)
+    with scenarios {
+  play(() => {
+    (admin, (bo, id)) = (signed_in("admin"), invited("Bo"))
+    open_period(admin, "Spring", 15)
+    were_taken = race(seed, [
+      admin.new_call(Server.people.set_has_left(id, true)),
+      bo.new_call(Server.answers.give(Seen.of(question_for(bo)), :contribute(5))),
+    ])
+    expect were_taken[0]
+    listed = admin.send(Server.overview.period(1)).participants
+    expect listed.size == if were_taken[1] { 1 } else { 0 }
+    expect listed.all(it => it.enrollment.outcome() is :out)
+  })
+}
+
+test "someone who is marked as left just as a period opens isn't carried on" (seed: sim.Seed)
+    with scenarios {
+  play(() => {
+    (admin, _) = ann_at_ten_percent()
+    wait(1h, jumps: 4)
+    expect race(seed, [
+      admin.new_call(Server.people.set_has_left(id_of(admin, "Ann"), true)),
+      admin.new_call(Server.periods.open(new_period("Summer", 15))),
+    ]) == [true, true]
+    listed = admin.send(Server.overview.period(2)).participants
+    expect listed.map(it => it.enrollment.outcome()) == [Standing.out]
   })
 }
 

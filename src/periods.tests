@@ -1,11 +1,11 @@
-import tasks
+import sim
 import test_tabs { css, open_blank_tab }
 import time
 import server/scenarios { TestClient, anonymous, day, wait }
 import ./account { sign_in_by_form, signed_in }
 import ./overview { company, figures }
 import ./answers { ann_at_ten_percent, question_for }
-import ./main { play, scene_time }
+import ./main { play, race, scene_time }
 import ./people { id_of, invited }
 
 with scenarios
@@ -61,17 +61,16 @@ test "only an administrator opens a period" {
   })
 }
 
-test "of several periods that are opened at once, one opens" {
+test "of several periods that are opened at once, one opens" (seed: sim.Seed) {
   play(() => {
-    simulate(only: [], () => {
-      admins = [signed_in("admin"), invited("Ann", :administrator).0]
-      replies = tasks.map_index(
-        4,
-        i => admins[i % 2].post_call(Server.periods.open(new_period("Spring", i + 1))),
-      )
-      expect replies.count(it => it.status() == 200) == 1
-      expect admins[0].send(Server.overview.periods()).size == 1
-    })
+    admins = [signed_in("admin"), invited("Ann", :administrator).0]
+    were_taken = race(seed, List.filled_by(4, i => {
+      admins[i % 2].new_call(Server.periods.open(new_period("Spring", i + 1)))
+    }))
+
+    expect were_taken.count(it => it) == 1
+    winner = were_taken.find(true) else never
+    expect admins[0].send(Server.overview.periods()).map(it => it.terms.limit) == [winner + 1]
   })
 }
 

@@ -1,10 +1,10 @@
-import tasks
+import sim
 import test_tabs { css }
 import server/scenarios { Checkpoint, TestClient, checkpoint, day, kill, set_peer, start, wait }
 import ./account { signed_in }
 import ./answers { ann_at_ten_percent, next_period, reply }
 import ./history { table_rows }
-import ./main { play }
+import ./main { play, race }
 import ./overview { company }
 import ./people { id_of }
 import ./periods { new_period, NewPeriod, open_period }
@@ -74,15 +74,13 @@ test "an employee can't send reminders, and nobody can after the deadline" {
   })
 }
 
-test "presses at the same time send one mail" {
+test "presses at the same time send one mail" (seed: sim.Seed) {
   play(() => {
-    simulate(only: [], () => {
-      (admin, _) = ann_at_ten_percent()
-      next_period(admin, "Summer", 6)
-      (id, since) = (id_of(admin, "Ann"), checkpoint())
-      replies = tasks.map_index(3, _ => admin.post_call(Server.reminders.send(2, [id, id])))
-      expect replies.count(it => it.status() == 200) == 1 and mailed(since) == ["ann"]
-    })
+    (admin, _) = ann_at_ten_percent()
+    next_period(admin, "Summer", 6)
+    (id, since) = (id_of(admin, "Ann"), checkpoint())
+    presses = List.filled_by(3, _ => admin.new_call(Server.reminders.send(2, [id, id])))
+    expect race(seed, presses).count(it => it) == 1 and mailed(since) == ["ann"]
   })
 }
 
