@@ -15,8 +15,9 @@ import ./account
 import ./mail_settings { Mailer }
 import ./state { database, Entry, Period, PeriodNumber, State }
 
-// A job holds only the entry's key, so each try goes by what's true at that time.
-data Recipient { number: Int, id: Text }
+// A job only says which reminder it's for, so each try goes by what's true at that time. One that
+// an earlier release saved has no `queued_at`, and stands for whichever reminder is waiting.
+data Recipient { number: Int, id: Text, queued_at: Moment? = none }
 
 Recipient is Json { is_saved = true }
 
@@ -28,7 +29,8 @@ Outbox is jobs.Queue {
 }
 
 pub fn add(edit tx: Tx, number: PeriodNumber, id: Str) {
-  Outbox {}.add(edit tx, "plan", Recipient { number, id })
+  recipient = Recipient { number, id, queued_at: tx.now }
+  Outbox {}.add(edit tx, "plan", recipient)
 }
 
 // Runs until the server stops. account_mail.stet logs what's wrong with the settings.
@@ -70,11 +72,14 @@ fn mark_as_sent(edit db: State, edit tx: Tx, recipient: Recipient, was_sent: Boo
   db.entries.put((recipient.number, recipient.id), Private(recipient.id, entry))
 }
 
+// Jobs run side by side, so one whose reminder has been replaced mustn't send the new one as well.
 fn awaiting_mail(db: State, recipient: Recipient, now: Moment) -> Entry? {
   if not db.is_open(recipient.number, now) { return none }
   stored = try db.entries.get((recipient.number, recipient.id))
   entry = try stored.read(private_rows.read_as(recipient.id))
-  if entry.reminder?.is_sent == false { entry } else { none }
+  waiting = try entry.reminder
+  is_replaced = recipient.queued_at is some(time) and time != waiting.queued_at
+  if waiting.is_sent or is_replaced { none } else { entry }
 }
 
 // This has no percentage in it, since a subject can show on a locked screen.

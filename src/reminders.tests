@@ -107,6 +107,25 @@ test "a reminder waits out a mail outage and a restart, and is dropped if they r
   })
 }
 
+test "two reminders that both wait out an outage go as one mail" {
+  play(() => {
+    (admin, _) = ann_at_ten_percent()
+    wait(1h)
+    open_period(admin, "Summer", 6, lasts: day * 10)
+    set_peer("smtp", :down)
+    expect remind_everyone(admin, 2) == 1
+    wait(24h)
+    expect remind_everyone(admin, 2) == 1
+    kill()
+    wait(1h)
+    set_peer("smtp", :ok)
+    since = checkpoint()
+    start([])
+    wait(2h)
+    expect mailed(since) == ["ann"]
+  })
+}
+
 test "the list reminds one person or the rest, and shows who has been" with test_tabs {
   play(() => {
     admin = company()
