@@ -1,0 +1,199 @@
+// Runs the real server beside a payroll clerk's ledger, which is written from SPEC.md and NOTES.md
+// and calls none of the app's rules. This covers what joins the proved parts: the lists, the
+// forecast, the mail and the payroll file.
+import calls { Seen }
+import random
+import sim
+import server/scenarios { Checkpoint, TestClient, checkpoint, kill, start, wait }
+import ../share/enrollment { Answer, Enrollment, Terms }
+import ../share/tally { Tally }
+import ./account { signed_in }
+import ./amending { latest_period }
+import ./answers { question_for }
+import ./history
+import ./main { play }
+import ./overview
+import ./people { invited }
+import ./periods { open_period }
+import ./reminders { mailed }
+
+// One person's line in the ledger. The two percentages are how the last period ended.
+data Employee {
+  name: Text,
+  id: Text,
+  client: TestClient,
+  on_file: Int = 0,
+  deducted: Int = 0,
+  past_deductions: List<Int> = [],
+  has_left: Bool = false,
+  answer: Answer? = none,
+  is_reminded: Bool = false,
+}
+
+// Returns the percentage that would be on file, and the one deducted, if the period closed now.
+fn Employee.result(self, terms: Terms) -> (Int, Int) {
+  carried = min(@on_file, terms.limit)
+  if @has_left { return (0, 0) }
+  match @answer {
+    some(:contribute(percent)) => (percent, percent)
+    some(:pause) => (carried, 0)
+    some(:leave) => (0, 0)
+    none => if terms.needs_fresh_answers { (0, 0) } else { (carried, carried) }
+  }
+}
+
+fn Employee.is_chased(self, terms: Terms) -> Bool {
+  not @has_left and @answer is none and @result(terms).0 < @on_file
+}
+
+fn Employee.takes_part(self) -> Bool { @on_file > 0 or @answer is not none }
+
+type Ledger { admin: TestClient, everyone: List<Employee>, rng: random.Rng, closed: Int = 0 }
+
+test "through any run of periods, the server agrees with a clerk's ledger" (seed: sim.Seed)
+    with scenarios {
+  set_time_limit(2m)
+  play(() => {
+    everyone = ["ann", "bo", "cy"].map(name => {
+      (client, id) = invited(name)
+      Employee { name, id, client }
+    })
+
+    var ledger = Ledger { admin: signed_in("admin"), everyone, rng: random.new(seed) }
+    for _ in 0..6 { ledger.run_period() }
+  })
+}
+
+// With only three, a percentage is often at the limit, and as often over it.
+fn Ledger.any_percent(edit self) -> Int { 3 + 3 * @rng.below(3) }
+
+fn Ledger.run_period(edit self) {
+  if @rng.below(5) == 0 { @toggle_has_left(@rng.below(3)) }
+  terms = Terms { limit: @any_percent(), needs_fresh_answers: @rng.below(4) == 0 }
+  standings = @admin.send(Server.periods.outlook()).standings
+  expect Tally(standings.map(before => Enrollment { terms, before })) == @tally(terms)
+
+  open_period(@admin, "A period", terms.limit, is_fresh: terms.needs_fresh_answers)
+  @compare_open_period(terms)
+  for _ in 0..@rng.below(7) {
+    who = @rng.below(3)
+    match @rng.below(14) {
+      0..=5 => @reply(who, terms, :contribute(@any_percent()))
+      6 | 7 => @reply(who, terms, :pause)
+      8 => @reply(who, terms, :leave)
+      9 => @reply(who, terms, none)
+      10 => @toggle_has_left(who)
+      11 => {
+        since = checkpoint()
+        _ = @admin.post_call(Server.reminders.send(@closed + 1, @everyone.map(it => it.id)))
+        @expect_reminders(terms, since)
+      }
+      12 => if @cancel() { return }
+      else => {
+        kill()
+        start([])
+      }
+    }
+
+    @compare_open_period(terms)
+  }
+
+  @close(terms)
+}
+
+fn Ledger.reply(edit self, who: Int, terms: Terms, answer: Answer?) {
+  edit person = @everyone[who]
+  if person.has_left { return }
+  seen = Seen.of(question_for(person.client))
+  status = person.client.post_call(match answer {
+    some(given) => Server.answers.give(seen, given)
+    none => Server.answers.take_back(seen)
+  }).status()
+
+  is_allowed = match answer {
+    some(:contribute(percent)) => percent <= terms.limit
+    some(:pause) => person.deducted > 0
+    else => true
+  }
+
+  expect status == if is_allowed { 200 } else { 400 }
+  if is_allowed { person.answer = answer }
+}
+
+fn Ledger.toggle_has_left(edit self, who: Int) {
+  edit person = @everyone[who]
+  person.has_left = not person.has_left
+  @admin.send(Server.people.set_has_left(person.id, person.has_left))
+  if not person.has_left { person.client = signed_in(person.name) }
+}
+
+// A period lasts an hour, so nobody is reminded twice in one.
+fn Ledger.expect_reminders(edit self, terms: Terms, since: Checkpoint) {
+  due = @everyone.filter(it => it.is_chased(terms) and not it.is_reminded).map(it => it.name)
+  expect mailed(since) == due
+  for edit person in @everyone {
+    person.is_reminded = person.is_reminded or due.has(person.name)
+  }
+}
+
+fn Ledger.cancel(edit self) -> Bool {
+  is_canceled = @admin.post_call(Server.amending.cancel(latest_period(@admin))).status() == 200
+  expect is_canceled == @everyone.all(it => it.answer is none)
+  for edit person in @everyone { person.is_reminded = person.is_reminded and not is_canceled }
+  is_canceled
+}
+
+fn Ledger.close(edit self, terms: Terms) {
+  since = checkpoint()
+  wait(1h, jumps: 8)
+  @expect_reminders(terms, since)  // The last call has gone out by itself.
+  @closed += 1
+  file = @admin.get("/payroll/{@closed}").body.replace("\"", "").lines()
+  expect file[1..].map(line => Text(line.cut_last(',').0))
+    == @everyone.filter(it => it.takes_part()).map(it => {
+      "{it.name},{it.name}@example.com,{it.deducted},{it.result(terms).1}"
+    })
+
+  for edit person in @everyone {
+    (person.on_file, person.deducted) = person.result(terms)
+    (person.answer, person.is_reminded) = (none, false)
+    person.past_deductions.push(person.deducted)
+    if person.has_left { continue }
+
+    // Their history leaves out the periods before they first took part.
+    past = person.client.send(Server.history.mine())
+    shown = past.map(it => it.enrollment.outcome().deducted_percent())
+    expect List.filled(@closed - shown.size, 0) + shown == person.past_deductions
+  }
+}
+
+fn Ledger.tally(self, terms: Terms) -> Tally {
+  here = @everyone.filter(it => not it.has_left)
+  silent = here.filter(it => it.answer is none and it.on_file > 0)
+  Tally {
+    stopping: silent.count(it => it.result(terms).1 == 0),
+    dropping: silent.count(it => 0 < it.result(terms).1 < it.on_file),
+    carrying_on: silent.count(it => it.result(terms).1 == it.on_file),
+    replied: here.count(it => it.answer is not none),
+  }
+}
+
+fn Ledger.compare_open_period(self, terms: Terms) {
+  details = @admin.send(Server.overview.period(@closed + 1))
+  expect details.summary.tally == @tally(terms)
+  expect details.summary.contributing == @everyone.count(it => it.result(terms).1 > 0)
+  expect details.participants
+      .map(it => (it.name, it.enrollment.needs_chasing(), it.may_remind))
+      .sorted()
+    == @everyone.filter(it => it.takes_part()).map(it => {
+      (it.name, it.is_chased(terms), it.is_chased(terms) and not it.is_reminded)
+    })
+
+  for person in @everyone {
+    if person.has_left { continue }
+    shown = person.client.send(Server.answers.current()) else panic("a period is open")
+    outcome = shown.question.enrollment.outcome()
+    expect (outcome.kept_percent(), outcome.deducted_percent()) == person.result(terms)
+    expect (shown.answered_at is none) == (person.answer is none)
+  }
+}
