@@ -57,6 +57,7 @@ test "a reminder says what silence means for its reader, and by when to reply" {
     expect remind_everyone(admin, 2) == 1 and mailed(since) == ["ann"]
     mail = copy since.outgoing_calls("MAIL ann")[0]
     expect mail.contains("your share plan contribution will {change}")
+    expect mail.body.starts_with("Hello Ann,")
     expect mail.contains("Summer closes on Thursday, March 11, 2027 at 4:00 AM CST.")
     expect mail.contains(headline) and mail.contains("You can reply at https://app.example/\n")
   })
@@ -123,6 +124,21 @@ test "two reminders that both wait out an outage go as one mail" {
     start([])
     wait(2h)
     expect mailed(since) == ["ann"]
+  })
+}
+
+test "a reminder that's still waiting at the deadline is never sent" {
+  play(() => {
+    (admin, _) = ann_at_ten_percent()
+    next_period(admin, "Summer", 6)
+    set_peer("smtp", :down)
+    expect remind_everyone(admin, 2) == 1
+    (outage, expected_mails) = each((40m, 1), (1h, 0))
+    wait(outage)
+    set_peer("smtp", :ok)
+    since = checkpoint()
+    wait(30m)
+    expect mailed(since).size == expected_mails
   })
 }
 
