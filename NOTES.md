@@ -24,6 +24,7 @@ The brief leaves these open. Each says what the app does until the owner decides
 - If I do nothing, my percentage carries forward, unless the period requires fresh answers or I've left the company. Then it stops.
 - If I'm not in the plan, doing nothing never puts me in it.
 - A pause lasts exactly one period.
+- I'm only counted as having left the company if an administrator has shut my account.
 - What I'm told will happen if I do nothing is what happens.
 
 ### Periods
@@ -32,6 +33,7 @@ The brief leaves these open. Each says what the app does until the owner decides
 - A period's limit, and whether it requires fresh answers, never change once it has opened. Its deadline can only move later.
 - Nothing about a closed period ever changes.
 - A period that anyone has answered can't be canceled.
+- Payroll gets each person's final result exactly once.
 
 ### Chasing
 - I'm listed and reminded only if I haven't answered, and my contribution would drop or stop because of that.
@@ -42,6 +44,7 @@ The brief leaves these open. Each says what the app does until the owner decides
 - An answer can be changed or taken back until the deadline. Taking it back is the same as never having replied.
 - A deadline is at most 90 days away when it's set.
 - Marking someone as having left the company signs them out and stops their contribution, from the open period or else the next. Undoing that before the deadline restores their percentage and their answer.
-- Only those who are being chased get any mail about a period. Within it, each can be reminded once in 24 hours. A reminder that's still waiting to be sent is dropped if they reply.
+- Only those who are being chased get any mail about a period. Within it, each can be reminded once in 24 hours, counted from when the reminder was asked for. One that's still waiting to be sent is dropped if they reply, if the period closes, or if a newer one takes its place.
 - A reminder goes out by itself two days before the deadline, or halfway to one that's less than four days off. Extending the deadline sets a new one.
+- The payroll file is refused until the server has saved the period's closing, which is normally a moment after the deadline.
 - Only an administrator changes a name, since payroll goes by them. Past periods show the current name.

@@ -27,22 +27,38 @@ Start reading at share/enrollment.stet, which works out what silence and each an
 - The result for someone who doesn't reply is the one that was worked out for them beforehand. An answer is followed, unless they've left the company.
 - Nobody is paused without asking, or for two periods in a row.
 - Someone counts as needing a chase exactly when they still work here, haven't replied, and would lose some of their percentage.
+- Silence is classed as staying out, carrying on, restarting, dropping or stopping by what really happens, and a reminder's subject says "drop" or "stop" accordingly. The headline's wording is only tested, for every percentage and limit.
+- The counts of those who would stop, drop or carry on, and who have replied, are each right for the people that they're given. Gathering those people for the page is only tested.
 
 **Proved of every change that the server can save:**
 - No answer is given, changed or taken back from the deadline on, and nobody answers for someone else.
+- An answer carries the time at which it was given, and a record with no answer has no time. The screen chooses "You replied" by that time, so the two are also checked to agree in every reply, and in all the saved rows when a new build starts.
 - Each person's record has its period's terms, and starts from their result in the period before.
-- Only an administrator opens or changes a period, or marks a record as that of someone who has left.
-- A period opens only after the last has closed. Its terms never change, and its deadline only moves later. Once it has closed, neither it nor its records change, and once the closing is recorded it never reopens.
+- Everyone who ends a period in the plan gets a record in the next, which is only removed if that period is canceled. A canceled period leaves no records.
+- Only an administrator opens or changes a period, sets someone else's name, or marks a record as that of someone who has left.
+- That mark agrees with the person's account whenever a record is made or its mark changes.
+- A period opens only after the last has closed. Its terms never change, and its deadline only moves later. It never closes early. Once it has closed, neither it nor its records change, and once the closing is recorded it never reopens.
 - A record that has an answer is never removed.
 - A reminder is only recorded for someone who needs a chase, and not within 24 hours of the one that's on their record.
 
-The compiler also checks that a query can look inside a record only through src/access.stet, which takes its owner or an administrator.
+**Proved of what the server takes and gives:**
+- An answer is accepted exactly when the period is open, its giver still works here, their screen is up to date, and it's within the limit or is a pause that they may take. It's saved as it was sent, and no other record changes. The same goes for taking one back.
+- An employee is sent the open period's deadline and their own saved record. Each past result that they're sent is the saved one. That none is missing is only tested.
+- No reply to an employee about their name, the open period or their past depends on a colleague's record, and nor does the acceptance or refusal of their answer. src/privacy.stet lists those five exports. Signing in, passwords and any export that's added later are only tested, and how long a reply takes isn't checked at all.
+- Shutting or reopening an account updates the mark on that person's record in the open period, and changes no other record. That the button shuts the account is only tested.
+- Payroll's results are given only when the period's closing has been saved, and always then. They have one line for everyone with money to deduct, or deducted last period, with that person's own name, address and percentages. Nobody has two. The "Why" column, and writing the lines as CSV, are only tested.
 
-**Checked on every change, but not proved:** everyone in the plan is carried into a new period, no period closes early, and a canceled period leaves no records.
+The compiler also checks that only src/access.stet, the rules and the reminders can look inside a record, that accounts are only shut or reopened in that one place, and that no change skips its proof.
 
-**Only tested:** that a valid answer is accepted and saved as it was given; that no reply tells an employee anything about a colleague's choices; that mail goes to the right people, at the right time; the payroll file; and every word, figure and chart on the page. The tests include stale screens, lost replies, people acting at once, crashes and a clock that's set back.
+**Where the proofs stop:** they take Stet's store, accounts and sign-in on trust, and say nothing of a call that panics. They cover this build's changes, and not rows that another release saved. Each rule about a change is also checked as it's saved.
 
-Deadlines go by the server's clock. A period closes for good once the server has seen its deadline pass, even if that clock was fast. A crash just as a reminder is sent can make it arrive twice.
+**Only tested:** the administrator's lists and forecast; that a period can be opened, extended and canceled; that mail goes to the right people, at the right time; and every word, figure and chart on the page. The tests include:
+- the whole server beside a clerk's ledger, over random runs of periods (src/model.tests);
+- every route, with a colleague's answer, pause, leaving, cut, reminder or departure as the secret (src/access.tests);
+- eight races, each with 128 seeds that vary the order, the timing and the disk's speed;
+- stale screens, lost replies, crashes, mail outages and a clock that's set back.
+
+Deadlines go by the server's clock. A period closes for good once the server has seen its deadline pass, even if that clock was fast. If a last answer is still being saved then, a screen shows the earlier result until it has been. A crash just as a reminder is sent can make it arrive twice.
 
 ## Stet's parts
 The page uses the starter's look, extra/data_table for every table, and the dialog, menus, tabs, toasts, relative_time, avatar and icons parts. None that fits was left out. There's no part for charts, so those are plain CSS.
