@@ -1,6 +1,10 @@
-import server/scenarios { TestClient, checkpoint, day, set_peer, wait }
-import ./answers { ann_at_ten_percent }
+import calls { Seen }
+import random
+import sim
+import server/scenarios { PeerResponse, TestClient, checkpoint, day, kill, set_peer, start, wait }
+import ./answers { ann_at_ten_percent, question_for, reply }
 import ./main { play }
+import ./overview { Participant }
 import ./people { id_of }
 import ./periods { open_period }
 import ./reminders { mailed }
@@ -42,5 +46,41 @@ test "a reminder waits out an outage of over three days" {
     since = checkpoint()
     wait(1h)
     expect mailed(since) == ["ann"]
+  })
+}
+
+fn listed_ann(admin: TestClient) -> Participant {
+  copy admin.send(Server.overview.period(2)).participants[0]
+}
+
+test "whatever the relay does, a reminder that's wanted goes once it works again" (seed: sim.Seed) {
+  set_time_limit(2m)
+  play(() => {
+    (admin, ann) = ann_to_chase(lasts: day * 90)
+    troubles: List<PeerResponse> = [:down, :status(452), :status(550), :status(554)]
+    lengths: List<Duration> = [1m, 5h, 23h, 25h, 80h]
+    var rng = random.new(seed)
+    for _ in 0..4 {
+      set_peer("smtp", troubles[rng.below(troubles.size)], optional: true)
+      since = checkpoint()
+      is_queued = admin.post_call(Server.reminders.send(2, [listed_ann(admin).id])).status() == 200
+      wait(lengths[rng.below(lengths.size)], jumps: 4)
+      has_replied = rng.below(4) == 0
+      if has_replied { reply(ann, :leave) }
+      if rng.below(4) == 0 {
+        kill()
+        start([])
+      }
+
+      set_peer("smtp", :ok, optional: true)
+      wait(30m, jumps: 6)
+      expect mailed(since).size == if is_queued and not has_replied { 1 } else { 0 }
+      expect listed_ann(admin).reminder?.is_sent != false
+      if has_replied {
+        ann.send(Server.answers.take_back(Seen.of(question_for(ann))))
+      }
+
+      wait(lengths[rng.below(lengths.size)], jumps: 4)
+    }
   })
 }
