@@ -36,7 +36,16 @@ pub fn add(edit tx: Tx, number: PeriodNumber, id: Str) {
 // Runs until the server stops. account_mail.stet logs what's wrong with the settings.
 pub fn send_queued() {
   (mailer, site_url) = (mail_settings.mailer(), mail_settings.site_url()) catch _ { return }
-  Outbox {}.run(database, :one_peer, job => send(mailer, site_url, job.value), mark_as_sent)
+
+  // A relay words a sending limit or a full mailbox just as it does a wrong address, and nothing
+  // would tell the list of a job that was given up. Each ends by itself when its period closes.
+  Outbox {}.run(
+    database,
+    :one_peer,
+    job => send(mailer, site_url, job.value),
+    mark_as_sent,
+    options: jobs.Options { give_up: :not_ever },
+  )
 }
 
 // Returns false if the mail is no longer wanted. If this fails, it's called again later.
