@@ -1,8 +1,10 @@
 import calls { Seen }
 import random
 import sim
+import test_tabs
 import server/scenarios { PeerResponse, TestClient, checkpoint, day, kill, set_peer, start, wait }
 import ./answers { ann_at_ten_percent, question_for, reply }
+import ./history { table_rows }
 import ./main { play }
 import ./overview { Participant }
 import ./people { id_of }
@@ -46,6 +48,38 @@ test "a reminder waits out an outage of over three days" {
     since = checkpoint()
     wait(1h)
     expect mailed(since) == ["ann"]
+  })
+}
+
+test "a reminder that was held up is listed from when it went, and gets its full day"
+    with test_tabs {
+  play(() => {
+    (admin, _) = ann_to_chase()
+    set_peer("smtp", :down)
+    remind_ann(admin)
+    wait(23h + 40m)
+    set_peer("smtp", :ok)
+    since = checkpoint()
+    wait(90m)
+    expect mailed(since) == ["ann"]
+    expect table_rows(admin.open_tab("/periods/2"))
+      == ["Ann | ann@example.com | 10% | Drops to 6% | 1 hour ago | "]
+    expect remind_ann(admin) fails e and e.message.contains("in the last 24 hours")
+  })
+}
+
+test "dropping a second reminder doesn't make the list forget the first" with test_tabs {
+  play(() => {
+    (admin, ann) = ann_to_chase()
+    remind_ann(admin)
+    wait(48h)
+    set_peer("smtp", :down)
+    remind_ann(admin)
+    reply(ann, :leave)
+    wait(20m)
+    ann.send(Server.answers.take_back(Seen.of(question_for(ann))))
+    expect table_rows(admin.open_tab("/periods/2"))
+      == ["Ann | ann@example.com | 10% | Drops to 6% | 2 days ago | Remind"]
   })
 }
 
