@@ -1,11 +1,12 @@
 import calls { Seen }
 import random
 import sim
-import test_tabs
+import test_tabs { css }
+import time
 import server/scenarios { PeerResponse, TestClient, checkpoint, day, kill, set_peer, start, wait }
 import ./answers { ann_at_ten_percent, question_for, reply }
 import ./history { table_rows }
-import ./main { play }
+import ./main { play, scene_time }
 import ./overview { Participant }
 import ./people { id_of }
 import ./periods { open_period }
@@ -87,17 +88,30 @@ fn listed_ann(admin: TestClient) -> Participant {
   copy admin.send(Server.overview.period(2)).participants[0]
 }
 
-test "whatever the relay does, a reminder that's wanted goes once it works again" (seed: sim.Seed) {
+// The time that the list gives under "Reminded".
+fn listed_time(admin: TestClient) -> Moment? {
+  tab = admin.open_tab("/periods/2")
+  shown = if tab.is_visible("Not yet") { none } else { tab.attribute(css("td time"), "datetime") }
+  tab.close()
+  time.parse(try shown)
+}
+
+test "whatever the relay does, wanted mail goes, a day apart, and the list says when" (
+  seed: sim.Seed,
+) with test_tabs {
   set_time_limit(2m)
   play(() => {
     (admin, ann) = ann_to_chase(lasts: day * 90)
     troubles: List<PeerResponse> = [:down, :status(452), :status(550), :status(554)]
     lengths: List<Duration> = [1m, 5h, 23h, 25h, 80h]
     var rng = random.new(seed)
+    from_the_start = checkpoint()
+    var last_delivery: (Moment, Moment)? = none  // The newest mail went between these times.
     for _ in 0..4 {
       set_peer("smtp", troubles[rng.below(troubles.size)], optional: true)
       since = checkpoint()
       is_queued = admin.post_call(Server.reminders.send(2, [listed_ann(admin).id])).status() == 200
+      expect is_queued or (last_delivery is some((_, latest)) and scene_time() < latest + 24h)
       wait(lengths[rng.below(lengths.size)], jumps: 4)
       has_replied = rng.below(4) == 0
       if has_replied { reply(ann, :leave) }
@@ -107,6 +121,7 @@ test "whatever the relay does, a reminder that's wanted goes once it works again
       }
 
       set_peer("smtp", :ok, optional: true)
+      back_at = scene_time()
       wait(30m, jumps: 6)
       expect mailed(since).size == if is_queued and not has_replied { 1 } else { 0 }
       expect listed_ann(admin).reminder?.is_sent != false
@@ -114,7 +129,19 @@ test "whatever the relay does, a reminder that's wanted goes once it works again
         ann.send(Server.answers.take_back(Seen.of(question_for(ann))))
       }
 
+      if is_queued and not has_replied { last_delivery = (back_at, scene_time()) }
+      listed = listed_time(admin)
+      expect match last_delivery {
+        some((earliest, latest)) => listed is some(at) and earliest <= at <= latest
+        none => listed is none
+      }
+
       wait(lengths[rng.below(lengths.size)], jumps: 4)
+    }
+
+    mails = from_the_start.outgoing_calls("MAIL ")
+    for i in 1..mails.size {
+      expect Duration.from_ms(mails[i].at - mails[i - 1].at) >= 24h
     }
   })
 }
