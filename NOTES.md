@@ -44,7 +44,7 @@ The brief leaves these open. Each says what the app does until the owner decides
 - An answer can be changed or taken back until the deadline. Taking it back is the same as never having replied.
 - A deadline is at most 90 days away when it's set.
 - Marking someone as having left the company signs them out and stops their contribution, from the open period or else the next. Undoing that before the deadline restores their percentage and their answer.
-- Only those who are being chased get any mail about a period. Within it, each can be reminded once in 24 hours, counted from when the reminder was asked for. One that the mail relay can't take, or refuses, is tried again every few minutes. It's only dropped if they reply or leave the company, if the period closes, or if a newer one takes its place.
+- Only those who are being chased get any mail about a period. Within it, nobody is reminded within 24 hours of when their last reminder was asked for, or of when it went. One that the mail relay can't take, or refuses, is tried again every few minutes. It's only dropped if they reply or leave the company, if the period closes, or if a newer one takes its place.
 - A reminder goes out by itself two days before the deadline, or halfway to one that's less than four days off. Extending the deadline sets a new one.
 - The payroll file is refused until the server has saved the period's closing, which is normally a moment after the deadline.
 - Only an administrator changes a name, since payroll goes by them. Past periods show the current name.

@@ -123,6 +123,7 @@ spec fn is_saved(before: State, after: State, user: User, seen: Question, answer
     and Enrollment { ..saved.enrollment, answer: none }
       == Enrollment { ..seen.enrollment, answer: none }
     and saved.reminder == access.own_entry(before, user, seen.number)?.reminder
+    and saved.mailed_at == access.own_entry(before, user, seen.number)?.mailed_at
     and after.entries.differs_only_at(before.entries, (seen.number, user.id))
     and identical(after, State { ..before, entries: after.entries })
 }

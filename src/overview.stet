@@ -25,6 +25,7 @@ pub data Participant {
   email: Text,
   enrollment: Enrollment,
   reminder: Reminder?,
+  mailed_at: Moment?,
   may_remind: Bool,
 }
 
@@ -53,8 +54,9 @@ export query period(staff: Staff, now: Now, number: Int) -> PeriodDetails {
       email: database.members().get(id)?.name else "",
       enrollment: entry.enrollment,
       reminder: entry.reminder,
+      mailed_at: entry.mailed_at,
       may_remind: entry.enrollment.needs_chasing()
-        and not reminder.is_too_soon(entry.reminder, now),
+        and not reminder.is_too_soon(entry.reminder, entry.mailed_at, now),
     }),
   }
 }

@@ -72,10 +72,11 @@ fn send(mailer: Mailer, site_url: Href, recipient: Recipient) -> Bool {
 // A reminder that wasn't needed after all is forgotten, so that the list doesn't say it was sent.
 fn mark_as_sent(edit db: State, edit tx: Tx, recipient: Recipient, was_sent: Bool) {
   var entry = awaiting_mail(db, recipient, tx.now) else return
-  entry.reminder = if was_sent {
-    entry.reminder.map(it => Reminder { ..it, is_sent: true })
+  if was_sent {
+    entry.reminder = entry.reminder.map(it => Reminder { ..it, is_sent: true })
+    entry.mailed_at = tx.now
   } else {
-    none
+    entry.reminder = none
   }
 
   db.entries.put((recipient.number, recipient.id), Private(recipient.id, entry))

@@ -59,9 +59,7 @@ pub fn queue(edit db: State, edit tx: Tx, number: PeriodNumber, ids: [Text]) -> 
 fn with_reminder(db: State, number: PeriodNumber, id: Str, now: Moment) -> Private<Entry>? {
   stored = try db.entries.get((number, id))
   entry = try stored.read(private_rows.read_as(id))
-  if not entry.enrollment.needs_chasing() or reminder.is_too_soon(entry.reminder, now) {
-    return none
-  }
-
+  if not entry.enrollment.needs_chasing() { return none }
+  if reminder.is_too_soon(entry.reminder, entry.mailed_at, now) { return none }
   Private(id, Entry { ..entry, reminder: Reminder { queued_at: now } })
 }

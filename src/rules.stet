@@ -139,11 +139,17 @@ fn has_left(stored: Private<Entry>?) -> Bool { inside(stored)?.enrollment.has_le
 pub fn reminds_only_affected(before: State, after: State, tx: Tx) -> Bool {
   after.entries.all_changes(before.entries, (_, old_row, new_row) => {
     entry = inside(new_row) else return true
+
+    // A mail that has gone is never forgotten, or the next could follow it too soon.
+    mailed_at = inside(old_row)?.mailed_at
+    if entry.mailed_at != mailed_at and entry.mailed_at != tx.now { return false }
+
     (last, next) = (inside(old_row)?.reminder?.queued_at, entry.reminder?.queued_at)
     if next is none or next == last { return true }
     entry.enrollment.needs_chasing()
       and next == tx.now
       and (last.map(at => tx.now >= at + 24h) else true)
+      and (mailed_at.map(at => tx.now >= at + 24h) else true)
   })
 }
 

@@ -174,6 +174,22 @@ test "only an administrator can say who has left the company" {
     == "only an administrator can say who has left the company"
 }
 
+test "a reminder's day counts from the last mail too, which is never forgotten" {
+  (gap, is_forgotten) = (each(24h, 24h - 1ms), each(false, true))
+  mailed = Entry {
+    enrollment: Enrollment { terms, before: :contributing(11) },
+    mailed_at: noon - gap,
+  }
+
+  var before = State {}, reminded = Entry { ..mailed, reminder: Reminder { queued_at: noon } }
+  if is_forgotten { reminded.mailed_at = none }
+  before.entries.put((2, "bo"), Private("bo", mailed))
+  var after = copy before
+  after.entries.put((2, "bo"), Private("bo", reminded))
+  expect reminds_only_affected(before, after, saved_state.fake_tx("admin", noon))
+    == (gap == 24h and not is_forgotten)
+}
+
 test "an entry says that someone has left exactly when their account does" {
   (is_disabled, is_marked, is_new) = (each(false, true), each(false, true), each(false, true))
   var tx = saved_state.fake_tx("admin", noon, Role.administrator.rank())

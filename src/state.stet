@@ -31,7 +31,12 @@ pub data Period {
 
 // One person's record for one period. Everyone who is in the plan gets one when a period opens, and
 // anyone else when they answer.
-pub data Entry { enrollment: Enrollment, answered_at: Moment? = none, reminder: Reminder? = none }
+pub data Entry {
+  enrollment: Enrollment,
+  answered_at: Moment? = none,
+  reminder: Reminder? = none,
+  mailed_at: Moment? = none,  // when a reminder last went, even if a newer one is waiting or dropped
+}
 
 pub data LastCallIndexes { due: store.Due }
 pub data ClosingIndexes { due: store.Due }

@@ -25,7 +25,8 @@ fn Row.new(person: Participant) -> Row {
     email: person.email,
     before: person.enrollment.before.kept_percent(),
     result: person.enrollment.if_silent().kept_percent(),
-    reminded_at: person.reminder?.queued_at,
+    // An earlier release only saved when a reminder was asked for.
+    reminded_at: person.mailed_at else person.reminder?.queued_at,
     person,
   }
 }
@@ -70,7 +71,7 @@ pub view ChaseList(number: Int, affected: List<Participant>) {
         "before" => "{wording.standing_label(row.person.enrollment.before)}"
         "result" if row.result == 0 => <span class="badge danger">"Stops"</span>
         "result" => <span class="badge warning">"Drops to {row.result}%"</span>
-        "reminded_at" => <LastReminder person={row.person}/>
+        "reminded_at" => <LastReminder row={row}/>
         "actions" => if row.person.may_remind {
           <button
             class="small"
@@ -86,10 +87,12 @@ pub view ChaseList(number: Int, affected: List<Participant>) {
   </DataTable>
 }
 
-view LastReminder(person: Participant) {
-  match person.reminder {
-    some(reminder) if reminder.is_sent => <RelativeTime at={reminder.queued_at} is_past={true}/>
-    some(_) => <span class="status warning">"Waiting to send"</span>
-    none => <span class="muted">"Not yet"</span>
+view LastReminder(row: Row) {
+  if row.person.reminder?.is_sent == false {
+    <span class="status warning">"Waiting to send"</span>
+  } else if row.reminded_at is some(time) {
+    <RelativeTime at={time} is_past={true}/>
+  } else {
+    <span class="muted">"Not yet"</span>
   }
 }
