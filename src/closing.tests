@@ -1,4 +1,10 @@
+import tasks
+import test_tabs { css }
+import server/scenarios { set_disk_fault, wait }
 import ../share/enrollment { Terms }
+import ./answers { ann_at_ten_percent, reply }
+import ./history { table_rows }
+import ./main { play }
 import ./state { Period }
 
 test "a closing is recorded at the deadline, and not if its job comes sooner" {
@@ -9,4 +15,29 @@ test "a closing is recorded at the deadline, and not if its job comes sooner" {
   db.closings.put(1, deadline)
   close(edit db, edit tx, 1)
   expect db.is_open(1, deadline - 1h) != is_recorded
+}
+
+test "no screen calls a result final while a last answer is still on its way to the disk"
+    with scenarios, test_tabs {
+  play(() => {
+    (admin, ann) = ann_at_ten_percent()
+    wait(59m + 56s)
+    (office, home) = (admin.open_tab("/periods/1"), ann.open_tab("/"))
+    set_disk_fault(:slow(8s))
+    (_, were_final) = tasks.all(
+      () => reply(ann, :contribute(3)),
+      () => {
+        wait(6500ms)
+        (office.has_text(css("hgroup"), "final"), home.is_visible("Your result for Spring"))
+      },
+    )
+    expect were_final == (false, false)
+
+    set_disk_fault(:ok)
+    wait(20s)
+    expect office.has_text(css("hgroup"), "These results are final.")
+    expect table_rows(office)
+      == ["Ann | ann@example.com | Not in the plan | 3% | Chose a percentage"]
+    expect home.texts(css(".headline")) == ["You set aside 3% of your pay."]
+  })
 }
