@@ -16,6 +16,9 @@ export query mine(user: User, db: State, now: Now) -> List<PastPeriod> {
     }
   }
 
+  // No answer can still be on its way to the disk, since a closing is saved after any of them.
+  claim succeeds and every past in result { db.closings.row(past.number) is none }
+
   // The entries are read here, and not in a loop, so that privacy.stet's proof can follow them.
   parts = db.periods.all().to_list().map(((number, period)) => Part {
     number,

@@ -62,6 +62,9 @@ export query period(staff: Staff, now: Now, number: Int) -> PeriodDetails {
 }
 
 fn summary_of(db: State, staff: Staff, number: PeriodNumber, now: Moment) -> PeriodSummary {
+  // The screen calls the results final exactly when payroll can have them.
+  claim if succeeds { result.is_open == (db.closings.row(number) is not none) }
+
   saved = db.periods.get(number) else fail calls.not_found("There's no such period.")
   everyone = entries(db, staff, number).map((_, entry) => entry.enrollment)
   PeriodSummary {
