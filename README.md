@@ -58,7 +58,7 @@ The compiler also checks that only src/access.stet, the rules and the reminders 
 - eight races, each with 128 seeds that vary the order, the timing and the disk's speed;
 - stale screens, lost replies, crashes, mail outages and a clock that's set back.
 
-Deadlines go by the server's clock. A period closes for good once the server has seen its deadline pass, even if that clock was fast. If a last answer is still being saved then, a screen shows the earlier result until it has been. A crash just as a reminder is sent can make it arrive twice.
+Deadlines go by the server's clock. A period closes for good once the server has seen its deadline pass, even if that clock was fast. A crash just as a reminder is sent can make it arrive twice.
 
 ## Stet's parts
 The page uses the starter's look, extra/data_table for every table, and the dialog, menus, tabs, toasts, relative_time, avatar and icons parts. None that fits was left out. There's no part for charts, so those are plain CSS.

@@ -1,6 +1,6 @@
 // An employee's own enrollment: what they see of it, and giving or taking back an answer.
 import calls { Seen }
-import server/backend { Now, Tx, User }
+import server/backend { Tx, User }
 import server/private_rows { Private }
 import ../share/enrollment { Answer, Enrollment }
 import ../share/wording
@@ -16,15 +16,18 @@ pub data Question { number: Int, period_name: Text, enrollment: Enrollment }
 pub data OpenPeriod { question: Question, note: Text, deadline: Moment, answered_at: Moment? }
   where (answered_at is none) == (question.enrollment.answer is none)
 
-export query current(user: User, db: State, now: Now) -> OpenPeriod? {
-  claim succeeds and (result is not none) == db.is_open(db.latest_number(), now)
+// This goes on until the results are final, which is a moment after answers begin to be refused.
+export query current(user: User, db: State) -> OpenPeriod? {
+  claim succeeds
+    and (result is not none)
+      == (db.periods.row(db.periods.size()) is not none and not db.is_final(db.periods.size()))
   claim if succeeds and result is some(shown) {
     shown.question == question_in(db, user, db.latest_number())
       and shown.deadline == db.periods.row(db.latest_number())?.deadline
   }
 
   number = db.latest_number()
-  if not db.is_open(number, now) { return none }
+  if db.is_final(number) { return none }
   period = try db.periods.get(number)
   entry = entry_in(db, user, number, period)
   OpenPeriod {

@@ -1,5 +1,5 @@
 // Records that a deadline has passed. The period has closed by the clock already, but this keeps it
-// closed if the clock is set back. The save also tells every open screen to catch up.
+// closed if the clock is set back. It also makes the results final, for the screens and payroll.
 import server/jobs
 import server/saved_state { Tx }
 import ./state { database, PeriodNumber, State }

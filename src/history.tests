@@ -1,5 +1,5 @@
 import test_tabs { BrowserTab, css }
-import server/scenarios { wait }
+import server/scenarios { becomes_true, wait }
 import ./account { signed_in }
 import ./answers { ann_at_ten_percent, next_period, reply }
 import ./main { play }
@@ -57,7 +57,8 @@ test "between periods, the page says how the last one ended" {
     if is_pausing { reply(ann, :pause) }
     wait(1h)
     tab = ann.open_tab("/")
-    expect tab.is_visible("Your result for Summer") and tab.texts(css(".headline")) == [expected]
+    expect becomes_true(200ms, () => tab.is_visible("Your result for Summer"))
+    expect tab.texts(css(".headline")) == [expected]
     expect tab.texts(css(".bar strong")) == ["10%", if is_pausing { "Paused at 6%" } else { "6%" }]
   })
 }

@@ -13,7 +13,7 @@ pub data PeriodSummary {
   name: Text,
   terms: Terms,
   deadline: Moment,
-  is_open: Bool,
+  is_final: Bool,
   tally: Tally,
   contributing: Int,
   has_answers: Bool,
@@ -37,15 +37,15 @@ pub data PeriodDetails {
 }
 
 // Gives the newest first.
-export query periods(staff: Staff, db: State, now: Now) -> List<PeriodSummary> {
-  db.periods.all().reversed().keys().map(number => summary_of(db, staff, number, now))
+export query periods(staff: Staff, db: State) -> List<PeriodSummary> {
+  db.periods.all().reversed().keys().map(number => summary_of(db, staff, number))
 }
 
 // Email addresses are kept with the accounts, which a query that takes `db` can't read.
 export query period(staff: Staff, now: Now, number: Int) -> PeriodDetails {
   db = database.state()
   PeriodDetails {
-    summary: summary_of(db, staff, number, now),
+    summary: summary_of(db, staff, number),
     note: db.periods.get(number)?.note else "",
     last_call: db.last_calls.get(number),
     participants: entries(db, staff, number).map((id, entry) => Participant {
@@ -61,9 +61,9 @@ export query period(staff: Staff, now: Now, number: Int) -> PeriodDetails {
   }
 }
 
-fn summary_of(db: State, staff: Staff, number: PeriodNumber, now: Moment) -> PeriodSummary {
+fn summary_of(db: State, staff: Staff, number: PeriodNumber) -> PeriodSummary {
   // The screen calls the results final exactly when payroll can have them.
-  claim if succeeds { result.is_open == (db.closings.row(number) is not none) }
+  claim if succeeds { result.is_final == (db.closings.row(number) is none) }
 
   saved = db.periods.get(number) else fail calls.not_found("There's no such period.")
   everyone = entries(db, staff, number).map((_, entry) => entry.enrollment)
@@ -72,7 +72,7 @@ fn summary_of(db: State, staff: Staff, number: PeriodNumber, now: Moment) -> Per
     name: saved.name,
     terms: saved.terms,
     deadline: saved.deadline,
-    is_open: db.is_open(number, now),
+    is_final: db.is_final(number),
     tally: Tally(everyone),
     contributing: everyone.count(it => it.outcome() is :contributing(_)),
     has_answers: everyone.any(it => it.answer is not none),

@@ -52,10 +52,7 @@ fn final_results(db: State, accounts: Members, staff: Staff, number: PeriodNumbe
   }
 
   if not db.periods.has(number) { fail error.not_found() }
-
-  // The clock isn't enough, since an answer that was just in time may still be on its way to the
-  // disk. The closing is saved after any such answer.
-  if db.closings.has(number) {
+  if not db.is_final(number) {
     fail error.new(409, "The results aren't final until the period has closed.")
   }
 

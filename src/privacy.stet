@@ -5,7 +5,7 @@
 //
 // Add each new export that an employee may call and that takes `db`.
 import calls { Seen }
-import server/backend { Now, Tx, User }
+import server/backend { Tx, User }
 import server/private_rows { Private }
 import ../share/enrollment { Answer }
 import ./account
@@ -28,18 +28,18 @@ fn outcome<T, E>(call: fn() -> T fails E) -> Outcome<T, E> {
   :replied(call() catch failure { return :refused(failure) })
 }
 
-pub fn queries_keep_secret(edit db: State, user: User, now: Now, secret: Secret) -> ProofOnly<Bool>
+pub fn queries_keep_secret(edit db: State, user: User, secret: Secret) -> ProofOnly<Bool>
     fails nothing {
   claim result
 
   if secret.id == user.id { return proof_only(true) }
   me = outcome(() => account.me(user, db))
-  current = outcome(() => answers.current(user, db, now))
-  past = outcome(() => history.mine(user, db, now))
+  current = outcome(() => answers.current(user, db))
+  past = outcome(() => history.mine(user, db))
   hide(edit db, secret)
   other_me = outcome(() => account.me(user, db))
-  other_current = outcome(() => answers.current(user, db, now))
-  other_past = outcome(() => history.mine(user, db, now))
+  other_current = outcome(() => answers.current(user, db))
+  other_past = outcome(() => history.mine(user, db))
   proof_only(identical((me, current, past), (other_me, other_current, other_past)))
 }
 

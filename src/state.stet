@@ -35,7 +35,7 @@ pub data Entry {
   enrollment: Enrollment,
   answered_at: Moment? = none,
   reminder: Reminder? = none,
-  mailed_at: Moment? = none,  // when a reminder last went, even if a newer one is waiting or dropped
+  mailed_at: Moment? = none,  // when a reminder last went, whatever became of any newer one
 }
 
 pub data LastCallIndexes { due: store.Due }
@@ -74,6 +74,14 @@ pub fn State.is_open(self, number: PeriodNumber, now: Moment) -> Bool {
 
   period = @periods.get(number) else return false
   now < period.deadline and number == @latest_number() and @closings.has(number)
+}
+
+// What the screens and payroll go by. The clock isn't enough, since an answer that was just in time
+// may still be on its way to the disk. The closing is saved after any such answer.
+pub fn State.is_final(self, number: PeriodNumber) -> Bool {
+  claim result == (@periods.row(number) is not none and @closings.row(number) is none)
+
+  @periods.has(number) and not @closings.has(number)
 }
 
 // Returns 0 if no period has opened yet.

@@ -19,30 +19,30 @@ view PeriodScreen(number: Int) at "/periods/{number}" in Shell {
     <hgroup>
       <h1>{@period.name}</h1>
       <p>
-        if @period.is_open {
-          <Countdown deadline={@period.deadline}/>
-        } else {
+        if @period.is_final {
           "Closed on {deadline_text(@period.deadline)}. These results are final."
+        } else {
+          <Countdown deadline={@period.deadline}/>
         }
       </p>
     </hgroup>
-    if @period.is_open {
-      <AmendButtons period={@period}/>
-    } else {
+    if @period.is_final {
       <a class="button primary" href="/payroll/{number}" download="">
         <Icon name={icons.download}/>"Download for payroll"
       </a>
+    } else {
+      <AmendButtons period={@period}/>
     }
   </header>
   <div class="card stack">
     <p>{wording.terms_text(@period.terms)}</p>
     if not @details.note.is_blank() { <p class="note muted">{@details.note}</p> }
-    <TallyChart tally={@period.tally} is_past={not @period.is_open}/>
+    <TallyChart tally={@period.tally} is_past={@period.is_final}/>
   </div>
-  if @period.is_open {
-    <OpenLists details={@details}/>
-  } else {
+  if @period.is_final {
     <EveryoneTable participants={@details.participants} result_label="Result"/>
+  } else {
+    <OpenLists details={@details}/>
   }
 }
 

@@ -9,7 +9,7 @@ import ./tally_chart { TallyChart }
 
 view PeriodsScreen() at "/periods" in Shell {
   live periods = await Server.overview.periods()
-  live closed = @periods.filter(period => not period.is_open)
+  live closed = @periods.filter(period => period.is_final)
 
   <title>"Periods"</title>
   <header>
@@ -18,7 +18,7 @@ view PeriodsScreen() at "/periods" in Shell {
       <p>"One is open at a time, and each starts from the results of the last."</p>
     </hgroup>
   </header>
-  if @periods.first_where(period => period.is_open) is some(open) {
+  if @periods.first_where(period => not period.is_final) is some(open) {
     <OpenPeriodCard period={open}/>
   } else {
     <div class="empty">
