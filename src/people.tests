@@ -174,3 +174,27 @@ test "an administrator corrects a name, even their own, but an employee can't"
       and e.kind is :forbidden
   })
 }
+
+test "sending a new invitation from a list that's behind doesn't restore an administrator"
+    with scenarios, test_tabs {
+  play(() => {
+    admin = signed_in("admin")
+    admin.send(Server.people.invite("Bo", "bo@example.com", :administrator))
+    (office, id) = (admin.open_tab("/people"), id_of(admin, "Bo"))
+    office.click("Manage Bo")
+    admin.send(each(Server.people.set_role(id, :employee), Server.people.withdraw(id)))
+    office.click("Send a new invitation")
+    expect admin.send(Server.people.list()).count(it => it.role is :administrator) == 1
+  })
+}
+
+test "inviting Cy at Bo's address by mistake doesn't rename Bo or change his role" with scenarios {
+  play(() => {
+    admin = signed_in("admin")
+    admin.send(Server.people.invite("Bo", "bo@example.com", :employee))
+    expect admin.send(Server.people.invite("Cy", "BO@example.com", :administrator)) fails e
+      and e.message == "That address has already been invited, or has an account."
+    expect admin.send(Server.people.list()).map(it => (it.name, it.role))
+      == [("Admin", Role.administrator), ("Bo", Role.employee)]
+  })
+}
