@@ -198,3 +198,32 @@ test "inviting Cy at Bo's address by mistake doesn't rename Bo or change his rol
       == [("Admin", Role.administrator), ("Bo", Role.employee)]
   })
 }
+
+test "a press on a list that's behind does what its button says, and undoes nothing else"
+    with scenarios, test_tabs {
+  set_time_limit(2m)
+  play(() => {
+    (admin, role) = (signed_in("admin"), each(Role.employee, Role.administrator))
+    other_role = if role is :employee { Role.administrator } else { Role.employee }
+    since = checkpoint()
+    admin.send(Server.people.invite("Bo", "bo@example.com", role))
+    (office, id, code) = (admin.open_tab("/people"), id_of(admin, "Bo"), mailed_code("Bo", since))
+    office.click("Manage Bo")
+    match each("renamed", "given the other role", "withdrawn", "accepted") {
+      "renamed" => _ = admin.send(Server.people.rename(id, Edit.of("Bo", "Bo Chen")))
+      "given the other role" => admin.send(Server.people.set_role(id, other_role))
+      "withdrawn" => admin.send(Server.people.withdraw(id))
+      else => anonymous().send(Server.reset.set_password(code, "a-password"))
+    }
+
+    var expected = admin.send(Server.people.list())
+    button = each("Send a new invitation", "Withdraw invitation", "Make an {other_role.name}")
+    office.click(button)
+    if button == "Withdraw invitation" { expected.retain(it => not it.is_invited) }
+    for edit person in expected {
+      if person.id == id and button.starts_with("Make") { person.role = other_role }
+    }
+
+    expect admin.send(Server.people.list()) == expected
+  })
+}
