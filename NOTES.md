@@ -47,4 +47,5 @@ The brief leaves these open. Each says what the app does until the owner decides
 - Only those who are being chased get any mail about a period. Within it, nobody is reminded within 24 hours of when their last reminder was asked for, or of when it went. One that the mail relay can't take, or refuses, is tried again every few minutes. It's only dropped if they reply or leave the company, if the period closes, or if a newer one takes its place.
 - A reminder goes out by itself two days before the deadline, or halfway to one that's less than four days off. Extending the deadline sets a new one.
 - Results are final once the server has saved the period's closing, which is normally a moment after the deadline. Until then the screens still show the period as open, though answers are refused, and so is the payroll file.
+- An address that has been invited can't be invited afresh until that's withdrawn. "Send a new invitation" only replaces the link.
 - Only an administrator changes a name, since payroll goes by them. Past periods show the current name.

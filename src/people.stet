@@ -53,9 +53,8 @@ export query list(staff: Staff) -> List<Person> {
   })
 }
 
-// Adds a member, and mails them a link. Until they've used it, inviting them again sends a new one.
-// Checking the mail settings needs a port, which a transaction can't use. So this returns `After`,
-// and Invitation's `save` is the transaction.
+// Adds a member, and mails them a link. Checking the mail settings needs a port, which a
+// transaction can't use. So this returns `After`, and Invitation's `save` is the transaction.
 export mutation invite(_: Staff, name: UserName, email: Text, role: Role) -> After<Invitation, ()> {
   account_mail.check_can_send()
   After(Invitation { name, email, role })
@@ -65,9 +64,36 @@ data Invitation { name: UserName, email: Text, role: Role }
 
 Invitation is backend.Change {
   fn save(self, staff: Staff, edit db: State, edit tx: Tx) {
+    // The library would take this for a repeat, and someone else would get the name and the role.
+    if tx.members.by_name(@email) is not none {
+      fail calls.invalid(
+        "That address has already been invited, or has an account.",
+        field: "email",
+      )
+    }
+
     member = password_reset.invite(edit tx, @email, members.as_staff(staff), database)
     members.set_role(edit tx, member.id, @role.rank(), members.as_staff(staff), database)
     db.names.put(member.id, @name)
+  }
+}
+
+// Mails a new link to someone who hasn't accepted, and ends their old one.
+export mutation invite_again(_: Staff, id: Text) -> After<Renewal, ()> {
+  account_mail.check_can_send()
+  After(Renewal { id })
+}
+
+data Renewal { id: Text }
+
+Renewal is backend.Change {
+  fn save(self, staff: Staff, edit _db: State, edit tx: Tx) {
+    member = tx.members.get(@id) else fail calls.not_found("That invitation has been withdrawn.")
+    if not member.invited {
+      fail calls.invalid("They've already accepted their invitation.")
+    }
+
+    _ = password_reset.invite(edit tx, member.name, members.as_staff(staff), database)
   }
 }
 

@@ -88,7 +88,7 @@ view PersonMenu(person: Person, on.rename) {
 }
 
 fn invite_again(person: Person) {
-  await Server.people.invite(person.name, person.email, person.role)
+  await Server.people.invite_again(person.id)
   toasts.show("A new invitation is on its way.", kind: :success)
 }
 
