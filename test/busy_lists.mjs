@@ -34,6 +34,12 @@ async function call(name, body = {}) {
 
 const invite = name => call("people/invite", { name, email: `${name}@example.com`, role: "employee" })
 
+function open(lasts) {
+  const terms = { limit: 10, needs_fresh_answers: false }
+  const deadline = new Date(Date.now() + lasts).toISOString()
+  return call("periods/open", { new: { name: "A period", note: "", terms, deadline, time_zone: "UTC" } })
+}
+
 while (!(await fetch(`${process.env.URL}/healthz`).catch(() => null))) {
   assert.equal(server.exitCode ?? server.signalCode, null, "the server has stopped")
   await sleep(50)
@@ -44,18 +50,37 @@ for (let i = 0; i < 1000; i += 20) {
   await Promise.all(Array.from({ length: 20 }, (_, j) => invite(`person${i + j}`)))
 }
 
+// Period 1 closes with one person in the plan, who is carried into each period 2.
+await open(5000)
+await call("answers/give", { seen: (await call("answers/current")).question, answer: { contribute: 5 } })
+while (await call("answers/current")) await sleep(100)
+
+const everyone = (await call("people/list")).map(it => it.id)
+const [staying, leaving] = [everyone.slice(0, 801), everyone.slice(801)]
 let isChanging = true
+
 async function change() {
-  for (const { id } of (await call("people/list")).slice(-200).reverse()) {
+  for (const [i, id] of leaving.reverse().entries()) {
     await call("people/withdraw", { id })
+    await invite(`newcomer${i}`)
+    await open(3_600_000)
+    const [{ number, name, terms, deadline }] = await call("overview/periods")
+    await call("amending/cancel", { seen: { number, name, terms, deadline } })
   }
   isChanging = false
 }
 
 async function read() {
-  while (isChanging) await call("people/list")
+  while (isChanging) {
+    const people = await call("people/list")
+    assert.deepEqual(people.slice(0, 801).map(it => it.id), staying)
+    assert.ok(people.slice(1).every(it => it.email === `${it.name}@example.com`))
+    assert.ok((await call("overview/periods")).every(it => it.contributing === 1))
+    assert.equal((await call("overview/period", { number: 1 })).participants[0].email, admin.email)
+    assert.deepEqual((await call("periods/outlook")).standings, [{ contributing: 5 }])
+  }
 }
 
 await Promise.all([change(), ...Array.from({ length: 8 }, read)])
-assert.equal((await call("people/list")).length, 801)
+assert.equal((await call("people/list")).length, 1001)
 process.exit(0)
