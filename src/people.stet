@@ -42,9 +42,14 @@ pub data Person {
 pub Person is fields.Fields
 
 export query list(staff: Staff) -> List<Person> {
-  database.members().list().items.map(member => Person {
+  // Another core can save a change between these two reads. In this order, the only accounts that
+  // can lack a name are invitations that have just been withdrawn.
+  accounts = database.members()
+  db = database.state()
+  remaining = accounts.list().items.filter(member => db.names.has(member.id) or not member.invited)
+  remaining.map(member => Person {
     id: member.id,
-    name: database.state().names.get(member.id) else panic("every account has a name"),
+    name: db.names.get(member.id) else panic("every account has a name"),
     email: member.name,
     role: roles.with_rank(member.role),
     is_invited: member.invited,
