@@ -112,3 +112,18 @@ test "an extension that races the deadline keeps the period open exactly if it's
     expect admin.get("/payroll/1").status() == if were_taken[0] { 409 } else { 200 }
   })
 }
+
+test "the form doesn't go on suggesting a canceled period's limit" with test_tabs {
+  play(() => {
+    (admin, ann) = ann_at_ten_percent()
+    next_period(admin, "Summer", 1)
+    tab = ann.open_tab("/")
+    tab.hide()
+    admin.send(Server.amending.cancel(latest_period(admin)))
+    open_period(admin, "Summer", 15)
+    tab.show()
+    wait(5s)
+    expect tab.is_visible("You keep setting aside 10% of your pay.")
+    expect tab.value("Percent of pay") == "10"
+  })
+}
