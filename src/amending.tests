@@ -1,6 +1,7 @@
 import sim
 import test_tabs { css }
 import server/scenarios { TestClient, day, wait }
+import ../share/enrollment { Answer }
 import ./answers { ann_at_ten_percent, next_period, question_for, reply }
 import ./main { play, race, scene_time, wait_until_nearly }
 import ./people { id_of }
@@ -125,5 +126,27 @@ test "the form doesn't go on suggesting a canceled period's limit" with test_tab
     wait(5s)
     expect tab.is_visible("You keep setting aside 10% of your pay.")
     expect tab.value("Percent of pay") == "10"
+  })
+}
+
+test "an untouched tab that has missed a period's end is the same as a fresh one" with test_tabs {
+  set_time_limit(2m)
+  play(() => {
+    (admin, ann) = ann_at_ten_percent()
+    next_period(admin, "Summer", each(1, 15))
+    answer = each(none, some(Answer.contribute(1)), some(Answer.pause), some(Answer.leave))
+    if answer is some(given) { reply(ann, given) }
+    tab = ann.open_tab("/")
+    tab.hide()
+    if answer is none and each(true, false) {
+      admin.send(Server.amending.cancel(latest_period(admin)))
+    } else {
+      wait(1h, jumps: 4)
+    }
+
+    open_period(admin, "Summer", each(6, 15), lasts: day * 3 + 12h)
+    tab.show()
+    wait(5s)
+    expect tab.screen() == ann.open_tab("/").screen()
   })
 }
