@@ -15,7 +15,8 @@ view EnrollmentScreen() at "/" in Shell {
 
   <title>"Your enrollment"</title>
   if @current is some(period) {
-    <OpenEnrollment period={period} key={period.question.number}/>
+    // A canceled period's number is used again, and the form's first percentage goes by the limit.
+    <OpenEnrollment period={period} key={(period.question.number, period.question.enrollment.terms.limit)}/>
   } else {
     <header>
       <hgroup>
