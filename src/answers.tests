@@ -254,7 +254,7 @@ test "a percentage that isn't whole is explained, and nothing else is sent in it
     (_, ann) = ann_at_ten_percent()
     tab = ann.open_tab("/")
     tab.type("Percent of pay", "7")
-    tab.type("Percent of pay", each("7.5", "0", "ten"))
+    tab.type("Percent of pay", each("7.5", "0", "ten", "1%2%"))
     tab.click("Send my answer")
     expect tab.is_visible("Enter a whole percentage from 1 to 15.")
     expect outcome_for(ann) == :contributing(10)
