@@ -52,3 +52,22 @@ test "leaving is told apart from staying out" {
   leaving = Enrollment { terms, before, answer: :leave }
   expect answer_headline(leaving) == headline and cause_label(leaving) == cause
 }
+
+test "what's typed is only taken for a percentage if it has that one number in it" {
+  var texts: List<Text> = [""]
+  for _ in 0..5 {
+    texts = texts.flat_map(text => ["0", "1", "7", "%", " ", ".", ","].map(next => text + next))
+    for text in texts {
+      numbers = text.replace("%", " ").replace(".", " ").replace(",", " ").words().list()
+      if read_percent(text) is some(percent) {
+        expect numbers.size == 1 and numbers[0].to_int() == percent
+      }
+    }
+  }
+}
+
+test "a percentage can be typed with its sign on either side, or with none" {
+  for n in 1..=100 {
+    expect ["{n}", "{n}%", " {n} % ", "%{n}"].all(text => read_percent(text) == n)
+  }
+}
