@@ -87,7 +87,9 @@ pub fn terms_text(terms: Terms) -> Text {
 
 // Reads what someone has typed, with or without the sign.
 pub fn read_percent(typed: Str) -> Percent? {
-  Percent.of(try typed.replace("%", "").trim().to_int())
+  text = typed.trim()
+  number = text.strip_suffix("%") else text.strip_prefix("%") else text
+  Percent.of(try number.trim().to_int())
 }
 
 expect read_percent(" 7 %") == 7 and read_percent("7.5") is none and read_percent("0") is none
