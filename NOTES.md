@@ -10,6 +10,10 @@ The brief leaves these open. Each says what the app does until the owner decides
 5. **May an administrator see employees' choices?** Yes, since the list and payroll need them. "Employees see only their own" is taken to be about everyone else.
 6. **Can a mistake in an open period's terms be put right?** Only by canceling it, and only until someone answers. Changing the terms would change what silence means for people who have already read them. So the form shows a forecast, and asks before it opens a period.
 7. **Is everyone told when a period opens?** Not by the app, which mails only those whom silence would affect. Announcing it to those who might want to join is left to the company.
+8. **Is someone told when a period that they were mailed about is canceled?** No. If Ann was told that she'd drop to 6%, and it's opened again at 15%, she stays at 10% and only her screen says so. The alternative is a mail to everyone who was reminded.
+9. **What if the server is down at the deadline, or its clock runs fast?** The period closes for good, and silence takes effect for those who couldn't answer. The alternative is to let an administrator reopen it, which would mean that results weren't final.
+10. **Is someone chased who is only affected after the last automatic reminder,** by taking back an answer or being marked as working here again? They're listed, but only mailed if an administrator presses Remind.
+11. **Is 60 password resets an hour enough for one office?** That's the limit for each network address, and a sign-in lasts 30 days, so a large office could reach it just before a deadline. Raising it lets a stranger send more mail.
 
 ## Rules that always hold
 ### Who may see and do what
@@ -41,6 +45,7 @@ The brief leaves these open. Each says what the app does until the owner decides
 ## Other rules that people will notice
 - Percentages are whole numbers, and a limit is from 1% to 100%.
 - Only someone who contributed in the last period can pause.
+- The paycheck field is optional, but text in it that isn't a plain amount, such as "$2,450", has to be cleared or corrected before the answer is sent.
 - An answer can be changed or taken back until the deadline. Taking it back is the same as never having replied.
 - A deadline is at most 90 days away when it's set.
 - Marking someone as having left the company signs them out and stops their contribution, from the open period or else the next. Undoing that before the deadline restores their percentage and their answer.

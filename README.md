@@ -15,7 +15,7 @@ This needs Node 22.15 or later.
 Sign in at http://127.0.0.1:8081, invite someone under People, and open a period. `stet run` prints each mail in place of sending it, so the invitation's link is in your terminal. To try several periods, give each a deadline that's a few minutes away.
 
     stet prove    # proves the claims
-    stet test     # runs the tests, and with --scripts also opens the built server in Chromium
+    stet test     # runs the tests, and with --scripts also tries the built server
     stet accept   # records the saved types, after they change
 
 Start reading at share/enrollment.stet, which works out what silence and each answer mean. src/state.stet has the saved data and its rules, and src/access.stet says who may see what. The page is in site/src/.
@@ -39,11 +39,12 @@ Start reading at share/enrollment.stet, which works out what silence and each an
 - That mark agrees with the person's account whenever a record is made or its mark changes.
 - A period opens only after the last has closed. Its terms never change, and its deadline only moves later. It never closes early. Once it has closed, neither it nor its records change, and once the closing is recorded it never reopens.
 - A record that has an answer is never removed.
-- A reminder is only recorded for someone who needs a chase, and not within 24 hours of the one that's on their record.
+- A reminder is only recorded for someone who needs a chase, and not within 24 hours of the request or the mail that's on their record. A mail's time is never erased.
 
 **Proved of what the server takes and gives:**
 - An answer is accepted exactly when the period is open, its giver still works here, their screen is up to date, and it's within the limit or is a pause that they may take. It's saved as it was sent, and no other record changes. The same goes for taking one back.
 - An employee is sent the open period's deadline and their own saved record. Each past result that they're sent is the saved one. That none is missing is only tested.
+- Nobody is sent a result as final until the period's closing has been saved.
 - No reply to an employee about their name, the open period or their past depends on a colleague's record, and nor does the acceptance or refusal of their answer. src/privacy.stet lists those five exports. Signing in, passwords and any export that's added later are only tested, and how long a reply takes isn't checked at all.
 - Shutting or reopening an account updates the mark on that person's record in the open period, and changes no other record. That the button shuts the account is only tested.
 - Payroll's results are given only when the period's closing has been saved, and always then. They have one line for everyone with money to deduct, or deducted last period, with that person's own name, address and percentages. Nobody has two. The "Why" column, and writing the lines as CSV, are only tested.
@@ -52,13 +53,17 @@ The compiler also checks that only src/access.stet, the rules and the reminders 
 
 **Where the proofs stop:** they take Stet's store, accounts and sign-in on trust, and say nothing of a call that panics. They cover this build's changes, and not rows that another release saved. Each rule about a change is also checked as it's saved.
 
-**Only tested:** the administrator's lists and forecast; that a period can be opened, extended and canceled; that mail goes to the right people, at the right time; and every word, figure and chart on the page. The tests include:
+**Only tested:** the administrator's lists and forecast; that a period can be opened, extended and canceled; that mail goes at all, to the right people and at the right time, and that its going is recorded; inviting people; and every word, figure and chart on the page. The tests include:
 - the whole server beside a clerk's ledger, over random runs of periods (src/model.tests);
 - every route, with a colleague's answer, pause, leaving, cut, reminder or departure as the secret (src/access.tests);
 - eight races, each with 128 seeds that vary the order, the timing and the disk's speed;
-- stale screens, lost replies, crashes, mail outages and a clock that's set back.
+- random spells of a mail relay that's down or refuses (src/reminder_mail.tests);
+- the administrators' lists, read from the built server while it's being changed (test/busy_lists.mjs);
+- stale screens, lost replies, crashes and a clock that's set back.
 
-Deadlines go by the server's clock. A period closes for good once the server has seen its deadline pass, even if that clock was fast. A crash just as a reminder is sent can make it arrive twice.
+Deadlines go by the server's clock. A period closes for good once the server has seen its deadline pass, even if that clock was fast. Someone can get two reminders close together if the server crashes, the relay disconnects or a new one is asked for just as the first is being sent.
+
+With 5,000 employees and 40 periods, the built server used 100 MB, and each list, the payroll file and opening a period took under 0.1 s. The page hasn't been timed at that size.
 
 ## Stet's parts
 The page uses the starter's look, extra/data_table for every table, and the dialog, menus, tabs, toasts, relative_time, avatar and icons parts. None that fits was left out. There's no part for charts, so those are plain CSS.
