@@ -16,7 +16,8 @@ view EnrollmentScreen() at "/" in Shell {
   <title>"Your enrollment"</title>
   if @current is some(period) {
     // A canceled period's number is used again, and the form's first percentage goes by the limit.
-    <OpenEnrollment period={period} key={(period.question.number, period.question.enrollment.terms.limit)}/>
+    (number, limit) = (period.question.number, period.question.enrollment.terms.limit)
+    <OpenEnrollment period={period} key={(number, limit)}/>
   } else {
     <header>
       <hgroup>
