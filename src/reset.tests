@@ -1,8 +1,9 @@
 import test_tabs { open_tab }
-import server/scenarios { anonymous, checkpoint }
+import server/scenarios { anonymous, checkpoint, wait }
 import ./account { mailed_code, sign_in_by_form }
 import ./main { play }
 import ./people { invited }
+import ./reminders { mailed }
 
 test "a mailed link replaces a forgotten password, and works once" with scenarios, test_tabs {
   play(() => {
@@ -20,5 +21,29 @@ test "a mailed link replaces a forgotten password, and works once" with scenario
     expect tab.is_visible("Sign out")
     expect old_session.send(Server.account.me()) fails e and e.kind is :signed_out
     expect anonymous().send(Server.reset.set_password(code, "a-third-password")) fails _
+  })
+}
+
+test "one network address can ask for 600 links in an hour, and no more" with scenarios {
+  play(() => {
+    for i in 0..600 {
+      anonymous().send(Server.reset.send_link("person{i}@example.com"))
+    }
+
+    expect anonymous().send(Server.reset.send_link("ann@example.com")) fails e
+      and e.message.starts_with("There have been too many attempts.")
+  })
+}
+
+test "two requests that are a minute apart give one mail" with scenarios {
+  play(() => {
+    _ = invited("Ann")
+    since = checkpoint()
+    for _ in 0..2 {
+      anonymous().send(Server.reset.send_link("ann@example.com"))
+      wait(1m)
+    }
+
+    expect mailed(since) == ["ann"]
   })
 }
