@@ -1,7 +1,7 @@
 import test_tabs { open_tab }
 import server/scenarios { anonymous, checkpoint, wait }
 import ./account { mailed_code, sign_in_by_form }
-import ./main { play }
+import ./main { play, scene_time }
 import ./people { invited }
 import ./reminders { mailed }
 
@@ -45,5 +45,26 @@ test "two requests that are a minute apart give one mail" with scenarios {
     }
 
     expect mailed(since) == ["ann"]
+  })
+}
+
+// Any step that's limited by network address could shut an office out, so this takes them all.
+test "a whole office can reset its passwords and sign in, all within the hour" with scenarios {
+  set_time_limit(2m)
+  play(() => {
+    names = List.filled_by(90, i => "person{i}")
+    for name in names { _ = invited(name) }
+    wait(1h)
+    (since, began_at) = (checkpoint(), scene_time())
+    for name in names {
+      anonymous().send(Server.reset.send_link("{name}@example.com"))
+    }
+
+    for name in names {
+      anonymous().send(Server.reset.set_password(mailed_code(name, since), "another-password"))
+      anonymous().send(Server.account.sign_in("{name}@example.com", "another-password"))
+    }
+
+    expect scene_time() < began_at + 1h
   })
 }
