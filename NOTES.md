@@ -13,7 +13,6 @@ The brief leaves these open. Each says what the app does until the owner decides
 8. **Is someone told when a period that they were mailed about is canceled?** No. If Ann was told that she'd drop to 6%, and it's opened again at 15%, she stays at 10% and only her screen says so. The alternative is a mail to everyone who was reminded.
 9. **What if the server is down at the deadline, or its clock runs fast?** The period closes for good, and silence takes effect for those who couldn't answer. The alternative is to let an administrator reopen it, which would mean that results weren't final.
 10. **Is someone chased who is only affected after the last automatic reminder,** by taking back an answer or being marked as working here again? They're listed, but only mailed if an administrator presses Remind.
-11. **Is 60 password resets an hour enough for one office?** That's the limit for each network address, and a sign-in lasts 30 days, so a large office could reach it just before a deadline. Raising it lets a stranger send more mail.
 
 ## Rules that always hold
 ### Who may see and do what
@@ -54,3 +53,4 @@ The brief leaves these open. Each says what the app does until the owner decides
 - Results are final once the server has saved the period's closing, which is normally a moment after the deadline. Until then the screens still show the period as open, though answers are refused, and so is the payroll file.
 - An address that has been invited can't be invited afresh until that's withdrawn. "Send a new invitation" only replaces the link.
 - Only an administrator changes a name, since payroll goes by them. Past periods show the current name.
+- One network address can ask for 600 password resets an hour. While someone's link is unused, they're mailed another at most every ten minutes.
