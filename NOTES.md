@@ -3,21 +3,12 @@
 ## Open questions
 The brief leaves these open. Each says what the app does until the owner decides otherwise.
 
-1. **May someone pause two periods in a row?** No. "A pause lasts exactly one period" is read strictly, so after a pause they contribute or leave. Someone who leaves can join again in any later period.
-2. **Does a lower limit reach someone who is paused?** Yes. If they pause at 10% in a period whose limit is 6%, they come back at 6%, as they would have if they'd stayed silent. The form says so before they pause.
-3. **What does silence mean after a pause, when fresh answers are required?** The pause ends and nothing restarts, so they're out of the plan. They're listed and chased, like anyone else who would stop.
-4. **Is someone chased whose pause is ending at the percentage that they kept?** No, since their contribution neither drops nor stops. Their own screen says that it will restart.
-5. **May an administrator see employees' choices?** Yes, since the list and payroll need them. "Employees see only their own" is taken to be about everyone else.
-6. **Can a mistake in an open period's terms be put right?** Only by canceling it, and only until someone answers. Changing the terms would change what silence means for people who have already read them. So the form shows a forecast, and asks before it opens a period.
-7. **Is everyone told when a period opens?** Not by the app, which mails only those whom silence would affect. Announcing it to those who might want to join is left to the company.
 8. **Is someone told when a period that they were mailed about is canceled?** No. If Ann was told that she'd drop to 6%, and it's opened again at 15%, she stays at 10% and only her screen says so. The alternative is a mail to everyone who was reminded.
-9. **What if the server is down at the deadline, or its clock runs fast?** The period closes for good, and silence takes effect for those who couldn't answer. The alternative is to let an administrator reopen it, which would mean that results weren't final.
-10. **Is someone chased who is only affected after the last automatic reminder,** by taking back an answer or being marked as working here again? They're listed, but only mailed if an administrator presses Remind.
 
 ## Rules that always hold
 ### Who may see and do what
 - A visitor can only sign in or reset a password. Nobody joins without an invitation.
-- An employee sees the periods' terms and their own choices, and nothing about anyone else's.
+- An employee sees the periods' terms and their own choices, and nothing about anyone else's. An administrator sees everyone's, since the list and payroll need them.
 - Only I can give, change or take back my answer. An administrator can't do it for me.
 - Only an administrator opens, extends or cancels a period, sees the lists, sends reminders, and manages people. They take part in the plan like any employee.
 
@@ -26,7 +17,7 @@ The brief leaves these open. Each says what the app does until the owner decides
 - My percentage never rises by itself. If a limit cut it, it stays cut when the limit goes back up.
 - If I do nothing, my percentage carries forward, unless the period requires fresh answers or I've left the company. Then it stops.
 - If I'm not in the plan, doing nothing never puts me in it.
-- A pause lasts exactly one period.
+- A pause lasts exactly one period, so I can't pause two in a row.
 - I'm only counted as having left the company if an administrator has shut my account.
 - What I'm told will happen if I do nothing is what happens.
 
@@ -43,13 +34,19 @@ The brief leaves these open. Each says what the app does until the owner decides
 
 ## Other rules that people will notice
 - Percentages are whole numbers, and a limit is from 1% to 100%.
-- Only someone who contributed in the last period can pause.
+- Only someone who contributed in the last period can pause. Someone who leaves the plan can join again in any later period.
+- A lower limit reaches someone who is paused. If they pause at 10% in a period whose limit is 6%, they come back at 6%. The form says so before they pause.
+- If fresh answers are required after a pause, silence ends the pause and nothing restarts, so they're out of the plan. They're listed and chased, like anyone else who would stop.
+- Someone whose pause is ending at the percentage that they kept isn't chased. Their own screen says that it will restart.
 - The paycheck field is optional, but text in it that isn't a plain amount, such as "$2,450", has to be cleared or corrected before the answer is sent.
 - An answer can be changed or taken back until the deadline. Taking it back is the same as never having replied.
 - A deadline is at most 90 days away when it's set.
+- A mistake in an open period's terms can only be put right by canceling it. So the form shows a forecast, and asks before it opens a period.
+- If the server is down at the deadline, or its clock runs fast, the period still closes for good. Silence takes effect for those who couldn't answer.
+- The app doesn't announce that a period has opened. Telling those who might want to join is left to the company.
 - Marking someone as having left the company signs them out and stops their contribution, from the open period or else the next. Undoing that before the deadline restores their percentage and their answer.
 - Only those who are being chased get any mail about a period. Within it, nobody is reminded within 24 hours of when their last reminder was asked for, or of when it went. One that the mail relay can't take, or refuses, is tried again every few minutes. It's only dropped if they reply or leave the company, if the period closes, or if a newer one takes its place.
-- A reminder goes out by itself two days before the deadline, or halfway to one that's less than four days off. Extending the deadline sets a new one.
+- A reminder goes out by itself two days before the deadline, or halfway to one that's less than four days off. Extending the deadline sets a new one. Someone who is only affected after it, by taking back an answer or being marked as working here again, is listed, but only mailed if an administrator presses Remind.
 - Results are final once the server has saved the period's closing, which is normally a moment after the deadline. Until then the screens still show the period as open, though answers are refused, and so is the payroll file.
 - An address that has been invited can't be invited afresh until that's withdrawn. "Send a new invitation" only replaces the link.
 - Only an administrator changes a name, since payroll goes by them. Past periods show the current name.
