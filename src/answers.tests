@@ -272,6 +272,36 @@ test "a paycheck gives an estimate, and isn't kept on the device" with test_tabs
   })
 }
 
+const paycheck_hint = "Enter an amount such as 2,450.50."
+
+test "a paycheck with a currency sign gives an estimate, and the answer is sent" with test_tabs {
+  play(() => {
+    (_, ann) = ann_at_ten_percent()
+    tab = ann.open_tab("/")
+    tab.type("Percent of pay", "3")
+    tab.type("Your paycheck", each("$2,450", "2450 €", " £2,450.00 "))
+    tab.click("Send my answer")
+    expect outcome_for(ann) == :contributing(3)
+    expect tab.is_visible("That's about 73.50 from each paycheck.")
+    expect not tab.is_visible(paycheck_hint)
+  })
+}
+
+test "a paycheck that can't be read gets a hint, and the answer is sent" with test_tabs {
+  play(() => {
+    (_, ann) = ann_at_ten_percent()
+    tab = ann.open_tab("/")
+    tab.type("Percent of pay", "3")
+    tab.type("Your paycheck", "2450")
+    tab.type("Your paycheck", each("about 2k", "-5", "$$5", "9".repeat(40)))
+    expect tab.is_visible(paycheck_hint) and not tab.has_text(css(".estimate"), "That's about")
+    tab.click("Send my answer")
+    expect outcome_for(ann) == :contributing(3)
+    tab.type("Your paycheck", each("", "  "))
+    expect not tab.is_visible(paycheck_hint)
+  })
+}
+
 test "the form says where a pause will restart, before and after it's chosen" with test_tabs {
   play(() => {
     (admin, ann) = ann_at_ten_percent()
