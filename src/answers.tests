@@ -1,3 +1,4 @@
+import random
 import sim
 import test_tabs { BrowserTab, css, open_blank_tab }
 import server/scenarios { TestClient, anonymous, kill, move_clock, start, wait }
@@ -299,6 +300,74 @@ test "a paycheck that can't be read gets a hint, and the answer is sent" with te
     expect outcome_for(ann) == :contributing(3)
     tab.type("Your paycheck", each("", "  "))
     expect not tab.is_visible(paycheck_hint)
+  })
+}
+
+type PaycheckPiece = number(Int) | sign | comma | point | space | other(Text)
+
+table PaycheckPiece.text(self) -> Text {
+  :number(n)   => "{n}"
+  :sign        => "$"
+  :comma       => ","
+  :point       => "."
+  :space       => " "
+  :other(text) => text
+}
+
+test "whatever is typed as the paycheck, the answer is the one that was chosen" (
+  pieces: List<PaycheckPiece>,
+  seed: sim.Seed,
+) with test_tabs {
+  set_time_limit(2m)
+  play(() => {
+    (admin, ann) = ann_at_ten_percent()
+    next_period(admin, "Summer", 15)
+    var rng = random.new(seed)
+    percent = 1 + rng.below(15)
+    tab = ann.open_tab("/")
+    tab.type("Percent of pay", "{percent}")
+    tab.type("Your paycheck", pieces.map(it => it.text()).join(""))
+    tab.press_in("Your paycheck", "enter")
+    expect question_for(ann).enrollment.answer == :contribute(percent)
+
+    (option, answer) = if rng.below(2) == 0 {
+      ("Pause for one period", Answer.pause)
+    } else {
+      ("Leave the plan", Answer.leave)
+    }
+
+    tab.click(option)
+    tab.click("Send my answer")
+    expect question_for(ann).enrollment.answer == answer
+  })
+}
+
+test "an amount is read in the reader's own spelling, with a sign or without" with test_tabs {
+  set_time_limit(2m)
+  play(() => {
+    (language, amounts, others) = each(
+      (
+        "en-US",
+        ["2450.5", "2,450.50", "+2450.50", "٢٤٥٠٫٥", "２４５０．５"],
+        ["2450,50", "24,50.5"],
+      ),
+      ("de-DE", ["2450.5", "2450,50", "2450,5", "٢٤٥٠,٥", "\u{200f}2450,5"], ["2.450", "2,450"]),
+    )
+    (_, tab) = (ann_at_ten_percent(), open_blank_tab())
+    tab.set_language(language)
+    tab.visit("/")
+    sign_in_by_form(tab, "ann", "a-password")
+    for (before, after) in [("", ""), (" $", ""), ("€ ", " "), ("", "£"), ("", "\u{a0}€")] {
+      for amount in amounts {
+        tab.type("Your paycheck", "{before}{amount}{after}")
+        expect tab.is_visible("That's about 245.05 from each paycheck.")
+      }
+
+      for other in others {
+        tab.type("Your paycheck", "{before}{other}{after}")
+        expect not tab.has_text(css(".estimate"), "That's about")
+      }
+    }
   })
 }
 
