@@ -10,6 +10,7 @@ The brief leaves these open. Each says what the app does until the owner decides
 - A visitor can only sign in or reset a password. Nobody joins without an invitation.
 - An employee sees the periods' terms and their own choices, and nothing about anyone else's. An administrator sees everyone's, since the list and payroll need them.
 - Only I can give, change or take back my answer. An administrator can't do it for me.
+- Whatever I type as my paycheck, my answer is the one that I chose.
 - Only an administrator opens, extends or cancels a period, sees the lists, sends reminders, and manages people. They take part in the plan like any employee.
 
 ### Percentages
@@ -38,7 +39,7 @@ The brief leaves these open. Each says what the app does until the owner decides
 - A lower limit reaches someone who is paused. If they pause at 10% in a period whose limit is 6%, they come back at 6%. The form says so before they pause.
 - If fresh answers are required after a pause, silence ends the pause and nothing restarts, so they're out of the plan. They're listed and chased, like anyone else who would stop.
 - Someone whose pause is ending at the percentage that they kept isn't chased. Their own screen says that it will restart.
-- The paycheck field is optional, but text in it that isn't a plain amount, such as "$2,450", has to be cleared or corrected before the answer is sent.
+- The paycheck field is optional, and is never sent or stored. It takes an amount such as 2,450.50, or 2450,50 if the browser's language writes it so, with one $, £ or € before or after it and spaces at either end. Any other text gets a hint and no estimate.
 - An answer can be changed or taken back until the deadline. Taking it back is the same as never having replied.
 - A deadline is at most 90 days away when it's set.
 - A mistake in an open period's terms can only be put right by canceling it. So the form shows a forecast, and asks before it opens a period.

@@ -1,10 +1,13 @@
 // Choosing a percentage, a pause or to leave.
+import browser
 import calls
 import locale
+import unicode
 import widgets/toasts
 import ../../share/enrollment { Answer, Enrollment, Percent }
 import ../../share/wording
 import ../../src/answers { Question }
+import ./paycheck { Money }
 
 type Choice = contribute | pause | leave
 
@@ -105,14 +108,17 @@ view Option(
   </div>
 }
 
-type Money = Decimal(2)
-
-// The upper limit only keeps the estimate from overflowing.
-type Pay = Money where 0 <= it.units <= 1 << 50
-
 view PercentFields(edit percent: Text, limit: Percent) {
-  var pay: Pay? = none
+  var pay_text = ""
+  var has_decimal_comma = false
+  live pay = paycheck.read(@pay_text, @has_decimal_comma)
   live typed = wording.read_percent(@percent)
+
+  // `locale` goes by the page's language, which is English, and people type in their own.
+  task learn_decimal_mark {
+    numbers = NumberFormat(navigator.language) catch _ { return }
+    @has_decimal_comma = numbers.format(0.5).has(',')
+  }
 
   <div class="amounts">
     <div>
@@ -123,8 +129,19 @@ view PercentFields(edit percent: Text, limit: Percent) {
     <div>
       <label>
         "Your paycheck"
-        <input inputmode="decimal" autocomplete="off" data-never-store="" value={edit @pay}/>
+        <input
+          inputmode="decimal"
+          autocomplete="off"
+          data-never-store=""
+          aria-describedby="paycheck-hint"
+          value={edit @pay_text}
+        />
       </label>
+      <small id="paycheck-hint" class="muted" aria-live="polite">
+        if @pay is none and not unicode.trim(@pay_text).is_empty() {
+          "Enter an amount such as 2,450.50."
+        }
+      </small>
     </div>
   </div>
   <p class="estimate" role="status">
