@@ -136,9 +136,16 @@ fn Ledger.expect_reminders(edit self, terms: Terms, since: Checkpoint) {
   }
 }
 
+// Who would get a notice if the period were canceled now.
+fn Ledger.to_tell(self) -> List<Text> {
+  @everyone.filter(it => it.is_reminded and not it.has_left).map(it => it.name)
+}
+
 fn Ledger.cancel(edit self) -> Bool {
+  since = checkpoint()
   is_canceled = @admin.post_call(Server.amending.cancel(latest_period(@admin))).status() == 200
   expect is_canceled == @everyone.all(it => it.answer is none)
+  expect mailed(since) == if is_canceled { @to_tell() } else { [] }
   for edit person in @everyone { person.is_reminded = person.is_reminded and not is_canceled }
   is_canceled
 }

@@ -1,5 +1,9 @@
+import random
+import sim
 import test_tabs
-import server/scenarios { Checkpoint, TestClient, checkpoint, day, kill, set_peer, start, wait }
+import server/scenarios {
+  Checkpoint, PeerResponse, TestClient, checkpoint, day, kill, set_peer, start, wait,
+}
 import ./account { signed_in }
 import ./amending { latest_period }
 import ./answers { ann_at_ten_percent, reply }
@@ -119,5 +123,97 @@ test "a notice isn't a reminder, and a second cancellation gets its own" with te
     cancel(admin)
     expect mail_log(since) == ["ann reminder", "ann notice", "ann reminder", "ann notice"]
     expect since.outgoing_calls("MAIL ")[2].contains("Your contribution drops from 10% to 6%.")
+  })
+}
+
+// ## Any run of events, judged by what the relay was given
+
+// The test below names its periods "Term 0." and so on, so that each mail says which it's about.
+data SeenMail { at: Int, term: Int, is_notice: Bool }
+
+fn seen_by_relay(since: Checkpoint, name: Str) -> List<SeenMail> {
+  since.outgoing_calls("MAIL {name.lower_ascii()}@").map(it => SeenMail {
+    at: it.at,
+    term: (it.body.cut_text("Term ").1 else "").cut('.').0.to_int() else panic("it names none"),
+    is_notice: it.header("subject") == notice_subject,
+  })
+}
+
+test "whatever happens, those who were mailed about a canceled period are told, and only they" (
+  seed: sim.Seed,
+) {
+  set_time_limit(2m)
+  play(() => {
+    (admin, since) = (fall_is_open("Term 0."), checkpoint())
+    (ann_id, bo_id) = (id_of(admin, "Ann"), id_of(admin, "Bo"))
+    relays: List<PeerResponse> = [:ok, :ok, :slow(40s), :slow(3m), :down, :status(550), :drop]
+    pauses: List<Duration> = [0s, 1s, 1s, 1m, 25h]
+    var rng = random.new(seed), relay = PeerResponse.ok
+    var canceled_at = List<Int>()  // by term
+    var bo_left_at: Int? = none
+
+    // A mail whose answer was lost may be sent again, and can't be counted on to have gone.
+    var has_lost_answers = false
+    for _ in 0..12 {
+      match rng.below(12) {
+        0..=3 => {
+          ids = if rng.below(2) == 0 { [ann_id, bo_id] } else { [ann_id, ann_id] }
+          _ = admin.post_call(Server.reminders.send(2, ids))
+        }
+        4..=6 => {
+          canceled_at.push(checkpoint().at)
+          cancel(admin)
+          open_period(admin, "Term {canceled_at.size}.", 6, lasts: day * 90)
+        }
+        7..=9 => {
+          // Going down cuts off any mail that a slow relay hasn't answered for.
+          has_lost_answers = has_lost_answers or relay is :slow(_) | :drop
+          relay = relays[rng.below(relays.size)]
+          set_peer("smtp", relay, optional: true)
+        }
+        10 => {
+          has_lost_answers = has_lost_answers or relay is :slow(_)
+          wait(1s)
+          kill()
+          start([])
+        }
+        else => if bo_left_at is none {
+          wait(1s)
+          admin.send(Server.people.set_has_left(bo_id, true))
+          bo_left_at = checkpoint().at
+        }
+      }
+
+      wait(pauses[rng.below(pauses.size)], jumps: 4)
+    }
+
+    has_lost_answers = has_lost_answers or relay is :drop
+    set_peer("smtp", :ok, optional: true)
+    wait(1h, jumps: 60)
+    for (name, left_at) in [("Ann", none), ("Bo", bo_left_at), ("Cy", none)] {
+      mails = seen_by_relay(since, name)
+      for i, notice in mails {
+        if not notice.is_notice { continue }
+        expect canceled_at.get(notice.term) is some(time) and time <= notice.at
+        expect mails[..i].any(it => it.term == notice.term and not it.is_notice)
+        expect left_at.map(time => notice.at <= time) else true
+        expect has_lost_answers
+          or mails[..i].all(
+            it => it.term < notice.term or (it.term == notice.term and not it.is_notice)
+          )
+      }
+
+      for i, reminder in mails {
+        if reminder.is_notice or reminder.term == canceled_at.size or left_at is not none {
+          continue
+        }
+
+        expect mails[i..].any(it => if it.is_notice {
+          it.term == reminder.term
+        } else {
+          it.term > reminder.term
+        })
+      }
+    }
   })
 }
