@@ -5,7 +5,7 @@ import server/backend { Now, Staff }
 import ../share/enrollment { Terms }
 import ./access
 import ./periods
-import ./state { Period, PeriodNumber, State }
+import ./state { Cancellation, Period, PeriodNumber, State }
 
 // A period as the administrator saw it. Its number isn't enough, since a canceled one's is reused.
 pub data ShownPeriod { number: Int, name: Text, terms: Terms, deadline: Moment }
@@ -29,12 +29,13 @@ export mutation extend(
 
 // For a period that was opened by mistake. Everyone is left as the last one left them.
 export mutation cancel(staff: Staff, edit db: State, now: Now, seen: Seen<ShownPeriod>) {
-  _ = still_open(db, now, seen)
-  number = seen.value.number
+  period = still_open(db, now, seen)
+  (number, serial) = (seen.value.number, db.latest_serial())
   remove_entries(edit db, staff, number)
   db.periods.remove(number)
   db.last_calls.remove(number)
   db.closings.remove(number)
+  db.cancellations.insert(serial, Cancellation { period, at: now })
 }
 
 // Fails if any has an answer, which undoes the removals so far.

@@ -7,12 +7,14 @@ import zone { Zone }
 import server/jobs
 import server/mail
 import server/private_rows { Private }
+import server/rules
 import server/saved_state { Tx }
 import ../share/enrollment { Enrollment }
 import ../share/reminder { Reminder }
 import ../share/wording
 import ./account
 import ./mail_settings { Mailer }
+import ./mailings { RelayAnswer }
 import ./state { database, Entry, Period, PeriodNumber, State }
 
 // A job only says which reminder it's for, so each try goes by what's true at that time. One that
@@ -33,6 +35,8 @@ pub fn add(edit tx: Tx, number: PeriodNumber, id: Str) {
   Outbox {}.add(edit tx, "plan", recipient)
 }
 
+data Ending { job: Text, was_sent: Bool }
+
 // Runs until the server stops. account_mail.stet logs what's wrong with the settings.
 pub fn send_queued() {
   (mailer, site_url) = (mail_settings.mailer(), mail_settings.site_url()) catch _ { return }
@@ -42,14 +46,18 @@ pub fn send_queued() {
   Outbox {}.run(
     database,
     :one_peer,
-    job => send(mailer, site_url, job.value),
+    job => Ending {
+      job: job.idempotency_key,
+      was_sent: send(mailer, site_url, job.value, job.idempotency_key),
+    },
     mark_as_sent,
     options: jobs.Options { give_up: :not_ever },
   )
 }
 
 // Returns false if the mail is no longer wanted. If this fails, it's called again later.
-fn send(mailer: Mailer, site_url: Href, recipient: Recipient) -> Bool {
+fn send(mailer: Mailer, site_url: Href, recipient: Recipient, job: Str) -> Bool {
+  note_answer(recipient.id, job, :lost)  // in case the last try was cut short
   db = database.state()
   entry = awaiting_mail(db, recipient, Clock.now()) else return false
   if not entry.enrollment.needs_chasing() { return false }
@@ -65,14 +73,39 @@ fn send(mailer: Mailer, site_url: Href, recipient: Recipient) -> Bool {
     text: letter(account.name_of(db, recipient.id), period, entry.enrollment, site_url),
   }
 
-  with mail.Transport = mailer.relay { jobs.require_sent(mail.try_send("", message)) }
+  // The handover is a change, so a cancellation either comes first and stops the mail, or finds it.
+  verdict = mail.try_send_smtp_if(mailer.relay, "", message, confirm: () => {
+    database.change(rules.no_caller(), (latest, tx) => {
+      if awaiting_mail(latest, recipient, tx.now) != entry { return false }
+      mailings.hand_over(edit latest, recipient.id, job)
+      true
+    })
+  })
+
+  match verdict {
+    :done(_) => {}  // `mark_as_sent` saves this.
+    :outcome_unknown(_) => note_answer(recipient.id, job, :lost)
+    else => note_answer(recipient.id, job, :refused)
+  }
+
+  jobs.require_sent(verdict)
   true
 }
 
+// Most tries that fail never get as far as the handover, and save nothing.
+fn note_answer(id: Str, job: Str, answer: RelayAnswer) {
+  if mailings.unanswered(database.state(), id, job) is none { return }
+  database.change(rules.no_caller(), (db, _) => mailings.settle(edit db, id, job, answer))
+}
+
 // A reminder that wasn't needed after all is forgotten, so that the list doesn't say it was sent.
-fn mark_as_sent(edit db: State, edit tx: Tx, recipient: Recipient, was_sent: Bool) {
+fn mark_as_sent(edit db: State, edit tx: Tx, recipient: Recipient, ending: Ending) {
+  if ending.was_sent {
+    mailings.settle(edit db, recipient.id, ending.job, :accepted)
+  }
+
   var entry = awaiting_mail(db, recipient, tx.now) else return
-  if was_sent {
+  if ending.was_sent {
     entry.reminder = entry.reminder.map(it => Reminder { ..it, is_sent: true })
     entry.mailed_at = tx.now
   } else {

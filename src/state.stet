@@ -21,6 +21,9 @@ pub type Note = Text where it.char_count() <= 1_000, "Keep the note to 1,000 cha
 // Periods are numbered from 1, in the order that they opened.
 pub type PeriodNumber = Int
 
+// This counts canceled periods too, so unlike a number, it's never used again.
+pub type Serial = Int
+
 pub data Period {
   name: PeriodName,
   note: Note,
@@ -38,6 +41,14 @@ pub data Entry {
   mailed_at: Moment? = none,  // when a reminder last went, whatever became of any newer one
 }
 
+pub data Cancellation { period: Period, at: Moment }
+
+// The reminders to one person about one period that the relay has been handed.
+pub data Mailing {
+  unanswered: List<Text> = [],  // the keys of the jobs that are waiting for the relay's answer
+  may_have_gone: Bool = false,  // whether it accepted one, or its answer was lost
+}
+
 pub data LastCallIndexes { due: store.Due }
 pub data ClosingIndexes { due: store.Due }
 
@@ -53,6 +64,8 @@ pub type State {
   pub names: store.Table<Text, UserName> = store.Table(),  // by user id
   pub periods: store.Table<PeriodNumber, Period> = store.Table(),
   pub entries: store.Table<(PeriodNumber, Text), Private<Entry>> = store.Table(),  // and user id
+  pub cancellations: store.Table<Serial, Cancellation> = store.Table(),
+  pub mailings: store.Table<(Text, Serial), Mailing> = store.Table(),  // by user id
 
   // When the open period's two jobs are due. Each removes its row once it has run.
   pub last_calls: store.Table<PeriodNumber, Moment, store.InMemory, LastCallIndexes> =
@@ -87,6 +100,9 @@ pub fn State.is_final(self, number: PeriodNumber) -> Bool {
 // Returns 0 if no period has opened yet.
 pub fn State.latest_number(self) -> PeriodNumber { @periods.size() }
 
+// The serial of the open period, if there is one.
+pub fn State.latest_serial(self) -> Serial { @periods.size() + @cancellations.size() }
+
 pub const database = saved_state.Database<State>.new()
 
 // Users sign in with an email address that they've shown is theirs. Their session is in a cookie.
@@ -108,7 +124,15 @@ pub State is saved_state.Stored {
   // is saved. The `proved require` after each has it proved never to be broken.
   fn rules(before: State, after: State, edit tx: saved_state.Tx) {
     // A new table won't compile until it's listed here, which is the time to give it rules.
-    State { names: _, periods: _, entries: _, last_calls: _, closings: _ } = after
+    State {
+      names: _,
+      periods: _,
+      entries: _,
+      cancellations: _,
+      mailings: _,
+      last_calls: _,
+      closings: _,
+    } = after
 
     own_name = tx.keeps_rule(
       "only an administrator can set someone else's name",
