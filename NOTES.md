@@ -1,9 +1,7 @@
 # Notes
 
 ## Open questions
-The brief leaves these open. Each says what the app does until the owner decides otherwise.
-
-8. **Is someone told when a period that they were mailed about is canceled?** No. If Ann was told that she'd drop to 6%, and it's opened again at 15%, she stays at 10% and only her screen says so. The alternative is a mail to everyone who was reminded.
+None.
 
 ## Rules that always hold
 ### Who may see and do what
@@ -32,6 +30,8 @@ The brief leaves these open. Each says what the app does until the owner decides
 
 ### Chasing
 - I'm listed and reminded only if I haven't answered, and my contribution would drop or stop because of that.
+- If I was mailed what my silence would mean, and that period is canceled, I'm told so, unless I've left the company or have since been reminded about a later period.
+- Nobody is told of a cancellation that didn't happen, or of a period that they weren't mailed about.
 
 ## Other rules that people will notice
 - Percentages are whole numbers, and a limit is from 1% to 100%.
@@ -46,8 +46,12 @@ The brief leaves these open. Each says what the app does until the owner decides
 - If the server is down at the deadline, or its clock runs fast, the period still closes for good. Silence takes effect for those who couldn't answer.
 - The app doesn't announce that a period has opened. Telling those who might want to join is left to the company.
 - Marking someone as having left the company signs them out and stops their contribution, from the open period or else the next. Undoing that before the deadline restores their percentage and their answer.
-- Only those who are being chased get any mail about a period. Within it, nobody is reminded within 24 hours of when their last reminder was asked for, or of when it went. One that the mail relay can't take, or refuses, is tried again every few minutes. It's only dropped if they reply or leave the company, if the period closes, or if a newer one takes its place.
+- Within a period, nobody is reminded within 24 hours of when their last reminder was asked for, or of when it went. One that the mail relay can't take, or refuses, is tried again every few minutes. It's only dropped if they reply or leave the company, if the period closes or is canceled, or if a newer one takes its place.
 - A reminder goes out by itself two days before the deadline, or halfway to one that's less than four days off. Extending the deadline sets a new one. Someone who is only affected after it, by taking back an answer or being marked as working here again, is listed, but only mailed if an administrator presses Remind.
+- When a period is canceled, everyone to whom a reminder about it has gone gets one notice, however many reminders they had. It names the period and says when it was canceled, that the reminder no longer holds, that their contribution may now carry on, and where to check. Its subject has no percentage, so it leaves out the period's name.
+- If a reminder is being sent as its period is canceled, the notice waits for the relay's answer, and goes unless that's a refusal. If a crash or a disconnect loses the answer, the reminder is taken to have gone, since the relay had all of it.
+- A notice isn't a reminder. The 24 hours don't hold it back, it holds back no reminder, and the list never shows it.
+- A notice outlasts a restart, and is tried for as long as the relay is down or refuses it. It's only dropped if they leave the company, or if the relay accepts a reminder to them about a later period first. Being marked as working here again doesn't bring back one that was dropped.
 - Results are final once the server has saved the period's closing, which is normally a moment after the deadline. Until then the screens still show the period as open, though answers are refused, and so is the payroll file.
 - An address that has been invited can't be invited afresh until that's withdrawn. "Send a new invitation" only replaces the link.
 - Only an administrator changes a name, since payroll goes by them. Past periods show the current name.

@@ -1,9 +1,10 @@
 // The two things that an administrator can do to a period that's open. Its terms stay as they are,
 // since people may already have decided to stay silent because of them.
 import calls { Seen }
-import server/backend { Now, Staff }
+import server/backend { Now, Staff, Tx }
 import ../share/enrollment { Terms }
 import ./access
+import ./notice_mail
 import ./periods
 import ./state { Cancellation, Period, PeriodNumber, State }
 
@@ -28,14 +29,15 @@ export mutation extend(
 }
 
 // For a period that was opened by mistake. Everyone is left as the last one left them.
-export mutation cancel(staff: Staff, edit db: State, now: Now, seen: Seen<ShownPeriod>) {
-  period = still_open(db, now, seen)
+export mutation cancel(staff: Staff, edit db: State, edit tx: Tx, seen: Seen<ShownPeriod>) {
+  period = still_open(db, tx.now, seen)
   (number, serial) = (seen.value.number, db.latest_serial())
+  notice_mail.queue(edit db, edit tx, staff, number)
   remove_entries(edit db, staff, number)
   db.periods.remove(number)
   db.last_calls.remove(number)
   db.closings.remove(number)
-  db.cancellations.insert(serial, Cancellation { period, at: now })
+  db.cancellations.insert(serial, Cancellation { period, at: tx.now })
 }
 
 // Fails if any has an answer, which undoes the removals so far.

@@ -8,7 +8,7 @@ import ./account { signed_in }
 import ./amending { latest_period }
 import ./answers { ann_at_ten_percent, reply }
 import ./history { table_rows }
-import ./main { play }
+import ./main { play, race }
 import ./people { id_of, invited }
 import ./periods { open_period }
 import ./reminders
@@ -126,6 +126,86 @@ test "a notice isn't a reminder, and a second cancellation gets its own" with te
   })
 }
 
+test "a notice names the period, says what that changes, and is true once another has opened" {
+  play(() => {
+    admin = fall_is_open("Fall at 15%")
+    remind(admin, "Ann")
+    set_peer("smtp", :down)
+    since = checkpoint()
+    cancel(admin)
+    wait(1h)
+    open_period(admin, "Winter", 15, is_fresh: true, lasts: day * 14)
+    set_peer("smtp", :ok)
+    expect mail_log(since) == ["ann notice"] and not notice_subject.has('%')
+    expect since.outgoing_calls("MAIL ")[0].body.lines().filter(it => not it.is_empty()) == [
+      "Hello Ann,",
+      "We reminded you about enrollment for Fall at 15%. That period was canceled on Monday, March 1, 2027 at 10:00 AM UTC.",
+      "What that reminder told you no longer holds. If you do nothing, your contribution may now carry on.",
+      "Any later period has its own terms, even if it has the same name. Sign in and check where you stand at https://app.example/",
+    ]
+  })
+}
+
+test "a reminder that's being sent gets its notice, even if the relay's answer is lost" {
+  play(() => {
+    (admin, since) = (fall_is_open(), checkpoint())
+    set_peer("smtp", :slow(2m))
+    remind(admin, "Ann")
+    cancel(admin)
+    each({}, kill(), set_peer("smtp", :down))
+    wait(5s)
+    if not scenarios.program_is_running() { start([]) }
+    set_peer("smtp", :ok)
+    expect mail_log(since) == ["ann reminder", "ann notice"]
+  })
+}
+
+test "a reminder that races a cancellation is followed by a notice exactly if it goes" (
+  seed: sim.Seed,
+) {
+  play(() => {
+    (admin, since) = (fall_is_open(), checkpoint())
+    were_taken = race(seed, [
+      admin.new_call(Server.reminders.send(2, [id_of(admin, "Ann")])),
+      admin.new_call(Server.amending.cancel(latest_period(admin))),
+      admin.new_call(Server.amending.cancel(latest_period(admin))),
+    ])
+    expect were_taken[1] != were_taken[2]
+    mails = mail_log(since)
+    expect mails == [] or (were_taken[0] and mails == ["ann reminder", "ann notice"])
+  })
+}
+
+test "a waiting notice holds back no reminder, and is dropped once a later period's goes" {
+  play(() => {
+    (admin, since) = (fall_is_open(), checkpoint())
+    remind(admin, "Ann")
+    remind(admin, "Bo")
+    set_peer("smtp", :status(550))
+    cancel(admin)
+    wait(4m)
+    set_peer("smtp", each(:ok, :slow(8m)))
+    open_period(admin, "Fall", 6, lasts: day * 14)
+    remind(admin, "Ann")
+    expect mail_log(since) == ["ann reminder", "bo reminder", "ann reminder", "bo notice"]
+  })
+}
+
+test "a later reminder that never goes doesn't take a notice's place, or get one of its own" {
+  play(() => {
+    (admin, since) = (fall_is_open(), checkpoint())
+    remind(admin, "Ann")
+    set_peer("smtp", :down)
+    cancel(admin)
+    open_period(admin, "Winter", 6)
+    remind(admin, "Ann")
+    each(cancel(admin), wait(2h))
+    set_peer("smtp", :ok)
+    expect mail_log(since) == ["ann reminder", "ann notice"]
+    expect since.outgoing_calls("MAIL ")[1].contains("enrollment for Fall.")
+  })
+}
+
 // ## Any run of events, judged by what the relay was given
 
 // The test below names its periods "Term 0." and so on, so that each mail says which it's about.
@@ -154,6 +234,7 @@ test "whatever happens, those who were mailed about a canceled period are told, 
 
     // A mail whose answer was lost may be sent again, and can't be counted on to have gone.
     var has_lost_answers = false
+    var slow_until = 0  // A slow relay may owe an answer until then.
     for _ in 0..12 {
       match rng.below(12) {
         0..=3 => {
@@ -161,18 +242,20 @@ test "whatever happens, those who were mailed about a canceled period are told, 
           _ = admin.post_call(Server.reminders.send(2, ids))
         }
         4..=6 => {
-          canceled_at.push(checkpoint().at)
+          canceled_at.push(scenarios.now())
           cancel(admin)
           open_period(admin, "Term {canceled_at.size}.", 6, lasts: day * 90)
         }
         7..=9 => {
-          // Going down cuts off any mail that a slow relay hasn't answered for.
-          has_lost_answers = has_lost_answers or relay is :slow(_) | :drop
           relay = relays[rng.below(relays.size)]
+          if relay is :drop or (relay is :down and scenarios.now() < slow_until) {
+            has_lost_answers = true
+          }
+
           set_peer("smtp", relay, optional: true)
         }
         10 => {
-          has_lost_answers = has_lost_answers or relay is :slow(_)
+          if scenarios.now() < slow_until { has_lost_answers = true }
           wait(1s)
           kill()
           start([])
@@ -180,14 +263,18 @@ test "whatever happens, those who were mailed about a canceled period are told, 
         else => if bo_left_at is none {
           wait(1s)
           admin.send(Server.people.set_has_left(bo_id, true))
-          bo_left_at = checkpoint().at
+          bo_left_at = scenarios.now()
         }
       }
 
-      wait(pauses[rng.below(pauses.size)], jumps: 4)
+      // A long jump of the clock would time out a slow relay, so any mail is given time to go
+      // first.
+      pause = pauses[rng.below(pauses.size)]
+      if pause > 1h { wait(30m, jumps: 30) }
+      wait(pause, jumps: 4)
+      if relay is :slow(_) { slow_until = scenarios.now() + 3m.ms() }
     }
 
-    has_lost_answers = has_lost_answers or relay is :drop
     set_peer("smtp", :ok, optional: true)
     wait(1h, jumps: 60)
     for (name, left_at) in [("Ann", none), ("Bo", bo_left_at), ("Cy", none)] {

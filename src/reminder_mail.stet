@@ -1,9 +1,5 @@
 // Writing to those who are being chased. Each mail tells one person what silence means for them.
-import error
 import json { Json }
-import smtp
-import tzdata
-import zone { Zone }
 import server/jobs
 import server/mail
 import server/private_rows { Private }
@@ -13,6 +9,7 @@ import ../share/enrollment { Enrollment }
 import ../share/reminder { Reminder }
 import ../share/wording
 import ./account
+import ./letters
 import ./mail_settings { Mailer }
 import ./mailings { RelayAnswer }
 import ./state { database, Entry, Period, PeriodNumber, State }
@@ -63,15 +60,8 @@ fn send(mailer: Mailer, site_url: Href, recipient: Recipient, job: Str) -> Bool 
   if not entry.enrollment.needs_chasing() { return false }
   period = db.periods.get(recipient.number) else panic("it's open")
   member = database.members().get(recipient.id) else return false
-  address =
-    smtp.Address.parse_international(member.name) else fail jobs.give_up(error.other("bad address"))
-
-  message = smtp.Mail {
-    sender: smtp.Mailbox { name: "", address: mailer.sender },
-    to: [smtp.Mailbox { name: "", address }],
-    subject: subject(entry.enrollment),
-    text: letter(account.name_of(db, recipient.id), period, entry.enrollment, site_url),
-  }
+  text = letter(account.name_of(db, recipient.id), period, entry.enrollment, site_url)
+  message = letters.addressed(mailer, member.name, subject(entry.enrollment), text)
 
   // The handover is a change, so a cancellation either comes first and stops the mail, or finds it.
   verdict = mail.try_send_smtp_if(mailer.relay, "", message, confirm: () => {
@@ -136,8 +126,7 @@ fn subject(enrollment: Enrollment) -> Text {
 }
 
 fn letter(name: Str, period: Period, enrollment: Enrollment, site_url: Href) -> Text {
-  local = tzdata.load(period.time_zone) else Zone.new_utc()
-  deadline = local.format("%A, %B %-d, %Y at %-I:%M %p %Z", period.deadline)
+  deadline = letters.local_time(period, period.deadline)
   link: Href = "{site_url}/"
   """
     Hello {name},

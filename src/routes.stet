@@ -9,6 +9,7 @@ import ./answers
 import ./closing
 import ./history
 import ./last_call
+import ./notice_mail
 import ./overview
 import ./payroll
 import ./people
@@ -40,6 +41,7 @@ pub fn add(edit router: backend.Router) {
   backend.add_sign_out(edit router, database)
   router.background(() => account_mail.send_links(database))
   router.background(() => reminder_mail.send_queued())
+  router.background(() => notice_mail.send_queued())
   router.background(() => last_call.run())
   router.background(() => closing.run())
 }

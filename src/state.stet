@@ -41,6 +41,9 @@ pub data Entry {
   mailed_at: Moment? = none,  // when a reminder last went, whatever became of any newer one
 }
 
+// An earlier release saved that a reminder had gone, but not when.
+pub fn Entry.was_mailed(self) -> Bool { @mailed_at is not none or @reminder?.is_sent == true }
+
 pub data Cancellation { period: Period, at: Moment }
 
 // The reminders to one person about one period that the relay has been handed.

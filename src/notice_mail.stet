@@ -1,0 +1,115 @@
+// Telling those who were reminded about a period that it has been canceled.
+import json { Json }
+import server/backend { Staff }
+import server/jobs
+import server/mail
+import server/members { Members }
+import server/saved_state { Tx }
+import ./access
+import ./account
+import ./letters
+import ./mail_settings { Mailer }
+import ./people
+import ./state { Cancellation, database, Mailing, PeriodNumber, Serial, State }
+
+data Notice { id: Text, serial: Serial }
+
+Notice is Json { is_saved = true }
+
+// Notices have a queue of their own, so that they can't hold up a reminder.
+data Outbox {}
+
+Outbox is jobs.Queue {
+  name = "notices"
+  Value = Notice
+}
+
+// Those who would be told if the open period, `number`, were canceled now. That includes anyone
+// whose reminder the relay has yet to answer for.
+pub fn to_tell(db: State, staff: Staff, number: PeriodNumber) -> List<Text> {
+  db.entries.all().under(number).keys().map(key => key.1).filter(id => {
+    entry = access.entry_of(db, staff, number, id) else return false
+    mailing = db.mailings.get((id, db.latest_serial())) else Mailing {}
+    not entry.enrollment.has_left_company
+      and (entry.was_mailed() or mailing.may_have_gone or not mailing.unanswered.is_empty())
+  })
+}
+
+// Call this in the change that cancels the open period, while it still has its entries.
+pub fn queue(edit db: State, edit tx: Tx, staff: Staff, number: PeriodNumber) {
+  serial = db.latest_serial()
+  for id in to_tell(db, staff, number) {
+    // An earlier release only recorded a mail in the entry.
+    if access.entry_of(db, staff, number, id)?.was_mailed() == true {
+      mailing = db.mailings.get((id, serial)) else Mailing {}
+      db.mailings.put((id, serial), Mailing { ..mailing, may_have_gone: true })
+    }
+
+    Outbox {}.add(edit tx, "plan", Notice { id, serial })
+  }
+}
+
+// Runs until the server stops. account_mail.stet logs what's wrong with the settings.
+pub fn send_queued() {
+  (mailer, site_url) = (mail_settings.mailer(), mail_settings.site_url()) catch _ { return }
+  Outbox {}.run(
+    database,
+    :one_peer,
+    job => send(mailer, site_url, job.value, job.idempotency_key),
+    (db, _, notice, _) => db.mailings.remove((notice.id, notice.serial)),
+    options: jobs.Options { give_up: :not_ever },
+  )
+}
+
+type Step = send | wait | drop
+
+fn next_step(db: State, accounts: Members, notice: Notice) -> Step {
+  if people.has_left_company(accounts, notice.id) { return :drop }
+  mailing = db.mailings.get((notice.id, notice.serial)) else return :drop
+
+  // The relay may yet refuse the reminder that this is about, or accept a later period's.
+  if db.mailings.all().under(notice.id).values().any(it => not it.unanswered.is_empty()) {
+    return :wait
+  }
+
+  if mailing.may_have_gone { :send } else { :drop }
+}
+
+// If this fails, it's called again later.
+fn send(mailer: Mailer, site_url: Href, notice: Notice, job: Str) {
+  db = database.state()
+  match next_step(db, database.members(), notice) {
+    :drop => return
+    :wait => fail jobs.again_in(2s)
+    :send => {}
+  }
+
+  cancellation = db.cancellations.get(notice.serial) else panic("it's saved with the job")
+  member = database.members().get(notice.id) else panic("only an invitation is ever removed")
+  text = letter(account.name_of(db, notice.id), cancellation, site_url)
+  message = letters.addressed(mailer, member.name, subject, text)
+
+  // Every try says the same, so the job's key lets a mailbox hide a second copy.
+  jobs.require_sent(mail.try_send_smtp_if(mailer.relay, job, message, confirm: () => {
+    next_step(database.state(), database.members(), notice) is :send
+  }))
+}
+
+// A subject can show on a locked screen, and a period's name could have a percentage in it.
+const subject = "A share plan enrollment period was canceled"
+
+// Another period may have opened by the time that this is read, so it says nothing of what's open.
+fn letter(name: Str, cancellation: Cancellation, site_url: Href) -> Text {
+  period = cancellation.period
+  link: Href = "{site_url}/"
+  """
+    Hello {name},
+
+    We reminded you about enrollment for {period.name}. That period was canceled on {letters.local_time(period, cancellation.at)}.
+
+    What that reminder told you no longer holds. If you do nothing, your contribution may now carry on.
+
+    Any later period has its own terms, even if it has the same name. Sign in and check where you stand at {link}
+
+    """
+}
