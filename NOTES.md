@@ -50,6 +50,7 @@ None.
 - A reminder goes out by itself two days before the deadline, or halfway to one that's less than four days off. Extending the deadline sets a new one. Someone who is only affected after it, by taking back an answer or being marked as working here again, is listed, but only mailed if an administrator presses Remind.
 - When a period is canceled, everyone to whom a reminder about it has gone gets one notice, however many reminders they had. It names the period and says when it was canceled, that the reminder no longer holds, that their contribution may now carry on, and where to check. Its subject has no percentage, so it leaves out the period's name.
 - If a reminder is being sent as its period is canceled, the notice waits for the relay's answer, and goes unless that's a refusal. If a crash or a disconnect loses the answer, the reminder is taken to have gone, since the relay had all of it.
+- The dialog that asks before canceling says how many people will be told, if any will. That counts anyone whose reminder is being sent just then.
 - A notice isn't a reminder. The 24 hours don't hold it back, it holds back no reminder, and the list never shows it.
 - A notice outlasts a restart, and is tried for as long as the relay is down or refuses it. It's only dropped if they leave the company, or if the relay accepts a reminder to them about a later period first. Being marked as working here again doesn't bring back one that was dropped.
 - Results are final once the server has saved the period's closing, which is normally a moment after the deadline. Until then the screens still show the period as open, though answers are refused, and so is the payroll file.

@@ -188,6 +188,7 @@ fn Ledger.tally(self, terms: Terms) -> Tally {
 fn Ledger.compare_open_period(self, terms: Terms) {
   details = @admin.send(Server.overview.period(@closed + 1))
   expect details.summary.tally == @tally(terms)
+  expect details.to_tell_if_canceled == @to_tell().size
   expect details.summary.contributing == @everyone.count(it => it.result(terms).1 > 0)
   expect details.participants
       .map(it => (it.name, it.enrollment.needs_chasing(), it.may_remind))

@@ -1,6 +1,6 @@
 import random
 import sim
-import test_tabs
+import test_tabs { css }
 import server/scenarios {
   Checkpoint, PeerResponse, TestClient, checkpoint, day, kill, set_peer, start, wait,
 }
@@ -12,6 +12,7 @@ import ./main { play, race }
 import ./people { id_of, invited }
 import ./periods { open_period }
 import ./reminders
+import ./overview
 
 with scenarios
 
@@ -50,6 +51,7 @@ test "someone who was reminded twice gets one notice, and nobody else gets any" 
     remind(admin, "Ann")
     wait(25h)
     remind(admin, "Ann")
+    expect admin.send(Server.overview.period(2)).to_tell_if_canceled == 1
     cancel(admin)
     expect mail_log(since) == ["ann reminder", "ann reminder", "ann notice"]
 
@@ -123,6 +125,34 @@ test "a notice isn't a reminder, and a second cancellation gets its own" with te
     cancel(admin)
     expect mail_log(since) == ["ann reminder", "ann notice", "ann reminder", "ann notice"]
     expect since.outgoing_calls("MAIL ")[2].contains("Your contribution drops from 10% to 6%.")
+  })
+}
+
+test "the dialog says how many will be told, and keeps up while it's open" with test_tabs {
+  play(() => {
+    admin = fall_is_open()
+    tab = admin.open_tab("/periods/2")
+    tab.click("Cancel period")
+    expect tab.texts(css("dialog p")) == ["Everyone stays as the last period left them."]
+    tab.click("Keep it")
+
+    remind(admin, "Ann")
+    set_peer("smtp", :down)
+    remind(admin, "Bo")
+    tab.click("Cancel period")
+    expect tab.has_text(css("dialog"), "them. 1 person will be told by email")
+    set_peer("smtp", :slow(8m))
+    wait(2m)
+    expect tab.has_text(css("dialog"), "them. 2 people will be told by email")
+    set_peer("smtp", :ok)
+    admin.send(Server.people.set_has_left(id_of(admin, "Ann"), true))
+    wait(3s)
+    expect tab.has_text(css("dialog"), "them. 1 person will be told by email")
+
+    since = checkpoint()
+    tab.click("Cancel it")
+    tab.close()
+    expect mail_log(since) == ["bo notice"]
   })
 }
 

@@ -6,6 +6,7 @@ import ../share/reminder { Reminder }
 import ../share/tally { Tally }
 import ./access
 import ./account
+import ./notice_mail
 import ./state { database, Entry, PeriodNumber, State }
 
 pub data PeriodSummary {
@@ -34,6 +35,7 @@ pub data PeriodDetails {
   note: Text,
   last_call: Moment?,
   participants: List<Participant>,
+  to_tell_if_canceled: Int,
 }
 
 // Gives the newest first.
@@ -58,6 +60,7 @@ export query period(staff: Staff, now: Now, number: Int) -> PeriodDetails {
       may_remind: entry.enrollment.needs_chasing()
         and not reminder.is_too_soon(entry.reminder, entry.mailed_at, now),
     }),
+    to_tell_if_canceled: if db.is_open(number, now) { notice_mail.to_tell(db, staff, number).size } else { 0 },
   }
 }
 

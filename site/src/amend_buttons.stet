@@ -7,7 +7,7 @@ import ../../src/amending { ShownPeriod }
 import ../../src/overview { PeriodSummary }
 import ./deadline { DeadlineFields, deadline_text, local_moment }
 
-pub view AmendButtons(period: PeriodSummary) {
+pub view AmendButtons(period: PeriodSummary, to_tell: Int) {
   live decision = calls.deciding_on(ShownPeriod {
     number: period.number,
     name: period.name,
@@ -16,6 +16,7 @@ pub view AmendButtons(period: PeriodSummary) {
   })
 
   var is_extending = false
+  var is_canceling = false
 
   action extend(day: time.Date, time_of_day: time.TimeOfDay) {
     skip if running
@@ -27,24 +28,32 @@ pub view AmendButtons(period: PeriodSummary) {
   action cancel() {
     skip if running
 
-    is_sure = await dialog.confirm(
-      "Cancel {period.name}?",
-      detail: "Everyone stays as the last period left them.",
-      accept: "Cancel it",
-      decline: "Keep it",
-      is_destructive: true,
-    )
-    if not is_sure { return }
     await Server.amending.cancel(@decision.seen)
     router.replace("/periods")
   }
 
   <div class="row">
     if not period.has_answers {
-      <button class="ghost" on.click={cancel()}>"Cancel period"</button>
+      <button class="ghost" on.click={@is_canceling = true}>"Cancel period"</button>
     }
     <button on.click={@is_extending = true}>"Extend deadline"</button>
   </div>
+  // `dialog.confirm` can't change its words, and reminders may still be going out while this is open.
+  if @is_canceling {
+    <dialog.AlertDialog aria-label="Cancel {period.name}?" aria-describedby="cancel-effects" on.close={@is_canceling = false}>
+      <form on.submit={cancel()}>
+        <h2>"Cancel {period.name}?"</h2>
+        <p id="cancel-effects">
+          "Everyone stays as the last period left them."
+          if to_tell > 0 { " {to_tell.with_noun("person", "people")} will be told by email, since they were reminded about it." }
+        </p>
+        <footer>
+          <button type="button" autofocus on.click={@is_canceling = false}>"Keep it"</button>
+          <button class="danger">"Cancel it"</button>
+        </footer>
+      </form>
+    </dialog.AlertDialog>
+  }
   if @is_extending {
     <dialog.Dialog aria-label="New deadline" on.close={@is_extending = false}>
       <form on.submit={extend(form)}>

@@ -31,7 +31,7 @@ view PeriodScreen(number: Int) at "/periods/{number}" in Shell {
         <Icon name={icons.download}/>"Download for payroll"
       </a>
     } else {
-      <AmendButtons period={@period}/>
+      <AmendButtons period={@period} to_tell={@details.to_tell_if_canceled}/>
     }
   </header>
   <div class="card stack">
