@@ -15,8 +15,8 @@ const holds = [["end", 250], ["end", 550], ["end", 451], ["start", 250]]
 let gate = null
 const accepted = []
 
-createServer(async socket => {
-  socket.on("error", () => {})
+async function takeMail(socket) {
+  socket.on("error", ignoreHangUp)
   const say = code => socket.write(`${code} ok\r\n`)
   let to, hold, lines
   say(220)
@@ -38,7 +38,11 @@ createServer(async socket => {
       say(line === "QUIT" ? 221 : 250)
     }
   }
-}).listen(relayPort, "127.0.0.1")
+}
+
+// The server hangs up after QUIT, without waiting for the reply.
+const ignoreHangUp = error => assert.match(error.code, /ECONNRESET|EPIPE/)
+createServer(socket => takeMail(socket).catch(ignoreHangUp)).listen(relayPort, "127.0.0.1")
 
 const server = spawn(process.env.PROGRAM, {
   stdio: "ignore",
