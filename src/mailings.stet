@@ -15,14 +15,41 @@ pub fn hand_over(edit db: State, id: Str, job: Str) {
 
 // Returns the period that this job's mail is about, if the relay's answer hasn't been saved.
 pub fn unanswered(db: State, id: Str, job: Str) -> Serial? {
-  db.mailings.all()
-    .under(id)
-    .keys()
-    .first_where(key => db.mailings.get(key) is some(mailing) and mailing.unanswered.has(job))
-    .map(key => key.1)
+  claim if result is some(serial) {
+    db.mailings.row((id, serial)) is some(saved) and not saved.unanswered.is_empty()
+  }
+
+  for (_, serial) in db.mailings.all().under(id).keys() {
+    if db.mailings.get((id, serial)) is some(mailing) and mailing.unanswered.has(job) {
+      return serial
+    }
+  }
+
+  none
 }
 
 pub fn settle(edit db: State, id: Str, job: Str, answer: RelayAnswer) {
+  // A mail that may have gone is only forgotten once a later period's has been accepted.
+  claim every key: (Text, Serial) {
+    if (old db).mailings.row(key)?.may_have_gone == true {
+      db.mailings.row(key)?.may_have_gone == true
+        or (answer is :accepted
+          and key.0 == id
+          and unanswered(old db, id, job) is some(later)
+          and key.1 < later)
+    }
+  }
+
+  // Nothing is handed over, and only a mail that was can turn out to have gone.
+  claim every key: (Text, Serial) {
+    if db.mailings.row(key) is some(now) {
+      (old db).mailings.row(key) is some(was)
+        and now.unanswered.size <= was.unanswered.size
+        and (now.may_have_gone == was.may_have_gone
+          or (answer is not :refused and not was.unanswered.is_empty()))
+    }
+  }
+
   serial = unanswered(db, id, job) else return
   _ = db.mailings.update((id, serial), mailing => {
     mailing.unanswered.retain(other => other != job)

@@ -26,19 +26,43 @@ Outbox is jobs.Queue {
 
 // Those who would be told if the open period, `number`, were canceled now. That includes anyone
 // whose reminder the relay has yet to answer for.
-pub fn to_tell(db: State, staff: Staff, number: PeriodNumber) -> List<Text> {
-  db.entries.all().under(number).keys().map(key => key.1).filter(id => {
-    entry = access.entry_of(db, staff, number, id) else return false
+pub fn to_tell(db: State, staff: Staff, number: PeriodNumber) -> Set<Text> {
+  claim every id: Text {
+    result.has(id)
+      == (access.entry_of(db, staff, number, id) is some(entry)
+        and not entry.enrollment.has_left_company
+        and (entry.mailed_at is not none
+          or entry.reminder?.is_sent == true
+          or (db.mailings.row((id, db.latest_serial())) is some(it)
+            and (it.may_have_gone or it.unanswered.size > 0))))
+  }
+
+  var ids = Set<Text>()
+  for (_, id) in db.entries.all().under(number).keys() {
+    entry = access.entry_of(db, staff, number, id) else continue
     mailing = db.mailings.get((id, db.latest_serial())) else Mailing {}
-    not entry.enrollment.has_left_company
-      and (entry.was_mailed() or mailing.may_have_gone or not mailing.unanswered.is_empty())
-  })
+    is_reminded = entry.was_mailed() or mailing.may_have_gone or not mailing.unanswered.is_empty()
+    if is_reminded and not entry.enrollment.has_left_company { ids.add(id) }
+  }
+
+  ids
 }
 
 // Call this in the change that cancels the open period, while it still has its entries.
 pub fn queue(edit db: State, edit tx: Tx, staff: Staff, number: PeriodNumber) {
   serial = db.latest_serial()
+  spec earlier = db
   for id in to_tell(db, staff, number) {
+    // The proofs of `State.rules` need to know that the loop only marks those who were mailed.
+    invariant identical(db, State { ..earlier, mailings: db.mailings })
+    invariant every key: (Text, Serial) {
+      identical(db.mailings.row(key), earlier.mailings.row(key))
+        or (key.1 == serial
+          and access.entry_of(earlier, staff, number, key.0)?.was_mailed() == true
+          and db.mailings.row(key) is some(now)
+          and now.unanswered.size == (earlier.mailings.row(key) else Mailing {}).unanswered.size)
+    }
+
     // An earlier release only recorded a mail in the entry.
     if access.entry_of(db, staff, number, id)?.was_mailed() == true {
       mailing = db.mailings.get((id, serial)) else Mailing {}
@@ -64,6 +88,14 @@ pub fn send_queued() {
 type Step = send | wait | drop
 
 fn next_step(db: State, accounts: Members, notice: Notice) -> Step {
+  // A notice only goes to someone who still works here and was mailed, and then it isn't dropped.
+  spec works_here = accounts.get(notice.id)?.disabled != true
+  spec saved = db.mailings.row((notice.id, notice.serial))
+  claim if result is :send { works_here and saved?.may_have_gone == true }
+  claim if works_here and saved is some(it) and (it.may_have_gone or not it.unanswered.is_empty()) {
+    result is not :drop
+  }
+
   if people.has_left_company(accounts, notice.id) { return :drop }
   mailing = db.mailings.get((notice.id, notice.serial)) else return :drop
 

@@ -60,7 +60,11 @@ export query period(staff: Staff, now: Now, number: Int) -> PeriodDetails {
       may_remind: entry.enrollment.needs_chasing()
         and not reminder.is_too_soon(entry.reminder, entry.mailed_at, now),
     }),
-    to_tell_if_canceled: if db.is_open(number, now) { notice_mail.to_tell(db, staff, number).size } else { 0 },
+    to_tell_if_canceled: if db.is_open(number, now) {
+      notice_mail.to_tell(db, staff, number).size
+    } else {
+      0
+    },
   }
 }
 

@@ -11,14 +11,27 @@ import ../share/enrollment { Answer }
 import ./account
 import ./answers { Question }
 import ./history
-import ./state { Entry, PeriodNumber, State }
+import ./state { Entry, Mailing, PeriodNumber, Serial, State }
 
-// What someone's entry in one period is changed to, or none to remove it.
-pub data Secret { number: PeriodNumber, id: Text, row: Private<Entry>? }
+// What someone's entry in one period is changed to, and the record of their mail, or none to remove
+// it.
+pub data Secret {
+  number: PeriodNumber,
+  id: Text,
+  row: Private<Entry>?,
+  serial: Serial,
+  mailing: Mailing?,
+}
 
 fn hide(edit db: State, secret: Secret) {
   key = (secret.number, secret.id)
   if secret.row is some(row) { db.entries.put(key, row) } else { db.entries.remove(key) }
+  mail_key = (secret.id, secret.serial)
+  if secret.mailing is some(row) {
+    db.mailings.put(mail_key, row)
+  } else {
+    db.mailings.remove(mail_key)
+  }
 }
 
 // A refusal can give a secret away too, so it's compared like any other reply.

@@ -4,7 +4,7 @@ import server/private_rows { Private }
 import server/saved_state { Tx }
 import ../share/enrollment { Standing }
 import ./roles { Role }
-import ./state { Entry, PeriodNumber, State }
+import ./state { Entry, Mailing, PeriodNumber, State }
 
 fn is_administrator(tx: Tx) -> Bool { tx.role >= Role.administrator.rank() }
 
@@ -174,5 +174,37 @@ pub fn carries_everyone(before: State, after: State) -> Bool {
     old_period is not none or before.entries.all().under(number - 1).keys().all(((_, id)) => {
       result_of(before, number - 1, id) is :out or after.entries.has((number, id))
     })
+  })
+}
+
+// ## What notices go by
+
+pub fn records_cancellations(before: State, after: State) -> Bool {
+  (number, serial) = (before.latest_number(), before.latest_serial())
+  are_real = after.cancellations.all_changes(before.cancellations, (key, old_row, new_row) => {
+    (none, some(cancellation)) = (old_row, new_row) else return false
+    key == serial
+      and before.periods.get(number) == cancellation.period
+      and not after.periods.has(number)
+  })
+
+  are_real and after.periods.all_changes(before.periods, (_, _, new_period) => {
+    new_period is not none or after.cancellations.has(serial)
+  })
+}
+
+pub fn mailings_follow_reminders(before: State, after: State) -> Bool {
+  after.mailings.all_changes(before.mailings, ((id, serial), old_row, new_row) => {
+    (was, now) = (old_row else Mailing {}, new_row else Mailing {})
+    entry = if serial == before.latest_serial() {
+      inside(before.entries.get((before.latest_number(), id)))
+    } else {
+      none
+    }
+
+    is_handed_over = now.unanswered.size > was.unanswered.size
+    is_found_gone = now.may_have_gone and not was.may_have_gone
+    (not is_handed_over or entry?.reminder?.is_sent == false)
+      and (not is_found_gone or not was.unanswered.is_empty() or entry?.was_mailed() == true)
   })
 }

@@ -3,7 +3,7 @@
 import server/members
 import server/saved_state
 import ../share/reminder { Reminder }
-import ./state { database, Period }
+import ./state { Cancellation, database, Period }
 import ../share/enrollment { Answer, Enrollment, Terms }
 
 // Spring has closed by noon, and Fall is open until midnight.
@@ -240,4 +240,45 @@ test "only those whom silence would affect are reminded, once a day at most" {
   var after = copy before
   after.entries.put((2, "bo"), Private("bo", Entry { enrollment: dropping, reminder }))
   expect reminds_only_affected(before, after, saved_state.fake_tx("admin", noon)) == is_allowed
+}
+
+test "a cancellation is recorded exactly when a period is canceled" {
+  rule = "a cancellation is recorded exactly when a period is canceled"
+  (is_canceled, serial, deadline) =
+    (each(false, true), each(none, some(2), some(3)), each(midnight, noon))
+  broken = broken_by("admin", db => {
+    if is_canceled {
+      db.entries.remove((2, "ann"))
+      db.periods.remove(2)
+    }
+
+    if serial is some(key) {
+      db.cancellations.put(key, Cancellation { period: period(deadline), at: noon })
+    }
+  })
+
+  is_right = if is_canceled { serial == 2 and deadline == midnight } else { serial is none }
+  expect broken == if is_right { "" } else { rule }
+
+  var before = State {}
+  before.cancellations.put(1, Cancellation { period: period(midnight), at: noon })
+  expect not records_cancellations(before, State {})
+}
+
+test "nobody counts as mailed about a period without a reminder about it" {
+  mailing = each(Mailing { unanswered: ["a job"] }, Mailing { may_have_gone: true })
+  expect broken_by("", db => db.mailings.put(("ann", 2), mailing))
+    == "nobody counts as mailed about a period without a reminder about it"
+
+  (is_sent, serial) = (each(false, true), each(1, 2))
+  var before = sample_state()
+  before.entries.put((2, "bo"), Private("bo", Entry {
+    enrollment: Enrollment { terms, before: :contributing(11) },
+    reminder: Reminder { queued_at: noon, is_sent },
+  }))
+
+  var after = copy before
+  after.mailings.put(("bo", serial), mailing)
+  expect mailings_follow_reminders(before, after)
+    == (serial == 2 and is_sent == mailing.may_have_gone)
 }

@@ -230,6 +230,18 @@ pub State is saved_state.Stored {
       rules.carries_everyone(before, after),
     )
     proved require nobody_is_lost
+
+    true_cancellations = tx.keeps_rule(
+      "a cancellation is recorded exactly when a period is canceled",
+      rules.records_cancellations(before, after),
+    )
+    proved require true_cancellations
+
+    true_mailings = tx.keeps_rule(
+      "nobody counts as mailed about a period without a reminder about it",
+      rules.mailings_follow_reminders(before, after),
+    )
+    proved require true_mailings
   }
 
   // This runs after every change too, and on all the rows when another build has saved them.

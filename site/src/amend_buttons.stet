@@ -38,14 +38,22 @@ pub view AmendButtons(period: PeriodSummary, to_tell: Int) {
     }
     <button on.click={@is_extending = true}>"Extend deadline"</button>
   </div>
-  // `dialog.confirm` can't change its words, and reminders may still be going out while this is open.
+
+  // `dialog.confirm` can't change its words, and reminders may still be going out while this is
+  // open.
   if @is_canceling {
-    <dialog.AlertDialog aria-label="Cancel {period.name}?" aria-describedby="cancel-effects" on.close={@is_canceling = false}>
+    <dialog.AlertDialog
+      aria-label="Cancel {period.name}?"
+      aria-describedby="cancel-effects"
+      on.close={@is_canceling = false}
+    >
       <form on.submit={cancel()}>
         <h2>"Cancel {period.name}?"</h2>
         <p id="cancel-effects">
           "Everyone stays as the last period left them."
-          if to_tell > 0 { " {to_tell.with_noun("person", "people")} will be told by email, since they were reminded about it." }
+          if to_tell > 0 {
+            " {to_tell.with_noun("person", "people")} will be told by email, since they were reminded about it."
+          }
         </p>
         <footer>
           <button type="button" autofocus on.click={@is_canceling = false}>"Keep it"</button>
