@@ -24,6 +24,12 @@ Outbox is jobs.Queue {
   Value = Notice
 }
 
+// They're owed a notice if this period is canceled, as far as the relay has said.
+spec fn is_owed(db: State, id: Str, serial: Serial) -> Bool {
+  db.mailings.row((id, serial)) is some(mailing)
+    and (mailing.may_have_gone or mailing.unanswered.size > 0)
+}
+
 // Those who would be told if the open period, `number`, were canceled now. That includes anyone
 // whose reminder the relay has yet to answer for.
 pub fn to_tell(db: State, staff: Staff, number: PeriodNumber) -> Set<Text> {
@@ -33,8 +39,7 @@ pub fn to_tell(db: State, staff: Staff, number: PeriodNumber) -> Set<Text> {
         and not entry.enrollment.has_left_company
         and (entry.mailed_at is not none
           or entry.reminder?.is_sent == true
-          or (db.mailings.row((id, db.latest_serial())) is some(it)
-            and (it.may_have_gone or it.unanswered.size > 0))))
+          or is_owed(db, id, db.latest_serial())))
   }
 
   var ids = Set<Text>()
@@ -50,9 +55,13 @@ pub fn to_tell(db: State, staff: Staff, number: PeriodNumber) -> Set<Text> {
 
 // Call this in the change that cancels the open period, while it still has its entries.
 pub fn queue(edit db: State, edit tx: Tx, staff: Staff, number: PeriodNumber) {
-  serial = db.latest_serial()
+  claim every id in to_tell(old db, staff, number) { is_owed(db, id, db.latest_serial()) }
+
+  (serial, ids) = (db.latest_serial(), to_tell(db, staff, number))
   spec earlier = db
-  for id in to_tell(db, staff, number) {
+  for id in ids {
+    invariant every done in ids { _rest.has(done) or is_owed(db, done, serial) }
+
     // The proofs of `State.rules` need to know that the loop only marks those who were mailed.
     invariant identical(db, State { ..earlier, mailings: db.mailings })
     invariant every key: (Text, Serial) {
@@ -60,6 +69,7 @@ pub fn queue(edit db: State, edit tx: Tx, staff: Staff, number: PeriodNumber) {
         or (key.1 == serial
           and access.entry_of(earlier, staff, number, key.0)?.was_mailed() == true
           and db.mailings.row(key) is some(now)
+          and now.may_have_gone
           and now.unanswered.size == (earlier.mailings.row(key) else Mailing {}).unanswered.size)
     }
 
@@ -90,11 +100,11 @@ type Step = send | wait | drop
 fn next_step(db: State, accounts: Members, notice: Notice) -> Step {
   // A notice only goes to someone who still works here and was mailed, and then it isn't dropped.
   spec works_here = accounts.get(notice.id)?.disabled != true
-  spec saved = db.mailings.row((notice.id, notice.serial))
-  claim if result is :send { works_here and saved?.may_have_gone == true }
-  claim if works_here and saved is some(it) and (it.may_have_gone or not it.unanswered.is_empty()) {
-    result is not :drop
+  claim if result is :send {
+    works_here and db.mailings.row((notice.id, notice.serial))?.may_have_gone == true
   }
+
+  claim if works_here and is_owed(db, notice.id, notice.serial) { result is not :drop }
 
   if people.has_left_company(accounts, notice.id) { return :drop }
   mailing = db.mailings.get((notice.id, notice.serial)) else return :drop
