@@ -3,9 +3,9 @@
 An employee share plan's enrollment form. It shows each person exactly what silence will mean this time, and chases only those it would affect.
 
 - **Employees** see what happens if they do nothing, and can choose a percentage, pause for one period or leave. They also see their own past periods.
-- **Administrators** open periods, with a forecast of whom the terms would affect. They get a list of those who would drop or stop, send reminders, and download the results for payroll. A last reminder goes out by itself. They also invite people, and any administrator can demote or remove another.
+- **Administrators** open periods, with a forecast of whom the terms would affect. They get a list of those who would drop or stop, send reminders, and download the results for payroll. A last reminder goes out by itself, and if they cancel a period, those who were reminded about it are told. They also invite people, and any administrator can demote or remove another.
 
-[NOTES.md](NOTES.md) has the rules, and the questions that the brief leaves open.
+[NOTES.md](NOTES.md) has the rules.
 
 ## Starting it
 This needs Node 22.15 or later.
@@ -34,12 +34,14 @@ Start reading at share/enrollment.stet, which works out what silence and each an
 - No answer is given, changed or taken back from the deadline on, and nobody answers for someone else.
 - An answer carries the time at which it was given, and a record with no answer has no time. The screen chooses "You replied" by that time, so the two are also checked to agree in every reply, and in all the saved rows when a new build starts.
 - Each person's record has its period's terms, and starts from their result in the period before.
-- Everyone who ends a period in the plan gets a record in the next, which is only removed if that period is canceled. A canceled period leaves no records.
+- Everyone who ends a period in the plan gets a record in the next, which is only removed if that period is canceled. A canceled period leaves none of those records.
 - Only an administrator opens or changes a period, sets someone else's name, or marks a record as that of someone who has left.
 - That mark agrees with the person's account whenever a record is made or its mark changes.
 - A period opens only after the last has closed. Its terms never change, and its deadline only moves later. It never closes early. Once it has closed, neither it nor its records change, and once the closing is recorded it never reopens.
 - A record that has an answer is never removed.
 - A reminder is only recorded for someone who needs a chase, and not within 24 hours of the request or the mail that's on their record. A mail's time is never erased.
+- A cancellation is recorded exactly when a period is canceled, with that period's name, and never changes afterward.
+- Nobody is recorded as mailed about a period unless they had a reminder in it.
 
 **Proved of what the server takes and gives:**
 - An answer is accepted exactly when the period is open, its giver still works here, their screen is up to date, and it's within the limit or is a pause that they may take. It's saved as it was sent, and no other record changes. The same goes for taking one back.
@@ -47,23 +49,27 @@ Start reading at share/enrollment.stet, which works out what silence and each an
 - Nobody is sent a result as final until the period's closing has been saved.
 - No reply to an employee about their name, the open period or their past depends on a colleague's record, and nor does the acceptance or refusal of their answer. src/privacy.stet lists those five exports. Signing in, passwords and any export that's added later are only tested, and how long a reply takes isn't checked at all.
 - Shutting or reopening an account updates the mark on that person's record in the open period, and changes no other record. That the button shuts the account is only tested.
+- Those picked for a notice, and counted for the cancel dialog, are exactly the people in the period who haven't left the company and whose reminder is recorded as gone, perhaps gone or being sent. The step that decides on a notice only lets it go to someone who still works here and is recorded as mailed, and doesn't drop theirs. Saving the relay's answer only forgets a mail when a later period's was accepted. That the record matches what the relay did, and that a notice is queued and sent, are only tested.
 - Payroll's results are given only when the period's closing has been saved, and always then. They have one line for everyone with money to deduct, or deducted last period, with that person's own name, address and percentages. Nobody has two. The "Why" column, and writing the lines as CSV, are only tested.
 
 The compiler also checks that only src/access.stet, the rules and the reminders can look inside a record, that accounts are only shut or reopened in that one place, and that no change skips its proof.
 
 **Where the proofs stop:** they take Stet's store, accounts and sign-in on trust, and say nothing of a call that panics. They cover this build's changes, and not rows that another release saved. Each rule about a change is also checked as it's saved.
 
-**Only tested:** the administrator's lists and forecast; that a period can be opened, extended and canceled; that mail goes at all, to the right people and at the right time, and that its going is recorded; inviting people; and every word, figure and chart on the page. The tests include:
+**Only tested:** the administrator's lists and forecast; that a period can be opened, extended and canceled; that mail goes at all, to the right people and at the right time, and that its going is recorded; inviting people; the limit on password resets; that the paycheck field can't stop or change an answer; and every word, figure and chart on the page. The tests include:
 - the whole server beside a clerk's ledger, over random runs of periods (src/model.tests);
 - every route, with a colleague's answer, pause, leaving, cut, reminder or departure as the secret (src/access.tests);
-- eight races, each with 128 seeds that vary the order, the timing and the disk's speed;
+- nine races, each with 128 seeds that vary the order, the timing and the disk's speed;
 - random spells of a mail relay that's down or refuses (src/reminder_mail.tests);
+- random runs of reminders, cancellations and crashes, judged by what the relay was given (src/notice_mail.tests);
+- a cancellation on the built server, while a relay holds reminders that it then accepts or refuses (test/canceled_mail.mjs);
+- random text in the paycheck field, beside the answer that's saved (src/answers.tests);
 - the administrators' lists, read from the built server while it's being changed (test/busy_lists.mjs);
 - stale screens, lost replies, crashes and a clock that's set back.
 
-Deadlines go by the server's clock. A period closes for good once the server has seen its deadline pass, even if that clock was fast. Someone can get two reminders close together if the server crashes, the relay disconnects or a new one is asked for just as the first is being sent.
+Deadlines go by the server's clock. A period closes for good once the server has seen its deadline pass, even if that clock was fast. Someone can get two reminders close together if the server crashes, the relay disconnects or a new one is asked for just as the first is being sent. A crash or a disconnect can repeat a notice too, under the same message id, or bring one about a reminder that the relay never finished taking.
 
-With 5,000 employees and 40 periods, the built server used 100 MB, and each list, the payroll file and opening a period took under 0.1 s. The page hasn't been timed at that size.
+With 5,000 employees and 40 periods, the built server used 100 MB, and each list, the payroll file and opening a period took under 0.1 s. So did canceling a period in which all 5,000 had been reminded, and their notices reached a local relay in 7 s. The page hasn't been timed at that size.
 
 ## Stet's parts
 The page uses the starter's look, extra/data_table for every table, and the dialog, menus, tabs, toasts, relative_time, avatar and icons parts. None that fits was left out. There's no part for charts, so those are plain CSS.
