@@ -326,7 +326,7 @@ test "whatever is typed as the paycheck, the answer is the one that was chosen" 
     percent = 1 + rng.below(15)
     tab = ann.open_tab("/")
     tab.type("Percent of pay", "{percent}")
-    tab.type("Your paycheck", pieces.map(it => it.text()).join(""))
+    tab.paste("Your paycheck", pieces.map(it => it.text()).join(""))
     tab.press_in("Your paycheck", "enter")
     expect question_for(ann).enrollment.answer == :contribute(percent)
 
