@@ -30,27 +30,31 @@ spec fn is_owed(db: State, id: Str, serial: Serial) -> Bool {
     and (mailing.may_have_gone or mailing.unanswered.size > 0)
 }
 
-// Those who would be told if the open period, `number`, were canceled now. That includes anyone
-// whose reminder the relay has yet to answer for.
+// Those who would be told if the open period, `number`, were canceled now.
 pub fn to_tell(db: State, staff: Staff, number: PeriodNumber) -> Set<Text> {
-  claim every id: Text {
-    result.has(id)
-      == (access.entry_of(db, staff, number, id) is some(entry)
-        and not entry.enrollment.has_left_company
-        and (entry.mailed_at is not none
-          or entry.reminder?.is_sent == true
-          or is_owed(db, id, db.latest_serial())))
-  }
+  claim every id: Text { result.has(id) == is_to_tell(db, staff, number, id) }
 
   var ids = Set<Text>()
   for (_, id) in db.entries.all().under(number).keys() {
-    entry = access.entry_of(db, staff, number, id) else continue
-    mailing = db.mailings.get((id, db.latest_serial())) else Mailing {}
-    is_reminded = entry.was_mailed() or mailing.may_have_gone or not mailing.unanswered.is_empty()
-    if is_reminded and not entry.enrollment.has_left_company { ids.add(id) }
+    if is_to_tell(db, staff, number, id) { ids.add(id) }
   }
 
   ids
+}
+
+// This includes someone whose reminder the relay has yet to answer for.
+fn is_to_tell(db: State, staff: Staff, number: PeriodNumber, id: Str) -> Bool {
+  claim result
+    == (access.entry_of(db, staff, number, id) is some(saved)
+      and not saved.enrollment.has_left_company
+      and (saved.mailed_at is not none
+        or saved.reminder?.is_sent == true
+        or is_owed(db, id, db.latest_serial())))
+
+  entry = access.entry_of(db, staff, number, id) else return false
+  mailing = db.mailings.get((id, db.latest_serial())) else Mailing {}
+  not entry.enrollment.has_left_company
+    and (entry.was_mailed() or mailing.may_have_gone or not mailing.unanswered.is_empty())
 }
 
 // Call this in the change that cancels the open period, while it still has its entries.
