@@ -7,9 +7,10 @@ None.
 ### Who may see and do what
 - A visitor can only sign in or reset a password. Nobody joins without an invitation.
 - An employee sees the periods' terms and their own choices, and nothing about anyone else's. An administrator sees everyone's, since the list and payroll need them.
+- Only the administrators and I can see my starting point.
 - Only I can give, change or take back my answer. An administrator can't do it for me.
 - Whatever I type as my paycheck, my answer is the one that I chose.
-- Only an administrator opens, extends or cancels a period, sees the lists, sends reminders, and manages people. They take part in the plan like any employee.
+- Only an administrator opens, extends or cancels a period, sees the lists, sends reminders, manages people, and previews or imports a roster. They take part in the plan like any employee.
 
 ### Percentages
 - Nobody sets aside more than the period's limit, whether they chose the percentage or it was carried forward.
@@ -30,8 +31,15 @@ None.
 
 ### Chasing
 - I'm listed and reminded only if I haven't answered, and my contribution would drop or stop because of that.
-- If I was mailed what my silence would mean, and that period is canceled, I'm told so, unless I've left the company or have since been reminded about a later period.
+- If I was mailed what my silence would mean, and that period is canceled, I'm told so, unless I've left the company, my invitation has been withdrawn, or I've since been reminded about a later period.
 - Nobody is told of a cancellation that didn't happen, or of a period that they weren't mailed about.
+
+### Rosters
+- An import does everything that its preview showed and nothing else, or it does nothing. A preview saves nothing and mails nobody.
+- While a period is open, and once one has closed, no roster changes anyone's percentage.
+- The first period treats a starting point exactly as last period's result. It's neither an answer nor a past period.
+- A roster's other columns are never stored.
+- An invitation can't be withdrawn while its owner has a part in an open or closed period.
 
 ## Other rules that people will notice
 - Percentages are whole numbers, and a limit is from 1% to 100%.
@@ -52,8 +60,16 @@ None.
 - If a reminder is being sent as its period is canceled, the notice waits for the relay's answer, and goes unless that's a refusal. If a crash or a disconnect loses the answer, the reminder is taken to have gone, since the relay had all of it.
 - The dialog that asks before canceling says how many people will be told, if any will. That counts anyone whose reminder is being sent just then.
 - A notice isn't a reminder. The 24 hours don't hold it back, it holds back no reminder, and the list never shows it.
-- A notice outlasts a restart, and is tried for as long as the relay is down or refuses it. It's only dropped if they leave the company, or if the relay accepts a reminder to them about a later period first. Being marked as working here again doesn't bring back one that was dropped.
+- A notice outlasts a restart, and is tried for as long as the relay is down or refuses it. It's only dropped if they leave the company, if their invitation is withdrawn, or if the relay accepts a reminder to them about a later period first. Being marked as working here again doesn't bring back one that was dropped.
 - Results are final once the server has saved the period's closing, which is normally a moment after the deadline. Until then the screens still show the period as open, though answers are refused, and so is the payroll file.
 - An address that has been invited can't be invited afresh until that's withdrawn. "Send a new invitation" only replaces the link.
 - Only an administrator changes a name, since payroll goes by them. Past periods show the current name.
 - One network address can ask for 600 password resets an hour. While someone's link is unused, they're mailed another at most every ten minutes.
+- An import invites each new address as an employee. Anyone who is already here, even if only invited or marked as having left, keeps their name, role and account, and gets no mail. People who aren't in the file are untouched.
+- An import is refused, and previewed afresh, if whom it would invite or any starting point that it would set or replace has changed. Someone's accepting their invitation, or a change of name or role, doesn't stop it.
+- While there's no period, canceled ones aside, a roster with a Percent column sets where each person in it starts, even someone who has left. Afterward Percent and Paused are ignored, even if they're faulty, and the preview says so.
+- Starting outside the plan is the same as having no starting point. People has a column for starting points if anyone has one, until the first period opens. An employee's own screen shows theirs until it closes.
+- Someone who hasn't accepted their invitation is carried forward, listed, reminded and sent to payroll like anyone else, and can be marked as having left. The chase list marks them as not signed up.
+- Each reminder to them says to look for a new invitation, which is sent once the reminder has gone and ends their earlier link. A reminder that's held up or dropped leaves their link alone.
+- Withdrawing an invitation also removes that person's starting point, and any mail that's waiting for them.
+- An invitation says what the site is for before it gives its link.
