@@ -1,8 +1,9 @@
-// Who may see what. Entries are private, so a query can only look inside one through these
-// functions. A claim in main.stet makes sure of that, and lets in only the rules and the reminders
-// besides.
+// Who may see what. Entries and starting points are private, so a query can only look inside one
+// through these functions. A claim in main.stet makes sure of that, and lets in only the rules and
+// the reminders besides.
 import server/backend { Staff, User }
 import server/private_rows { Private }
+import ../share/enrollment { Standing }
 import ./state { Entry, PeriodNumber, State }
 
 // An employee sees only their own entries.
@@ -25,4 +26,24 @@ pub fn entry_of(db: State, _administrator: Staff, number: PeriodNumber, id: Str)
 
   stored = try db.entries.get((number, id))
   stored.read(private_rows.read_as(stored.owner))
+}
+
+pub fn own_start(db: State, user: User) -> Standing {
+  claim match db.starts.row(user.id) {
+    some(row) => identical(row, Private(user.id, result))
+    none => result is :out
+  }
+
+  stored = db.starts.get(user.id) else return :out
+  stored.read(private_rows.read_as(user.id)) else panic("a start is saved under its owner's id")
+}
+
+pub fn start_of(db: State, _administrator: Staff, id: Str) -> Standing {
+  claim match db.starts.row(id) {
+    some(row) => identical(row, Private(row.owner, result))
+    none => result is :out
+  }
+
+  stored = db.starts.get(id) else return :out
+  stored.read(private_rows.read_as(stored.owner)) else never
 }

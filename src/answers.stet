@@ -92,7 +92,12 @@ fn check_allowed(current: Enrollment, answer: Answer) {
 // Someone who brought nothing into a period has no entry in it until they answer.
 fn entry_in(db: State, user: User, number: PeriodNumber, period: Period) -> Entry {
   if access.own_entry(db, user, number) is some(entry) { return entry }
-  before = access.own_entry(db, user, number - 1)?.enrollment.outcome() else :out
+  before = if number == 1 {
+    access.own_start(db, user)
+  } else {
+    access.own_entry(db, user, number - 1)?.enrollment.outcome() else :out
+  }
+
   Entry { enrollment: Enrollment { terms: period.terms, before } }
 }
 
@@ -101,7 +106,11 @@ fn entry_in(db: State, user: User, number: PeriodNumber, period: Period) -> Entr
 // What a period asks of someone, as the saved rows have it.
 spec fn question_in(db: State, user: User, number: PeriodNumber) -> Question? {
   period = try db.periods.row(number)
-  last_result = access.own_entry(db, user, number - 1)?.enrollment.outcome() else :out
+  last_result = match number {
+    1 => access.own_start(db, user)
+    else => access.own_entry(db, user, number - 1)?.enrollment.outcome() else :out
+  }
+
   enrollment = access.own_entry(db, user, number)?.enrollment
     else Enrollment { terms: period.terms, before: last_result }
   Question { number, period_name: period.name, enrollment }

@@ -21,10 +21,12 @@ import ./reminders
 import ./routes
 import ./state { database }
 
-// Nothing else can look inside an entry, which has someone's choices.
+// Nothing else can look inside an entry, which has someone's choices, or a starting point.
 claim never uses private_rows.read_as except [
   access.own_entry,
   access.entry_of,
+  access.own_start,
+  access.start_of,
   state.State.rules,
   state.State.invariants,
   reminders.queue,

@@ -7,7 +7,6 @@ import server/private_rows { Private }
 import ../share/enrollment { Enrollment, Percent, Standing, Terms }
 import ./access
 import ./last_call
-import ./overview
 import ./people
 import ./state { database, Entry, Period, PeriodNumber, State }
 
@@ -26,13 +25,24 @@ pub data Outlook { standings: List<Standing>, last_limit: Percent? }
 export query outlook(staff: Staff) -> Outlook {
   (db, accounts) = (database.state(), database.members())
   last = db.latest_number()
-  results = overview.entries(db, staff, last)
-    .filter((id, _) => not people.has_left_company(accounts, id))
-    .map((_, it) => it.enrollment.outcome())
+  results = ids_in(db, last)
+    .filter(id => not people.has_left_company(accounts, id))
+    .map(id => result_of(db, staff, last, id))
   Outlook {
     standings: results.filter(it => it is not :out),
     last_limit: db.periods.get(last)?.terms.limit,
   }
+}
+
+// Everyone who may have ended period `last` in the plan. Starting points stand for period 0.
+fn ids_in(db: State, last: PeriodNumber) -> List<Text> {
+  if last == 0 { return db.starts.all().keys() }
+  db.entries.all().under(last).keys().map(key => key.1)
+}
+
+fn result_of(db: State, staff: Staff, last: PeriodNumber, id: Str) -> Standing {
+  if last == 0 { return access.start_of(db, staff, id) }
+  access.entry_of(db, staff, last, id)?.enrollment.outcome() else :out
 }
 
 export mutation open(staff: Staff, edit db: State, edit tx: Tx, new: NewPeriod) -> Int {
@@ -59,10 +69,10 @@ fn carry_forward(
   accounts: Members,
 ) {
   spec earlier = db
-  keys = db.entries.all().under(last).keys()
-  for done, (_, id) in keys {
+  ids = ids_in(db, last)
+  for done, id in ids {
     // The proofs of `State.rules` need to know that the loop adds these entries, and no others.
-    invariant every (_, passed) in keys[..done] {
+    invariant every passed in ids[..done] {
       carried_entry(earlier, staff, last, passed, terms, accounts) is none
         or db.entries.row((last + 1, passed)) is not none
     }
@@ -92,7 +102,7 @@ fn carried_entry(
   terms: Terms,
   accounts: Members,
 ) -> Private<Entry>? {
-  before = try access.entry_of(db, staff, last, id)?.enrollment.outcome()
+  before = result_of(db, staff, last, id)
   if before is :out { return none }
   has_left_company = people.has_left_company(accounts, id)
   Private(id, Entry { enrollment: Enrollment { terms, before, has_left_company } })

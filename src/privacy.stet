@@ -1,31 +1,38 @@
-// Proves that nothing an employee is sent depends on a colleague's entry. Nothing calls this code.
-// Each function asks twice, changing that entry in between, and claims that the replies agree. The
-// entry can be added, removed or changed in any way, so this covers an answer, a pause, a cut, a
-// reminder and the mark of having left.
+// Proves that nothing an employee is sent depends on a colleague's entry or starting point.
+// Nothing calls this code. Each function asks twice, changing those in between, and claims that the
+// replies agree. They can be added, removed or changed in any way, so this covers an answer, a
+// pause, a cut, a reminder and the mark of having left.
 //
 // Add each new export that an employee may call and that takes `db`.
 import calls { Seen }
 import server/backend { Tx, User }
 import server/private_rows { Private }
-import ../share/enrollment { Answer }
+import ../share/enrollment { Answer, Standing }
 import ./account
 import ./answers { Question }
 import ./history
 import ./state { Entry, Mailing, PeriodNumber, Serial, State }
 
-// What someone's entry in one period is changed to, and the record of their mail, or none to remove
-// it.
+// What someone's entry in one period is changed to, and the record of their mail, and their
+// starting point, or none to remove it.
 pub data Secret {
   number: PeriodNumber,
   id: Text,
   row: Private<Entry>?,
   serial: Serial,
   mailing: Mailing?,
+  start: Private<Standing>?,
 }
 
 fn hide(edit db: State, secret: Secret) {
   key = (secret.number, secret.id)
   if secret.row is some(row) { db.entries.put(key, row) } else { db.entries.remove(key) }
+  if secret.start is some(row) {
+    db.starts.put(secret.id, row)
+  } else {
+    db.starts.remove(secret.id)
+  }
+
   mail_key = (secret.id, secret.serial)
   if secret.mailing is some(row) {
     db.mailings.put(mail_key, row)

@@ -14,6 +14,15 @@ pub fn sets_only_own_name(before: State, after: State, tx: Tx) -> Bool {
   is_administrator(tx) or after.names.all_changes(before.names, (id, _, _) => id == tx.user_id)
 }
 
+pub fn sets_starts_beforehand(before: State, after: State, tx: Tx) -> Bool {
+  after.starts.all_changes(before.starts, (id, _, new_row) => {
+    is_administrator(tx)
+      and not before.has_begun()
+      and not after.has_begun()
+      and (new_row is none or new_row?.owner == id)
+  })
+}
+
 // ## Periods
 
 pub fn periods_by_administrator(before: State, after: State, tx: Tx) -> Bool {
@@ -56,12 +65,14 @@ pub fn keeps_terms(before: State, after: State) -> Bool {
 // ## Entries
 
 // The claim in main.stet only lets this be reached from those two.
-fn inside(stored: Private<Entry>?) -> Entry? {
+fn inside<T: Copy>(stored: Private<T>?) -> T? {
   row = try stored
   row.read(private_rows.read_as(row.owner))
 }
 
+// A starting point stands for the result of the period before the first.
 fn result_of(db: State, number: PeriodNumber, id: Str) -> Standing {
+  if number == 0 { return inside(db.starts.get(id)) else :out }
   inside(db.entries.get((number, id)))?.enrollment.outcome() else :out
 }
 
@@ -171,7 +182,14 @@ pub fn carries_everyone(before: State, after: State) -> Bool {
   })
 
   keeps_entries and after.periods.all_changes(before.periods, (number, old_period, _) => {
-    old_period is not none or before.entries.all().under(number - 1).keys().all(((_, id)) => {
+    if old_period is not none { return true }
+    if number == 1 {
+      return before.starts.all().keys().all(id => {
+        result_of(before, 0, id) is :out or after.entries.has((1, id))
+      })
+    }
+
+    before.entries.all().under(number - 1).keys().all(((_, id)) => {
       result_of(before, number - 1, id) is :out or after.entries.has((number, id))
     })
   })

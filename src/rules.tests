@@ -282,3 +282,46 @@ test "nobody counts as mailed about a period without a reminder about it" {
   expect mailings_follow_reminders(before, after)
     == (serial == 2 and is_sent == mailing.may_have_gone)
 }
+
+// Returns the first rule that's broken by an edit made before any period, when Ann starts at 8%.
+fn broken_beforehand(role: Role = :administrator, make_edit: fn(edit State)) -> Text {
+  var before = State {}
+  before.starts.put("ann", Private("ann", Standing.contributing(8)))
+  var after = copy before, tx = saved_state.fake_tx("ann", noon, role.rank())
+  make_edit(edit after)
+  saved_state.run_rules(before, after, edit tx)
+  first_broken(tx)
+}
+
+fn open_first(edit db: State) {
+  db.periods.put(1, period(midnight))
+  db.closings.put(1, midnight)
+}
+
+test "only an administrator sets a starting point, and only while there's no period" {
+  rule = "only an administrator sets a starting point, and only while there's no period"
+  raised = Private("ann", Standing.contributing(9))
+  expect broken_beforehand(db => db.starts.put("ann", raised)) == ""
+  expect broken_beforehand(role: :employee, db => db.starts.put("ann", raised)) == rule
+  expect broken_beforehand(role: :employee, db => db.starts.remove("ann")) == rule
+  expect broken_beforehand(db => db.starts.put("bo", raised)) == rule
+  expect broken_by("admin", at: each(noon, midnight), db => db.starts.put("ann", raised)) == rule
+  expect broken_beforehand(db => {
+    open_first(edit db)
+    db.entries.put((1, "ann"), entry("ann", :contributing(8)))
+    db.starts.put("ann", raised)
+  }) == rule
+}
+
+test "the first period has to begin from everyone's starting point" {
+  (before, rule) = each(
+    (Standing.contributing(8), ""),
+    (:out, "an entry has its period's terms, and starts from the last period's result"),
+  )
+  expect broken_beforehand(db => {
+    open_first(edit db)
+    db.entries.put((1, "ann"), entry("ann", before))
+  }) == rule
+
+  expect broken_beforehand(db => open_first(edit db)) == "everyone in the plan is carried forward"
+}

@@ -4,7 +4,7 @@ import server/members
 import server/private_rows { Private }
 import server/saved_state
 import server/store
-import ../share/enrollment { Enrollment, Terms }
+import ../share/enrollment { Enrollment, Standing, Terms }
 import ../share/reminder { Reminder }
 import ./roles { Role }
 import ./rules
@@ -70,6 +70,9 @@ pub type State {
   pub cancellations: store.Table<Serial, Cancellation> = store.Table(),
   pub mailings: store.Table<(Text, Serial), Mailing> = store.Table(),  // by user id
 
+  // Where a roster has each person start, by user id. Someone who starts outside the plan has none.
+  pub starts: store.Table<Text, Private<Standing>> = store.Table(),
+
   // When the open period's two jobs are due. Each removes its row once it has run.
   pub last_calls: store.Table<PeriodNumber, Moment, store.InMemory, LastCallIndexes> =
     store.Table(),
@@ -103,6 +106,13 @@ pub fn State.is_final(self, number: PeriodNumber) -> Bool {
 // Returns 0 if no period has opened yet.
 pub fn State.latest_number(self) -> PeriodNumber { @periods.size() }
 
+// Starting points can only be set until then. A canceled period doesn't count.
+pub fn State.has_begun(self) -> Bool {
+  claim result == (@periods.size() > 0)
+
+  @latest_number() > 0
+}
+
 // The serial of the open period, if there is one.
 pub fn State.latest_serial(self) -> Serial { @periods.size() + @cancellations.size() }
 
@@ -133,6 +143,7 @@ pub State is saved_state.Stored {
       entries: _,
       cancellations: _,
       mailings: _,
+      starts: _,
       last_calls: _,
       closings: _,
     } = after
@@ -242,6 +253,12 @@ pub State is saved_state.Stored {
       rules.mailings_follow_reminders(before, after),
     )
     proved require true_mailings
+
+    starts_come_first = tx.keeps_rule(
+      "only an administrator sets a starting point, and only while there's no period",
+      rules.sets_starts_beforehand(before, after, tx),
+    )
+    proved require starts_come_first
   }
 
   // This runs after every change too, and on all the rows when another build has saved them.
