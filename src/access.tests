@@ -126,7 +126,7 @@ fn set_up_users(name: Str) -> Customer {
     staff: [copy admin],  // They may see every employee's data.
     staff_only: [
       "/_calls/people/*", "/_calls/periods/*", "/_calls/overview/*", "/_calls/amending/*",
-      "/_calls/reminders/*", "/payroll/*",
+      "/_calls/reminders/*", "/_calls/roster/*", "/payroll/*",
     ],
     refused: [(signed_out, "/_calls/account/me")],
     leavers: [(leaver, admin.new_call(Server.people.set_has_left(leaver_id, true)))],

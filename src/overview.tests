@@ -127,7 +127,7 @@ test "an employee isn't offered the lists, and is refused them" {
     (_, ann) = ann_at_ten_percent()
     tab = ann.open_tab("/")
     expect not tab.is_visible("Periods")
-    tab.visit(each("/periods", "/periods/1", "/people"))
+    tab.visit(each("/periods", "/periods/1", "/people", "/people/import"))
     expect tab.is_visible("Go to your enrollment")
     expect ann.send(Server.overview.period(1)) fails e and e.kind is :forbidden
   })

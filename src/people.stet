@@ -69,18 +69,21 @@ data Invitation { name: UserName, email: Text, role: Role }
 
 Invitation is backend.Change {
   fn save(self, staff: Staff, edit db: State, edit tx: Tx) {
-    // The library would take this for a repeat, and someone else would get the name and the role.
-    if tx.members.by_name(@email) is not none {
-      fail calls.invalid(
-        "That address has already been invited, or has an account.",
-        field: "email",
-      )
-    }
-
-    member = password_reset.invite(edit tx, @email, members.as_staff(staff), database)
-    members.set_role(edit tx, member.id, @role.rank(), members.as_staff(staff), database)
-    db.names.put(member.id, @name)
+    id = add_invitee(edit db, edit tx, staff, @name, @email)
+    members.set_role(edit tx, id, @role.rank(), members.as_staff(staff), database)
   }
+}
+
+// Adds an employee, queues their invitation, and returns their id.
+pub fn add_invitee(edit db: State, edit tx: Tx, staff: Staff, name: UserName, email: Str) -> Text {
+  // The library would take this for a repeat, and someone else would get the name and the role.
+  if tx.members.by_name(email) is not none {
+    fail calls.invalid("That address has already been invited, or has an account.", field: "email")
+  }
+
+  member = password_reset.invite(edit tx, email, members.as_staff(staff), database)
+  db.names.put(member.id, name)
+  member.id
 }
 
 // Mails a new link to someone who hasn't accepted, and ends their old one.

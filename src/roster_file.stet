@@ -54,7 +54,7 @@ type Reading {
   row: Int = 1,
   columns: Columns? = none,
   rows_of_people: Int = 0,
-  first_rows: Map<Text, Int> = Map(),  // by address, whatever its case
+  first_rows: Map<Text, Int> = Map(),  // by `address_key`
   people: List<Listed> = [],
   faults: List<Fault> = [],
   is_hopeless: Bool = false,  // The headings are wrong, or there are too many people.
@@ -143,10 +143,10 @@ fn Reading.read_email(edit self, cell: Str) -> Text? {
     @report("The email address is missing.")
   } else if has_line_break(cell) {
     @report("The email address has a line break in it.")
-  } else if not account.is_email(email) {
+  } else if not can_be_invited(email) {
     @report("The email address isn't valid.")
   } else {
-    first_row = copy @first_rows.get_or_insert(unicode.fold_simple(email), @row)
+    first_row = copy @first_rows.get_or_insert(address_key(email), @row)
     if first_row == @row { return email }
     @report("The same email address is in row {first_row}.")
   }
@@ -170,6 +170,14 @@ fn Reading.read_start(edit self, percent_cell: Str, paused_cell: Str) -> Standin
     else => none
   }
 }
+
+// The library also refuses an account whose name couldn't be part of a path.
+fn can_be_invited(email: Str) -> Bool {
+  account.is_email(email) and not email.split('/').list().any(part => part is "." | "..")
+}
+
+// Accounts ignore an address's case, and whether an accent is a character of its own.
+fn address_key(email: Str) -> Text { unicode.nfc(unicode.fold_simple(unicode.nfc(email))) }
 
 // A blank cell is 0.
 fn whole_percentage(cell: Str) -> Int? {

@@ -100,6 +100,9 @@ test "no kind of line break gets into a name" {
 test "an address is repeated whatever its case, even if its first row is faulty" {
   expect faults("Name,Email\n,zoë@example.com\nZoë,ZOË@example.com")
     == ["2: The name is missing.", "3: The same email address is in row 2."]
+
+  // Accounts would tell these apart, but the Kelvin sign is a capital k too.
+  expect faults("Name,Email\nKay,kay@example.com\nKay,\u{212a}ay@example.com").size == 1
 }
 
 test "a comma without quotes can't move a figure under Percent" {

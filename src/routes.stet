@@ -17,6 +17,7 @@ import ./periods
 import ./reminder_mail
 import ./reminders
 import ./reset
+import ./roster
 import ./state { database }
 
 // To keep one user from filling the server, add `calls_per_tenant` (`stet doc OVERLOAD`).
@@ -25,6 +26,9 @@ pub fn config() -> http.Config {
     logged_params: ["id"],  // The log shows each mutation's id, so it mustn't be a secret.
   }
 }
+
+// A roster of 5 MB comes as base64, along with its preview's names and addresses.
+const roster_options = http.Options { max_body: 16_000_000 }
 
 // A file's add_routes serves its queries and mutations.
 pub fn add(edit router: backend.Router) {
@@ -37,6 +41,7 @@ pub fn add(edit router: backend.Router) {
   periods.add_routes(edit router)
   reminders.add_routes(edit router)
   reset.add_routes(edit router)
+  router.with(roster_options, group => roster.add_routes(edit group))
   router.read("GET /payroll/:number", payroll.download)
   backend.add_sign_out(edit router, database)
   router.background(() => account_mail.send_links(database))

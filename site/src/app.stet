@@ -10,6 +10,7 @@ import ./people_screen
 import ./period_screen
 import ./periods_screen
 import ./reset_screens
+import ./roster_screen
 import ./sign_in { Welcome }
 
 // The page's settings, which an ordinary app leaves as they are.

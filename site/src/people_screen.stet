@@ -29,7 +29,10 @@ view PeopleScreen() at "/people" in Shell {
       <h1>"People"</h1>
       <p>"Everyone who works here can take part, including administrators."</p>
     </hgroup>
-    <button class="primary" on.click={@is_inviting = true}>"Invite someone"</button>
+    <div class="row">
+      <a class="button" href="/people/import">"Import a roster"</a>
+      <button class="primary" on.click={@is_inviting = true}>"Invite someone"</button>
+    </div>
   </header>
   <DataTable table={@table} label="People">
     view cell(person, field) {
