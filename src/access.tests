@@ -4,11 +4,14 @@ import server/scenarios { Reply, TestClient, anonymous }
 import server/two_worlds
 import ../share/enrollment { Answer }
 import ./account { signed_in }
+import ./amending { latest_period }
 import ./answers { next_period, question_for, reply }
 import ./periods { open_period }
 import ./main { play }
 import ./people { invited }
 import ./reminders
+import ./roster { Effect, proposal_for, StartChange }
+import ./starting_point
 
 // This fails if a user can see or change what's another's, or use what's only for administrators.
 // It finds each export by itself.
@@ -30,10 +33,11 @@ test "only an administrator can tell what someone's email address is" with scena
     (admin, (bo, _)) = (signed_in("admin"), invited("bo"))
     _ = worlds.secretly_either(
       owner: admin,
-      outsiders: [bo, anonymous()],
+      outsiders: [copy bo, anonymous()],
       () => admin.post_call(Server.people.invite("Ann", "ann@example.com", :employee)),
       () => admin.post_call(Server.people.invite("Ann", "amy@example.com", :employee)),
     )
+    guess_by_importing([bo, anonymous()], "")
   })
 }
 
@@ -48,6 +52,43 @@ test "a colleague can't tell whether Ann has answered, or what she chose" with s
     next_period(admin, "Summer", 8)
     reply(bo, :pause)
   })
+}
+
+test "a colleague can't tell what Ann's starting point is, or that she has one" with scenarios {
+  set_time_limit(5m)
+  other_start = each("0,", "10,yes")
+  two_worlds.run(play, worlds => {
+    (admin, (_, ann_id), (bo, _)) = (signed_in("admin"), invited("Ann"), invited("Bo"))
+    _ = worlds.secretly_either(
+      owner: admin,
+      outsiders: [copy bo, anonymous()],
+      () => post_roster(admin, "10,"),
+      () => post_roster(admin, other_start),
+    )
+    guess_by_importing([copy bo, anonymous()], ann_id)
+    _ = bo.post_call(Server.starting_point.mine())
+    open_period(admin, "Spring", 8)
+    _ = bo.post_call(Server.amending.cancel(latest_period(admin)))
+    _ = post_answer(bo, :pause)
+  })
+}
+
+fn post_roster(admin: TestClient, anns_start: Str) -> Reply {
+  file: Text = "Name,Email,Percent,Paused\nBo,bo@example.com,4,\nAnn,ann@example.com,{anns_start}"
+  admin.post_call(Server.roster.confirm(file.bytes, Seen.of(proposal_for(admin, file).effect)))
+}
+
+// To an administrator, these calls would give away whether Ann is here, and starts at 10%.
+fn guess_by_importing(outsiders: [TestClient], ann_id: Str) {
+  file = "Name,Email,Percent\nAnn,ann@example.com,0".bytes
+  guess = StartChange { id: ann_id, was: :contributing(10), becomes: :out }
+  for outsider in outsiders {
+    _ = outsider.post_call(Server.roster.preview(file))
+    _ = outsider.post_call(Server.roster.confirm(file, Seen.of(Effect {
+      newcomers: [],
+      changes: [guess],
+    })))
+  }
 }
 
 type Secret = pause | leaving | taking_back | cut | reminder | left_company
@@ -102,6 +143,7 @@ test "a colleague can't tell of Ann's pause, leaving, cut or reminder" with scen
     _ = post_answer(bo, :contribute(9))
     _ = post_answer(bo, :pause)
     _ = bo.post_call(Server.answers.take_back(Seen.of(question_for(bo))))
+    guess_by_importing(outsiders, ann_id)
   })
 }
 

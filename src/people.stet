@@ -9,7 +9,7 @@ import server/backend { After, Staff, Tx }
 import server/members
 import server/password_reset
 import server/private_rows { Private }
-import ../share/enrollment { Enrollment }
+import ../share/enrollment { Enrollment, Standing }
 import ./access
 import ./account { UserName }
 import ./account_mail
@@ -37,6 +37,7 @@ pub data Person {
   is_invited: Bool,
   has_left: Bool,
   is_me: Bool,
+  start: Standing?,  // none once the first period has opened
 }
 
 pub Person is fields.Fields
@@ -55,6 +56,7 @@ export query list(staff: Staff) -> List<Person> {
     is_invited: member.invited,
     has_left: member.disabled,
     is_me: member.id == staff.id,
+    start: if db.has_begun() { none } else { access.start_of(db, staff, member.id) },
   })
 }
 

@@ -11,6 +11,7 @@ import ../share/enrollment { Answer, Standing }
 import ./account
 import ./answers { Question }
 import ./history
+import ./starting_point
 import ./state { Entry, Mailing, PeriodNumber, Serial, State }
 
 // What someone's entry in one period is changed to, and the record of their mail, and their
@@ -56,11 +57,13 @@ pub fn queries_keep_secret(edit db: State, user: User, secret: Secret) -> ProofO
   me = outcome(() => account.me(user, db))
   current = outcome(() => answers.current(user, db))
   past = outcome(() => history.mine(user, db))
+  start = outcome(() => starting_point.mine(user, db))
   hide(edit db, secret)
   other_me = outcome(() => account.me(user, db))
   other_current = outcome(() => answers.current(user, db))
   other_past = outcome(() => history.mine(user, db))
-  proof_only(identical((me, current, past), (other_me, other_current, other_past)))
+  other_start = outcome(() => starting_point.mine(user, db))
+  proof_only(identical((me, current, past, start), (other_me, other_current, other_past, other_start)))
 }
 
 // An answer is taken or refused in the same words, and leaves its giver with the same entry. It

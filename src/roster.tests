@@ -7,7 +7,7 @@ import ./account { mailed_code, signed_in }
 import ./amending { latest_period }
 import ./answers { next_period, question_for, reply }
 import ./main { play, race }
-import ./people { id_of, invited }
+import ./people { id_of, invited, Person }
 import ./periods { new_period, open_period }
 import ./reminders { mailed }
 import ./roster_file { faulty_roster, first_roster, large_roster }
@@ -173,7 +173,7 @@ test "anyone who is already here keeps their name, role and account, and isn't m
     )
     expect mailed(since).is_empty()
     open_period(admin, "Spring", 15)
-    expect admin.send(Server.people.list()) == accounts
+    expect admin.send(Server.people.list()) == accounts.map(it => Person { ..it, start: none })
     expect first_period(admin) == ["Admin: 1% to 1%", "Ann: 2% to Not in the plan", "Zoë: 3% to 3%"]
   })
 }

@@ -18,6 +18,7 @@ import ./reminder_mail
 import ./reminders
 import ./reset
 import ./roster
+import ./starting_point
 import ./state { database }
 
 // To keep one user from filling the server, add `calls_per_tenant` (`stet doc OVERLOAD`).
@@ -42,6 +43,7 @@ pub fn add(edit router: backend.Router) {
   reminders.add_routes(edit router)
   reset.add_routes(edit router)
   router.with(roster_options, group => roster.add_routes(edit group))
+  starting_point.add_routes(edit router)
   router.read("GET /payroll/:number", payroll.download)
   backend.add_sign_out(edit router, database)
   router.background(() => account_mail.send_links(database))

@@ -1,23 +1,26 @@
 // An employee's own screen, which leads with what happens if they do nothing.
+import ../../share/enrollment { Standing }
 import ../../src/account
 import ../../src/answers { OpenPeriod }
 import ../../src/history
+import ../../src/starting_point
 import ./answer_form { AnswerForm }
 import ./deadline { Countdown }
 import ./history_section { History }
 import ./layout { Shell }
-import ./outcome_card { AnswerCard, ResultCard, SilenceCard }
+import ./outcome_card { AnswerCard, ResultCard, SilenceCard, StartCard }
 
 view EnrollmentScreen() at "/" in Shell {
   live current = await Server.answers.current()
   live me = await Server.account.me()
   live past = await Server.history.mine()
+  live start = await Server.starting_point.mine()
 
   <title>"Your enrollment"</title>
   if @current is some(period) {
     // A canceled period's number is used again, and the form's first percentage goes by the limit.
     (number, limit) = (period.question.number, period.question.enrollment.terms.limit)
-    <OpenEnrollment period={period} key={(number, limit)}/>
+    <OpenEnrollment period={period} start={@start} key={(number, limit)}/>
   } else {
     <header>
       <hgroup>
@@ -30,6 +33,8 @@ view EnrollmentScreen() at "/" in Shell {
     </header>
     if @past.last() is some(latest) {
       <ResultCard period={latest}/>
+    } else if @start is some(start) {
+      <StartCard start={start}/>
     } else {
       <p class="empty">"You aren't in the plan yet."</p>
     }
@@ -37,7 +42,7 @@ view EnrollmentScreen() at "/" in Shell {
   if not @past.is_empty() { <History past={@past}/> }
 }
 
-view OpenEnrollment(period: OpenPeriod) {
+view OpenEnrollment(period: OpenPeriod, start: Standing?) {
   <header>
     <hgroup>
       <h1>{period.question.period_name}</h1>
@@ -50,6 +55,12 @@ view OpenEnrollment(period: OpenPeriod) {
         <AnswerCard question={period.question} answered_at={answered_at}/>
       } else {
         <SilenceCard enrollment={period.question.enrollment}/>
+      }
+      if start is some(standing) {
+        pause = if standing is :paused(_) { "a pause at " } else { "" }
+        <p class="start muted">
+          "Your starting point, from the company's records, is {pause}{standing.kept_percent()}%. It counts as your last period."
+        </p>
       }
       if not period.note.is_blank() {
         <aside class="note">

@@ -52,6 +52,8 @@ pub view AnswerCard(question: Question, answered_at: Moment) {
   </div>
 }
 
+const carries_forward = "That carries forward, unless the next period has a lower limit or requires fresh answers."
+
 // How the latest period ended, for the time until the next one opens.
 pub view ResultCard(period: PastPeriod) {
   <div class="outcome steady">
@@ -59,9 +61,7 @@ pub view ResultCard(period: PastPeriod) {
     match period.enrollment.outcome() {
       :contributing(percent) => {
         <p class="headline">"You set aside {percent}% of your pay."</p>
-        <p class="reason">
-          "That carries forward, unless the next period has a lower limit or requires fresh answers."
-        </p>
+        <p class="reason">{carries_forward}</p>
       }
       :paused(kept) => {
         <p class="headline">"You're paused for one period."</p>
@@ -73,6 +73,21 @@ pub view ResultCard(period: PastPeriod) {
       }
     }
     <Comparison enrollment={period.enrollment}/>
+  </div>
+}
+
+// Where a roster has them start, for the time until the first period opens.
+pub view StartCard(start: Standing) {
+  <div class="outcome steady">
+    <h2 class="eyebrow">"From the company's records"</h2>
+    if start is :paused(kept) {
+      <p class="headline">"You're paused at {kept}%."</p>
+      <p class="reason">{wording.after_pause(kept)}</p>
+    } else {
+      <p class="headline">"You set aside {start.deducted_percent()}% of your pay."</p>
+      <p class="reason">{carries_forward}</p>
+    }
+    <p class="verdict">"That's your starting point. If it's wrong, tell your plan administrator."</p>
   </div>
 }
 

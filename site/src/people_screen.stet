@@ -5,6 +5,7 @@ import extra/data_table { DataTable }
 import widgets/dialog
 import widgets/menus
 import widgets/toasts
+import ../../share/wording
 import ../../src/people { Person }
 import ../../src/roles { Role }
 import ./layout { Shell }
@@ -12,13 +13,17 @@ import ./people_dialogs { InviteDialog, RenameDialog, role_label }
 
 view PeopleScreen() at "/people" in Shell {
   live everyone = await Server.people.list()
+  live start_column: List<data_table.Column> = if @everyone.any(it => (it.start else :out) is not :out) {
+    [data_table.column("starting_point", "Starting point", has_data: false)]
+  } else {
+    []
+  }
   live columns = [
     data_table.column("name", "Name"),
     data_table.column("email", "Email"),
     data_table.column("role", "Role"),
     data_table.column("status", "Account", has_data: false),
-    data_table.actions_column("Manage"),
-  ]
+  ] + @start_column + [data_table.actions_column("Manage")]
   live table = data_table.table(@everyone, person => person.id, @columns, default_sort: "name")
   var is_inviting = false
   var renaming_id: Text? = none
@@ -39,6 +44,7 @@ view PeopleScreen() at "/people" in Shell {
       match field {
         "role" => "{role_label(person.role)}"
         "status" => <AccountStatus person={person}/>
+        "starting_point" => "{wording.standing_label(person.start else :out)}"
         "actions" => <PersonMenu person={person} on.rename={@renaming_id = person.id}/>
         else => "{@table.cell_text(person, field)}"
       }
