@@ -1,15 +1,19 @@
 // Scenes get their users from `signed_in`, and from `invited` in people.tests.
 import test_tabs { BrowserTab, css, open_tab }
-import server/scenarios { Checkpoint, TestClient, anonymous, as_user, becomes_true, last_as_reply }
+import server/scenarios { Checkpoint, TestClient, anonymous, as_user, becomes_true }
 import ./main { play }
 import ./people { invited }
 
-// Returns the code in the newest mail to them, which starts with a link that ends in it.
+// Returns the code in the newest link to choose a password that they've been mailed.
 pub fn mailed_code(name: Str, since: Checkpoint) -> Text {
-  to_them: Text = "MAIL {name.lower_ascii()}@example.com"
-  expect becomes_true(20s, () => not since.outgoing_calls(to_them).is_empty())
-  line = copy last_as_reply(since.outgoing_calls(to_them)).body.lines()[0]
-  Text(line.cut('#').1 else panic("it has no link"))
+  expect becomes_true(20s, () => not mailed_codes(name, since).is_empty())
+  copy (mailed_codes(name, since).last() else never)
+}
+
+fn mailed_codes(name: Str, since: Checkpoint) -> List<Text> {
+  since.outgoing_calls("MAIL {name.lower_ascii()}@example.com").filter_map(mail => {
+    Text((try mail.body.cut_text("https://app.example/reset#").1).cut('\n').0)
+  })
 }
 
 // The settings in `play` add an admin, who is `signed_in("admin")`.

@@ -62,3 +62,8 @@ pub fn settle(edit db: State, id: Str, job: Str, answer: RelayAnswer) {
     if key.1 < serial { db.mailings.remove(key) }
   }
 }
+
+// Any notice that's waiting for them is then dropped.
+pub fn forget(edit db: State, id: Str) {
+  for key in db.mailings.all().under(id).keys() { db.mailings.remove(key) }
+}

@@ -36,6 +36,7 @@ claim never uses private_rows.read_as except [
 // No account is shut, reopened or removed in a way that leaves its owner's entry as it was.
 claim never uses members.disable except [people.set_has_left]
 claim never uses members.enable except [people.set_has_left]
+claim never uses members.withdraw_invitation except [people.withdraw]
 claim never uses members.remove_account
 claim never uses members.delete_account
 

@@ -131,7 +131,7 @@ fn send(mailer: Mailer, site_url: Href, notice: Notice, job: Str) {
   }
 
   cancellation = db.cancellations.get(notice.serial) else panic("it's saved with the job")
-  member = database.members().get(notice.id) else panic("only an invitation is ever removed")
+  member = database.members().get(notice.id) else return  // It has just been withdrawn.
   text = letter(account.name_of(db, notice.id), cancellation, site_url)
   message = letters.addressed(mailer, member.name, subject, text)
 

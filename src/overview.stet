@@ -24,6 +24,7 @@ pub data Participant {
   key id: Text,
   name: Text,
   email: Text,
+  is_invited: Bool,
   enrollment: Enrollment,
   reminder: Reminder?,
   mailed_at: Moment?,
@@ -54,6 +55,7 @@ export query period(staff: Staff, now: Now, number: Int) -> PeriodDetails {
       id,
       name: account.name_of(db, id),
       email: database.members().get(id)?.name else "",
+      is_invited: database.members().get(id)?.invited == true,
       enrollment: entry.enrollment,
       reminder: entry.reminder,
       mailed_at: entry.mailed_at,

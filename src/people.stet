@@ -13,6 +13,7 @@ import ../share/enrollment { Enrollment, Standing }
 import ./access
 import ./account { UserName }
 import ./account_mail
+import ./mailings
 import ./roles
 import ./roles { Role }
 import ./state { database, Entry, State }
@@ -107,10 +108,25 @@ Renewal is backend.Change {
   }
 }
 
-// Removes someone who hasn't accepted, which ends their link and frees their address.
+// Removes someone who hasn't accepted, which ends their link, drops their waiting mail and frees
+// their address.
 export mutation withdraw(staff: Staff, edit db: State, edit tx: Tx, id: Text) {
   members.withdraw_invitation(edit tx, id, members.as_staff(staff), database)
+  if takes_part(db, id) {
+    fail calls.invalid(
+      "They have a part in a period, so their invitation can't be withdrawn. If they've left the company, mark them as left."
+    )
+  }
+
   db.names.remove(id)
+  db.starts.remove(id)
+  mailings.forget(edit db, id)
+}
+
+// Once the first period has opened, anyone who has a starting point is in it.
+fn takes_part(db: State, id: Str) -> Bool {
+  (db.has_begun() and db.starts.has(id))
+    or db.periods.all().keys().any(number => db.entries.has((number, id)))
 }
 
 // Payroll goes by these names, so people don't change their own.

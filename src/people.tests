@@ -1,17 +1,20 @@
 import calls { Seen }
 import sim
 import test_tabs { open_tab }
-import server/scenarios { TestClient, anonymous, checkpoint, wait }
+import server/scenarios { TestClient, anonymous, checkpoint, day, kill, set_peer, start, wait }
 import ../share/enrollment { Standing }
 import ./account { mailed_code, signed_in }
+import ./amending { latest_period }
 import ./answers { ann_at_ten_percent, next_period, question_for }
 import ./history { table_rows }
 import ./main { play, race }
 import ./overview
 import ./people
 import ./periods { new_period, open_period }
+import ./reminders { mailed }
 import ./reset
 import ./roles { Role }
+import ./roster { accept, import_roster, imported_company, payroll_lines }
 
 // Returns someone whom the admin has invited, and their account's id.
 pub fn invited(name: Str, role: Role = :employee) -> (TestClient, Text) {
@@ -225,5 +228,111 @@ test "a press on a list that's behind does what its button says, and undoes noth
     }
 
     expect admin.send(Server.people.list()) == expected
+  })
+}
+
+// ## Those who haven't accepted their invitation
+
+test "they're chased like anyone else, and marked as not signed up until they are"
+    with scenarios, test_tabs {
+  play(() => {
+    (admin, _) = imported_company()
+    open_period(admin, "Spring", 6)
+    tab = admin.open_tab("/periods/1")
+    expect table_rows(tab) == [
+      "Ann Not signed up | ann@example.com | 10% | Drops to 6% | Not yet | Remind",
+      "Cy Not signed up | cy@example.com | Paused at 8% | Drops to 6% | Not yet | Remind",
+    ]
+    _ = accept("Ann")
+    wait(3s)
+    expect table_rows(tab)[0] == "Ann | ann@example.com | 10% | Drops to 6% | Not yet | Remind"
+  })
+}
+
+test "they can be marked as having left, before the first period or during it"
+    with scenarios, test_tabs {
+  play(() => {
+    ((admin, _), is_open) = (imported_company(), each(false, true))
+    if is_open { open_period(admin, "Spring", 15) }
+    office = admin.open_tab("/people")
+    office.click("Manage Ann")
+    office.click("Mark as left the company")
+    office.click("Mark as left")
+    office.close()
+    expect accept("Ann") fails _
+    if not is_open {
+      expect admin.send(Server.periods.outlook()).standings.size == 2
+      open_period(admin, "Spring", 15)
+    }
+
+    wait(61m)
+    expect payroll_lines(admin, 1)[0] == "Ann,ann@example.com,10,0,Left the company"
+
+    admin.send(Server.people.set_has_left(id_of(admin, "Ann"), false))
+    admin.send(Server.people.invite_again(id_of(admin, "Ann")))
+    wait(10s)
+    expect accept("Ann").send(Server.account.me()).name == "Ann"
+  })
+}
+
+test "an invitation can't be withdrawn while its owner has a part in an open or closed period"
+    with scenarios {
+  play(() => {
+    (admin, _) = imported_company()
+    open_period(admin, "Spring", 15, is_fresh: true)
+    for _ in 0..each(0, 2) { next_period(admin, "A period that Cy has no part in", 15) }
+    expect admin.send(Server.people.withdraw(id_of(admin, "Cy"))) fails e
+      and e.message.starts_with("They have a part in a period")
+    admin.send(Server.people.withdraw(id_of(admin, "Di")))
+    expect admin.send(Server.people.list()).map(it => it.name).sorted()
+      == ["Admin", "Ann", "Bo, Jr.", "Cy"]
+    expect accept("Cy").send(Server.account.me()).name == "Cy"
+  })
+}
+
+test "withdrawing an invitation removes its starting point, and any mail that's waiting"
+    with scenarios {
+  play(() => {
+    (admin, _) = imported_company()
+    open_period(admin, "Spring", 6, lasts: day * 10)
+    (ann_id, cy_id) = (id_of(admin, "Ann"), id_of(admin, "Cy"))
+    _ = admin.send(Server.reminders.send(1, [ann_id, cy_id]))
+    wait(25h)
+
+    // A reminder, a notice and an invitation are each left waiting for Ann.
+    set_peer("smtp", :down)
+    _ = admin.send(Server.reminders.send(1, [ann_id]))
+    admin.send(Server.amending.cancel(latest_period(admin)))
+    admin.send(Server.people.invite_again(ann_id))
+    admin.send(Server.people.withdraw(ann_id))
+    if each(false, true) {
+      kill()
+      start([])
+    }
+
+    set_peer("smtp", :ok)
+    since = checkpoint()
+    wait(2h)
+    expect mailed(since) == ["cy"]
+    for table in ["names", "starts", "mailings", "kit_jobs"] {
+      expect not scenarios.stored_rows(table).any(it => "{it.key} {it.value}".contains(ann_id))
+    }
+
+    import_roster(admin, "Name,Email\nAnn,ann@example.com")
+    expect admin.send(Server.periods.outlook()).standings.size == 2
+  })
+}
+
+test "someone whose invitation is withdrawn as the first period opens is in it, or is gone" (
+  seed: sim.Seed,
+) with scenarios {
+  play(() => {
+    (admin, _) = imported_company()
+    were_taken = race(seed, [
+      admin.new_call(Server.people.withdraw(id_of(admin, "Ann"))),
+      admin.new_call(Server.periods.open(new_period("Spring", 15))),
+    ])
+    listed = admin.send(Server.overview.period(1)).participants.map(it => it.name).sorted()
+    expect listed == if were_taken[0] { ["Bo, Jr.", "Cy"] } else { ["Ann", "Bo, Jr.", "Cy"] }
   })
 }

@@ -68,6 +68,9 @@ pub view ChaseList(number: Int, affected: List<Participant>) {
     }
     view cell(row, field) {
       match field {
+        "name" if row.person.is_invited => {
+          <span>"{row.name} "<span class="badge">"Not signed up"</span></span>
+        }
         "before" => "{wording.standing_label(row.person.enrollment.before)}"
         "result" if row.result == 0 => <span class="badge danger">"Stops"</span>
         "result" => <span class="badge warning">"Drops to {row.result}%"</span>

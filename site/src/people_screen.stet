@@ -80,14 +80,15 @@ view PersonMenu(person: Person, on.rename) {
         <menus.MenuItem on.click={await Server.people.set_has_left(person.id, false)}>
           "Mark as working here"
         </menus.MenuItem>
-      } else if person.is_invited {
-        <menus.MenuItem on.click={await invite_again(person)}>
-          "Send a new invitation"
-        </menus.MenuItem>
-        <menus.MenuItem on.click={await Server.people.withdraw(person.id)}>
-          "Withdraw invitation"
-        </menus.MenuItem>
       } else {
+        if person.is_invited {
+          <menus.MenuItem on.click={await invite_again(person)}>
+            "Send a new invitation"
+          </menus.MenuItem>
+          <menus.MenuItem on.click={await Server.people.withdraw(person.id)}>
+            "Withdraw invitation"
+          </menus.MenuItem>
+        }
         <menus.MenuItem on.click={await mark_as_left(person)}>
           "Mark as left the company"
         </menus.MenuItem>
@@ -102,9 +103,10 @@ fn invite_again(person: Person) {
 }
 
 fn mark_as_left(person: Person) {
+  shut_out = if person.is_invited { "Their invitation will end" } else { "They'll be signed out" }
   is_sure = await dialog.confirm(
     "Has {person.name} left the company?",
-    detail: "They'll be signed out, and their contribution will stop from the open period, or else the next.",
+    detail: "{shut_out}, and their contribution will stop from the open period, or else the next.",
     accept: "Mark as left",
     is_destructive: true,
   )
