@@ -26,11 +26,16 @@ pub fn send_links<D: members.Database>(database: D) {
       database,
       code => link_text(site_url, code, "an hour"),
       subject: "Reset your password",
-      invitation_text: code => link_text(site_url, code, "a week of being invited"),
-      invitation_subject: "You're invited to the employee share plan",
+      invitation_text: code => "{purpose}\n\n{link_text(site_url, code, "a week of being invited")}",
+      invitation_subject: invitation_subject,
     )
   }
 }
+
+pub const invitation_subject = "You're invited to the employee share plan"
+
+// A mail that began with its link would look like a scam.
+const purpose = "Your company uses this site for its employee share plan. It's where you choose how much of your pay to set aside for company shares, and see what will happen if you don't reply. Your plan administrator has invited you to sign up:"
 
 // A browser doesn't send what follows the # to any server, so the code stays out of access logs.
 fn link_text(site_url: Href, code: Str, limit: Str) -> Text {

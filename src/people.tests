@@ -148,6 +148,21 @@ test "an invitation can be withdrawn until it's accepted" with scenarios, test_t
   })
 }
 
+test "an invitation says what the site is for before it gives its link" with scenarios {
+  play(() => {
+    (admin, since) = (signed_in("admin"), checkpoint())
+    admin.send(Server.people.invite("Bo", "bo@example.com", :employee))
+    import_roster(admin, "Name,Email\nCy,cy@example.com")
+    wait(10s)
+    admin.send(Server.people.invite_again(id_of(admin, "Bo")))
+    expect mailed(since) == ["bo", "bo", "cy"]
+    for mail in since.outgoing_calls("MAIL ") {
+      expect mail.body.starts_with("Your company uses this site for its employee share plan.")
+      expect mail.body.lines()[2].starts_with("https://app.example/reset#")
+    }
+  })
+}
+
 test "an invitation that has expired can be sent again" with scenarios, test_tabs {
   play(() => {
     admin = signed_in("admin")

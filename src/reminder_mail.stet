@@ -2,6 +2,7 @@
 import json { Json }
 import server/jobs
 import server/mail
+import server/password_reset
 import server/private_rows { Private }
 import server/rules
 import server/saved_state { Tx }
@@ -9,6 +10,7 @@ import ../share/enrollment { Enrollment }
 import ../share/reminder { Reminder }
 import ../share/wording
 import ./account
+import ./account_mail
 import ./letters
 import ./mail_settings { Mailer }
 import ./mailings { RelayAnswer }
@@ -60,7 +62,8 @@ fn send(mailer: Mailer, site_url: Href, recipient: Recipient, job: Str) -> Bool 
   if not entry.enrollment.needs_chasing() { return false }
   period = db.periods.get(recipient.number) else panic("it's open")
   member = database.members().get(recipient.id) else return false
-  text = letter(account.name_of(db, recipient.id), period, entry.enrollment, site_url)
+  name = account.name_of(db, recipient.id)
+  text = letter(name, period, entry.enrollment, site_url, member.invited)
   message = letters.addressed(mailer, member.name, subject(entry.enrollment), text)
 
   // The handover is a change, so a cancellation either comes first and stops the mail, or finds it.
@@ -85,13 +88,22 @@ fn send(mailer: Mailer, site_url: Href, recipient: Recipient, job: Str) -> Bool 
 // Most tries that fail never get as far as the handover, and save nothing.
 fn note_answer(id: Str, job: Str, answer: RelayAnswer) {
   if mailings.unanswered(database.state(), id, job) is none { return }
-  database.change(rules.no_caller(), (db, _) => mailings.settle(edit db, id, job, answer))
+  database.change(rules.no_caller(), (db, tx) => save_answer(edit db, edit tx, id, job, answer))
+}
+
+// A new invitation ends the last, so it waits until its reminder may have gone. Anyone who has
+// accepted by then would get a password reset instead.
+fn save_answer(edit db: State, edit tx: Tx, id: Str, job: Str, answer: RelayAnswer) {
+  mailings.settle(edit db, id, job, answer)
+  if answer is not :refused and tx.members.get(id)?.invited == true {
+    password_reset.queue_code(edit tx, id, database)
+  }
 }
 
 // A reminder that wasn't needed after all is forgotten, so that the list doesn't say it was sent.
 fn mark_as_sent(edit db: State, edit tx: Tx, recipient: Recipient, ending: Ending) {
   if ending.was_sent {
-    mailings.settle(edit db, recipient.id, ending.job, :accepted)
+    save_answer(edit db, edit tx, recipient.id, ending.job, :accepted)
   }
 
   var entry = awaiting_mail(db, recipient, tx.now) else return
@@ -125,9 +137,21 @@ fn subject(enrollment: Enrollment) -> Text {
   "If you don't reply, your share plan contribution will {change}"
 }
 
-fn letter(name: Str, period: Period, enrollment: Enrollment, site_url: Href) -> Text {
+fn letter(
+  name: Str,
+  period: Period,
+  enrollment: Enrollment,
+  site_url: Href,
+  is_invited: Bool,
+) -> Text {
   deadline = letters.local_time(period, period.deadline)
   link: Href = "{site_url}/"
+  sign_up_first = if is_invited {
+    "You haven't signed up yet, so we're also sending you a new invitation. Look for an email called \"{account_mail.invitation_subject}\", and use the newest one to choose a password.\n\n"
+  } else {
+    ""
+  }
+
   """
     Hello {name},
 
@@ -137,7 +161,7 @@ fn letter(name: Str, period: Period, enrollment: Enrollment, site_url: Href) -> 
 
     {wording.silence_reason(enrollment)}
 
-    You can reply at {link}
+    {sign_up_first}You can reply at {link}
 
     We only write to people whose contribution would drop or stop.
 

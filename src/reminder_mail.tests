@@ -3,7 +3,10 @@ import random
 import sim
 import test_tabs { css }
 import time
-import server/scenarios { PeerResponse, TestClient, checkpoint, day, kill, set_peer, start, wait }
+import server/scenarios {
+  Checkpoint, PeerResponse, TestClient, anonymous, checkpoint, day, kill, set_peer, start, wait,
+}
+import ./account { mailed_code, signed_in }
 import ./answers { ann_at_ten_percent, question_for, reply }
 import ./history { table_rows }
 import ./main { play, scene_time }
@@ -11,6 +14,8 @@ import ./overview { Participant }
 import ./people { id_of }
 import ./periods { open_period }
 import ./reminders { mailed }
+import ./roster { accept, imported_company, payroll_lines }
+import ./reset
 
 with scenarios
 
@@ -143,5 +148,118 @@ test "whatever the relay does, wanted mail goes, a day apart, and the list says 
     for i in 1..mails.size {
       expect Duration.from_ms(mails[i].at - mails[i - 1].at) >= 24h
     }
+  })
+}
+
+// ## Those who haven't accepted their invitation
+
+// What each mail to them was, in order. A reminder is marked if it says to look for an invitation.
+fn kinds_of_mail(name: Str, since: Checkpoint) -> List<Text> {
+  wait(10s)
+  since.outgoing_calls("MAIL {name}@").map(mail => match mail.header("subject") {
+    "You're invited to the employee share plan" => "invitation"
+    "Reset your password" => "reset"
+    _ if mail.body.contains("a new invitation. Look for an email") => "reminder to look"
+    else => "reminder"
+  })
+}
+
+test "a reminder comes with a new invitation, by which someone whose link ran out can answer" {
+  play(() => {
+    from_the_start = checkpoint()
+    (admin, _) = imported_company()
+    open_period(admin, "Spring", 15, is_fresh: true, lasts: day * 30)
+    wait(day * 8)
+    first_code = mailed_code("Ann", from_the_start)
+    expect anonymous().send(Server.reset.set_password(first_code, "a-password")) fails _
+
+    since = checkpoint()
+    expect admin.send(Server.reminders.send(1, [id_of(admin, "Ann"), id_of(admin, "Bo")])) == 2
+    expect kinds_of_mail("bo", since) == ["reminder"]
+    expect kinds_of_mail("ann", since) == ["reminder to look", "invitation"]
+    wait(day * 6)
+    reply(accept("Ann"), :contribute(7))
+
+    expect admin.send(Server.people.withdraw(id_of(admin, "Cy"))) fails _
+    admin.send(Server.people.withdraw(id_of(admin, "Di")))
+    admin.send(Server.people.set_has_left(id_of(admin, "Cy"), true))
+    wait(day * 16)
+    expect payroll_lines(signed_in("admin"), 1) == [
+      "Ann,ann@example.com,10,7,Chose a percentage",
+      "Bo, Jr.,bo@example.com,4,0,No fresh answer",
+      "Cy,cy@example.com,0,0,Left the company",
+    ]
+    expect kinds_of_mail("cy", since).is_empty()
+  })
+}
+
+test "the automatic reminder comes with one too, even after an outage of over three days" {
+  play(() => {
+    (admin, _) = imported_company()
+    open_period(admin, "Spring", 6, lasts: day * 20)
+    since = checkpoint()
+    if each(false, true) {
+      set_peer("smtp", :down)
+      _ = admin.send(Server.reminders.send(1, [id_of(admin, "Ann")]))
+      wait(day * 4)
+      set_peer("smtp", :ok)
+    } else {
+      wait(day * 18)
+    }
+
+    wait(1h)
+    expect kinds_of_mail("ann", since) == ["reminder to look", "invitation"]
+    expect kinds_of_mail("di", since).is_empty()
+    reply(accept("Ann"), :pause)
+  })
+}
+
+test "a reminder that's refused or dropped leaves their link alone" {
+  play(() => {
+    (admin, _) = imported_company()
+    open_period(admin, "Spring", 6)
+    code = mailed_code("Ann", Checkpoint {})
+    set_peer("smtp", each(PeerResponse.down, :status(550)))
+    _ = admin.send(Server.reminders.send(1, [id_of(admin, "Ann")]))
+    wait(61m)
+    set_peer("smtp", :ok)
+    since = checkpoint()
+    wait(2h)
+    expect kinds_of_mail("ann", since).is_empty()
+    anonymous().send(Server.reset.set_password(code, "a-password"))
+  })
+}
+
+test "someone who accepts before their reminder has gone is sent no further link" {
+  play(() => {
+    (admin, _) = imported_company()
+    open_period(admin, "Spring", 6, lasts: day * 10)
+    (since, is_being_sent) = (checkpoint(), each(false, true))
+    set_peer("smtp", if is_being_sent { :slow(20s) } else { :down })
+    _ = admin.send(Server.reminders.send(1, [id_of(admin, "Ann")]))
+    wait(5s)
+    _ = accept("Ann")
+    set_peer("smtp", :ok)
+    wait(1h)
+    expect kinds_of_mail("ann", since)
+      == [if is_being_sent { "reminder to look" } else { "reminder" }]
+  })
+}
+
+test "a crash as a reminder is sent doesn't lose its invitation" {
+  play(() => {
+    (admin, _) = imported_company()
+    open_period(admin, "Spring", 6, lasts: day * 10)
+    since = checkpoint()
+    set_peer("smtp", :slow(20s))
+    _ = admin.send(Server.reminders.send(1, [id_of(admin, "Ann")]))
+    wait(each(5s, 25s))
+    kill()
+    set_peer("smtp", :ok)
+    wait(day * 8)
+    start([])
+    wait(1h)
+    expect kinds_of_mail("ann", since).last() == "invitation"
+    _ = accept("Ann")
   })
 }
