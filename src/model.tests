@@ -1,10 +1,10 @@
 // Runs the real server beside a payroll clerk's ledger, which is written from SPEC.md and NOTES.md
-// and calls none of the app's rules. This covers what joins the proved parts: the lists, the
-// forecast, the mail and the payroll file.
+// and calls none of the app's rules. This covers what joins the proved parts: rosters, the
+// lists, the forecast, the mail and the payroll file.
 import calls { Seen }
 import random
 import sim
-import server/scenarios { Checkpoint, TestClient, checkpoint, kill, start, wait }
+import server/scenarios { Checkpoint, TestClient, anonymous, checkpoint, kill, start, wait }
 import ../share/enrollment { Answer, Enrollment, Terms }
 import ../share/tally { Tally }
 import ./account { signed_in }
@@ -13,11 +13,13 @@ import ./answers { question_for }
 import ./history
 import ./main { play }
 import ./overview
-import ./people { invited }
+import ./people { id_of, invited }
 import ./periods { open_period }
 import ./reminders { mailed }
+import ./roster { import_roster, proposal_for }
 
-// One person's line in the ledger. The two percentages are how the last period ended.
+// One person's line in the ledger. The two percentages are how the last period ended, or what the
+// latest roster said before there was one.
 data Employee {
   name: Text,
   id: Text,
@@ -26,6 +28,7 @@ data Employee {
   deducted: Int = 0,
   past_deductions: List<Int> = [],
   has_left: Bool = false,
+  is_invited: Bool = false,  // They never accept.
   answer: Answer? = none,
   is_reminded: Bool = false,
 }
@@ -48,6 +51,8 @@ fn Employee.is_chased(self, terms: Terms) -> Bool {
 
 fn Employee.takes_part(self) -> Bool { @on_file > 0 or @answer is not none }
 
+fn Employee.can_sign_in(self) -> Bool { not @has_left and not @is_invited }
+
 type Ledger { admin: TestClient, everyone: List<Employee>, rng: random.Rng, closed: Int = 0 }
 
 test "through any run of periods, the server agrees with a clerk's ledger" (seed: sim.Seed)
@@ -68,7 +73,8 @@ test "through any run of periods, the server agrees with a clerk's ledger" (seed
 fn Ledger.any_percent(edit self) -> Int { 3 + 3 * @rng.below(3) }
 
 fn Ledger.run_period(edit self) {
-  if @rng.below(5) == 0 { @toggle_has_left(@rng.below(3)) }
+  if @rng.below(5) == 0 { @toggle_has_left(@rng.below(@everyone.size)) }
+  for _ in 0..@rng.below(4) { @import_any_roster(sets_starts: @closed == 0) }
   terms = Terms { limit: @any_percent(), needs_fresh_answers: @rng.below(4) == 0 }
   standings = @admin.send(Server.periods.outlook()).standings
   expect Tally(standings.map(before => Enrollment { terms, before })) == @tally(terms)
@@ -76,8 +82,8 @@ fn Ledger.run_period(edit self) {
   open_period(@admin, "A period", terms.limit, is_fresh: terms.needs_fresh_answers)
   @compare_open_period(terms)
   for _ in 0..@rng.below(7) {
-    who = @rng.below(3)
-    match @rng.below(14) {
+    who = @rng.below(@everyone.size)
+    match @rng.below(15) {
       0..=5 => @reply(who, terms, :contribute(@any_percent()))
       6 | 7 => @reply(who, terms, :pause)
       8 => @reply(who, terms, :leave)
@@ -89,6 +95,7 @@ fn Ledger.run_period(edit self) {
         @expect_reminders(terms, since)
       }
       12 => if @cancel() { return }
+      13 => @import_any_roster(sets_starts: false)
       else => {
         kill()
         start([])
@@ -101,9 +108,45 @@ fn Ledger.run_period(edit self) {
   @close(terms)
 }
 
+// The roster has some of the staff, who may include Di. She's new the first time.
+fn Ledger.import_any_roster(edit self, sets_starts: Bool) {
+  has_percent = @rng.below(5) > 0
+  var file = if has_percent { "Email,Name,Percent,Paused\n" } else { "Email,Name\n" }
+  var to_invite = List<Text>(), to_change = List<(Text, Int, Int)>()
+  for name in ["ann", "bo", "cy", "di"] {
+    if @rng.below(3) == 0 { continue }
+    percent = 3 * @rng.below(4)
+    is_paused = percent > 0 and @rng.below(3) == 0
+    file.add("{name}@example.com,{name}")
+    file.add(if has_percent { ",{percent},{if is_paused { "yes" } else { "" }}\n" } else { "\n" })
+
+    if not @everyone.any(it => it.name == name) {
+      to_invite.push(name)
+      @everyone.push(Employee { name, id: "", client: anonymous(), is_invited: true })
+    }
+
+    if not sets_starts or not has_percent { continue }
+    edit person = @everyone[@everyone.find_where(it => it.name == name) else never]
+    start = (percent, if is_paused { 0 } else { percent })
+    if start != (person.on_file, person.deducted) and not to_invite.has(name) {
+      to_change.push((person.id, person.on_file, percent))
+    }
+
+    (person.on_file, person.deducted) = start
+  }
+
+  (shown, since) = (proposal_for(@admin, file).effect, checkpoint())
+  expect shown.newcomers.map(it => it.name) == to_invite
+  expect shown.changes.map(it => (it.id, it.was.kept_percent(), it.becomes.kept_percent()))
+    == to_change
+  import_roster(@admin, file)
+  expect mailed(since) == to_invite
+  for edit person in @everyone { person.id = id_of(@admin, person.name) }
+}
+
 fn Ledger.reply(edit self, who: Int, terms: Terms, answer: Answer?) {
   edit person = @everyone[who]
-  if person.has_left { return }
+  if not person.can_sign_in() { return }
   seen = Seen.of(question_for(person.client))
   status = person.client.post_call(match answer {
     some(given) => Server.answers.give(seen, given)
@@ -124,13 +167,14 @@ fn Ledger.toggle_has_left(edit self, who: Int) {
   edit person = @everyone[who]
   person.has_left = not person.has_left
   @admin.send(Server.people.set_has_left(person.id, person.has_left))
-  if not person.has_left { person.client = signed_in(person.name) }
+  if person.can_sign_in() { person.client = signed_in(person.name) }
 }
 
 // A period lasts an hour, so nobody is reminded twice in one.
 fn Ledger.expect_reminders(edit self, terms: Terms, since: Checkpoint) {
   due = @everyone.filter(it => it.is_chased(terms) and not it.is_reminded).map(it => it.name)
-  expect mailed(since) == due
+  invited_again = @everyone.filter(it => it.is_invited and due.has(it.name)).map(it => it.name)
+  expect mailed(since) == (due + invited_again).sorted()
   for edit person in @everyone {
     person.is_reminded = person.is_reminded or due.has(person.name)
   }
@@ -165,7 +209,7 @@ fn Ledger.close(edit self, terms: Terms) {
     (person.on_file, person.deducted) = person.result(terms)
     (person.answer, person.is_reminded) = (none, false)
     person.past_deductions.push(person.deducted)
-    if person.has_left { continue }
+    if not person.can_sign_in() { continue }
 
     // Their history leaves out the periods before they first took part.
     past = person.client.send(Server.history.mine())
@@ -198,7 +242,7 @@ fn Ledger.compare_open_period(self, terms: Terms) {
     })
 
   for person in @everyone {
-    if person.has_left { continue }
+    if not person.can_sign_in() { continue }
     shown = person.client.send(Server.answers.current()) else panic("a period is open")
     outcome = shown.question.enrollment.outcome()
     expect (outcome.kept_percent(), outcome.deducted_percent()) == person.result(terms)
