@@ -75,7 +75,7 @@ test "a colleague can't tell what Ann's starting point is, or that she has one" 
 
 fn post_roster(admin: TestClient, anns_start: Str) -> Reply {
   file: Text = "Name,Email,Percent,Paused\nBo,bo@example.com,4,\nAnn,ann@example.com,{anns_start}"
-  admin.post_call(Server.roster.confirm(file.bytes, Seen.of(proposal_for(admin, file).effect)))
+  admin.post_call(Server.roster.confirm(file.bytes, proposal_for(admin, file).effect))
 }
 
 // To an administrator, these calls would give away whether Ann is here, and starts at 10%.
@@ -84,10 +84,7 @@ fn guess_by_importing(outsiders: [TestClient], ann_id: Str) {
   guess = StartChange { id: ann_id, was: :contributing(10), becomes: :out }
   for outsider in outsiders {
     _ = outsider.post_call(Server.roster.preview(file))
-    _ = outsider.post_call(Server.roster.confirm(file, Seen.of(Effect {
-      newcomers: [],
-      changes: [guess],
-    })))
+    _ = outsider.post_call(Server.roster.confirm(file, Effect { newcomers: [], changes: [guess] }))
   }
 }
 

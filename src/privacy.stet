@@ -63,7 +63,9 @@ pub fn queries_keep_secret(edit db: State, user: User, secret: Secret) -> ProofO
   other_current = outcome(() => answers.current(user, db))
   other_past = outcome(() => history.mine(user, db))
   other_start = outcome(() => starting_point.mine(user, db))
-  proof_only(identical((me, current, past, start), (other_me, other_current, other_past, other_start)))
+  proof_only(
+    identical((me, current, past, start), (other_me, other_current, other_past, other_start))
+  )
 }
 
 // An answer is taken or refused in the same words, and leaves its giver with the same entry. It

@@ -1,6 +1,6 @@
 // Previewing a roster, and importing it. The server keeps nothing in between, so the page sends the
 // file again, with the effect that it showed.
-import calls { Seen }
+import calls
 import server/backend { After, Staff, Tx }
 import server/members { Members }
 import server/private_rows { Private }
@@ -69,9 +69,9 @@ fn effect_of(db: State, accounts: Members, staff: Staff, everyone: [Listed]) -> 
   effect
 }
 
-export mutation confirm(_: Staff, file: List<u8>, seen: Seen<Effect>) -> After<Import, ()> {
-  if not seen.value.newcomers.is_empty() { account_mail.check_can_send() }
-  After(Import { file, shown: seen.value })
+export mutation confirm(_: Staff, file: List<u8>, shown: Effect) -> After<Import, ()> {
+  if not shown.newcomers.is_empty() { account_mail.check_can_send() }
+  After(Import { file, shown })
 }
 
 data Import { file: List<u8>, shown: Effect }

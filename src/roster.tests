@@ -24,7 +24,7 @@ pub fn proposal_for(admin: TestClient, file: Str) -> Proposal {
 }
 
 fn confirm_shown(admin: TestClient, file: Str, shown: Proposal) {
-  admin.send(Server.roster.confirm(file.bytes, Seen.of(shown.effect)))
+  admin.send(Server.roster.confirm(file.bytes, shown.effect))
 }
 
 pub fn import_roster(admin: TestClient, file: Str) {
@@ -116,7 +116,7 @@ test "the first period takes a starting point as last period's result" {
     (ann, cy) = (accept("Ann"), accept("Cy"))
     expect reply(cy, :pause) fails e and e.message.starts_with("A pause lasts one period")
     reply(ann, :pause)
-    ann.send(Server.answers.take_back(Seen.of(question_for(ann))))
+    ann.send(Server.answers.take_back(calls.Seen.of(question_for(ann))))
     expect bo.send(Server.history.mine()).is_empty()
 
     next_period(admin, "Fall", 15)
@@ -241,8 +241,7 @@ test "an import is refused exactly if its effect is no longer the one that was s
     }
 
     (to_do, since) = (effects(admin, ann_and_ed), checkpoint())
-    status =
-      admin.post_call(Server.roster.confirm(ann_and_ed.bytes, Seen.of(shown.effect))).status()
+    status = admin.post_call(Server.roster.confirm(ann_and_ed.bytes, shown.effect)).status()
     expect status == if is_refused { 400 } else { 200 }
     expect effects(admin, ann_and_ed) == if is_refused { to_do } else { [] }
     expect mailed(since) == if is_refused { [] } else { ["ed"] }
@@ -254,8 +253,7 @@ test "of two imports and an opening that race, each takes effect whole or not at
 ) {
   play(() => {
     ((admin, _), since) = (imported_company(), checkpoint())
-    confirming =
-      Server.roster.confirm(ann_and_ed.bytes, Seen.of(proposal_for(admin, ann_and_ed).effect))
+    confirming = Server.roster.confirm(ann_and_ed.bytes, proposal_for(admin, ann_and_ed).effect)
     were_taken = race(seed, [
       admin.new_call(confirming),
       admin.new_call(Server.periods.open(new_period("Spring", 15))),
@@ -275,7 +273,7 @@ test "an import is saved whole or not at all, even if the server or its disk fai
     (admin, _) = imported_company()
     (shown, to_do) = (proposal_for(admin, ann_and_ed), effects(admin, ann_and_ed))
     reply = simulate(() => {
-      admin.post_call(Server.roster.confirm(ann_and_ed.bytes, Seen.of(shown.effect)))
+      admin.post_call(Server.roster.confirm(ann_and_ed.bytes, shown.effect))
     })
 
     left_to_do = effects(admin, ann_and_ed)

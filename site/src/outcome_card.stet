@@ -52,7 +52,8 @@ pub view AnswerCard(question: Question, answered_at: Moment) {
   </div>
 }
 
-const carries_forward = "That carries forward, unless the next period has a lower limit or requires fresh answers."
+const carries_forward =
+  "That carries forward, unless the next period has a lower limit or requires fresh answers."
 
 // How the latest period ended, for the time until the next one opens.
 pub view ResultCard(period: PastPeriod) {
@@ -87,7 +88,9 @@ pub view StartCard(start: Standing) {
       <p class="headline">"You set aside {start.deducted_percent()}% of your pay."</p>
       <p class="reason">{carries_forward}</p>
     }
-    <p class="verdict">"That's your starting point. If it's wrong, tell your plan administrator."</p>
+    <p class="verdict">
+      "That's your starting point. If it's wrong, tell your plan administrator."
+    </p>
   </div>
 }
 

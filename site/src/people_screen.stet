@@ -13,17 +13,22 @@ import ./people_dialogs { InviteDialog, RenameDialog, role_label }
 
 view PeopleScreen() at "/people" in Shell {
   live everyone = await Server.people.list()
-  live start_column: List<data_table.Column> = if @everyone.any(it => (it.start else :out) is not :out) {
+  live start_column: List<data_table.Column> = if @everyone.any(
+    it => (it.start else :out) is not :out
+  ) {
     [data_table.column("starting_point", "Starting point", has_data: false)]
   } else {
     []
   }
+
   live columns = [
     data_table.column("name", "Name"),
     data_table.column("email", "Email"),
     data_table.column("role", "Role"),
     data_table.column("status", "Account", has_data: false),
-  ] + @start_column + [data_table.actions_column("Manage")]
+  ]
+    + @start_column
+    + [data_table.actions_column("Manage")]
   live table = data_table.table(@everyone, person => person.id, @columns, default_sort: "name")
   var is_inviting = false
   var renaming_id: Text? = none

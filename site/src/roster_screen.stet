@@ -1,5 +1,5 @@
 // Importing a roster: choosing the file, and then confirming what it would do.
-import calls { Seen }
+import calls
 import router
 import uploads
 import widgets/toasts
@@ -28,7 +28,7 @@ view RosterScreen() at "/people/import" in Shell {
   action confirm(shown: Chosen, effect: Effect) {
     skip if running
 
-    await Server.roster.confirm(shown.bytes, Seen.of(effect)) catch refusal {
+    await Server.roster.confirm(shown.bytes, effect) catch refusal {
       if refusal.code != "out_of_date" { fail refusal }
       preview = await Server.roster.preview(shown.bytes)
       @chosen = Chosen { ..shown, preview, is_refreshed: true }
@@ -93,7 +93,9 @@ view Instructions(takes_starts: Bool) {
       "Choose a UTF-8 CSV file of up to {max_people.with_commas()} people and 5 MB. Its first row has these headings, in any order. Other columns are ignored, and never stored."
     </p>
     <ul>
-      <li><strong>"Name"</strong>" and "<strong>"Email"</strong>". Each new address is invited."</li>
+      <li>
+        <strong>"Name"</strong>" and "<strong>"Email"</strong>". Each new address is invited."
+      </li>
       if takes_starts {
         <li>
           <strong>"Percent"</strong>

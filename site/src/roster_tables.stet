@@ -20,6 +20,7 @@ pub view FaultTable(faults: List<Fault>) {
     row: faults[position].row.map(number => "{number}") else "Whole file",
     reason: faults[position].reason,
   })
+
   live table = data_table.table(@rows, row => "{row.position}", @columns)
 
   <data_table.Table table={@table} label="Faults"/>
@@ -68,7 +69,8 @@ pub view ProposalTables(proposal: Proposal) {
 }
 
 view PeopleTable(title: Str, detail: Str, rows: List<Row>, standings: List<data_table.Column>) {
-  live columns = [data_table.column("name", "Name"), data_table.column("email", "Email")] + standings
+  live columns =
+    [data_table.column("name", "Name"), data_table.column("email", "Email")] + standings
   live table = data_table.table(rows, row => row.email, @columns, default_sort: "name")
 
   if rows.is_empty() { return }
