@@ -65,5 +65,20 @@ pub fn settle(edit db: State, id: Str, job: Str, answer: RelayAnswer) {
 
 // Any notice that's waiting for them is then dropped.
 pub fn forget(edit db: State, id: Str) {
-  for key in db.mailings.all().under(id).keys() { db.mailings.remove(key) }
+  claim identical(db, State { ..old db, mailings: db.mailings })
+  claim every key: (Text, Serial) {
+    identical(db.mailings.row(key), if key.0 == id { none } else { (old db).mailings.row(key) })
+  }
+
+  spec earlier = db
+  keys = db.mailings.all().under(id).keys()
+  for done, key in keys {
+    invariant every removed in keys[..done] { db.mailings.row(removed) is none }
+    invariant every other: (Text, Serial) {
+      identical(db.mailings.row(other), earlier.mailings.row(other))
+        or (other.0 == id and db.mailings.row(other) is none)
+    }
+
+    db.mailings.remove(key)
+  }
 }

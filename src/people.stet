@@ -85,7 +85,7 @@ pub fn add_invitee(edit db: State, edit tx: Tx, staff: Staff, name: UserName, em
   }
 
   member = password_reset.invite(edit tx, email, members.as_staff(staff), database)
-  db.names.put(member.id, name)
+  db.names.insert(member.id, name)
   member.id
 }
 
@@ -111,6 +111,19 @@ Renewal is backend.Change {
 // Removes someone who hasn't accepted, which ends their link, drops their waiting mail and frees
 // their address.
 export mutation withdraw(staff: Staff, edit db: State, edit tx: Tx, id: Text) {
+  // No period is left with a line that has no name, and no starting point outlives its owner.
+  claim if succeeds {
+    db.starts.row(id) is none and every number: Int {
+      db.periods.row(number) is none or db.entries.row((number, id)) is none
+    }
+  }
+
+  claim if succeeds {
+    every serial: Int { db.mailings.row((id, serial)) is none }
+  }
+
+  claim db.starts.differs_only_at((old db).starts, id)
+
   members.withdraw_invitation(edit tx, id, members.as_staff(staff), database)
   if takes_part(db, id) {
     fail calls.invalid(

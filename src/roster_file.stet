@@ -16,6 +16,10 @@ pub type Roster = sound(List<Listed>) | faulty(List<Fault>)
 
 // Unless `takes_starts`, Percent and Paused are ignored like any other column.
 pub fn read(file: [u8], takes_starts: Bool) -> Roster {
+  claim if not takes_starts and result is :sound(people) {
+    every person in people { person.start is none }
+  }
+
   if file.size > max_bytes { return refused(roster_limits.too_large) }
   text = file.utf8() else return refused("The file isn't UTF-8. Save it as CSV UTF-8.")
   leniency = csv.Leniency { quotes: :allow_bare, trim_around_quotes: true }
@@ -59,6 +63,7 @@ type Reading {
   faults: List<Fault> = [],
   is_hopeless: Bool = false,  // The headings are wrong, or there are too many people.
 }
+  claim @takes_starts or (@columns?.percent is none and every it in @people { it.start is none })
 
 fn Reading.report(edit self, reason: Str) { @faults.push(Fault { row: @row, reason }) }
 
@@ -99,6 +104,8 @@ fn Reading.find_heading(edit self, cells: [Text], heading: Str) -> Int? {
 }
 
 fn Reading.add_person(edit self, columns: Columns, cells: [Text]) {
+  proved require @columns == columns
+
   wanted = [columns.name, columns.email, columns.percent, columns.paused]
   if wanted.all(column => is_blank(cell_in(cells, column))) { return }
   @count_person()
