@@ -305,6 +305,26 @@ test "an invitation can't be withdrawn while its owner has a part in an open or 
   })
 }
 
+test "a leaver's invitation can be withdrawn too, and a refusal says why"
+    with scenarios, test_tabs {
+  play(() => {
+    (admin, _) = imported_company()
+    open_period(admin, "Spring", 15)
+    for name in ["Cy", "Di"] {
+      admin.send(Server.people.set_has_left(id_of(admin, name), true))
+    }
+
+    office = admin.open_tab("/people")
+    for name in ["Di", "Cy"] {
+      office.click("Manage {name}")
+      office.click("Withdraw invitation")
+    }
+
+    expect office.screen().contains("They have a part in a period")
+    expect table_rows(office)[3..] == ["Cy | cy@example.com | Employee | Left the company | "]
+  })
+}
+
 test "withdrawing an invitation removes its starting point, and any mail that's waiting"
     with scenarios {
   play(() => {

@@ -3,18 +3,18 @@ import test_tabs { BrowserTab, css }
 import server/scenarios { TestClient, anonymous, checkpoint, day, kill, set_peer, start, wait }
 import ../share/enrollment { Enrollment, Terms }
 import ../share/tally { Tally }
+import ../share/wording { standing_label }
 import ./account { mailed_code, signed_in }
 import ./amending { latest_period }
 import ./answers { next_period, question_for, reply }
+import ./history { table_rows }
 import ./main { play, race }
+import ./overview
 import ./people { id_of, invited, Person }
 import ./periods { new_period, open_period }
 import ./reminders { mailed }
-import ./roster_file { faulty_roster, first_roster, large_roster }
-import ../share/wording { standing_label }
 import ./reset
-import ./overview
-import ./history
+import ./roster_file { faulty_roster, first_roster, large_roster }
 
 with scenarios
 
@@ -413,4 +413,31 @@ test "an import whose reply is lost is still made once, and reported as made" wi
     tab.click("Confirm import")
     expect mailed(since) == ["ann", "bo", "cy", "di"] and tab.address() == "/people"
   })
+}
+
+test "with 5,000 people, each list shows a page at a time, and finds anyone" with test_tabs {
+  set_time_limit(5m)
+  play(() => {
+    admin = signed_in("admin")
+    set_peer("smtp", :down)
+    tab = admin.open_tab("/people/import")
+    choose_file(tab, large_roster(5_000))
+    expect counts(tab) == ["5,000", "0", "0"]
+    expect found_in_list(tab) == "Person 4321 | person4321@example.com | 10%"
+    tab.click("Confirm import")
+    expect found_in_list(tab)
+      == "Person 4321 | person4321@example.com | Employee | Invited | 10% | "
+    open_period(admin, "Spring", 6)
+    tab.visit("/periods/1")
+    expect found_in_list(tab).contains("person4321@example.com | 10% | Drops to 6%")
+    tab.click("Everyone taking part (5000)")
+    expect found_in_list(tab).ends_with("person4321@example.com | 10% | 6% | Cut to the limit")
+  })
+}
+
+fn found_in_list(tab: BrowserTab) -> Text {
+  expect tab.count(css("tbody tr")) == 25
+  tab.type(css("input[type=search]"), "person4321@")
+  wait(1s)
+  table_rows(tab).join("\n")
 }

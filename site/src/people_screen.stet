@@ -13,22 +13,15 @@ import ./people_dialogs { InviteDialog, RenameDialog, role_label }
 
 view PeopleScreen() at "/people" in Shell {
   live everyone = await Server.people.list()
-  live start_column: List<data_table.Column> = if @everyone.any(
-    it => (it.start else :out) is not :out
-  ) {
-    [data_table.column("starting_point", "Starting point", has_data: false)]
-  } else {
-    []
-  }
-
+  live has_starts = @everyone.any(person => (person.start else :out) is not :out)
   live columns = [
     data_table.column("name", "Name"),
     data_table.column("email", "Email"),
     data_table.column("role", "Role"),
     data_table.column("status", "Account", has_data: false),
-  ]
-    + @start_column
-    + [data_table.actions_column("Manage")]
+    data_table.column("starting_point", "Starting point", has_data: false),
+    data_table.actions_column("Manage"),
+  ].filter(column => @has_starts or column.field != "starting_point")
   live table = data_table.table(@everyone, person => person.id, @columns, default_sort: "name")
   var is_inviting = false
   var renaming_id: Text? = none
@@ -81,19 +74,21 @@ view PersonMenu(person: Person, on.rename) {
           "Make an {role.name}"
         </menus.MenuItem>
       }
+      if person.is_invited and not person.has_left {
+        <menus.MenuItem on.click={await invite_again(person)}>
+          "Send a new invitation"
+        </menus.MenuItem>
+      }
+      if person.is_invited {
+        <menus.MenuItem on.click={await Server.people.withdraw(person.id)}>
+          "Withdraw invitation"
+        </menus.MenuItem>
+      }
       if person.has_left {
         <menus.MenuItem on.click={await Server.people.set_has_left(person.id, false)}>
           "Mark as working here"
         </menus.MenuItem>
       } else {
-        if person.is_invited {
-          <menus.MenuItem on.click={await invite_again(person)}>
-            "Send a new invitation"
-          </menus.MenuItem>
-          <menus.MenuItem on.click={await Server.people.withdraw(person.id)}>
-            "Withdraw invitation"
-          </menus.MenuItem>
-        }
         <menus.MenuItem on.click={await mark_as_left(person)}>
           "Mark as left the company"
         </menus.MenuItem>
