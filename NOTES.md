@@ -65,11 +65,15 @@ None.
 - An address that has been invited can't be invited afresh until that's withdrawn. "Send a new invitation" only replaces the link.
 - Only an administrator changes a name, since payroll goes by them. Past periods show the current name.
 - One network address can ask for 600 password resets an hour. While someone's link is unused, they're mailed another at most every ten minutes.
+- A roster's 5 MB is 5,000,000 bytes. A row counts as blank if it has nothing under the headings that are read, so a row of salary totals is ignored.
+- These are faults too: a heading that's read and appears twice, a yes under Paused when there's no Percent column, and a row with something beyond the last heading's cell. That usually means a comma without quotes, which could move a figure under Percent.
+- If a roster's headings are wrong, its rows aren't checked. Nor are any after the 5,000th person's.
 - An import invites each new address as an employee. Anyone who is already here, even if only invited or marked as having left, keeps their name, role and account, and gets no mail. People who aren't in the file are untouched.
 - An import is refused, and previewed afresh, if whom it would invite or any starting point that it would set or replace has changed. Someone's accepting their invitation, or a change of name or role, doesn't stop it.
 - While there's no period, canceled ones aside, a roster with a Percent column sets where each person in it starts, even someone who has left. Afterward Percent and Paused are ignored, even if they're faulty, and the preview says so.
 - Starting outside the plan is the same as having no starting point. People has a column for starting points if anyone has one, until the first period opens. An employee's own screen shows theirs until it closes.
-- Someone who hasn't accepted their invitation is carried forward, listed, reminded and sent to payroll like anyone else, and can be marked as having left. The chase list marks them as not signed up.
+- Someone who hasn't accepted their invitation is carried forward, listed, reminded and sent to payroll like anyone else, and can be marked as having left. The chase list marks them as not signed up. Being marked as having left ends their link, so if that's undone they need a new invitation.
 - Each reminder to them says to look for a new invitation, which is sent once the reminder has gone and ends their earlier link. A reminder that's held up or dropped leaves their link alone.
 - Withdrawing an invitation also removes that person's starting point, and any mail that's waiting for them.
+- An invitation, even one that follows a reminder, is given up if the relay refuses it or is down for three days. Nothing shows that, and the next reminder or "Send a new invitation" replaces it.
 - An invitation says what the site is for before it gives its link.
