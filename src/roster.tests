@@ -277,7 +277,7 @@ test "an import is saved whole or not at all, even if the server or its disk fai
     })
 
     left_to_do = effects(admin, ann_and_ed)
-    expect left_to_do.is_empty() or (left_to_do == to_do and reply.status() != 200)
+    expect left_to_do.is_empty() or (left_to_do == to_do and reply.end != :status(200))
   })
 }
 
