@@ -64,7 +64,7 @@ The invitations reached a local relay in 2 s. Check that yours will take that ma
 - An answer carries the time at which it was given, and a record with no answer has no time. The screen chooses "You replied" by that time, so the two are also checked to agree in every reply, and in all the saved rows when a new build starts.
 - Each person's record has its period's terms, and starts from their result in the period before, or in the first period from their starting point.
 - Only an administrator sets, changes or removes a starting point, and only while there's no period, canceled ones aside.
-- Everyone who has a starting point in the plan gets a record in the first period, and everyone who ends a period in the plan gets one in the next. It's only removed if that period is canceled. A canceled period leaves none of those records.
+- Everyone who has a starting point in the plan gets a record in the first period, and everyone who ends a period in the plan gets one in the next. Such a record is only removed if its period is canceled. A canceled period leaves none of those records.
 - Only an administrator opens or changes a period, sets someone else's name, or marks a record as that of someone who has left.
 - That mark agrees with the person's account whenever a record is made or its mark changes.
 - A period opens only after the last has closed. Its terms never change, and its deadline only moves later. It never closes early. Once it has closed, neither it nor its records change, and once the closing is recorded it never reopens.
@@ -78,7 +78,7 @@ The invitations reached a local relay in 2 s. Check that yours will take that ma
 - An employee is sent the open period's deadline and their own saved record. Each past result that they're sent is the saved one. That none is missing is only tested.
 - An employee is sent their own starting point, if it's in the plan, exactly until the first period's closing has been saved.
 - An import changes no period, record or answer. Everyone who was already here keeps their name, and their starting point unless the page sent a change for it. Each such change is made, and only if their starting point is still the one that it was to replace.
-- A preview lists for inviting exactly those of the people read from the file who have no account. Reading the file, that the preview misses no change, that the page shows what it sends, and all that an import does to accounts, newcomers and mail, are only tested.
+- The step that works out a roster's effect picks for inviting exactly those in it who have no account, and only changes a starting point to the one that it gives. Reading the file, that the preview misses no change, that the page shows what it sends, and all that an import does to accounts, newcomers and mail, are only tested.
 - An invitation is only withdrawn if its owner has no record in any period. That leaves them no starting point, and no record of mail for a notice to go by. That their waiting mail is dropped is only tested.
 - Nobody is sent a result as final until the period's closing has been saved.
 - No reply to an employee about their name, their starting point, the open period or their past depends on a colleague's record or starting point, and nor does the acceptance or refusal of their answer. src/privacy.stet lists those six exports. Signing in, passwords and any export that's added later are only tested, and how long a reply takes isn't checked at all.
