@@ -4,7 +4,8 @@
 pub type Percent = Int where 1 <= it <= 100, "Enter a whole percentage from 1 to 100."
 
 // What a period asks of everyone.
-pub data Terms { limit: Percent, needs_fresh_answers: Bool }
+pub data Terms { limit: Percent, needs_fresh_answers: Bool, minimum: Percent = 1 }
+  where minimum <= limit, "The minimum can't be more than the limit."
 
 // Where someone stands for one period. A pause keeps the percentage that they'll come back at.
 pub type Standing = out | contributing(Percent) | paused(Percent)
@@ -34,15 +35,19 @@ claim every percent: Percent {
 
 pub type Answer = contribute(Percent) | pause | leave
 
-pub type Refusal = over_limit | nothing_to_pause | just_paused
+pub type Refusal = under_minimum | over_limit | nothing_to_pause | just_paused
 
 // Returns why someone can't give this answer, or none if they can.
 pub fn refusal(terms: Terms, before: Standing, answer: Answer) -> Refusal? {
-  claim if answer is :contribute(percent) { (result is none) == (percent <= terms.limit) }
+  claim if answer is :contribute(percent) {
+    (result is none) == (terms.minimum <= percent <= terms.limit)
+  }
+
   claim if answer is :pause { (result is none) == (before is :contributing(_)) }
   claim if answer is :leave { result is none }
 
   match (answer, before) {
+    (:contribute(percent), _) if percent < terms.minimum => :under_minimum
     (:contribute(percent), _) if percent > terms.limit => :over_limit
     (:pause, :out) => :nothing_to_pause
     (:pause, :paused(_)) => :just_paused
@@ -59,15 +64,21 @@ pub data Enrollment {
   has_left_company: Bool = false,
 } where answer is none or (answer is some(given) and refusal(terms, before, given) is none)
 
-// Where they'll stand if they don't reply.
+// Whether they come into the period with a percentage that's too small for it.
+pub fn Enrollment.is_under_minimum(self) -> Bool { 0 < @before.kept_percent() < @terms.minimum }
+
+// Where they'll stand if they don't reply. A limit cuts a percentage, but a minimum can't lift one,
+// since that would take more of their pay than they agreed to. So it stops.
 pub fn Enrollment.if_silent(self) -> Standing {
-  claim if @terms.needs_fresh_answers or @has_left_company or @before is :out {
+  claim if @terms.needs_fresh_answers
+      or @has_left_company
+      or @before.kept_percent() < @terms.minimum {
     result is :out
   } else {
     result is :contributing(percent) and percent == min(@before.kept_percent(), @terms.limit)
   }
 
-  if @terms.needs_fresh_answers or @has_left_company { return :out }
+  if @terms.needs_fresh_answers or @has_left_company or @is_under_minimum() { return :out }
   match @before {
     :out => :out
     :contributing(percent) | :paused(percent) => :contributing(min(percent, @terms.limit))
@@ -90,6 +101,10 @@ pub fn Enrollment.outcome(self) -> Standing {
   // Nobody is over the limit, and nobody's percentage rises unless they asked for that.
   claim result.kept_percent() <= @terms.limit
   claim result.kept_percent() <= @before.kept_percent() or @answer is some(:contribute(_))
+
+  // Whoever has money deducted has at least the minimum deducted, and at most the limit.
+  claim result.deducted_percent() == 0
+    or @terms.minimum <= result.deducted_percent() <= @terms.limit
 
   // A pause is only ever asked for, and never follows another.
   claim if result is :paused(_) { @answer is some(:pause) and @before is not :paused(_) }
@@ -147,6 +162,18 @@ pub proof fn a_pause_lasts_one_period(pausing: Enrollment, next: Enrollment) {
   claim pausing.outcome().deducted_percent() == 0
   claim next.outcome() is not :paused(_)
   claim if next.answer is none and not next.terms.needs_fresh_answers {
-    0 < next.outcome().deducted_percent() <= pausing.before.deducted_percent()
+    if pausing.outcome().kept_percent() >= next.terms.minimum {
+      0 < next.outcome().deducted_percent() <= pausing.before.deducted_percent()
+    } else {
+      next.outcome() is :out and next.needs_chasing()
+    }
   }
+}
+
+// A minimum never takes more of anyone's pay, and never costs them their place without a chase.
+pub proof fn a_minimum_surprises_nobody(terms: Terms, before: Standing) {
+  spec with_minimum = Enrollment { terms, before }
+  spec without = Enrollment { terms: Terms { ..terms, minimum: 1 }, before }
+  claim with_minimum.outcome() == without.outcome()
+    or (with_minimum.outcome() is :out and with_minimum.needs_chasing())
 }

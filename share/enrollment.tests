@@ -1,5 +1,6 @@
 fn usual(limit: Percent) -> Terms { Terms { limit, needs_fresh_answers: false } }
 fn fresh(limit: Percent) -> Terms { Terms { limit, needs_fresh_answers: true } }
+fn between(minimum: Percent, limit: Percent) -> Terms { Terms { ..usual(limit), minimum } }
 
 fn silent(terms: Terms, before: Standing) -> (Standing, Silence, Bool) {
   enrollment = Enrollment { terms, before }
@@ -18,7 +19,24 @@ test "what silence means, and who is chased for it" {
   expect silent(fresh(15), :paused(10)) == (:out, :stops, true)
 }
 
+test "silence stops a percentage that's under the minimum, and never lifts it" {
+  expect silent(between(3, 6), :out) == (:out, :stays_out, false)
+  expect silent(between(3, 6), :contributing(2)) == (:out, :stops, true)
+  expect silent(between(3, 6), :paused(2)) == (:out, :stops, true)
+  expect silent(between(3, 6), :contributing(3)) == (:contributing(3), :continues, false)
+  expect silent(between(3, 6), :paused(3)) == (:contributing(3), :restarts, false)
+  expect silent(between(4, 4), :contributing(10)) == (:contributing(4), :drops, true)
+}
+
+test "someone under the minimum can pause, and restarts only if the next minimum allows it" {
+  pausing = Enrollment { terms: between(3, 6), before: :contributing(2), answer: :pause }
+  expect pausing.outcome() == :paused(2)
+  expect silent(between(2, 6), pausing.outcome()) == (:contributing(2), :restarts, false)
+  expect silent(between(3, 6), pausing.outcome()) == (:out, :stops, true)
+}
+
 test "each refusal has its own reason" {
+  expect refusal(between(3, 10), :contributing(2), :contribute(2)) == some(:under_minimum)
   expect refusal(usual(10), :out, :contribute(11)) == some(:over_limit)
   expect refusal(usual(10), :out, :pause) == some(:nothing_to_pause)
   expect refusal(usual(10), :paused(5), :pause) == some(:just_paused)
@@ -35,7 +53,7 @@ test "any run of periods matches a plain model" (periods: List<(Terms, Answer?)>
   var standing = Standing.out, on_file = 0, deducted = 0
   for (terms, wanted) in periods {
     is_allowed = match wanted {
-      some(:contribute(percent)) => percent <= terms.limit
+      some(:contribute(percent)) => terms.minimum <= percent <= terms.limit
       some(:pause) => deducted > 0
       else => true
     }
@@ -48,6 +66,7 @@ test "any run of periods matches a plain model" (periods: List<(Terms, Answer?)>
     if on_file > terms.limit { on_file = terms.limit }
     if answer is some(:contribute(percent)) { on_file = percent }
     if answer is some(:leave) or (answer is none and terms.needs_fresh_answers) { on_file = 0 }
+    if answer is none and on_file < terms.minimum { on_file = 0 }
     deducted = if answer is some(:pause) { 0 } else { on_file }
 
     standing = Enrollment { terms, before: standing, answer }.outcome()

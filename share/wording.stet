@@ -25,8 +25,14 @@ pub fn silence_reason(enrollment: Enrollment) -> Text {
       "Your percentage carries forward, since it's within this period's limit of {limit}%."
     :restarts => "A pause lasts exactly one period, so money is taken from your pay again."
     :drops => "This period's limit is {limit}%. Your percentage won't go back up by itself, even if the limit does."
+    :stops if is_stopped_by_minimum(enrollment) => "This period's minimum is {enrollment.terms.minimum}%, and your percentage never rises by itself. You'd be out of the plan until you join again."
     :stops => "This period requires a fresh answer from everyone, so nothing carries forward. You'd be out of the plan until you join again."
   }
+}
+
+// If fresh answers are required, they would have stopped anyway.
+fn is_stopped_by_minimum(enrollment: Enrollment) -> Bool {
+  enrollment.is_under_minimum() and not enrollment.terms.needs_fresh_answers
 }
 
 // What their answer does, if they've given one.
@@ -45,6 +51,7 @@ pub fn after_pause(kept_percent: Int) -> Text {
 
 pub fn refusal_text(refusal: Refusal, terms: Terms) -> Text {
   match refusal {
+    :under_minimum => "The minimum for this period is {terms.minimum}%."
     :over_limit => "The limit for this period is {terms.limit}%."
     :nothing_to_pause => "You weren't contributing last period, so there's nothing to pause."
     :just_paused => "A pause lasts one period, and you paused the last one."
@@ -71,6 +78,7 @@ pub fn cause_label(enrollment: Enrollment) -> Str {
     (none, :continues) => "Carried forward"
     (none, :restarts) => "Pause ended"
     (none, :drops) => "Cut to the limit"
+    (none, :stops) if is_stopped_by_minimum(enrollment) => "Under the minimum"
     (none, :stops) => "No fresh answer"
   }
 }

@@ -42,6 +42,20 @@ test "the reason that's given for silence is the one that applies" {
   expect silence_reason(Enrollment { terms, before }).starts_with(reason)
 }
 
+test "a stop is put down to the minimum, unless fresh answers are required anyway" {
+  (needs_fresh_answers, reason, cause) = each(
+    (false, "This period's minimum is 3%,", "Under the minimum"),
+    (true, "This period requires a fresh answer", "No fresh answer"),
+  )
+  (before, headline) = each(
+    (Standing.contributing(2), "Your 2% contribution stops."),
+    (Standing.paused(2), "Your pause ends, but your 2% doesn't restart."),
+  )
+  silent = Enrollment { terms: Terms { minimum: 3, limit: 6, needs_fresh_answers }, before }
+  expect silence_headline(silent) == headline
+  expect silence_reason(silent).starts_with(reason) and cause_label(silent) == cause
+}
+
 test "leaving is told apart from staying out" {
   (before, headline, cause) = each(
     (Standing.out, "You'll stay out of the plan.", "Chose to stay out"),

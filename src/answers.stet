@@ -122,7 +122,8 @@ spec fn may_answer(db: State, tx: Tx, user: User, seen: Question, answer: Answer
     and tx.members.get(user.id)?.disabled != true
     and question_in(db, user, seen.number) == seen
     and match answer {
-      some(:contribute(percent)) => percent <= seen.enrollment.terms.limit
+      some(:contribute(percent)) =>
+        seen.enrollment.terms.minimum <= percent <= seen.enrollment.terms.limit
       some(:pause) => seen.enrollment.before is :contributing(_)
       else => true
     }

@@ -41,7 +41,8 @@ fn Employee.result(self, terms: Terms) -> (Int, Int) {
     some(:contribute(percent)) => (percent, percent)
     some(:pause) => (carried, 0)
     some(:leave) => (0, 0)
-    none => if terms.needs_fresh_answers { (0, 0) } else { (carried, carried) }
+    none if terms.needs_fresh_answers or @on_file < terms.minimum => (0, 0)
+    none => (carried, carried)
   }
 }
 
@@ -75,11 +76,13 @@ fn Ledger.any_percent(edit self) -> Int { 3 + 3 * @rng.below(3) }
 fn Ledger.run_period(edit self) {
   if @rng.below(5) == 0 { @toggle_has_left(@rng.below(@everyone.size)) }
   for _ in 0..@rng.below(4) { @import_any_roster(sets_starts: @closed == 0) }
-  terms = Terms { limit: @any_percent(), needs_fresh_answers: @rng.below(4) == 0 }
+  limit = @any_percent()
+  minimum = if @rng.below(2) == 0 { 1 } else { min(@any_percent(), limit) }
+  terms = Terms { minimum, limit, needs_fresh_answers: @rng.below(4) == 0 }
   standings = @admin.send(Server.periods.outlook()).standings
   expect Tally(standings.map(before => Enrollment { terms, before })) == @tally(terms)
 
-  open_period(@admin, "A period", terms.limit, is_fresh: terms.needs_fresh_answers)
+  open_period(@admin, "A period", limit, is_fresh: terms.needs_fresh_answers, minimum: minimum)
   @compare_open_period(terms)
   for _ in 0..@rng.below(7) {
     who = @rng.below(@everyone.size)
@@ -154,7 +157,7 @@ fn Ledger.reply(edit self, who: Int, terms: Terms, answer: Answer?) {
   }).status()
 
   is_allowed = match answer {
-    some(:contribute(percent)) => percent <= terms.limit
+    some(:contribute(percent)) => terms.minimum <= percent <= terms.limit
     some(:pause) => person.deducted > 0
     else => true
   }

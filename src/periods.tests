@@ -15,8 +15,9 @@ pub fn new_period(
   limit: Int,
   is_fresh: Bool = false,
   lasts: Duration = 1h,
+  minimum: Int = 1,
 ) -> NewPeriod {
-  terms = Terms { limit, needs_fresh_answers: is_fresh }
+  terms = Terms { minimum, limit, needs_fresh_answers: is_fresh }
   NewPeriod { name, note: "", terms, deadline: scene_time() + lasts, time_zone: "UTC" }
 }
 
@@ -27,8 +28,10 @@ pub fn open_period(
   limit: Int,
   is_fresh: Bool = false,
   lasts: Duration = 1h,
+  minimum: Int = 1,
 ) {
-  _ = admin.send(Server.periods.open(new_period(name, limit, is_fresh: is_fresh, lasts: lasts)))
+  new = new_period(name, limit, is_fresh: is_fresh, lasts: lasts, minimum: minimum)
+  _ = admin.send(Server.periods.open(new))
 }
 
 test "the next period opens only once the last one's deadline has passed" {

@@ -88,7 +88,11 @@ test "a period never closes early, and never reopens" {
 
 test "terms never change, and a deadline only moves later" {
   rule = "terms never change, and a deadline only moves later"
-  other_terms = each(Terms { ..terms, limit: 11 }, Terms { ..terms, needs_fresh_answers: true })
+  other_terms = each(
+    Terms { ..terms, minimum: 2 },
+    Terms { ..terms, limit: 11 },
+    Terms { ..terms, needs_fresh_answers: true },
+  )
   changed = Period { ..period(midnight), terms: other_terms }
   expect broken_by("admin", db => db.periods.put(2, changed)) == rule
   expect broken_by("admin", db => db.periods.put(2, period(midnight - 1ms))) == rule
