@@ -86,11 +86,19 @@ pub fn cause_label(enrollment: Enrollment) -> Str {
 pub fn terms_text(terms: Terms) -> Text {
   choices = if terms.needs_fresh_answers {
     "Everyone has to answer afresh, or they stop."
+  } else if terms.minimum > 1 {
+    "Earlier choices carry forward, but anyone under the minimum stops unless they reply."
   } else {
     "Earlier choices carry forward."
   }
 
-  "The limit is {terms.limit}% of pay. {choices}"
+  if terms.minimum == 1 { return "The limit is {terms.limit}% of pay. {choices}" }
+  "The minimum is {terms.minimum}% of pay, and the limit is {terms.limit}%. {choices}"
+}
+
+// For a table's Limit column.
+pub fn limit_label(terms: Terms) -> Text {
+  if terms.minimum == 1 { "{terms.limit}%" } else { "{terms.limit}% (minimum {terms.minimum}%)" }
 }
 
 // Reads what someone has typed, with or without the sign.

@@ -1,12 +1,11 @@
 // A period's minimum, from the form that sets it to payroll's file.
-import calls { Seen }
-import json
+import test_tabs { BrowserTab, css }
 import server/scenarios { TestClient, checkpoint, wait }
 import ./account { signed_in }
 import ./answers { question_for, reply }
-import ./history
-import ./main { play, scene_time }
-import ./overview
+import ./history { table_rows }
+import ./main { play }
+import ./overview { figures }
 import ./periods { open_period }
 import ./reminders { mailed }
 import ./roster { accept, import_roster, payroll_lines }
@@ -135,5 +134,75 @@ test "someone under the minimum is reminded, and stops for good if they don't re
 
     open_period(admin, "Fall", 15)
     expect question_for(signed_in("Bo")).enrollment.outcome() == :out
+  })
+}
+
+// ## Through the administrator's pages
+
+const minimum_field = "Minimum, as a percentage of pay"
+
+fn filled_form(admin: TestClient, name: Str, limit: Str) -> BrowserTab {
+  tab = admin.open_tab("/periods/new")
+  tab.type("Name", name)
+  tab.type("Limit, as a percentage of pay", limit)
+  tab.type("Deadline", "2027-03-15")
+  tab
+}
+
+fn mentions_minimum(tab: BrowserTab) -> Bool { tab.screen().lower_ascii().contains("minimum") }
+
+test "a minimum that can't be used is explained, and no period opens" with test_tabs {
+  play(() => {
+    admin = signed_up_company()
+    tab = filled_form(admin, "Spring", "6")
+    tab.type(minimum_field, each("7", "0", "2.5", "some"))
+    expect tab.is_visible("Enter a minimum from 1 to 6 to see whom it would affect.")
+    tab.click("Open the period")
+    expect tab.is_visible("The minimum has to be a whole percentage from 1 up to the limit of 6%.")
+    expect not tab.is_visible("Open it") and admin.send(Server.overview.periods()).is_empty()
+  })
+}
+
+test "the forecast follows the minimum, and the dialog, page and list give it" with test_tabs {
+  play(() => {
+    tab = filled_form(signed_up_company(), "Spring", "6")
+    expect tab.value(minimum_field) == "1"
+    warning =
+      "Those who are under the minimum would stop, since a percentage never rises by itself."
+    tab.type(minimum_field, "6")
+    expect figures(tab) == ["Would stop 1", "Would drop 2", "Would carry on 0"]
+    expect tab.is_visible(warning)
+    tab.type(minimum_field, "3")
+    expect figures(tab) == ["Would stop 0", "Would drop 2", "Would carry on 1"]
+    expect not tab.is_visible(warning)
+
+    terms = "The minimum is 3% of pay, and the limit is 6%. Earlier choices carry forward, but anyone under the minimum stops unless they reply."
+    tab.click("Open the period")
+    expect tab.has_text(css("dialog"), terms)
+    tab.click("Open it")
+    expect tab.address() == "/periods/1" and tab.is_visible(terms)
+    tab.click("Periods")
+    expect tab.address() == "/periods" and tab.is_visible(terms)
+  })
+}
+
+test "the next form begins with the last minimum, and a blank one is 1% and isn't mentioned"
+    with test_tabs {
+  play(() => {
+    admin = spring()
+    wait(61m)
+    expect table_rows(admin.open_tab("/periods"))
+      == ["Spring | Mar 1, 2027 | Carried forward | 6% (minimum 3%) | 3 | 2"]
+
+    tab = filled_form(admin, "Fall", "15")
+    expect tab.value(minimum_field) == "3"
+    tab.type(minimum_field, each("", " "))
+    tab.click("Open the period")
+    expect tab.has_text(css("dialog"), "The limit is 15% of pay. Earlier choices carry forward.")
+    tab.click("Open it")
+    expect tab.address() == "/periods/2" and not mentions_minimum(tab)
+    reply(signed_in("Bo"), :contribute(1))
+    tab.click("Periods")
+    expect not tab.has_text(css(".card"), "minimum")
   })
 }

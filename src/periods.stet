@@ -4,7 +4,7 @@ import tzdata
 import server/backend { Staff, Tx }
 import server/members { Members }
 import server/private_rows { Private }
-import ../share/enrollment { Enrollment, Percent, Standing, Terms }
+import ../share/enrollment { Enrollment, Standing, Terms }
 import ./access
 import ./last_call
 import ./people
@@ -20,7 +20,7 @@ pub data NewPeriod { name: PeriodName, note: Note, terms: Terms, deadline: Momen
 const max_days_ahead = 90
 
 // What the next period would start from: a standing for each person who is in the plan.
-pub data Outlook { standings: List<Standing>, last_limit: Percent? }
+pub data Outlook { standings: List<Standing>, last_terms: Terms? }
 
 export query outlook(staff: Staff) -> Outlook {
   (db, accounts) = (database.state(), database.members())
@@ -30,7 +30,7 @@ export query outlook(staff: Staff) -> Outlook {
     .map(id => result_of(db, staff, last, id))
   Outlook {
     standings: results.filter(it => it is not :out),
-    last_limit: db.periods.get(last)?.terms.limit,
+    last_terms: db.periods.get(last)?.terms,
   }
 }
 

@@ -2,6 +2,7 @@
 import fields
 import locale
 import extra/data_table
+import ../../share/wording
 import ../../src/overview { PeriodSummary }
 import ./deadline { Countdown }
 import ./layout { Shell }
@@ -43,6 +44,7 @@ view OpenPeriodCard(period: PeriodSummary) {
       </hgroup>
       <a class="button primary end" href="/periods/{period.number}">"See who to chase"</a>
     </div>
+    if period.terms.minimum > 1 { <p>{wording.terms_text(period.terms)}</p> }
     <TallyChart tally={period.tally}/>
   </div>
 }
@@ -52,6 +54,7 @@ data PeriodRow {
   name: Text,
   deadline: Moment,
   limit: Int,
+  limit_label: Text,
   fresh: Text,
   contributing: Int,
   affected: Int,
@@ -65,6 +68,7 @@ fn PeriodRow.new(period: PeriodSummary) -> PeriodRow {
     name: period.name,
     deadline: period.deadline,
     limit: period.terms.limit,
+    limit_label: wording.limit_label(period.terms),
     fresh: if period.terms.needs_fresh_answers { "Fresh answers" } else { "Carried forward" },
     contributing: period.contributing,
     affected: period.tally.affected(),
@@ -88,7 +92,7 @@ view ClosedPeriods(periods: List<PeriodSummary>) {
       match field {
         "name" => <a class="row-link" href="/periods/{row.number}">{row.name}</a>
         "deadline" => "{locale.moment_date(row.deadline)}"
-        "limit" => "{row.limit}%"
+        "limit" => "{row.limit_label}"
         else => "{@table.cell_text(row, field)}"
       }
     }
