@@ -46,7 +46,15 @@ pub fn answer_headline(enrollment: Enrollment) -> Text {
 }
 
 pub fn after_pause(kept_percent: Int) -> Text {
-  "You restart at {kept_percent}% in the next period, unless that has a lower limit or requires fresh answers."
+  "You restart at {kept_percent}% in the next period, unless that {obstacles(kept_percent)}."
+}
+
+pub fn after_contributing(percent: Int) -> Text {
+  "That carries forward, unless the next period {obstacles(percent)}."
+}
+
+fn obstacles(percent: Int) -> Text {
+  "has a lower limit, has a minimum above {percent}% or requires fresh answers"
 }
 
 pub fn refusal_text(refusal: Refusal, terms: Terms) -> Text {
@@ -94,6 +102,18 @@ pub fn terms_text(terms: Terms) -> Text {
 
   if terms.minimum == 1 { return "The limit is {terms.limit}% of pay. {choices}" }
   "The minimum is {terms.minimum}% of pay, and the limit is {terms.limit}%. {choices}"
+}
+
+// The percentages that someone may choose.
+pub fn range_text(terms: Terms) -> Text {
+  if terms.minimum == terms.limit { return "Exactly {terms.limit}%" }
+  "From {terms.minimum}% to {terms.limit}%"
+}
+
+// For when what they've typed isn't a percentage at all.
+pub fn percent_prompt(terms: Terms) -> Text {
+  if terms.minimum == terms.limit { return "Enter {terms.limit}, which is this period's only percentage." }
+  "Enter a whole percentage from {terms.minimum} to {terms.limit}."
 }
 
 // For a table's Limit column.

@@ -1,7 +1,9 @@
 // A period's minimum, from the form that sets it to payroll's file.
+import calls { Seen }
 import test_tabs { BrowserTab, css }
 import server/scenarios { TestClient, checkpoint, wait }
 import ./account { signed_in }
+import ./amending { latest_period }
 import ./answers { question_for, reply }
 import ./history { table_rows }
 import ./main { play }
@@ -204,5 +206,110 @@ test "the next form begins with the last minimum, and a blank one is 1% and isn'
     reply(signed_in("Bo"), :contribute(1))
     tab.click("Periods")
     expect not tab.has_text(css(".card"), "minimum")
+  })
+}
+
+// ## Through an employee's page
+
+test "the form gives the range, and explains a percentage that's under it" with test_tabs {
+  play(() => {
+    (_, di) = (spring(), signed_in("Di"))
+    tab = di.open_tab("/")
+    expect tab.is_visible("From 3% to 6%, to buy company shares.")
+    tab.click("Send my answer")
+    expect tab.is_visible("Enter a whole percentage from 3 to 6.")
+    tab.type("Your paycheck", "2000")
+    tab.type("Percent of pay", "2")
+    expect tab.texts(css(".estimate")) == ["That's under the minimum of 3%."]
+    tab.click("Send my answer")
+    expect tab.is_visible(under_three) and question_for(di).enrollment.answer is none
+
+    tab.type("Percent of pay", "7")
+    expect tab.texts(css(".estimate")) == ["That's over the limit of 6%."]
+    tab.type("Percent of pay", "3")
+    expect tab.texts(css(".estimate")) == ["That's about 60.00 from each paycheck."]
+    tab.click("Send my answer")
+    wait(61m)
+    expect table_rows(tab) == ["Spring | 6% (minimum 3%) | 3% | Chose a percentage"]
+    expect tab.texts(css(".reason")) == [
+      "That carries forward, unless the next period has a lower limit, has a minimum above 3% or requires fresh answers.",
+    ]
+  })
+}
+
+test "the form gives one figure if the minimum is the limit" with test_tabs {
+  play(() => {
+    _ = spring(minimum: 4, limit: 4)
+    tab = signed_in("Di").open_tab("/")
+    expect tab.is_visible("Exactly 4%, to buy company shares.")
+    tab.click("Send my answer")
+    expect tab.is_visible("Enter 4, which is this period's only percentage.")
+  })
+}
+
+test "someone under the minimum is told that they'd stop, and can choose more or pause"
+    with test_tabs {
+  play(() => {
+    (admin, bo) = (spring(minimum: 5), signed_in("Bo"))
+    tab = bo.open_tab("/")
+    expect tab.texts(css(".headline, .reason")) == [
+      "Your 4% contribution stops.",
+      "This period's minimum is 5%, and your percentage never rises by itself. You'd be out of the plan until you join again.",
+    ]
+    expect tab.value("Percent of pay") == ""
+    expect table_rows(admin.open_tab("/periods/1"))[1]
+      == "Bo | bo@example.com | 4% | Stops | Not yet | Remind"
+
+    tab.type("Percent of pay", "5")
+    tab.click("Send my answer")
+    expect tab.is_visible("You'll set aside 5% of your pay.") and chased(admin, 1) == ["Ann", "Cy"]
+    tab.click("Pause for one period")
+    tab.click("Send my answer")
+    expect tab.has_text(
+      css(".reason"),
+      "You restart at 4% in the next period, unless that has a lower limit, has a minimum above 4%",
+    )
+
+    wait(61m)
+    open_period(admin, "Fall", 6, minimum: 5)
+    wait(3s)
+    expect tab.is_visible("Your pause ends, but your 4% doesn't restart.")
+    expect chased(admin, 2) == ["Bo"]
+  })
+}
+
+test "a screen that was open under a canceled period's minimum can't get under the new one"
+    with test_tabs {
+  play(() => {
+    (admin, di) = (spring(minimum: 1), signed_in("Di"))
+    stale = Server.answers.give(Seen.of(question_for(di)), :contribute(2))
+    tab = di.open_tab("/")
+    tab.type("Percent of pay", "2")
+    tab.hide()
+    admin.send(Server.amending.cancel(latest_period(admin)))
+    open_period(admin, "Spring", 6, minimum: 3)
+    expect di.send(stale) fails e and e.code == "changed_elsewhere"
+
+    tab.show()
+    wait(5s)
+    expect tab.is_visible("That's under the minimum of 3%.")
+    tab.click("Send my answer")
+    expect tab.has_text(css("body"), "has changed since")
+    tab.click("Send my answer")
+    expect tab.is_visible(under_three) and question_for(di).enrollment.answer is none
+  })
+}
+
+test "the form's first percentage doesn't go by a canceled period's minimum" with test_tabs {
+  play(() => {
+    (first, second, percent) = each((1, 5, ""), (5, 1, "4"))
+    admin = spring(minimum: first)
+    tab = signed_in("Bo").open_tab("/")
+    tab.hide()
+    admin.send(Server.amending.cancel(latest_period(admin)))
+    open_period(admin, "Spring", 6, minimum: second)
+    tab.show()
+    wait(5s)
+    expect tab.value("Percent of pay") == percent
   })
 }

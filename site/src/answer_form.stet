@@ -4,7 +4,7 @@ import calls
 import locale
 import unicode
 import widgets/toasts
-import ../../share/enrollment { Answer, Enrollment, Percent }
+import ../../share/enrollment { Answer, Enrollment, Percent, Terms }
 import ../../share/wording
 import ../../src/answers { Question }
 import ./paycheck { Money }
@@ -21,7 +21,7 @@ pub view AnswerForm(question: Question) {
     match @choice {
       :contribute => :contribute(
         wording.read_percent(@percent)
-          else fail calls.invalid("Enter a whole percentage from 1 to {@current.terms.limit}.")
+          else fail calls.invalid(wording.percent_prompt(@current.terms))
       )
       :pause => :pause
       :leave => :leave
@@ -39,9 +39,9 @@ pub view AnswerForm(question: Question) {
       if @current.answer is none { "Reply" } else { "Change your answer" }
     </h2>
     <Option title="Set aside part of my pay" option={:contribute} choice={edit @choice}>
-      <p>"From 1% to {@current.terms.limit}%, to buy company shares."</p>
+      <p>"{wording.range_text(@current.terms)}, to buy company shares."</p>
       if @choice is :contribute {
-        <PercentFields percent={edit @percent} limit={@current.terms.limit}/>
+        <PercentFields percent={edit @percent} terms={@current.terms}/>
       }
     </Option>
     <PauseOption current={@current} choice={edit @choice}/>
@@ -62,9 +62,11 @@ table choice_of(answer: Answer?) -> Choice {
   else         => :contribute
 }
 
-// This is blank for a newcomer, so that the form doesn't suggest how much of their pay to give up.
+// This is blank for a newcomer, and for someone under the minimum, so that the form doesn't suggest
+// how much of their pay to give up.
 fn first_percent(current: Enrollment) -> Percent? {
   if current.answer is some(:contribute(percent)) { return percent }
+  if current.is_under_minimum() { return none }
   Percent.of(min(current.before.kept_percent(), current.terms.limit))
 }
 
@@ -108,7 +110,7 @@ view Option(
   </div>
 }
 
-view PercentFields(edit percent: Text, limit: Percent) {
+view PercentFields(edit percent: Text, terms: Terms) {
   var pay_text = ""
   var has_decimal_comma = false
   live pay = paycheck.read(@pay_text, @has_decimal_comma)
@@ -145,8 +147,10 @@ view PercentFields(edit percent: Text, limit: Percent) {
     </div>
   </div>
   <p class="estimate" role="status">
-    if @typed is some(chosen) and chosen > limit {
-      <span class="danger">"That's over the limit of {limit}%."</span>
+    if @typed is some(chosen) and chosen < terms.minimum {
+      <span class="danger">"That's under the minimum of {terms.minimum}%."</span>
+    } else if @typed is some(chosen) and chosen > terms.limit {
+      <span class="danger">"That's over the limit of {terms.limit}%."</span>
     } else if @typed is some(chosen) and @pay is some(whole) {
       "That's about {locale.number(Money.units(whole.units * chosen / 100), decimals: 2)} from each paycheck."
     } else {

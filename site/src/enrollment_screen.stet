@@ -18,9 +18,10 @@ view EnrollmentScreen() at "/" in Shell {
 
   <title>"Your enrollment"</title>
   if @current is some(period) {
-    // A canceled period's number is used again, and the form's first percentage goes by the limit.
-    (number, limit) = (period.question.number, period.question.enrollment.terms.limit)
-    <OpenEnrollment period={period} start={@start} key={(number, limit)}/>
+    // A canceled period's number is used again, and the form's first percentage goes by the terms.
+    mine = period.question.enrollment
+    form_key = (period.question.number, mine.terms.limit, mine.is_under_minimum())
+    <OpenEnrollment period={period} start={@start} key={form_key}/>
   } else {
     <header>
       <hgroup>

@@ -49,7 +49,7 @@ fn HistoryRow.new(period: PastPeriod) -> HistoryRow {
   HistoryRow {
     number: period.number,
     name: period.name,
-    limit: "{period.enrollment.terms.limit}%",
+    limit: wording.limit_label(period.enrollment.terms),
     result: wording.standing_label(period.enrollment.outcome()),
     cause: wording.cause_label(period.enrollment),
   }

@@ -52,9 +52,6 @@ pub view AnswerCard(question: Question, answered_at: Moment) {
   </div>
 }
 
-const carries_forward =
-  "That carries forward, unless the next period has a lower limit or requires fresh answers."
-
 // How the latest period ended, for the time until the next one opens.
 pub view ResultCard(period: PastPeriod) {
   <div class="outcome steady">
@@ -62,7 +59,7 @@ pub view ResultCard(period: PastPeriod) {
     match period.enrollment.outcome() {
       :contributing(percent) => {
         <p class="headline">"You set aside {percent}% of your pay."</p>
-        <p class="reason">{carries_forward}</p>
+        <p class="reason">{wording.after_contributing(percent)}</p>
       }
       :paused(kept) => {
         <p class="headline">"You're paused for one period."</p>
@@ -86,7 +83,7 @@ pub view StartCard(start: Standing) {
       <p class="reason">{wording.after_pause(kept)}</p>
     } else {
       <p class="headline">"You set aside {start.deducted_percent()}% of your pay."</p>
-      <p class="reason">{carries_forward}</p>
+      <p class="reason">{wording.after_contributing(start.deducted_percent())}</p>
     }
     <p class="verdict">
       "That's your starting point. If it's wrong, tell your plan administrator."
