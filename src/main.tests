@@ -5,7 +5,10 @@ import tasks
 import server/scenarios { Call, set_disk_fault, wait }
 
 // Starts the server and runs a scene. Put any settings that the server needs here, as in "LIMIT=5".
-pub fn play(scene: fn()) {
+pub fn play(scene: fn()) { play_on([], scene) }
+
+// The same, on a disk that starts with these files.
+pub fn play_on(files: [(Str, [u8])], scene: fn()) {
   settings: [Str] = [
     "ADMIN_EMAIL=admin@example.com",
     "ADMIN_PASSWORD=a-password",
@@ -14,7 +17,7 @@ pub fn play(scene: fn()) {
     "SITE_URL=https://app.example",
   ]
 
-  scenarios.run(main, settings: settings, scene)
+  scenarios.run(main, settings: settings, files: files, scene)
 }
 
 // The time by the server's clock. A scene starts on Monday, March 1, 2027, at 09:00 UTC.

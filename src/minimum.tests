@@ -1,15 +1,17 @@
 // A period's minimum, from the form that sets it to payroll's file.
 import calls { Seen }
 import test_tabs { BrowserTab, css }
-import server/scenarios { TestClient, checkpoint, wait }
+import server/scenarios { TestClient, anonymous, checkpoint, wait }
 import ./account { signed_in }
 import ./amending { latest_period }
 import ./answers { question_for, reply }
 import ./history { table_rows }
-import ./main { play }
+import ./main { play, play_on }
 import ./overview { figures }
+import ./people { id_of }
 import ./periods { open_period }
 import ./reminders { mailed }
+import ./reset
 import ./roster { accept, import_roster, payroll_lines }
 
 with scenarios
@@ -311,5 +313,46 @@ test "the form's first percentage doesn't go by a canceled period's minimum" wit
     tab.show()
     wait(5s)
     expect tab.value("Percent of pay") == percent
+  })
+}
+
+// ## Data from before there were minimums
+
+// The last release's built server wrote these, for made-up people. Ann and the administrator have a
+// record in Spring, which has closed, and in Fall, which is open until March 15, 2027.
+const old_log: [u8] = embed "../test/before_minimums/state.1"
+const old_spare_log: [u8] = embed "../test/before_minimums/state.0"
+const old_log_end: [u8] = embed "../test/before_minimums/state.end"
+
+test "periods that were saved before there were minimums have one of 1%" with test_tabs {
+  files: [(Str, [u8])] = [
+    ("data/state.0", old_spare_log),
+    ("data/state.1", old_log),
+    ("data/state.end", old_log_end),
+  ]
+  play_on(files, () => {
+    // A scene can't check a password that was hashed outside one.
+    anonymous().send(Server.reset.send_link("admin@example.com"))
+    admin = accept("admin")
+    for number in [1, 2] {
+      tab = admin.open_tab("/periods/{number}")
+      expect tab.has_text(css(".card"), "The limit is") and not mentions_minimum(tab)
+    }
+
+    // This is the file that the last release gave.
+    expect admin.get("/payroll/1").body
+      == [
+        "\u{feff}Name,Email,Percent deducted last period,Percent to deduct,Why",
+        `"Admin","admin@example.com","0","2","Chose a percentage"`,
+        `"Ann","ann@example.com","12","10","Cut to the limit"`,
+        "",
+      ].join("\r\n")
+
+    admin.send(Server.people.invite_again(id_of(admin, "Ann")))
+    wait(10s)
+    ann = accept("Ann")
+    expect table_rows(ann.open_tab("/")) == ["Spring | 10% | 10% | Cut to the limit"]
+    reply(ann, :contribute(1))
+    expect question_for(ann).enrollment.outcome() == :contributing(1)
   })
 }

@@ -1,0 +1,2 @@
+
+254861932 10952 19 2 5274
