@@ -101,6 +101,13 @@ assert.equal((await call("people/list")).filter(it => it.start.contributing === 
 const terms = { limit: 6, needs_fresh_answers: false }
 const deadline = new Date(Date.now() + 86_400_000).toISOString()
 assert.deepEqual(mailed.toSorted(), emails.toSorted())
+
+// A minimum that they're all under would stop every one of them.
+const mistake = { name: "Mistake", terms: { minimum: 11, limit: 15, needs_fresh_answers: false }, deadline }
+await call("periods/open", { new: { ...mistake, note: "", time_zone: "UTC" } })
+assert.equal((await call("overview/period", { number: 1 })).summary.tally.stopping, people)
+await call("amending/cancel", { seen: { ...mistake, number: 1 } })
+
 await call("periods/open", { new: { name: "Spring", note: "", terms, deadline, time_zone: "UTC" } })
 const { summary, participants } = await call("overview/period", { number: 1 })
 assert.equal(summary.tally.dropping, people)
