@@ -112,7 +112,10 @@ pub fn range_text(terms: Terms) -> Text {
 
 // For when what they've typed isn't a percentage at all.
 pub fn percent_prompt(terms: Terms) -> Text {
-  if terms.minimum == terms.limit { return "Enter {terms.limit}, which is this period's only percentage." }
+  if terms.minimum == terms.limit {
+    return "Enter {terms.limit}, which is this period's only percentage."
+  }
+
   "Enter a whole percentage from {terms.minimum} to {terms.limit}."
 }
 
