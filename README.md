@@ -3,7 +3,7 @@
 An employee share plan's enrollment form. It shows each person exactly what silence will mean this time, and chases only those it would affect.
 
 - **Employees** see what happens if they do nothing, and can choose a percentage, pause for one period or leave. They also see their own past periods.
-- **Administrators** open periods, with a forecast of whom the terms would affect. They get a list of those who would drop or stop, send reminders, and download the results for payroll. A last reminder goes out by itself, and if they cancel a period, those who were reminded about it are told. They also invite people, singly or from a roster, and any administrator can demote or remove another.
+- **Administrators** open periods, each with a minimum and a limit, and see a forecast of whom the terms would affect. They get a list of those who would drop or stop, send reminders, and download the results for payroll. A last reminder goes out by itself, and if they cancel a period, those who were reminded about it are told. They also invite people, singly or from a roster, and any administrator can demote or remove another.
 
 [NOTES.md](NOTES.md) has the rules.
 
@@ -52,11 +52,12 @@ The invitations reached a local relay in 2 s. Check that yours will take that ma
 ## What's proved, and what's only tested
 **Proved of the calculation,** for every input:
 - Nobody's result is over the limit, and it never rises unless they chose a percentage. A percentage that was cut stays cut.
-- Silence carries a percentage forward, up to the limit. It stops if fresh answers are required or they've left the company, and it never puts anyone in the plan.
+- Whoever has money deducted has at least the minimum deducted. A minimum never lifts anyone's percentage: all that it can do to someone who is silent is stop them, and then they count as needing a chase.
+- Silence carries a percentage forward, up to the limit. It stops if it's under the minimum, fresh answers are required or they've left the company, and it never puts anyone in the plan.
 - The result for someone who doesn't reply is the one that was worked out for them beforehand. An answer is followed, unless they've left the company.
 - Nobody is paused without asking, or for two periods in a row.
 - Someone counts as needing a chase exactly when they still work here, haven't replied, and would lose some of their percentage.
-- Silence is classed as staying out, carrying on, restarting, dropping or stopping by what really happens, and a reminder's subject says "drop" or "stop" accordingly. The headline's wording is only tested, for every percentage and limit.
+- Silence is classed as staying out, carrying on, restarting, dropping or stopping by what really happens, and a reminder's subject says "drop" or "stop" accordingly. The headline's wording is only tested, for every percentage and limit, and in a few cases with a minimum.
 - The counts of those who would stop, drop or carry on, and who have replied, are each right for the people that they're given. Gathering those people for the page is only tested.
 
 **Proved of every change that the server can save:**
@@ -74,7 +75,7 @@ The invitations reached a local relay in 2 s. Check that yours will take that ma
 - Nobody is recorded as mailed about a period unless they had a reminder in it.
 
 **Proved of what the server takes and gives:**
-- An answer is accepted exactly when the period is open, its giver still works here, their screen is up to date, and it's within the limit or is a pause that they may take. It's saved as it was sent, and no other record changes. The same goes for taking one back.
+- An answer is accepted exactly when the period is open, its giver still works here, their screen is up to date, and it's a percentage from the minimum to the limit, a pause that they may take, or a choice to leave. It's saved as it was sent, and no other record changes. The same goes for taking one back.
 - An employee is sent the open period's deadline and their own saved record. Each past result that they're sent is the saved one. That none is missing is only tested.
 - An employee is sent their own starting point, if it's in the plan, exactly until the first period's closing has been saved.
 - An import changes no period, record or answer. Everyone who was already here keeps their name, and their starting point unless the page sent a change for it. Each such change is made, and only if their starting point is still the one that it was to replace.
@@ -90,7 +91,7 @@ The compiler also checks that only src/access.stet, the rules and the reminders 
 
 **Where the proofs stop:** they take Stet's store, accounts and sign-in on trust, and say nothing of a call that panics. They cover this build's changes, and not rows that another release saved. Each rule about a change is also checked as it's saved.
 
-**Only tested:** the administrator's lists and forecast; that a period can be opened, extended and canceled; that mail goes at all, to the right people and at the right time, and that its going is recorded; inviting people, and the new invitation that follows a reminder; the limit on password resets; that the paycheck field can't stop or change an answer; and every word, figure and chart on the page. The tests include:
+**Only tested:** the administrator's lists and forecast; that a period can be opened, extended and canceled; that it gets the minimum that was typed, and a faulty one is refused; that mail goes at all, to the right people and at the right time, and that its going is recorded; inviting people, and the new invitation that follows a reminder; the limit on password resets; that the paycheck field can't stop or change an answer; and every word, figure and chart on the page. The tests include:
 - the whole server beside a clerk's ledger, over random runs of rosters and periods (src/model.tests);
 - every route, with a colleague's answer, pause, leaving, cut, reminder, departure or starting point as the secret (src/access.tests);
 - eleven races, each with 128 seeds that vary the order, the timing and the disk's speed;
@@ -99,6 +100,7 @@ The compiler also checks that only src/access.stet, the rules and the reminders 
 - a cancellation on the built server, while a relay holds reminders that it then accepts or refuses (test/canceled_mail.mjs);
 - rosters in random layouts, and random files (src/roster_file.tests);
 - the largest roster on the built server, through an outage and a crash (test/large_roster.mjs);
+- a store that was saved before periods had minimums (src/minimum.tests);
 - random text in the paycheck field, beside the answer that's saved (src/answers.tests);
 - the administrators' lists, read from the built server while it's being changed (test/busy_lists.mjs);
 - stale screens, lost replies, crashes and a clock that's set back.
