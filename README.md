@@ -50,48 +50,61 @@ These are the timings with 5,000 people, from the press or the page's load until
 The invitations reached a local relay in 2 s. Check that yours will take that many at once, since an invitation that it refuses isn't tried again.
 
 ## What's proved, and what's only tested
+Here a *record* is one person's part in one period: its terms, where they stood before it, their answer and their last reminder. A period is *final* once the server has saved its closing, which is normally a moment after the deadline.
+
 **Proved of the calculation,** for every input:
 - Nobody's result is over the limit, and it never rises unless they chose a percentage. A percentage that was cut stays cut.
-- Whoever has money deducted has at least the minimum deducted. A minimum never lifts anyone's percentage: all that it can do to someone who is silent is stop them, and then they count as needing a chase.
-- Silence carries a percentage forward, up to the limit. It stops if it's under the minimum, fresh answers are required or they've left the company, and it never puts anyone in the plan.
-- The result for someone who doesn't reply is the one that was worked out for them beforehand. An answer is followed, unless they've left the company.
+- Whoever has money deducted has at least the minimum deducted. A minimum never lifts anyone's percentage. It can only stop someone who is silent, and then they need a chase.
+- Silence carries a percentage forward, up to the limit. It stops if it's under the minimum, fresh answers are required or they've left the company. Silence never puts anyone in the plan.
+- Someone who doesn't reply gets the result that was worked out for their silence. An answer is followed, unless they've left the company.
 - Nobody is paused without asking, or for two periods in a row.
-- Someone counts as needing a chase exactly when they still work here, haven't replied, and would lose some of their percentage.
-- Silence is classed as staying out, carrying on, restarting, dropping or stopping by what really happens, and a reminder's subject says "drop" or "stop" accordingly. The headline's wording is only tested, for every percentage and limit, and in a few cases with a minimum.
-- The counts of those who would stop, drop or carry on, and who have replied, are each right for the people that they're given. Gathering those people for the page is only tested.
+- Someone needs a chase exactly when they still work here, haven't replied, and would lose some of their percentage.
+- Silence is rightly classed as staying out, carrying on, restarting, dropping or stopping. A reminder's subject says "drop" or "stop" to match.
+- The counts of those who would stop, drop or carry on, and who have replied, are right. Gathering the people to count is only tested.
 
-**Proved of every change that the server can save:**
+**Proved of answers:**
+- An answer is accepted exactly when the period is open, its giver still works here, their screen is up to date, and it's allowed. That means a percentage from the minimum to the limit, a pause that they may take, or a choice to leave. The same goes for taking one back.
+- An answer is saved as it was sent, with the time at which it was given, and no other record changes. A record with no answer has no such time.
 - No answer is given, changed or taken back from the deadline on, and nobody answers for someone else.
-- An answer carries the time at which it was given, and a record with no answer has no time. The screen chooses "You replied" by that time, so the two are also checked to agree in every reply, and in all the saved rows when a new build starts.
-- Each person's record has its period's terms, and starts from their result in the period before, or in the first period from their starting point.
-- Only an administrator sets, changes or removes a starting point, and only while there's no period, canceled ones aside.
-- Everyone who has a starting point in the plan gets a record in the first period, and everyone who ends a period in the plan gets one in the next. Such a record is only removed if its period is canceled. A canceled period leaves none of those records.
-- Only an administrator opens or changes a period, sets someone else's name, or marks a record as that of someone who has left.
-- That mark agrees with the person's account whenever a record is made or its mark changes.
-- A period opens only after the last has closed. Its terms never change, and its deadline only moves later. It never closes early. Once it has closed, neither it nor its records change, and once the closing is recorded it never reopens.
 - A record that has an answer is never removed.
-- A reminder is only recorded for someone who needs a chase, and not within 24 hours of the request or the mail that's on their record. A mail's time is never erased.
-- A cancellation is recorded exactly when a period is canceled, with that period's name, and never changes afterward.
-- Nobody is recorded as mailed about a period unless they had a reminder in it.
 
-**Proved of what the server takes and gives:**
-- An answer is accepted exactly when the period is open, its giver still works here, their screen is up to date, and it's a percentage from the minimum to the limit, a pause that they may take, or a choice to leave. It's saved as it was sent, and no other record changes. The same goes for taking one back.
-- An employee is sent the open period's deadline and their own saved record. Each past result that they're sent is the saved one. That none is missing is only tested.
-- An employee is sent their own starting point, if it's in the plan, exactly until the first period's closing has been saved.
-- An import changes no period, record or answer. Everyone who was already here keeps their name, and their starting point unless the page sent a change for it. Each such change is made, and only if their starting point is still the one that it was to replace.
-- The step that works out a roster's effect picks for inviting exactly those in it who have no account, and only changes a starting point to the one that it gives. Reading the file, that the preview misses no change, that the page shows what it sends, and all that an import does to accounts, newcomers and mail, are only tested.
-- An invitation is only withdrawn if its owner has no record in any period. That leaves them no starting point, and no record of mail for a notice to go by. That their waiting mail is dropped is only tested.
-- Nobody is sent a result as final until the period's closing has been saved.
-- No reply to an employee about their name, their starting point, the open period or their past depends on a colleague's record or starting point, and nor does the acceptance or refusal of their answer. src/privacy.stet lists those six exports. Signing in, passwords and any export that's added later are only tested, and how long a reply takes isn't checked at all.
-- Shutting or reopening an account updates the mark on that person's record in the open period, and changes no other record. That the button shuts the account is only tested.
-- Those picked for a notice, and counted for the cancel dialog, are exactly the people in the period who haven't left the company and whose reminder is recorded as gone, perhaps gone or being sent. The step that decides on a notice only lets it go to someone who still works here and is recorded as mailed, and doesn't drop theirs. Saving the relay's answer only forgets a mail when a later period's was accepted. That the record matches what the relay did, and that a notice is queued and sent, are only tested.
-- Payroll's results are given only when the period's closing has been saved, and always then. They have one line for everyone with money to deduct, or deducted last period, with that person's own name, address and percentages. Nobody has two. The "Why" column, and writing the lines as CSV, are only tested.
+**Proved of periods and payroll:**
+- Only an administrator opens or changes a period. It opens only after the last has closed.
+- A period's terms never change, its deadline only moves later, and it never closes early.
+- Once a period has closed, neither it nor its records change. Once it's final, it never reopens.
+- Everyone who is in the plan gets a record when a period opens. It has that period's terms, and starts from their last result, or in the first period from their starting point.
+- Records are removed only when their period is canceled, and then they all are. Each cancellation is saved with its period's name and never changes, and no false one is saved.
+- Nobody is sent a result as final until its period is. Payroll's results are refused until then, and always given afterward.
+- Payroll's results have one line for everyone with money to deduct, or deducted last period, with their own name, address and percentages. No account has two. The "Why" column, and putting each figure under its heading in the file, are only tested.
+
+**Proved of what an employee is sent:**
+- They get the open period's deadline and their own record. Each past result that they get is the saved one. That none is missing is only tested.
+- If their starting point is in the plan, they get it until the first period is final, and not afterward.
+- None of that, nor their name, nor whether their answer is accepted, depends on a colleague's record or starting point. src/privacy.stet lists the six calls that this covers. Any other call is only tested, and how long a reply takes isn't checked at all.
+
+**Proved of people and rosters:**
+- Only an administrator sets someone else's name, or marks them as having left.
+- A record says that someone has left only if their account was shut when it was marked. Shutting or reopening an account updates their record in the open period, and no other. That the button shuts the account is only tested.
+- Only an administrator sets, changes or removes a starting point, and only while there's no period, canceled ones aside.
+- An import changes no period, record or answer. Everyone who was already here keeps their name.
+- For those people, an import makes just the changes of starting point that were confirmed. It's refused if one that it would replace has changed since the preview.
+- The step that compares a roster with the accounts picks for inviting exactly those who have none, and only changes a starting point to the roster's figure. Reading the file, that the preview shows every change, and all that an import does to newcomers, accounts and mail, are only tested.
+- An invitation is only withdrawn if its owner has no record in any period, and their starting point goes with it. That their waiting mail is dropped is only tested.
+
+**Proved of reminders, and of the notices that a period was canceled:**
+- A reminder is only queued for someone who needs a chase, and not within 24 hours of when their record says that the last was asked for or went. The time of a mail is never erased from a record.
+- Those picked for a notice are exactly those in the period who still work here, and whose reminder is listed as sent, perhaps sent or being sent.
+- The last check before a notice goes lets it through only if they still work here and their reminder is listed as sent or perhaps sent. It never drops such a notice. An answer from the mail relay only takes them off that list if it accepts their reminder about a later period.
+- **That the list of sent reminders is true is only tested.** So it isn't proved that everyone on it really had a reminder, or that any mail goes to the right person, or at all.
 
 The compiler also checks that only src/access.stet, the rules and the reminders can look inside a record or a starting point, that accounts are only shut, reopened or withdrawn in src/people.stet, and that no change skips its proof.
 
-**Where the proofs stop:** they take Stet's store, accounts and sign-in on trust, and say nothing of a call that panics. They cover this build's changes, and not rows that another release saved. Each rule about a change is also checked as it's saved.
+**Where the proofs stop:**
+- They end at the server. That the page sends what was typed or previewed is only tested, and so is every word, figure and chart on it, including the headline about silence.
+- They take Stet's store, accounts and sign-in on trust. That includes who counts as an administrator, and keeping everyone else from the administrators' lists and payroll's file.
+- They say nothing of a call that panics, or of data that another release saved. The rules in src/state.stet are also checked as each change is saved.
 
-**Only tested:** the administrator's lists and forecast; that a period can be opened, extended and canceled; that it gets the minimum that was typed, and a faulty one is refused; that mail goes at all, to the right people and at the right time, and that its going is recorded; inviting people, and the new invitation that follows a reminder; the limit on password resets; that the paycheck field can't stop or change an answer; and every word, figure and chart on the page. The tests include:
+**Also only tested:** the administrator's lists and forecast; that a period can be opened, extended and canceled, and becomes final after its deadline; that it gets the terms that were typed, and a faulty minimum is refused; when mail goes, and what its body says; inviting people, and the new invitation that follows a reminder; the limit on password resets; and that the paycheck field can't stop or change an answer. The tests include:
 - the whole server beside a clerk's ledger, over random runs of rosters and periods (src/model.tests);
 - every route, with a colleague's answer, pause, leaving, cut, reminder, departure or starting point as the secret (src/access.tests);
 - eleven races, each with 128 seeds that vary the order, the timing and the disk's speed;
