@@ -33,3 +33,34 @@ Each of these was seen. README.md or NOTES.md allows it, but it could hurt someo
 6. **Someone whose invitation was refused or has expired can have money taken with no way in.** Cy is imported as paused at 8%, and the relay refuses the invitation. People says "Invited". Cy isn't chased, so gets no new one, and restarts at 8%. "Forgot your password?" mails nothing once an invitation has expired.
 7. **A pause and a minimum can together put someone out of the plan** (see NOTES.md's open question). Bo, at 4% under a minimum of 5%, is offered a pause with "You restart at 4% in the next period, unless…". The next period's form begins with the same minimum, so he's stopped then. Ann, at 10%, pauses under a limit of 6%, and is stopped by the next period's minimum of 7%. Both are chased first.
 8. **Someone who is marked as having left just after a deadline stays in that period's payroll file,** at their full percentage and as "Carried forward".
+
+## January 9, 2027, a second look, at 6075d29
+Two more bugs. The code hasn't changed since the review above, so its findings stand, and aren't repeated here.
+
+**Tried in Chromium 156, against the built server:** signing in with accented and mixed-case addresses; unsent choices after a reload, Back or a closed tab; a phone's width; deadlines in several time zones; a tab left open through a demotion, an outage of 70 seconds, and the upgrade from the release before minimums; and choosing a corrected roster again. No other browser was tried.
+
+**Tried on the built server, with a local relay:** a crash as reminders go; a relay that takes 100 seconds to answer, puts off each first try or hangs up; leaving, signing up and being withdrawn while a reminder is being sent; two administrators demoting each other at once; some 30 rosters with stray quotes, short rows or odd addresses; names that look like formulas in payroll's file; a second server on the same data; going back a release; and a store that's cut short, changed or missing. A damaged store was refused, except that a cut can pass for a crash: the server then starts without the last changes, and says so in its log. Backups and a full disk weren't tried.
+
+### Bugs, worst first
+**1. Someone whose address has an accent is enrolled, but can never sign in.**
+- Input: import this roster, and have each person choose a password by their invitation. Open a period, and sign in on the page, in Chromium.
+
+      Name,Email,Percent
+      José,josé@example.com,10
+      Jo,jo@müller.example,8
+
+- Right: both sign in, or else the roster refuses their addresses. SPEC.md has employees choose a percentage, pause or leave, and these two have money taken with no way to do any of that.
+- Seen: the preview has no fault, both invitations arrive, both are told "Your password has been set.", and People calls them Active. José's sign-in is stopped with "A part followed by '@' should not contain the symbol 'é'.", and Jo's gets "Those details don't match an account." "Forgot your password?" mails neither. The same details are accepted when they're sent straight to the server. Payroll carries them forward at 10 and 8.
+- The obvious remedy makes it worse. "Invite someone" accepts `jo@müller.example` again, though it has an account, and adds `jo@xn--mller-kva.example`. Jo can sign in to that one, is told "You stay out of the plan.", and chooses 5%. Payroll then has two lines for Jo, at 8 and 5.
+
+**2. A tab that was open before the upgrade to minimums says the opposite of what silence will do.**
+- Input: run the release at fdb30a2, with Ann starting at 2%. She opens her page, and an administrator opens Periods. Stop the server, and start today's on the same data. From elsewhere, open Spring from 3% to 6%. Neither tab is reloaded.
+- Right: Ann's tab says "Your 2% contribution stops.", as it does after a reload, or else that it's out of date. NOTES.md says "What I'm told will happen if I do nothing is what happens."
+- Seen: her tab shows Spring by itself, with "You keep setting aside 2% of your pay." and "If that suits you, there's nothing to do. We won't chase you." After the deadline it gives her result as 2%, "Carried forward", while payroll has 0, "Under the minimum". The administrator follows "See who to chase", and reads "There's nobody to chase. Silence won't drop or stop anyone's contribution." That tab's final results have Ann at 2% too. A tab that was asleep through the upgrade does the same as Ann's. Only sending an answer brought "This page is out of date. Please reload it." Her automatic reminder did go, and was right.
+
+### For the owner to decide
+Each of these was seen. README.md or NOTES.md allows it, but it could hurt someone.
+1. **Two stray quotes in an ignored column drop people from a roster, with no fault.** Under `Name,Email,Percent,Notes`, the rows `Flo,flo@example.com,6,"` and `Gus,gus@example.com,7,"` have ditto marks as their notes. The preview has Flo and not Gus. With `"on leave` in one row's notes and `27"` in a later one's, every row after the first, up to and including the second, goes missing. That's valid CSV, but only the preview's count would show it in a long roster, and starting points can't be added once a period is open.
+2. **A heading that's nearly Paused is ignored without a word.** With `Name,Email,Percent,Paused?`, the row `Ed,ed@example.com,5,yes` is previewed as contributing 5%. Payroll would be told that he paid 5% last period, and he could pause twice in a row. A missing Percent column gets a notice, but this doesn't.
+3. **A relay that keeps hanging up floods people.** README.md warns of two reminders close together. When the relay took each whole reminder and hung up without answering, it got nine for Ann in under five minutes, each under a new message id, and her reminder still counted as unsent. Bo, who hadn't signed up, got nine invitations as well, each of which ends the one before.
+4. **Enter in "Your paycheck" sends the answer.** Bo, at 4%, types 6 and a paycheck to see the estimate, and presses Enter. His answer is saved as 6%. The page says so and he can take it back, but the hint beside the field is "It isn't sent or saved."
