@@ -111,6 +111,26 @@ test "a comma without quotes can't move a figure under Percent" {
   expect faults("Name,Email\nAnn,ann@example.com,, ").is_empty()
 }
 
+const too_wide =
+  "This row has more cells than the headings do. Put quotes around a cell with a comma."
+
+test "a comma without quotes is a fault even if the cell that it pushes out is blank" {
+  file = """
+    Name,Email,Salary,Percent,Notes
+    Ann,ann@example.com,52,000,10,
+    Bo,bo@example.com,48,050,,
+    """
+
+  expect faults(file) == ["2: {too_wide}", "3: {too_wide}"]
+  quoted = file.replace("52,000", `"52,000"`).replace("48,050", `"48,050"`)
+  expect read(quoted, true) == :sound([listed("Ann", :contributing(10)), listed("Bo", :out)])
+}
+
+test "blank headings count as cells, a row may be short, and one of only commas is ignored" {
+  file = "Name,Email,Percent,,\nEd,ed@example.com,5,,\nFlo,flo@example.com\n,,,,,,,,,\n"
+  expect read(file, true) == :sound([listed("Ed", :contributing(5)), listed("Flo", :out)])
+}
+
 test "a percentage is a whole number from 0 to 100, and a pause needs one above 0" {
   expect start_from(each("", "0", "0%", " ,NO")) == :out
   expect start_from(each("100", "100 %", "\u{a0}100%,No")) == :contributing(100)
