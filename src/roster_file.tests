@@ -206,6 +206,22 @@ test "a roster reads back as it was written, however it's laid out" (seed: sim.S
   expect read(file, true) == :sound(people)
 }
 
+test "wherever a full row has a comma without quotes, that row is a fault" (seed: sim.Seed) {
+  var rng = random.new(seed), order: List<Int> = [0, 1, 2, 3, 4, 5, 6]
+  rng.shuffle(edit order)
+  headings: List<Text> = ["Name", "Email", "Percent", "Paused", "Salary", "Notes", ""]
+  var cells: List<Text> = ["Ann", "ann@example.com", "", "", "52000", "", ""]
+  cells[2] = ["", "0", "10"][rng.below(3)]
+  cells[5] = ["", " ", "5"][rng.below(3)]
+  top: Text = "{order.map(column => headings[column]).join(",")}\n"
+  row = order.map(column => cells[column]).join(",")
+  expect faults(top + row).is_empty()
+
+  at = rng.below(row.size + 1)
+  file: Text = "{top}{row[..at]},{row[at..]}{["", "\n", "\r\n"][rng.below(3)]}"
+  expect faults(file, takes_starts: rng.below(2) == 0).has("2: {too_wide}")
+}
+
 test "any file at all is read, or refused with a reason" (rest: List<u8>) {
   pieces: [Str] = [",", "\"", "\n", "\r", " ", "Ann", "ann@example.com", "5", "yes", "\u{feff}"]
   rows = rest.map(byte => pieces[Int(byte) % pieces.size]).join("")
