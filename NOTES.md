@@ -70,8 +70,8 @@
 - An address that has been invited can't be invited afresh until that's withdrawn. "Send a new invitation" only replaces the link.
 - Only an administrator changes a name, since payroll goes by them. Past periods show the current name.
 - One network address can ask for 600 password resets an hour. While someone's link is unused, they're mailed another at most every ten minutes.
-- A roster's 5 MB is 5,000,000 bytes. A row counts as blank if it has nothing under the headings that are read, so a row of salary totals is ignored.
-- These are faults too: a heading that's read and appears twice, a yes under Paused when there's no Percent column, and a row with something beyond the last heading's cell. That usually means a comma without quotes, which could move a figure under Percent.
+- A roster's 5 MB is 5,000,000 bytes. A row counts as blank if it has nothing under the headings that are read, so a row of salary totals is ignored. But one that has an @ in it, and more cells than the headings, is a person's.
+- These are faults too: a heading that's read and appears twice, and a yes under Paused when there's no Percent column.
 - If a roster's headings are wrong, its rows aren't checked. Nor are any after the 5,000th person's.
 - An import invites each new address as an employee. Anyone who is already here, even if only invited or marked as having left, keeps their name, role and account, and gets no mail. People who aren't in the file are untouched.
 - An import is refused, and previewed afresh, if whom it would invite or any starting point that it would set or replace has changed. Someone's accepting their invitation, or a change of name or role, doesn't stop it.

@@ -33,6 +33,8 @@ Before opening the first period, choose Import a roster under People. You'll see
 - A name has up to 100 characters. An address may appear only once, whatever its case. Neither can have a line break.
 - Percent is a whole number from 0 to 100, with or without %. Blank or 0 means not in the plan.
 - Paused is yes, no or blank, in any case. Yes needs a percentage above 0, which they'd come back at.
+- A cell with a comma in it, such as `"48,050"`, needs quotes. A person's row that has more cells than the row of headings is a fault, even if the extra ones are blank. A row may have fewer.
+- **That can't catch a comma without quotes in a row that also leaves out its last cells.** Under `Name,Email,Salary,Percent,Notes`, the row `Bo,bo@example.com,48,050,` has five cells, and starts Bo at 50%. Blank cells after the last heading make room for one in the same way. A spreadsheet adds the quotes for you, but if the file was written by hand, check the preview's starting points.
 - Once there's a period that hasn't been canceled, Percent and Paused are ignored, and a roster only invites people.
 
 These are the timings with 5,000 people, from the press or the page's load until the rows are drawn. They were taken in headless Chromium, on the same 8-core machine as the built server, so add your network's time. Each list shows 25 rows at a time.
@@ -111,7 +113,7 @@ The compiler also checks that only src/access.stet, the rules and the reminders 
 - random spells of a mail relay that's down or refuses (src/reminder_mail.tests);
 - random runs of reminders, cancellations and crashes, judged by what the relay was given (src/notice_mail.tests);
 - a cancellation on the built server, while a relay holds reminders that it then accepts or refuses (test/canceled_mail.mjs);
-- rosters in random layouts, and random files (src/roster_file.tests);
+- rosters in random layouts or with a stray comma, and random files (src/roster_file.tests);
 - the largest roster on the built server, through an outage and a crash (test/large_roster.mjs);
 - a store that was saved before periods had minimums (src/minimum.tests);
 - random text in the paycheck field, beside the answer that's saved (src/answers.tests);

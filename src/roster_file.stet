@@ -106,13 +106,17 @@ fn Reading.find_heading(edit self, cells: [Text], heading: Str) -> Int? {
 fn Reading.add_person(edit self, columns: Columns, cells: [Text]) {
   proved require @columns == columns
 
+  // A salary of 52,000 without quotes moves each later cell under the next heading. That can leave
+  // nothing of a person under the headings that are read.
+  is_too_wide = cells.size > columns.width
   wanted = [columns.name, columns.email, columns.percent, columns.paused]
-  if wanted.all(column => is_blank(cell_in(cells, column))) { return }
+  is_person = wanted.any(column => not is_blank(cell_in(cells, column)))
+    or (is_too_wide and cells.any(cell => cell.has('@')))
+  if not is_person { return }
   @count_person()
   if @is_hopeless { return }
 
-  // A salary of 52,000 without quotes would put 000 under the next heading.
-  if cells.size > columns.width and not cells[columns.width..].all(cell => is_blank(cell)) {
+  if is_too_wide {
     @report("This row has more cells than the headings do. Put quotes around a cell with a comma.")
   }
 

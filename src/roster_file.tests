@@ -108,7 +108,7 @@ test "an address is repeated whatever its case, even if its first row is faulty"
 test "a comma without quotes can't move a figure under Percent" {
   expect faults("Name,Email,Salary,Percent\nAnn,ann@example.com,52,000,10")[0]
     .starts_with("2: This row has more cells than the headings do.")
-  expect faults("Name,Email\nAnn,ann@example.com,, ").is_empty()
+  expect faults("Name,Email\nAnn,ann@example.com,, ") == ["2: {too_wide}"]
 }
 
 const too_wide =
@@ -124,6 +124,12 @@ test "a comma without quotes is a fault even if the cell that it pushes out is b
   expect faults(file) == ["2: {too_wide}", "3: {too_wide}"]
   quoted = file.replace("52,000", `"52,000"`).replace("48,050", `"48,050"`)
   expect read(quoted, true) == :sound([listed("Ann", :contributing(10)), listed("Bo", :out)])
+}
+
+test "a comma without quotes can't pass a person off as a row of totals" {
+  top = "Salary,Name,Notes,Email\n"
+  expect faults(top + "52,,Ann,,ann@example.com").has("2: {too_wide}")
+  expect read(top + "52,,,,,000", true) == :sound([])
 }
 
 test "blank headings count as cells, a row may be short, and one of only commas is ignored" {

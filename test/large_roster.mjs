@@ -77,7 +77,10 @@ await call("account/sign_in", { email: "admin@example.com", password: "a-passwor
 // Each of these fills the 5 MB with whatever costs the most of one thing.
 const ann = "Name,Email\nAnn,ann@example.com"
 for (const filler of [",", "\n", ",\n", ',""']) {
-  assert.equal((await preview(filled(ann, filler))).ready.effect.newcomers.length, 1)
+  assert.equal((await preview(filled(`${ann}\n`, filler))).ready.effect.newcomers.length, 1)
+}
+for (const filler of [",", ',""']) {
+  assert.deepEqual((await preview(filled(ann, filler))).faulty.map(it => it.row), [2])
 }
 assert.equal((await preview(filled("Name,Email,Percent,Paused\n", ",x,x,x,x\n"))).faulty.length, 5 * people + 1)
 assert.equal((await preview(filled(`${ann}\n"`, "x\n"))).faulty[0].row, 3)
