@@ -1,3 +1,5 @@
+import random
+import sim
 import test_tabs { BrowserTab }
 import server/scenarios { TestClient, anonymous, checkpoint, kill, start, wait }
 import ./account { signed_in }
@@ -56,6 +58,33 @@ fn invite_by_form(office: BrowserTab, name: Str, email: Str) {
 
 fn addresses_here(admin: TestClient) -> List<Text> {
   admin.send(Server.people.list()).map(it => it.email)
+}
+
+// Most have just one odd piece, so that another doesn't get them refused anyway.
+fn any_address(edit rng: random.Rng, number: Int) -> Text {
+  pieces: [Str] = [
+    "-", ".", "..", "%", "!", "=?", "+", "'", "/", "/.", "_", "*", "Z", "xn--", "é", "ü", "ß", "ς",
+    "u\u{308}", "例", "☃", "\u{3002}", "\u{ff45}", "\u{2024}",
+  ]
+  var parts: List<Text> = ["", "p{number}", "", "@", "", "mail", "", ".", "", "example", ""]
+  for _ in 0..1 + rng.below(4) / 3 { parts[2 * rng.below(6)].add(pieces[rng.below(pieces.size)]) }
+  parts.join("")
+}
+
+test "a roster and an invitation take the same addresses, and each of those is mailed" (
+  seed: sim.Seed,
+) {
+  play(() => {
+    var rng = random.new(seed)
+    admin = signed_in("admin")
+    for number in 0..8 {
+      (email, since) = (any_address(edit rng, number), checkpoint())
+      is_sound = roster_faults(admin, [email]).is_empty()
+      status = admin.post_call(Server.people.invite("Someone", email, :employee)).status()
+      expect (email, status) == (email, if is_sound { 200 } else { 400 })
+      expect (email, mailed(since).size) == (email, if is_sound { 1 } else { 0 })
+    }
+  })
 }
 
 // ## Addresses that can't be mailed
