@@ -35,6 +35,9 @@
 - If I was mailed what my silence would mean, and that period is canceled, I'm told so, unless I've left the company, my invitation has been withdrawn, or I've since been reminded about a later period.
 - Nobody is told of a cancellation that didn't happen, or of a period that they weren't mailed about.
 
+### Addresses
+- Any address that's accepted can be mailed.
+
 ### Rosters
 - An import does everything that its preview showed and nothing else, or it does nothing. A preview saves nothing and mails nobody.
 - While a period is open, and once one has closed, no roster changes anyone's percentage.
@@ -68,6 +71,8 @@
 - A notice outlasts a restart, and is tried for as long as the relay is down or refuses it. It's only dropped if they leave the company, if their invitation is withdrawn, or if the relay accepts a reminder to them about a later period first. Being marked as working here again doesn't bring back one that was dropped.
 - Results are final once the server has saved the period's closing, which is normally a moment after the deadline. Until then the screens still show the period as open, though answers are refused, and so is the payroll file.
 - An address that has been invited can't be invited afresh until that's withdrawn. "Send a new invitation" only replaces the link.
+- An address that mail can't be sent to is invalid, in a roster, an invitation and ADMIN_EMAIL. That includes one with % or ! before its @, with a hyphen at either end of a part of its domain, or whose domain has no ASCII spelling.
+- If such an address is already saved, the chase list says "Can't be mailed", and so does People unless they've left. "Send a new invitation" is refused for it.
 - Only an administrator changes a name, since payroll goes by them. Past periods show the current name.
 - One network address can ask for 600 password resets an hour. While someone's link is unused, they're mailed another at most every ten minutes.
 - A roster's 5 MB is 5,000,000 bytes. A row counts as blank if it has nothing under the headings that are read, so a row of salary totals is ignored. But one that has an @ in it, and more cells than the headings, is a person's.

@@ -6,6 +6,7 @@ import ../share/reminder { Reminder }
 import ../share/tally { Tally }
 import ./access
 import ./account
+import ./addresses
 import ./notice_mail
 import ./state { database, Entry, PeriodNumber, State }
 
@@ -24,6 +25,7 @@ pub data Participant {
   key id: Text,
   name: Text,
   email: Text,
+  can_be_mailed: Bool,
   is_invited: Bool,
   enrollment: Enrollment,
   reminder: Reminder?,
@@ -51,16 +53,20 @@ export query period(staff: Staff, now: Now, number: Int) -> PeriodDetails {
     summary: summary_of(db, staff, number),
     note: db.periods.get(number)?.note else "",
     last_call: db.last_calls.get(number),
-    participants: entries(db, staff, number).map((id, entry) => Participant {
-      id,
-      name: account.name_of(db, id),
-      email: database.members().get(id)?.name else "",
-      is_invited: database.members().get(id)?.invited == true,
-      enrollment: entry.enrollment,
-      reminder: entry.reminder,
-      mailed_at: entry.mailed_at,
-      may_remind: entry.enrollment.needs_chasing()
-        and not reminder.is_too_soon(entry.reminder, entry.mailed_at, now),
+    participants: entries(db, staff, number).map((id, entry) => {
+      member = database.members().get(id)
+      Participant {
+        id,
+        name: account.name_of(db, id),
+        email: member?.name else "",
+        can_be_mailed: addresses.can_be_mailed(member?.name else ""),
+        is_invited: member?.invited == true,
+        enrollment: entry.enrollment,
+        reminder: entry.reminder,
+        mailed_at: entry.mailed_at,
+        may_remind: entry.enrollment.needs_chasing()
+          and not reminder.is_too_soon(entry.reminder, entry.mailed_at, now),
+      }
     }),
     to_tell_if_canceled: if db.is_open(number, now) {
       notice_mail.to_tell(db, staff, number).size

@@ -4,6 +4,7 @@
 // Nothing here sets a password or an address, since whoever can do that can sign in as anyone, and
 // read what's private to them. People choose their own passwords, by a link that's mailed to them.
 import calls { Edit }
+import error
 import fields
 import server/backend { After, Staff, Tx }
 import server/members
@@ -13,6 +14,7 @@ import ../share/enrollment { Enrollment, Standing }
 import ./access
 import ./account { UserName }
 import ./account_mail
+import ./addresses
 import ./mailings
 import ./roles
 import ./roles { Role }
@@ -26,7 +28,13 @@ pub fn add_first_admin() {
     "ADMIN_PASSWORD",
     database,
     Role.administrator.rank(),
-    (draft, admin) => { draft.state.names.insert(admin.id, "Admin") },
+    (draft, admin) => {
+      if not addresses.is_valid(admin.name) {
+        fail error.bad_request("ADMIN_EMAIL isn't a valid email address.")
+      }
+
+      draft.state.names.insert(admin.id, "Admin")
+    },
   )
 }
 
@@ -34,6 +42,7 @@ pub data Person {
   key id: Text,
   name: UserName,
   email: Text,
+  can_be_mailed: Bool,
   role: Role,
   is_invited: Bool,
   has_left: Bool,
@@ -53,6 +62,7 @@ export query list(staff: Staff) -> List<Person> {
     id: member.id,
     name: db.names.get(member.id) else panic("every account has a name"),
     email: member.name,
+    can_be_mailed: addresses.can_be_mailed(member.name),
     role: roles.with_rank(member.role),
     is_invited: member.invited,
     has_left: member.disabled,
@@ -79,6 +89,8 @@ Invitation is backend.Change {
 
 // Adds an employee, queues their invitation, and returns their id.
 pub fn add_invitee(edit db: State, edit tx: Tx, staff: Staff, name: UserName, email: Str) -> Text {
+  addresses.check_valid(email)
+
   // The library would take this for a repeat, and someone else would get the name and the role.
   if tx.members.by_name(email) is not none {
     fail calls.invalid("That address has already been invited, or has an account.", field: "email")
@@ -102,6 +114,10 @@ Renewal is backend.Change {
     member = tx.members.get(@id) else fail calls.not_found("That invitation has been withdrawn.")
     if not member.invited {
       fail calls.invalid("They've already accepted their invitation.")
+    }
+
+    if not addresses.can_be_mailed(member.name) {
+      fail calls.invalid("Their address can't be mailed, so it has to be corrected first.")
     }
 
     _ = password_reset.invite(edit tx, member.name, members.as_staff(staff), database)

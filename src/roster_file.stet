@@ -1,9 +1,9 @@
 // Reading a roster's CSV file. Nothing from its other columns gets past this module.
 import csv
 import unicode
-import server/account
 import ../share/enrollment { Percent, Standing }
 import ../share/roster_limits { max_bytes, max_people }
+import ./addresses
 import ./state { UserName }
 
 // `start` is none if the roster doesn't say where they start.
@@ -154,7 +154,7 @@ fn Reading.read_email(edit self, cell: Str) -> Text? {
     @report("The email address is missing.")
   } else if has_line_break(cell) {
     @report("The email address has a line break in it.")
-  } else if not can_be_invited(email) {
+  } else if not addresses.is_valid(email) {
     @report("The email address isn't valid.")
   } else {
     first_row = copy @first_rows.get_or_insert(address_key(email), @row)
@@ -180,11 +180,6 @@ fn Reading.read_start(edit self, percent_cell: Str, paused_cell: Str) -> Standin
     (none, false) if is_yes_or_no => :out
     else => none
   }
-}
-
-// The library also refuses an account whose name couldn't be part of a path.
-fn can_be_invited(email: Str) -> Bool {
-  account.is_email(email) and not email.split('/').list().any(part => part is "." | "..")
 }
 
 // Accounts ignore an address's case, and whether an accent is a character of its own.

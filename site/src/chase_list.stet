@@ -91,7 +91,9 @@ pub view ChaseList(number: Int, affected: List<Participant>) {
 }
 
 view LastReminder(row: Row) {
-  if row.person.reminder?.is_sent == false {
+  if not row.person.can_be_mailed {
+    <span class="status danger">"Can't be mailed"</span>
+  } else if row.person.reminder?.is_sent == false {
     <span class="status warning">"Waiting to send"</span>
   } else if row.reminded_at is some(time) {
     <RelativeTime at={time} is_past={true}/>

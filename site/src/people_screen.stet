@@ -57,6 +57,8 @@ view PeopleScreen() at "/people" in Shell {
 view AccountStatus(person: Person) {
   if person.has_left {
     <span class="status">"Left the company"</span>
+  } else if not person.can_be_mailed {
+    <span class="status danger">"Can't be mailed"</span>
   } else if person.is_invited {
     <span class="status warning">"Invited"</span>
   } else {
