@@ -1,14 +1,14 @@
 import random
 import sim
-import test_tabs { BrowserTab }
-import server/scenarios { TestClient, anonymous, checkpoint, kill, start, wait }
+import test_tabs { BrowserTab, css, open_tab }
+import server/scenarios { Checkpoint, TestClient, anonymous, checkpoint, kill, start, wait }
 import ./account { signed_in }
 import ./history { table_rows }
 import ./main { play, play_on }
 import ./people
 import ./reminders { mailed }
 import ./reset
-import ./roster { accept, import_roster }
+import ./roster { accept, import_roster, proposal_for }
 
 with scenarios
 
@@ -140,5 +140,110 @@ test "People and the chase list say when a saved address can't be mailed" with t
     office.click("Manage Cy")
     office.click("Send a new invitation")
     expect office.screen().contains("Their address can't be mailed")
+  })
+}
+
+// ## Addresses with accents
+
+// The simulated browser doesn't check or rewrite an address as a real one does. Measuring something
+// moves a test to Chromium.
+fn in_chromium(address: Str) -> BrowserTab {
+  tab = open_tab(address)
+  _ = tab.bounding_box(css("main"))
+  tab
+}
+
+// Returns the name that the page then shows, if they got in.
+fn sign_in_as(tab: BrowserTab, email: Str) -> Text? {
+  tab.visit("/")
+  tab.type("Email", email)
+  tab.type("Password", "a-password")
+  tab.click("Sign in")
+  if not tab.is_visible("Sign out") { return none }
+  name = tab.texts(css(".account .wide-only")).join("")
+  tab.click("Sign out")
+  name
+}
+
+// Chooses a password by the one mail that has gone since then, and returns where that went.
+fn follow_link(since: Checkpoint) -> Text {
+  wait(10s)
+  mails = since.outgoing_calls("MAIL ")
+  expect mails.size == 1
+  code = (mails[0].body.cut_text("/reset#").1 else "").cut('\n').0
+  anonymous().send(Server.reset.set_password(code, "a-password"))
+  Text(mails[0].text["MAIL ".size..].cut('\n').0.cut(' ').0.trim())
+}
+
+test "saved accounts with accents get a reset link, and sign in, by what their owners type"
+    with test_tabs {
+  play_on_old_addresses(_ => {
+    tab = in_chromium("/")
+    cases: [(Str, Str, Str)] = [
+      ("josé@example.com", "José", "josé@example.com"),
+      ("jo@müller.example", "Jo", "jo@xn--mller-kva.example"),
+      ("lu@müller.example", "Lu", "lu@xn--mller-kva.example"),
+      ("max@müller.example", "Max One", "max@xn--mller-kva.example"),
+      ("max@xn--mller-kva.example", "Max Two", "max@xn--mller-kva.example"),
+    ]
+    for (typed, name, mailbox) in cases {
+      since = checkpoint()
+      tab.visit("/forgot-password")
+      tab.type("Email", typed)
+      tab.click("Send a link")
+      expect follow_link(since) == mailbox
+      expect sign_in_as(tab, typed) == name
+    }
+
+    expect sign_in_as(tab, " JO@xn--mller-kva.example ") == "Jo"
+    expect sign_in_as(tab, "jo@muller.example") is none
+  })
+}
+
+test "Invite someone refuses either spelling of a saved domain, and takes a new accented address"
+    with test_tabs {
+  play_on_old_addresses(admin => {
+    (office, before) = (admin.open_tab("/people"), addresses_here(admin))
+    _ = office.bounding_box(css("main"))
+    for email in ["jo@müller.example", "jo@xn--mller-kva.example", "LU@MÜLLER.example"] {
+      invite_by_form(office, "Again", email)
+      expect office.screen().contains("That address has already been invited, or has an account.")
+      office.click("Cancel")
+    }
+
+    since = checkpoint()
+    invite_by_form(office, "Zoë", " zoë@example.com ")
+    expect follow_link(since) == "zoë@example.com"
+    expect addresses_here(admin) == before + ["zoë@example.com"]
+    expect sign_in_as(open_tab("/"), "zoë@example.com") == "Zoë"
+  })
+}
+
+test "to a roster, a domain's two spellings are one address" {
+  play_on_old_addresses(admin => {
+    for (email, name) in [
+      ("jo@xn--mller-kva.example", "Jo"),
+      ("lu@müller.example", "Lu"),
+      ("max@müller.example", "Max One"),
+      ("max@xn--mller-kva.example", "Max Two"),
+    ] {
+      proposal = proposal_for(admin, "Name,Email\nSomeone,{email}")
+      expect proposal.already_here.map(it => it.name) == [name]
+      expect proposal.effect.newcomers.is_empty()
+    }
+
+    repeated: List<Text> = ["3: The same email address is in row 2."]
+    expect roster_faults(admin, ["jo@müller.example", "jo@xn--mller-kva.example"]) == repeated
+    expect roster_faults(admin, ["zoë@XN--MLLER-KVA.example", "ZOË@müller.example"]) == repeated
+    expect roster_faults(admin, ["nikos@οδος.example", "nikos@ΟΔΟΣ.example"]) == repeated
+  })
+}
+
+test "ADMIN_EMAIL doesn't add a second account under a domain's other spelling" {
+  play_on_old_addresses(admin => {
+    before = addresses_here(admin)
+    kill()
+    start(["ADMIN_EMAIL=jo@xn--mller-kva.example"])
+    expect addresses_here(admin) == before
   })
 }
