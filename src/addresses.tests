@@ -1,6 +1,7 @@
 import random
 import sim
 import test_tabs { BrowserTab, css, open_tab }
+import unicode
 import server/scenarios { Checkpoint, TestClient, anonymous, checkpoint, kill, start, wait }
 import ./account { signed_in }
 import ./history { table_rows }
@@ -165,6 +166,12 @@ fn sign_in_as(tab: BrowserTab, email: Str) -> Text? {
   name
 }
 
+fn ask_for_link(tab: BrowserTab, email: Str) {
+  tab.visit("/forgot-password")
+  tab.type("Email", email)
+  tab.click("Send a link")
+}
+
 // Chooses a password by the one mail that has gone since then, and returns where that went.
 fn follow_link(since: Checkpoint) -> Text {
   wait(10s)
@@ -172,7 +179,9 @@ fn follow_link(since: Checkpoint) -> Text {
   expect mails.size == 1
   code = (mails[0].body.cut_text("/reset#").1 else "").cut('\n').0
   anonymous().send(Server.reset.set_password(code, "a-password"))
-  Text(mails[0].text["MAIL ".size..].cut('\n').0.cut(' ').0.trim())
+
+  // Mail puts quotes around a name that has an odd dot.
+  mails[0].text["MAIL ".size..].cut('\n').0.cut(' ').0.replace("\"", "")
 }
 
 test "saved accounts with accents get a reset link, and sign in, by what their owners type"
@@ -188,9 +197,7 @@ test "saved accounts with accents get a reset link, and sign in, by what their o
     ]
     for (typed, name, mailbox) in cases {
       since = checkpoint()
-      tab.visit("/forgot-password")
-      tab.type("Email", typed)
-      tab.click("Send a link")
+      ask_for_link(tab, typed)
       expect follow_link(since) == mailbox
       expect sign_in_as(tab, typed) == name
     }
@@ -245,5 +252,34 @@ test "ADMIN_EMAIL doesn't add a second account under a domain's other spelling" 
     kill()
     start(["ADMIN_EMAIL=jo@xn--mller-kva.example"])
     expect addresses_here(admin) == before
+  })
+}
+
+test "whoever is invited gets back in by the address as typed or as mailed, and is only here once"
+    with test_tabs {
+  set_time_limit(3m)
+  play(() => {
+    var rng = random.new(1)
+    admin = signed_in("admin")
+    drawn = List.filled_by(48, number => any_address(edit rng, number))
+    accepted = drawn.filter(email => roster_faults(admin, [email]).is_empty())
+    expect accepted.count(email => not email.cut('@').0.bytes.is_ascii()) >= 3
+    expect accepted.count(email => not (email.cut('@').1 else "").bytes.is_ascii()) >= 3
+
+    (office, tab) = (admin.open_tab("/people"), in_chromium("/"))
+    for number, email in accepted {
+      (name, invited_at) = ("Person {number}", checkpoint())
+      invite_by_form(office, name, email)
+      mailbox = follow_link(invited_at)
+      expect addresses_here(admin).last() == unicode.nfc(email)
+      for typed in Set.of([email, mailbox]) {
+        expect (typed, sign_in_as(tab, typed)) == (typed, some(name))
+        expect admin.send(Server.people.invite("Again", typed, :employee)) fails _
+      }
+
+      since = checkpoint()
+      ask_for_link(tab, email)
+      expect follow_link(since) == mailbox
+    }
   })
 }
