@@ -36,7 +36,8 @@
 - Nobody is told of a cancellation that didn't happen, or of a period that they weren't mailed about.
 
 ### Addresses
-- Any address that's accepted can be mailed.
+- Any address that's accepted can be mailed, and its owner can sign in with it on the page.
+- A domain's two spellings, such as müller.example and xn--mller-kva.example, are one address. No second account is made under the other.
 
 ### Rosters
 - An import does everything that its preview showed and nothing else, or it does nothing. A preview saves nothing and mails nobody.
@@ -73,6 +74,7 @@
 - An address that has been invited can't be invited afresh until that's withdrawn. "Send a new invitation" only replaces the link.
 - An address that mail can't be sent to is invalid, in a roster, an invitation and ADMIN_EMAIL. That includes one with % or ! before its @, with a hyphen at either end of a part of its domain, or whose domain has no ASCII spelling.
 - If such an address is already saved, the chase list says "Can't be mailed", and so does People unless they've left. "Send a new invitation" is refused for it.
+- An address is saved as it was typed, without spaces at either end, and either spelling of its domain signs in. If an earlier release saved both, they stay two accounts, and a sign-in, a reset or a roster's row goes to the one that's spelled that way.
 - Only an administrator changes a name, since payroll goes by them. Past periods show the current name.
 - One network address can ask for 600 password resets an hour. While someone's link is unused, they're mailed another at most every ten minutes.
 - A roster's 5 MB is 5,000,000 bytes. A row counts as blank if it has nothing under the headings that are read, so a row of salary totals is ignored. But one that has an @ in it, and more cells than the headings, is a person's.

@@ -30,7 +30,7 @@ Before opening the first period, choose Import a roster under People. You'll see
 
 - The file is CSV in UTF-8, with up to 5,000 people and 5 MB (5,000,000 bytes).
 - The first row has the headings Name and Email, and optionally Percent and Paused, in any order or case. Other columns are ignored and never stored. Blank rows, and spaces around a cell, are ignored.
-- A name has up to 100 characters. An address may appear only once, whatever its case. Neither can have a line break.
+- A name has up to 100 characters. An address has to be one that can be mailed, and may appear only once, whatever its case or the spelling of its domain. Neither can have a line break.
 - Percent is a whole number from 0 to 100, with or without %. Blank or 0 means not in the plan.
 - Paused is yes, no or blank, in any case. Yes needs a percentage above 0, which they'd come back at.
 - A cell with a comma in it, such as `"48,050"`, needs quotes. A person's row that has more cells than the row of headings is a fault, even if the extra ones are blank. A row may have fewer.

@@ -1,6 +1,7 @@
 // Signing in, and a user's own account. Nobody joins by themselves, since the plan is for one
 // company's employees. people.stet invites them.
 import server/backend { Password, Session, User }
+import ./addresses
 import ./roles
 import ./state { database, State }
 
@@ -17,7 +18,8 @@ export query me(user: User, db: State) -> Me {
 export mutation sign_in(edit session: Session, email: Text, password: Password) by anyone {
   safe to repeat
 
-  backend.sign_in(edit session, email, password, database)
+  name = addresses.account_name(database.members(), email)
+  backend.sign_in(edit session, name, password, database)
 }
 
 export mutation change_password(

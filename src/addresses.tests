@@ -186,6 +186,7 @@ fn follow_link(since: Checkpoint) -> Text {
 
 test "saved accounts with accents get a reset link, and sign in, by what their owners type"
     with test_tabs {
+  set_time_limit(2m)
   play_on_old_addresses(_ => {
     tab = in_chromium("/")
     cases: [(Str, Str, Str)] = [
@@ -209,6 +210,7 @@ test "saved accounts with accents get a reset link, and sign in, by what their o
 
 test "Invite someone refuses either spelling of a saved domain, and takes a new accented address"
     with test_tabs {
+  set_time_limit(2m)
   play_on_old_addresses(admin => {
     (office, before) = (admin.open_tab("/people"), addresses_here(admin))
     _ = office.bounding_box(css("main"))
@@ -257,7 +259,7 @@ test "ADMIN_EMAIL doesn't add a second account under a domain's other spelling" 
 
 test "whoever is invited gets back in by the address as typed or as mailed, and is only here once"
     with test_tabs {
-  set_time_limit(3m)
+  set_time_limit(6m)
   play(() => {
     var rng = random.new(1)
     admin = signed_in("admin")
@@ -271,8 +273,8 @@ test "whoever is invited gets back in by the address as typed or as mailed, and 
       (name, invited_at) = ("Person {number}", checkpoint())
       invite_by_form(office, name, email)
       mailbox = follow_link(invited_at)
-      expect addresses_here(admin).last() == unicode.nfc(email)
-      for typed in Set.of([email, mailbox]) {
+      expect addresses_here(admin).last() == email
+      for typed in Set.of([email, unicode.nfc(email), mailbox]) {
         expect (typed, sign_in_as(tab, typed)) == (typed, some(name))
         expect admin.send(Server.people.invite("Again", typed, :employee)) fails _
       }

@@ -29,13 +29,21 @@ pub fn add_first_admin() {
     database,
     Role.administrator.rank(),
     (draft, admin) => {
-      if not addresses.is_valid(admin.name) {
-        fail error.bad_request("ADMIN_EMAIL isn't a valid email address.")
-      }
-
+      check_admin_address(draft.tx.members, admin.name)
       draft.state.names.insert(admin.id, "Admin")
     },
   )
+}
+
+// `accounts` already has the new administrator's.
+fn check_admin_address(accounts: members.Members, email: Str) {
+  if not addresses.is_valid(email) {
+    fail error.bad_request("ADMIN_EMAIL isn't a valid email address.")
+  }
+
+  if accounts.list().items.count(it => addresses.key(it.name) == addresses.key(email)) > 1 {
+    fail error.bad_request("ADMIN_EMAIL already has an account, under its domain's other spelling.")
+  }
 }
 
 pub data Person {
@@ -82,20 +90,14 @@ data Invitation { name: UserName, email: Text, role: Role }
 
 Invitation is backend.Change {
   fn save(self, staff: Staff, edit db: State, edit tx: Tx) {
-    id = add_invitee(edit db, edit tx, staff, @name, @email)
+    id = add_invitee(edit db, edit tx, staff, @name, addresses.check_new(tx.members, @email))
     members.set_role(edit tx, id, @role.rank(), members.as_staff(staff), database)
   }
 }
 
-// Adds an employee, queues their invitation, and returns their id.
+// Adds an employee, queues their invitation, and returns their id. Check first that the address is
+// valid and new. The library would take a known one for a repeat, and return someone else.
 pub fn add_invitee(edit db: State, edit tx: Tx, staff: Staff, name: UserName, email: Str) -> Text {
-  addresses.check_valid(email)
-
-  // The library would take this for a repeat, and someone else would get the name and the role.
-  if tx.members.by_name(email) is not none {
-    fail calls.invalid("That address has already been invited, or has an account.", field: "email")
-  }
-
   member = password_reset.invite(edit tx, email, members.as_staff(staff), database)
   db.names.insert(member.id, name)
   member.id

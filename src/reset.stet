@@ -2,6 +2,7 @@
 import server/backend { Password, Session }
 import server/backend_password_reset
 import ./account_mail
+import ./addresses
 import ./state { database }
 
 // A whole office can share one network address, and ask just after the same reminder.
@@ -10,7 +11,8 @@ const max_hourly_per_ip = 600
 // This succeeds whether or not the address has an account, so it can't be used to look for members.
 export mutation send_link(edit session: Session, email: Text) by anyone {
   account_mail.check_can_send()
-  backend_password_reset.request(session, email, database, max_hourly_per_ip: max_hourly_per_ip)
+  name = addresses.account_name(database.members(), email)
+  backend_password_reset.request(session, name, database, max_hourly_per_ip: max_hourly_per_ip)
 }
 
 // A link works once. This signs the member out everywhere, and doesn't sign them in.

@@ -2,12 +2,12 @@
 // file again, with the effect that it showed.
 import calls
 import server/backend { After, Staff, Tx }
-import server/members { Members }
 import server/private_rows { Private }
 import ../share/enrollment { Standing }
 import ./access
 import ./account { UserName }
 import ./account_mail
+import ./addresses { Directory }
 import ./people
 import ./roster_file { Fault, Listed }
 import ./state { database, State }
@@ -31,7 +31,7 @@ export query takes_starts(_: Staff, db: State) -> Bool { not db.has_begun() }
 
 // This is a query, so it can't save or mail anything. A query can't take a `calls.Upload`.
 export query preview(staff: Staff, file: List<u8>) -> Preview {
-  (accounts, db) = (database.members(), database.state())
+  (accounts, db) = (Directory(database.members()), database.state())
   everyone = match roster_file.read(file, not db.has_begun()) {
     :sound(listed) => listed
     :faulty(faults) => return :faulty(faults)
@@ -40,7 +40,7 @@ export query preview(staff: Staff, file: List<u8>) -> Preview {
   :ready(Proposal {
     effect: effect_of(db, accounts, staff, everyone),
     already_here: everyone.filter_map(listed => {
-      member = try accounts.by_name(listed.email)
+      member = try accounts.find(listed.email)
       Known { id: member.id, name: account.name_of(db, member.id), email: member.name }
     }),
     percentages: if db.has_begun() {
@@ -53,9 +53,9 @@ export query preview(staff: Staff, file: List<u8>) -> Preview {
   })
 }
 
-fn effect_of(db: State, accounts: Members, staff: Staff, everyone: [Listed]) -> Effect {
+fn effect_of(db: State, accounts: Directory, staff: Staff, everyone: [Listed]) -> Effect {
   // Just those who have no account are invited, as the file has them.
-  claim result.newcomers == everyone.filter(it => accounts.by_name(it.email) is none).map(it => {
+  claim result.newcomers == everyone.filter(it => accounts.find(it.email) is none).map(it => {
     Newcomer { name: it.name, email: it.email, start: it.start else :out }
   })
 
@@ -64,13 +64,13 @@ fn effect_of(db: State, accounts: Members, staff: Staff, everyone: [Listed]) -> 
     change.was == access.start_of(db, staff, change.id)
       and change.was != change.becomes
       and any it in everyone {
-        accounts.by_name(it.email)?.id == change.id and it.start == change.becomes
+        accounts.find(it.email)?.id == change.id and it.start == change.becomes
       }
   }
 
   var effect = Effect { newcomers: [], changes: [] }
   for Listed { name, email, start } in everyone {
-    if accounts.by_name(email) is some(member) {
+    if accounts.find(email) is some(member) {
       was = access.start_of(db, staff, member.id)
       if start is some(becomes) and becomes != was {
         effect.changes.push(StartChange { id: member.id, was, becomes })
@@ -120,7 +120,7 @@ Import is backend.Change {
     }
 
     :sound(everyone) = roster_file.read(@file, not db.has_begun()) else fail out_of_date()
-    if effect_of(db, tx.members, staff, everyone) != @shown { fail out_of_date() }
+    if effect_of(db, Directory(tx.members), staff, everyone) != @shown { fail out_of_date() }
     invite_all(edit db, edit tx, staff, @shown.newcomers)
     change_starts(edit db, @shown.changes)
   }

@@ -58,7 +58,7 @@ type Reading {
   row: Int = 1,
   columns: Columns? = none,
   rows_of_people: Int = 0,
-  first_rows: Map<Text, Int> = Map(),  // by `address_key`
+  first_rows: Map<Text, Int> = Map(),  // by `addresses.folded`, and by `addresses.key`
   people: List<Listed> = [],
   faults: List<Fault> = [],
   is_hopeless: Bool = false,  // The headings are wrong, or there are too many people.
@@ -157,7 +157,8 @@ fn Reading.read_email(edit self, cell: Str) -> Text? {
   } else if not addresses.is_valid(email) {
     @report("The email address isn't valid.")
   } else {
-    first_row = copy @first_rows.get_or_insert(address_key(email), @row)
+    // Accounts take οδος and ΟΔΟΣ for one domain, though their ASCII spellings differ.
+    first_row = min(@first_row_with(addresses.folded(email)), @first_row_with(addresses.key(email)))
     if first_row == @row { return email }
     @report("The same email address is in row {first_row}.")
   }
@@ -182,8 +183,7 @@ fn Reading.read_start(edit self, percent_cell: Str, paused_cell: Str) -> Standin
   }
 }
 
-// Accounts ignore an address's case, and whether an accent is a character of its own.
-fn address_key(email: Str) -> Text { unicode.nfc(unicode.fold_simple(unicode.nfc(email))) }
+fn Reading.first_row_with(edit self, key: Str) -> Int { @first_rows.get_or_insert(key, @row) }
 
 // A blank cell is 0.
 fn whole_percentage(cell: Str) -> Int? {

@@ -63,3 +63,8 @@ fn mark_if_in(section: Str) -> Literal? {
 // An input and its label. If what's typed is refused, Stet puts the reason after the label, inside
 // the div.
 pub view Field(label: Str, ...input) {<div><label>{label} <input .../></label></div>}
+
+// With type="email", a browser refuses an accent before the @, and rewrites one after it.
+pub view EmailField(label: Str, ...input) {
+  <Field label={label} inputmode="email" autocapitalize="none" spellcheck="false" required .../>
+}

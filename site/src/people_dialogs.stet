@@ -4,7 +4,7 @@ import widgets/dialog
 import widgets/toasts
 import ../../src/people { Person }
 import ../../src/roles { Role }
-import ./layout { Field }
+import ./layout { EmailField, Field }
 
 pub table role_label(role: Role) -> Str {
   :employee      => "Employee"
@@ -22,7 +22,7 @@ pub view InviteDialog(on.close) {
     >
       <h2>"Invite someone"</h2>
       <Field label="Their name" name="name" required autocomplete="off"/>
-      <Field label="Their email" name="email" type="email" required autocomplete="off"/>
+      <EmailField label="Their email" name="email" autocomplete="off"/>
       <label>
         "Their role"
         <select name="role">

@@ -1,6 +1,6 @@
 // Signing in, which loads the page afresh at the same address.
 import ../../src/account
-import ./layout { Field }
+import ./layout { EmailField, Field }
 
 pub view Welcome() {
   <main class="welcome">
@@ -18,7 +18,7 @@ pub view Welcome() {
 view SignInForm() {
   <form class="card sign-in" on.submit={await Server.account.sign_in(form)}>
     <h2>"Your account"</h2>
-    <Field label="Email" name="email" type="email" required autocomplete="username"/>
+    <EmailField label="Email" name="email" autocomplete="username"/>
     <Field
       label="Password"
       name="password"
