@@ -2,6 +2,7 @@
 // and calls none of the app's rules. This covers what joins the proved parts: rosters, the
 // lists, the forecast, the mail and the payroll file.
 import calls { Seen }
+import json
 import random
 import sim
 import server/scenarios { Checkpoint, TestClient, anonymous, checkpoint, kill, start, wait }
@@ -22,6 +23,7 @@ import ./roster { import_roster, proposal_for }
 // latest roster said before there was one.
 data Employee {
   name: Text,
+  mailbox: Text,  // what's before the @ in their address
   id: Text,
   client: TestClient,
   on_file: Int = 0,
@@ -62,7 +64,7 @@ test "through any run of periods, the server agrees with a clerk's ledger" (seed
   play(() => {
     everyone = ["ann", "bo", "cy"].map(name => {
       (client, id) = invited(name)
-      Employee { name, id, client }
+      Employee { name, mailbox: name, id, client }
     })
 
     var ledger = Ledger { admin: signed_in("admin"), everyone, rng: random.new(seed) }
@@ -76,6 +78,7 @@ fn Ledger.any_percent(edit self) -> Int { 3 + 3 * @rng.below(3) }
 fn Ledger.run_period(edit self) {
   if @rng.below(5) == 0 { @toggle_has_left(@rng.below(@everyone.size)) }
   for _ in 0..@rng.below(4) { @import_any_roster(sets_starts: @closed == 0) }
+  if @rng.below(3) == 0 { @correct_address() }
   limit = @any_percent()
   minimum = if @rng.below(2) == 0 { 1 } else { min(@any_percent(), limit) }
   terms = Terms { minimum, limit, needs_fresh_answers: @rng.below(4) == 0 }
@@ -86,7 +89,7 @@ fn Ledger.run_period(edit self) {
   @compare_open_period(terms)
   for _ in 0..@rng.below(7) {
     who = @rng.below(@everyone.size)
-    match @rng.below(15) {
+    match @rng.below(17) {
       0..=5 => @reply(who, terms, :contribute(@any_percent()))
       6 | 7 => @reply(who, terms, :pause)
       8 => @reply(who, terms, :leave)
@@ -99,6 +102,7 @@ fn Ledger.run_period(edit self) {
       }
       12 => if @cancel() { return }
       13 => @import_any_roster(sets_starts: false)
+      14 | 15 => @correct_address()
       else => {
         kill()
         start([])
@@ -120,12 +124,13 @@ fn Ledger.import_any_roster(edit self, sets_starts: Bool) {
     if @rng.below(3) == 0 { continue }
     percent = 3 * @rng.below(4)
     is_paused = percent > 0 and @rng.below(3) == 0
-    file.add("{name}@example.com,{name}")
+    mailbox = @everyone.first_where(it => it.name == name)?.mailbox else name
+    file.add("{mailbox}@example.com,{name}")
     file.add(if has_percent { ",{percent},{if is_paused { "yes" } else { "" }}\n" } else { "\n" })
 
     if not @everyone.any(it => it.name == name) {
       to_invite.push(name)
-      @everyone.push(Employee { name, id: "", client: anonymous(), is_invited: true })
+      @everyone.push(Employee { name, mailbox, id: "", client: anonymous(), is_invited: true })
     }
 
     if not sets_starts or not has_percent { continue }
@@ -144,7 +149,7 @@ fn Ledger.import_any_roster(edit self, sets_starts: Bool) {
     == to_change
   import_roster(@admin, file)
   expect mailed(since) == to_invite
-  for edit person in @everyone { person.id = id_of(@admin, person.name) }
+  for edit person in @everyone { person.id = id_of(@admin, person.mailbox) }
 }
 
 fn Ledger.reply(edit self, who: Int, terms: Terms, answer: Answer?) {
@@ -173,19 +178,33 @@ fn Ledger.toggle_has_left(edit self, who: Int) {
   if person.can_sign_in() { person.client = signed_in(person.name) }
 }
 
+// Nothing else in the ledger changes. Only Di can be corrected, so she's picked most.
+fn Ledger.correct_address(edit self) {
+  edit person = @everyone[min(@rng.below(8), @everyone.size - 1)]
+  (was, now) = ("{person.mailbox}@example.com", "{person.mailbox}x@example.com")
+  since = checkpoint()
+  correction = json.fill(`{"id": ?, "email": {"was": ?, "now": ?}}`, person.id, was, now)
+  status = @admin.post("/_calls/people/correct_address", correction).status()
+  is_allowed = person.is_invited and not person.has_left
+  expect (status == 200) == is_allowed and status < 500
+  if is_allowed { person.mailbox.add("x") }
+  expect mailed(since) == if is_allowed { [person.mailbox] } else { [] }
+}
+
 // A period lasts an hour, so nobody is reminded twice in one.
 fn Ledger.expect_reminders(edit self, terms: Terms, since: Checkpoint) {
-  due = @everyone.filter(it => it.is_chased(terms) and not it.is_reminded).map(it => it.name)
-  invited_again = @everyone.filter(it => it.is_invited and due.has(it.name)).map(it => it.name)
+  due = @everyone.filter(it => it.is_chased(terms) and not it.is_reminded).map(it => it.mailbox)
+  invited_again =
+    @everyone.filter(it => it.is_invited and due.has(it.mailbox)).map(it => it.mailbox)
   expect mailed(since) == (due + invited_again).sorted()
   for edit person in @everyone {
-    person.is_reminded = person.is_reminded or due.has(person.name)
+    person.is_reminded = person.is_reminded or due.has(person.mailbox)
   }
 }
 
 // Who would get a notice if the period were canceled now.
 fn Ledger.to_tell(self) -> List<Text> {
-  @everyone.filter(it => it.is_reminded and not it.has_left).map(it => it.name)
+  @everyone.filter(it => it.is_reminded and not it.has_left).map(it => it.mailbox)
 }
 
 fn Ledger.cancel(edit self) -> Bool {
@@ -205,7 +224,7 @@ fn Ledger.close(edit self, terms: Terms) {
   file = @admin.get("/payroll/{@closed}").body.replace("\"", "").lines()
   expect file[1..].map(line => Text(line.cut_last(',').0))
     == @everyone.filter(it => it.takes_part()).map(it => {
-      "{it.name},{it.name}@example.com,{it.deducted},{it.result(terms).1}"
+      "{it.name},{it.mailbox}@example.com,{it.deducted},{it.result(terms).1}"
     })
 
   for edit person in @everyone {
