@@ -26,7 +26,7 @@
 - No answer is taken once the deadline has come, even from a screen that was already open.
 - One period is open at a time.
 - A period's minimum, its limit, and whether it requires fresh answers, never change once it has opened. Its deadline can only move later.
-- Nothing about a closed period ever changes.
+- Nothing about a closed period ever changes, except that it shows each person's current name and address.
 - A period that anyone has answered can't be canceled.
 - Payroll gets each person's final result exactly once.
 
@@ -38,6 +38,8 @@
 ### Addresses
 - Any address that's accepted can be mailed, and its owner can sign in with it on the page.
 - A domain's two spellings, such as müller.example and xn--mller-kva.example, are one address. No second account is made under the other.
+- Only an administrator corrects an address, and only of someone who hasn't signed up and hasn't left. Once I've signed up, nobody can change mine.
+- Correcting an address changes nobody's name, role, starting point, percentage, answer, reminders or result.
 
 ### Rosters
 - An import does everything that its preview showed and nothing else, or it does nothing. A preview saves nothing and mails nobody.
@@ -75,7 +77,8 @@
 - An address that mail can't be sent to is invalid, in a roster, an invitation and ADMIN_EMAIL. That includes one with % or ! before its @, with a hyphen at either end of a part of its domain, or whose domain has no ASCII spelling.
 - If such an address is already saved, the chase list says "Can't be mailed", and so does People unless they've left. "Send a new invitation" is refused for it.
 - An address is saved as it was typed, without spaces at either end, and either spelling of its domain signs in. If an earlier release saved both, they stay two accounts, and a sign-in, a reset or a roster's row goes to the one that's spelled that way.
-- Only an administrator changes a name, since payroll goes by them. Past periods show the current name.
+- Only an administrator changes a name, since payroll goes by them.
+- An address can be corrected under People at any time, to one that could be invited. That rules out the one that they already have, in any case or spelling. Their earlier links end, and a new invitation goes to the new address.
 - One network address can ask for 600 password resets an hour. While someone's link is unused, they're mailed another at most every ten minutes.
 - A roster's 5 MB is 5,000,000 bytes. A row counts as blank if it has nothing under the headings that are read, so a row of salary totals is ignored. But one that has an @ in it, and more cells than the headings, is a person's.
 - These are faults too: a heading that's read and appears twice, and a yes under Paused when there's no Percent column.

@@ -40,6 +40,11 @@ claim never uses members.withdraw_invitation except [people.withdraw]
 claim never uses members.remove_account
 claim never uses members.delete_account
 
+// Nothing else changes an address, or goes past the library's own test of who may edit an account.
+claim never uses members.set_name except [people.Correction.save]
+claim never uses members.allowed_by_app except [people.Correction.save]
+claim never uses members.change_name
+
 fn main() {
   system.private_file_modes()  // so that this machine's other users can't read what it saves
   host = settings.host("HOST") else "127.0.0.1"

@@ -1,8 +1,7 @@
 // Runs the real server beside a payroll clerk's ledger, which is written from SPEC.md and NOTES.md
 // and calls none of the app's rules. This covers what joins the proved parts: rosters, the
 // lists, the forecast, the mail and the payroll file.
-import calls { Seen }
-import json
+import calls { Edit, Seen }
 import random
 import sim
 import server/scenarios { Checkpoint, TestClient, anonymous, checkpoint, kill, start, wait }
@@ -183,8 +182,7 @@ fn Ledger.correct_address(edit self) {
   edit person = @everyone[min(@rng.below(8), @everyone.size - 1)]
   (was, now) = ("{person.mailbox}@example.com", "{person.mailbox}x@example.com")
   since = checkpoint()
-  correction = json.fill(`{"id": ?, "email": {"was": ?, "now": ?}}`, person.id, was, now)
-  status = @admin.post("/_calls/people/correct_address", correction).status()
+  status = @admin.post_call(Server.people.correct_address(person.id, Edit.of(was, now))).status()
   is_allowed = person.is_invited and not person.has_left
   expect (status == 200) == is_allowed and status < 500
   if is_allowed { person.mailbox.add("x") }

@@ -1,4 +1,4 @@
-// The forms that invite someone and correct their name.
+// The forms that invite someone and correct their name or address.
 import editing { Draft }
 import widgets/dialog
 import widgets/toasts
@@ -57,6 +57,32 @@ pub view RenameDialog(person: Person, on.close) {
       <footer>
         <button type="button" on.click={on.close()}>"Cancel"</button>
         <button class="primary">"Save"</button>
+      </footer>
+    </form>
+  </dialog.Dialog>
+}
+
+pub view AddressDialog(person: Person, on.close) {
+  var draft = Draft.of(person.email)
+
+  <dialog.Dialog aria-label="New address" on.close={on.close()}>
+    <form
+      edits={edit @draft}
+      key={person.id}
+      on.submit={
+        await Server.people.correct_address(person.id, form)
+        toasts.show("A new invitation is on its way.", kind: :success)
+        on.close()
+      }
+    >
+      <h2>"Correct an address"</h2>
+      <EmailField label="Email for {person.name}" value={edit @draft} autocomplete="off"/>
+      <p class="muted">
+        "Their earlier links will end, and whoever reads the new address can sign up as them. They keep their part in the plan."
+      </p>
+      <footer>
+        <button type="button" on.click={on.close()}>"Cancel"</button>
+        <button class="primary">"Save and invite"</button>
       </footer>
     </form>
   </dialog.Dialog>

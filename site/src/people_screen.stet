@@ -9,7 +9,7 @@ import ../../share/wording
 import ../../src/people { Person }
 import ../../src/roles { Role }
 import ./layout { Shell }
-import ./people_dialogs { InviteDialog, RenameDialog, role_label }
+import ./people_dialogs { AddressDialog, InviteDialog, RenameDialog, role_label }
 
 view PeopleScreen() at "/people" in Shell {
   live everyone = await Server.people.list()
@@ -25,6 +25,7 @@ view PeopleScreen() at "/people" in Shell {
   live table = data_table.table(@everyone, person => person.id, @columns, default_sort: "name")
   var is_inviting = false
   var renaming_id: Text? = none
+  var correcting_id: Text? = none
 
   <title>"People"</title>
   <header>
@@ -43,7 +44,7 @@ view PeopleScreen() at "/people" in Shell {
         "role" => "{role_label(person.role)}"
         "status" => <AccountStatus person={person}/>
         "starting_point" => "{wording.standing_label(person.start else :out)}"
-        "actions" => <PersonMenu person={person} on.rename={@renaming_id = person.id}/>
+        "actions" => <PersonMenu person={person} on.rename={@renaming_id = person.id} on.correct={@correcting_id = person.id}/>
         else => "{@table.cell_text(person, field)}"
       }
     }
@@ -51,6 +52,9 @@ view PeopleScreen() at "/people" in Shell {
   if @is_inviting { <InviteDialog on.close={@is_inviting = false}/> }
   if @everyone.first_where(person => person.id == @renaming_id) is some(person) {
     <RenameDialog person={person} on.close={@renaming_id = none}/>
+  }
+  if @everyone.first_where(person => person.id == @correcting_id) is some(person) {
+    <AddressDialog person={person} on.close={@correcting_id = none}/>
   }
 }
 
@@ -66,7 +70,7 @@ view AccountStatus(person: Person) {
   }
 }
 
-view PersonMenu(person: Person, on.rename) {
+view PersonMenu(person: Person, on.rename, on.correct) {
   <menus.Menu class="ghost icon" aria-label="Manage {person.name}">
     view label() { <Icon name={icons.ellipsis}/> }
     <menus.MenuItem on.click={on.rename()}>"Change name"</menus.MenuItem>
@@ -77,6 +81,7 @@ view PersonMenu(person: Person, on.rename) {
         </menus.MenuItem>
       }
       if person.is_invited and not person.has_left {
+        <menus.MenuItem on.click={on.correct()}>"Correct address"</menus.MenuItem>
         <menus.MenuItem on.click={await invite_again(person)}>
           "Send a new invitation"
         </menus.MenuItem>
