@@ -79,6 +79,7 @@
 - An address is saved as it was typed, without spaces at either end, and either spelling of its domain signs in. If an earlier release saved both, they stay two accounts, and a sign-in, a reset or a roster's row goes to the one that's spelled that way.
 - Only an administrator changes a name, since payroll goes by them.
 - An address can be corrected under People at any time, to one that could be invited. That rules out the one that they already have, in any case or spelling. Their earlier links end, and a new invitation goes to the new address.
+- A reminder or a notice that's waiting goes to the corrected address, even if the old one couldn't be mailed. One that the relay already has counts as sent, so it isn't repeated, and its 24 hours still apply.
 - One network address can ask for 600 password resets an hour. While someone's link is unused, they're mailed another at most every ten minutes.
 - A roster's 5 MB is 5,000,000 bytes. A row counts as blank if it has nothing under the headings that are read, so a row of salary totals is ignored. But one that has an @ in it, and more cells than the headings, is a person's.
 - These are faults too: a heading that's read and appears twice, and a yes under Paused when there's no Percent column.

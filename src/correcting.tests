@@ -1,14 +1,20 @@
 // Correcting the address of someone who hasn't signed up.
 import calls { Edit }
+import random
 import sim
 import test_tabs { BrowserTab }
-import server/scenarios { Checkpoint, TestClient, anonymous, checkpoint, day, wait }
+import server/scenarios {
+  Checkpoint, TestClient, anonymous, checkpoint, day, kill, listen_at, set_peer, start, wait, write,
+}
 import ./account { mailed_code, signed_in }
+import ./addresses { play_on_old_addresses, row_for }
+import ./amending { latest_period }
 import ./answers { reply }
 import ./history { table_rows }
 import ./main { play, race }
 import ./people { Person }
 import ./periods { open_period }
+import ./reminders
 import ./reset
 import ./roster { accept, import_roster, payroll_lines }
 
@@ -205,5 +211,111 @@ test "a correction and an invitation that come together can't share a domain's t
       admin.new_call(Server.people.invite("Jo Again", "jo@xn--mller-kva.example", :employee)),
     ])
     expect were_taken[0] != were_taken[1]
+  })
+}
+
+// ## Mail that's waiting
+
+fn remind_ed(admin: TestClient) {
+  _ = admin.send(Server.reminders.send(1, [listed(admin, "Ed").id]))
+}
+
+fn without_invitations(log: [Text]) -> List<Text> {
+  log.filter(it => it != "ed@example.com invitation")
+}
+
+test "a reminder that's waiting goes once, to the new address" {
+  play(() => {
+    ((admin, _), since) = (ed_is_mistyped(), checkpoint())
+    set_peer("smtp", :down)
+    admin.send(Server.people.invite_again(listed(admin, "Ed").id))
+    remind_ed(admin)
+    wait(each(0s, 5m))
+    if each(false, true) { correct(admin, "Ed", "ed@example.org") }
+    correct(admin, "Ed", "ed@example.com")
+    if each(false, true) {
+      kill()
+      start([])
+    }
+
+    set_peer("smtp", :ok)
+    expect without_invitations(mail_log(since)) == ["ed@example.com reminder"]
+    expect remind_ed(admin) fails e and e.message.contains("in the last 24 hours")
+    expect accept("Ed").send(Server.account.me()).name == "Ed"
+  })
+}
+
+test "a reminder that has gone isn't sent again, and a notice that's waiting follows the address" {
+  play(() => {
+    (admin, _) = ed_is_mistyped()
+    remind_ed(admin)
+    wait(10s)
+    (is_canceled, since) = (each(false, true), checkpoint())
+    set_peer("smtp", :down)
+    if is_canceled { admin.send(Server.amending.cancel(latest_period(admin))) }
+    correct(admin, "Ed", "ed@example.com")
+    set_peer("smtp", :ok)
+    expect without_invitations(mail_log(since))
+      == if is_canceled { ["ed@example.com notice"] } else { [] }
+  })
+}
+
+test "a correction that comes as a reminder is being sent leaves one reminder, and no old link" (
+  seed: sim.Seed,
+) {
+  play(() => {
+    var rng = random.new(seed)
+    ((admin, _), since) = (ed_is_mistyped(), checkpoint())
+    ed = listed(admin, "Ed")
+    if rng.below(2) == 0 { set_peer("smtp", :slow(1s)) }
+    expect race(seed, [
+      admin.new_call(Server.reminders.send(1, [ed.id])),
+      admin.new_call(correction(ed, "ed@example.com")),
+    ]) == [true, true]
+    expect mail_log(since).count(it => it.ends_with("reminder")) == 1
+    expect not any_link_works("ed@exmaple.com") and any_link_works("ed@example.com")
+  })
+}
+
+test "once an address that couldn't be mailed is corrected, its invitation and reminder arrive"
+    with test_tabs {
+  play_on_old_addresses(admin => {
+    since = checkpoint()
+    correct(admin, "Cy", "cy@example.com")
+    log = mail_log(since)
+    expect log.has("cy@example.com invitation")
+    expect log.filter(it => it != "cy@example.com invitation") == ["cy@example.com reminder"]
+    expect row_for(admin.open_tab("/people"), "Cy") == "Cy | cy@example.com | Employee | Invited | "
+    expect row_for(admin.open_tab("/periods/1"), "Cy")
+      == "Cy Not signed up | cy@example.com | 2% | Stops | 20 minutes ago | "
+    expect accept("Cy").send(Server.account.me()).name == "Cy"
+  })
+}
+
+// Says a line as the relay, and returns what the server says next.
+fn relay_says(line: Str) -> Text { write("relay", "{line}\r\n", 1m).map(it => it.body).join("") }
+
+test "a reminder or a notice that has been addressed, but not finished, is stopped by a correction" {
+  play(() => {
+    ((admin, _), is_notice) = (ed_is_mistyped(), each(false, true))
+    is_corrected = each(false, true)
+    if is_notice {
+      remind_ed(admin)
+      wait(10s)
+    }
+
+    kill()
+    listen_at("relay", 2525)
+    start(["SMTP=127.0.0.1:2525"])
+    if is_notice {
+      admin.send(Server.amending.cancel(latest_period(admin)))
+    } else {
+      remind_ed(admin)
+    }
+
+    said = ["220 hello", "250 ok", "250 ok", "250 ok"].map(line => relay_says(line)).join("")
+    expect said.contains("RCPT TO:<ed@exmaple.com>") and said.ends_with("DATA\r\n")
+    if is_corrected { correct(admin, "Ed", "ed@example.com") }
+    expect relay_says("354 go on").ends_with("\r\n.\r\n") == not is_corrected
   })
 }

@@ -13,6 +13,11 @@ pub fn hand_over(edit db: State, id: Str, job: Str) {
   db.mailings.put(key, mailing)
 }
 
+// Whether the relay has yet to answer for a reminder to them about the open period.
+pub fn is_with_relay(db: State, id: Str) -> Bool {
+  db.mailings.get((id, db.latest_serial())) is some(mailing) and not mailing.unanswered.is_empty()
+}
+
 // Returns the period that this job's mail is about, if the relay's answer hasn't been saved.
 pub fn unanswered(db: State, id: Str, job: Str) -> Serial? {
   claim if result is some(serial) {

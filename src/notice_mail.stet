@@ -137,7 +137,9 @@ fn send(mailer: Mailer, site_url: Href, notice: Notice, job: Str) {
 
   // Every try says the same, so the job's key lets a mailbox hide a second copy.
   jobs.require_sent(mail.try_send_smtp_if(mailer.relay, job, message, confirm: () => {
-    next_step(database.state(), database.members(), notice) is :send
+    accounts = database.members()
+    next_step(database.state(), accounts, notice) is :send
+      and accounts.get(notice.id)?.name == member.name
   }))
 }
 

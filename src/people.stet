@@ -16,6 +16,7 @@ import ./account { UserName }
 import ./account_mail
 import ./addresses
 import ./mailings
+import ./reminder_mail
 import ./roles
 import ./roles { Role }
 import ./state { database, Entry, State }
@@ -159,6 +160,13 @@ Correction is backend.Change {
     members.set_name(edit tx, @id, email, members.allowed_by_app(), database)
     members.confirm_address(edit tx, @id, email, members.allowed_by_app(), database)
     _ = password_reset.invite(edit tx, email, members.as_staff(staff), database)
+
+    // Each try at a mail reads the address, but one that couldn't be mailed has had its last.
+    number = db.latest_number()
+    if access.entry_of(db, staff, number, @id)?.reminder is some(reminder) and not reminder.is_sent {
+      reminder_mail.add(edit tx, number, @id, reminder.queued_at)
+    }
+
     email
   }
 }

@@ -29,8 +29,9 @@ Outbox is jobs.Queue {
   Value = Recipient
 }
 
-pub fn add(edit tx: Tx, number: PeriodNumber, id: Str) {
-  recipient = Recipient { number, id, queued_at: tx.now }
+// A reminder still only goes once if it has several jobs.
+pub fn add(edit tx: Tx, number: PeriodNumber, id: Str, queued_at: Moment) {
+  recipient = Recipient { number, id, queued_at }
   Outbox {}.add(edit tx, "plan", recipient)
 }
 
@@ -67,9 +68,13 @@ fn send(mailer: Mailer, site_url: Href, recipient: Recipient, job: Str) -> Bool 
   message = letters.addressed(mailer, member.name, subject(entry.enrollment), text)
 
   // The handover is a change, so a cancellation either comes first and stops the mail, or finds it.
+  // The same goes for a corrected address, and for another job.
   verdict = mail.try_send_smtp_if(mailer.relay, "", message, confirm: () => {
     database.change(rules.no_caller(), (latest, tx) => {
-      if awaiting_mail(latest, recipient, tx.now) != entry { return false }
+      is_wanted = awaiting_mail(latest, recipient, tx.now) == entry
+        and tx.members.get(recipient.id)?.name == member.name
+        and not mailings.is_with_relay(latest, recipient.id)
+      if not is_wanted { return false }
       mailings.hand_over(edit latest, recipient.id, job)
       true
     })

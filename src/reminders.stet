@@ -48,7 +48,7 @@ pub fn queue(edit db: State, edit tx: Tx, number: PeriodNumber, ids: [Text]) -> 
     }
 
     db.entries.put((number, id), with_reminder(db, number, id, now) else continue)
-    reminder_mail.add(edit tx, number, id)
+    reminder_mail.add(edit tx, number, id, now)
     count += 1
   }
 
