@@ -1,0 +1,38 @@
+// Tabs that stay open through an upgrade.
+import server/scenarios { Reply, TestClient }
+import ./account { signed_in }
+import ./main { play }
+import ./periods { open_period }
+import ./roster { accept, import_roster }
+
+with scenarios
+
+// Returns the administrator, and Ann, who is at 2% under a minimum of 3%.
+fn ann_under_the_minimum() -> (TestClient, TestClient) {
+  admin = signed_in("admin")
+  import_roster(admin, "Name,Email,Percent\nAnn,ann@example.com,2")
+  open_period(admin, "Spring", 6, minimum: 3)
+  (admin, accept("Ann"))
+}
+
+fn is_out_of_date(reply: Reply) -> Bool { reply.status() >= 400 and reply.contains("out of date") }
+
+// These are what its page sent from Chromium, at fdb30a2.
+test "a tab from before minimums is told that it's out of date, and gets nothing to misread" {
+  play(() => {
+    (admin, ann) = ann_under_the_minimum()
+    (client, call, arguments) = each(
+      (copy ann, "answers/current?stet-names=002715.3ab00e.7b3c11.fd446a", `{}`),
+      (copy ann, "history/mine?stet-names=3ab00e.7b3c11.fd446a", `{}`),
+      (copy ann, "starting_point/mine?stet-names=7b3c11", `{}`),
+      (copy admin, "periods/outlook?stet-names=4d8843.7b3c11", `{}`),
+      (copy admin, "overview/periods?stet-names=7b3c11", `{}`),
+      (
+        copy admin,
+        "overview/period?stet-names=3ab00e.498819.7b3c11.89295e.e048ff.fb09ab.fd446a",
+        `{"number":1}`,
+      ),
+    )
+    expect is_out_of_date(client.post("/_calls/{call}", arguments))
+  })
+}
