@@ -36,3 +36,36 @@ test "a tab from before minimums is told that it's out of date, and gets nothing
     expect is_out_of_date(client.post("/_calls/{call}", arguments))
   })
 }
+
+const server_files = embed "../src/"
+
+// The page shows these as they come, and works out nothing about a period from them.
+const without_outcomes: List<Text> = [
+  "account/me", "people/list", "roster/preview", "roster/takes_starts",
+]
+
+// This reads the source, so that it finds a query that's added later.
+fn queries_with_outcomes() -> List<Text> {
+  var queries = List<Text>()
+  for (file, source) in server_files {
+    module = file.strip_suffix(".stet") else continue
+    for line in source.utf8_lossy().lines() {
+      if line.strip_prefix("export query ") is some(rest) {
+        queries.push("{module}/{rest.cut('(').0}")
+      }
+    }
+  }
+
+  queries.filter(query => not without_outcomes.has(query))
+}
+
+test "no query gives the makings of an outcome to a page that may have other rules" {
+  play(() => {
+    (admin, _) = ann_under_the_minimum()
+    expect queries_with_outcomes().has("answers/current")
+    for query in queries_with_outcomes() {
+      arguments = if query == "overview/period" { `{"number":1}` } else { `{}` }
+      expect (query, is_out_of_date(admin.post("/_calls/{query}", arguments))) == (query, true)
+    }
+  })
+}
