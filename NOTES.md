@@ -20,7 +20,7 @@
 - If I'm not in the plan, doing nothing never puts me in it.
 - A pause lasts exactly one period, so I can't pause two in a row.
 - I'm only counted as having left the company if an administrator has shut my account.
-- What I'm told will happen if I do nothing is what happens.
+- What I'm told will happen if I do nothing is what happens, even after an upgrade. A tab from an earlier release shows the outcomes that a reload would, or else says that it's out of date and shows no new ones.
 
 ### Periods
 - No answer is taken once the deadline has come, even from a screen that was already open.
@@ -63,6 +63,7 @@
 - A deadline is at most 90 days away when it's set.
 - A mistake in an open period's terms can only be put right by canceling it. So the form shows a forecast, and asks before it opens a period.
 - If the server is down at the deadline, or its clock runs fast, the period still closes for good. Silence takes effect for those who couldn't answer.
+- After any upgrade that changes the page, an open tab asks to be reloaded as soon as it next asks about a period or an enrollment. Until it's reloaded it may keep what it last showed.
 - The app doesn't announce that a period has opened. Telling those who might want to join is left to the company.
 - Marking someone as having left the company signs them out and stops their contribution, from the open period or else the next. Undoing that before the deadline restores their percentage and their answer.
 - Within a period, nobody is reminded within 24 hours of when their last reminder was asked for, or of when it went. One that the mail relay can't take, or refuses, is tried again every few minutes. It's only dropped if they reply or leave the company, if the period closes or is canceled, or if a newer one takes its place.

@@ -2,10 +2,13 @@ import calls { Seen }
 import server/access_test { Customer }
 import server/scenarios { Reply, TestClient, anonymous }
 import server/two_worlds
+import ../share/edition { this_edition }
 import ../share/enrollment { Answer }
 import ./account { signed_in }
 import ./amending { latest_period }
 import ./answers { next_period, question_for, reply }
+import ./history
+import ./overview
 import ./periods { open_period }
 import ./main { play }
 import ./people { invited }
@@ -37,7 +40,8 @@ test "only an administrator can tell what someone's email address is" with scena
       () => admin.post_call(Server.people.invite("Ann", "ann@example.com", :employee)),
       () => admin.post_call(Server.people.invite("Ann", "amy@example.com", :employee)),
     )
-    guess_by_importing([bo, anonymous()], "")
+    guess_by_importing([copy bo, anonymous()], "")
+    read_outcomes([bo, anonymous()])
   })
 }
 
@@ -49,8 +53,10 @@ test "a colleague can't tell whether Ann has answered, or what she chose" with s
     joining = Server.answers.give(Seen.of(question_for(ann)), :contribute(10))
     _ = worlds.secretly(owner: ann, outsiders: [copy bo, anonymous()], () => ann.post_call(joining))
     reply(bo, :contribute(5))
+    read_outcomes([copy bo, anonymous()])
     next_period(admin, "Summer", 8)
     reply(bo, :pause)
+    read_outcomes([bo, anonymous()])
   })
 }
 
@@ -66,10 +72,11 @@ test "a colleague can't tell what Ann's starting point is, or that she has one" 
       () => post_roster(admin, other_start),
     )
     guess_by_importing([copy bo, anonymous()], ann_id)
-    _ = bo.post_call(Server.starting_point.mine())
+    read_outcomes([copy bo, anonymous()])
     open_period(admin, "Spring", 8)
     _ = bo.post_call(Server.amending.cancel(latest_period(admin)))
     _ = post_answer(bo, :pause)
+    read_outcomes([bo, anonymous()])
   })
 }
 
@@ -85,6 +92,20 @@ fn guess_by_importing(outsiders: [TestClient], ann_id: Str) {
   for outsider in outsiders {
     _ = outsider.post_call(Server.roster.preview(file))
     _ = outsider.post_call(Server.roster.confirm(file, Effect { newcomers: [], changes: [guess] }))
+  }
+}
+
+// A made-up edition would be refused, so these tests have to be shown the calls that take one.
+fn read_outcomes(clients: [TestClient]) {
+  for client in clients {
+    _ = client.post_call(Server.answers.current(this_edition))
+    _ = client.post_call(Server.history.mine(this_edition))
+    _ = client.post_call(Server.starting_point.mine(this_edition))
+    _ = client.post_call(Server.periods.outlook(this_edition))
+    _ = client.post_call(Server.overview.periods(this_edition))
+    for number in [1, 2] {
+      _ = client.post_call(Server.overview.period(number, this_edition))
+    }
   }
 }
 
@@ -141,6 +162,7 @@ test "a colleague can't tell of Ann's pause, leaving, cut or reminder" with scen
     _ = post_answer(bo, :pause)
     _ = bo.post_call(Server.answers.take_back(Seen.of(question_for(bo))))
     guess_by_importing(outsiders, ann_id)
+    read_outcomes(outsiders)
   })
 }
 
@@ -159,6 +181,7 @@ fn set_up_users(name: Str) -> Customer {
   reply(employee, :contribute(if name == access_test.names[0] { 90 } else { 80 }))
   next_period(admin, "Summer", 75)
   _ = admin.send(Server.reminders.send(question_for(employee).number, [id]))
+  read_outcomes([copy employee, copy admin])
 
   Customer {
     people: [employee],

@@ -1,6 +1,7 @@
 import sim
 import test_tabs { css }
 import server/scenarios { TestClient, day, wait }
+import ../share/edition { this_edition }
 import ../share/enrollment { Answer }
 import ./answers { ann_at_ten_percent, next_period, question_for, reply }
 import ./main { play, race, scene_time, wait_until_nearly }
@@ -11,7 +12,7 @@ import ./overview
 with scenarios
 
 pub fn latest_period(admin: TestClient) -> Seen<ShownPeriod> {
-  it = copy admin.send(Server.overview.periods())[0]
+  it = copy admin.send(Server.overview.periods(this_edition))[0]
   Seen.of(ShownPeriod { number: it.number, name: it.name, terms: it.terms, deadline: it.deadline })
 }
 
@@ -90,7 +91,7 @@ test "of an answer and a cancellation that are sent at once, exactly one is take
       ann.new_call(Server.answers.give(Seen.of(question_for(ann)), :leave)),
     ])
     expect were_taken[0] != were_taken[1]
-    expect (ann.send(Server.answers.current()) is none) == were_taken[0]
+    expect (ann.send(Server.answers.current(this_edition)) is none) == were_taken[0]
   })
 }
 
@@ -108,7 +109,7 @@ test "an extension that races the deadline keeps the period open exactly if it's
     wait(1m)
 
     expect not (were_taken[0] and were_taken[1])
-    shown = ann.send(Server.answers.current())
+    shown = ann.send(Server.answers.current(this_edition))
     expect (shown?.question.period_name == "Spring") == were_taken[0]
     expect admin.get("/payroll/1").status() == if were_taken[0] { 409 } else { 200 }
   })

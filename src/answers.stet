@@ -2,6 +2,7 @@
 import calls { Seen }
 import server/backend { Tx, User }
 import server/private_rows { Private }
+import ../share/edition { Edition }
 import ../share/enrollment { Answer, Enrollment }
 import ../share/wording
 import ./access
@@ -17,7 +18,7 @@ pub data OpenPeriod { question: Question, note: Text, deadline: Moment, answered
   where (answered_at is none) == (question.enrollment.answer is none)
 
 // This goes on until the results are final, which is a moment after answers begin to be refused.
-export query current(user: User, db: State) -> OpenPeriod? {
+export query current(user: User, db: State, _edition: Edition) -> OpenPeriod? {
   claim succeeds
     and (result is not none)
       == (db.periods.row(db.periods.size()) is not none and not db.is_final(db.periods.size()))

@@ -2,6 +2,7 @@ import random
 import sim
 import test_tabs { BrowserTab, css, open_blank_tab }
 import server/scenarios { TestClient, anonymous, kill, move_clock, start, wait }
+import ../share/edition { this_edition }
 import ../share/enrollment { Standing }
 import ./account { sign_in_by_form, signed_in }
 import ./main { play, race, wait_until_nearly }
@@ -12,7 +13,8 @@ import ./history
 with scenarios
 
 pub fn question_for(employee: TestClient) -> Question {
-  copy (employee.send(Server.answers.current()) else panic("no period is open")).question
+  copy (employee.send(Server.answers.current(this_edition))
+    else panic("no period is open")).question
 }
 
 pub fn reply(employee: TestClient, answer: Answer) {
@@ -81,7 +83,7 @@ test "an answer can be at the limit but not over it, and can be taken back" {
     reply(ann, :contribute(12))
     ann.send(Server.answers.take_back(Seen.of(question_for(ann))))
     expect outcome_for(ann) == :contributing(10)
-    expect ann.send(Server.answers.current())?.answered_at is none
+    expect ann.send(Server.answers.current(this_edition))?.answered_at is none
   })
 }
 
@@ -141,7 +143,7 @@ test "an answer that races the deadline and the next period counts exactly if it
 ) {
   play(() => {
     (admin, ann) = ann_at_ten_percent()
-    spring = ann.send(Server.answers.current()) else never
+    spring = ann.send(Server.answers.current(this_edition)) else never
     answering = ann.new_call(Server.answers.give(Seen.of(spring.question), :contribute(3)))
     opening = admin.new_call(Server.periods.open(new_period("Summer", 15, lasts: 2h)))
     wait_until_nearly(spring.deadline)
@@ -150,7 +152,8 @@ test "an answer that races the deadline and the next period counts exactly if it
     if not were_taken[1] { open_period(admin, "Summer", 15) }
 
     result = Standing.contributing(if were_taken[0] { 3 } else { 10 })
-    expect ann.send(Server.history.mine()).map(it => it.enrollment.outcome()) == [result]
+    expect ann.send(Server.history.mine(this_edition)).map(it => it.enrollment.outcome())
+      == [result]
     expect outcome_for(ann) == result
   })
 }
@@ -161,7 +164,7 @@ test "an answer survives a crash, and a deadline passes while the server is down
     kill()
     wait(2h)
     start([])
-    expect ann.send(Server.answers.current()) is none
+    expect ann.send(Server.answers.current(this_edition)) is none
     open_period(admin, "Summer", 15)
     expect outcome_for(ann) == :contributing(10)
   })

@@ -1,5 +1,6 @@
 // An employee's own results in the periods that have closed.
 import server/backend { User }
+import ../share/edition { Edition }
 import ../share/enrollment { Enrollment }
 import ./access
 import ./state { Period, PeriodNumber, State }
@@ -7,7 +8,7 @@ import ./state { Period, PeriodNumber, State }
 pub data PastPeriod { key number: Int, name: Text, deadline: Moment, enrollment: Enrollment }
 
 // Gives the oldest first, beginning with the first period that they took part in.
-export query mine(user: User, db: State) -> List<PastPeriod> {
+export query mine(user: User, db: State, _edition: Edition) -> List<PastPeriod> {
   // Each result is final, and is the saved one, which payroll goes by too.
   claim succeeds and every past in result {
     db.closings.row(past.number) is none and match access.own_entry(db, user, past.number) {

@@ -1,5 +1,6 @@
 import test_tabs { BrowserTab, css }
 import server/scenarios { becomes_true, wait }
+import ../share/edition { this_edition }
 import ./account { signed_in }
 import ./answers { ann_at_ten_percent, next_period, reply }
 import ./main { play }
@@ -69,6 +70,6 @@ test "a newcomer has no past, and doesn't see a colleague's" {
     wait(1h)
     tab = invited("Bo").0.open_tab("/")
     expect tab.is_visible("You aren't in the plan yet.") and not tab.is_visible("Your past periods")
-    expect signed_in("admin").send(Server.history.mine()).is_empty()
+    expect signed_in("admin").send(Server.history.mine(this_edition)).is_empty()
   })
 }

@@ -2,6 +2,7 @@
 import calls { Seen }
 import test_tabs { BrowserTab, css }
 import server/scenarios { TestClient, anonymous, checkpoint, wait }
+import ../share/edition { this_edition }
 import ./account { signed_in }
 import ./amending { latest_period }
 import ./answers { question_for, reply }
@@ -39,7 +40,7 @@ fn spring(minimum: Int = 3, limit: Int = 6) -> TestClient {
 }
 
 fn chased(admin: TestClient, number: Int) -> List<Text> {
-  everyone = admin.send(Server.overview.period(number)).participants
+  everyone = admin.send(Server.overview.period(number, this_edition)).participants
   everyone.filter(it => it.enrollment.needs_chasing()).map(it => it.name).sorted()
 }
 
@@ -58,7 +59,7 @@ test "the server refuses a minimum that isn't a whole number from 1 up to the li
     new = `{"name":"Spring","note":"","time_zone":"UTC","deadline":"2027-03-15T17:00:00Z","terms":`
     refusal = admin.post("/_calls/periods/open", `{"new":` + new + terms + "}}")
     expect refusal.status() == 400 and refusal.contains(reason)
-    expect admin.send(Server.overview.periods()).is_empty()
+    expect admin.send(Server.overview.periods(this_edition)).is_empty()
   })
 }
 
@@ -163,7 +164,8 @@ test "a minimum that can't be used is explained, and no period opens" with test_
     expect tab.is_visible("Enter a minimum from 1 to 6 to see whom it would affect.")
     tab.click("Open the period")
     expect tab.is_visible("The minimum has to be a whole percentage from 1 up to the limit of 6%.")
-    expect not tab.is_visible("Open it") and admin.send(Server.overview.periods()).is_empty()
+    expect not tab.is_visible("Open it")
+      and admin.send(Server.overview.periods(this_edition)).is_empty()
   })
 }
 

@@ -5,6 +5,7 @@ import calls { Edit, Seen }
 import random
 import sim
 import server/scenarios { Checkpoint, TestClient, anonymous, checkpoint, kill, start, wait }
+import ../share/edition { this_edition }
 import ../share/enrollment { Answer, Enrollment, Terms }
 import ../share/tally { Tally }
 import ./account { signed_in }
@@ -81,7 +82,7 @@ fn Ledger.run_period(edit self) {
   limit = @any_percent()
   minimum = if @rng.below(2) == 0 { 1 } else { min(@any_percent(), limit) }
   terms = Terms { minimum, limit, needs_fresh_answers: @rng.below(4) == 0 }
-  standings = @admin.send(Server.periods.outlook()).standings
+  standings = @admin.send(Server.periods.outlook(this_edition)).standings
   expect Tally(standings.map(before => Enrollment { terms, before })) == @tally(terms)
 
   open_period(@admin, "A period", limit, is_fresh: terms.needs_fresh_answers, minimum: minimum)
@@ -232,7 +233,7 @@ fn Ledger.close(edit self, terms: Terms) {
     if not person.can_sign_in() { continue }
 
     // Their history leaves out the periods before they first took part.
-    past = person.client.send(Server.history.mine())
+    past = person.client.send(Server.history.mine(this_edition))
     shown = past.map(it => it.enrollment.outcome().deducted_percent())
     expect List.filled(@closed - shown.size, 0) + shown == person.past_deductions
   }
@@ -250,7 +251,7 @@ fn Ledger.tally(self, terms: Terms) -> Tally {
 }
 
 fn Ledger.compare_open_period(self, terms: Terms) {
-  details = @admin.send(Server.overview.period(@closed + 1))
+  details = @admin.send(Server.overview.period(@closed + 1, this_edition))
   expect details.summary.tally == @tally(terms)
   expect details.to_tell_if_canceled == @to_tell().size
   expect details.summary.contributing == @everyone.count(it => it.result(terms).1 > 0)
@@ -263,7 +264,7 @@ fn Ledger.compare_open_period(self, terms: Terms) {
 
   for person in @everyone {
     if not person.can_sign_in() { continue }
-    shown = person.client.send(Server.answers.current()) else panic("a period is open")
+    shown = person.client.send(Server.answers.current(this_edition)) else panic("a period is open")
     outcome = shown.question.enrollment.outcome()
     expect (outcome.kept_percent(), outcome.deducted_percent()) == person.result(terms)
     expect (shown.answered_at is none) == (person.answer is none)

@@ -4,6 +4,7 @@ import test_tabs { css }
 import server/scenarios {
   Checkpoint, PeerResponse, TestClient, checkpoint, day, kill, set_peer, start, wait,
 }
+import ../share/edition { this_edition }
 import ./account { signed_in }
 import ./amending { latest_period }
 import ./answers { ann_at_ten_percent, reply }
@@ -51,7 +52,7 @@ test "someone who was reminded twice gets one notice, and nobody else gets any" 
     remind(admin, "Ann")
     wait(25h)
     remind(admin, "Ann")
-    expect admin.send(Server.overview.period(2)).to_tell_if_canceled == 1
+    expect admin.send(Server.overview.period(2, this_edition)).to_tell_if_canceled == 1
     cancel(admin)
     expect mail_log(since) == ["ann reminder", "ann reminder", "ann notice"]
 

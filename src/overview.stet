@@ -1,6 +1,7 @@
 // What an administrator sees of the periods, and of everyone's part in them.
 import calls
 import server/backend { Now, Staff }
+import ../share/edition { Edition }
 import ../share/enrollment { Enrollment, Terms }
 import ../share/reminder { Reminder }
 import ../share/tally { Tally }
@@ -42,12 +43,12 @@ pub data PeriodDetails {
 }
 
 // Gives the newest first.
-export query periods(staff: Staff, db: State) -> List<PeriodSummary> {
+export query periods(staff: Staff, db: State, _edition: Edition) -> List<PeriodSummary> {
   db.periods.all().reversed().keys().map(number => summary_of(db, staff, number))
 }
 
 // Email addresses are kept with the accounts, which a query that takes `db` can't read.
-export query period(staff: Staff, now: Now, number: Int) -> PeriodDetails {
+export query period(staff: Staff, now: Now, number: Int, _edition: Edition) -> PeriodDetails {
   db = database.state()
   PeriodDetails {
     summary: summary_of(db, staff, number),

@@ -1,6 +1,7 @@
 import calls { Seen }
 import test_tabs { BrowserTab, css }
 import server/scenarios { TestClient, wait }
+import ../share/edition { this_edition }
 import ./account { signed_in }
 import ./answers { ann_at_ten_percent, next_period, question_for, reply }
 import ./history { table_rows }
@@ -129,7 +130,7 @@ test "an employee isn't offered the lists, and is refused them" {
     expect not tab.is_visible("Periods")
     tab.visit(each("/periods", "/periods/1", "/people", "/people/import"))
     expect tab.is_visible("Go to your enrollment")
-    expect ann.send(Server.overview.period(1)) fails e and e.kind is :forbidden
+    expect ann.send(Server.overview.period(1, this_edition)) fails e and e.kind is :forbidden
   })
 }
 

@@ -146,14 +146,19 @@ Correction is backend.Change {
       (old tx).members.get(@id) is some(was) and was.invited and not was.disabled
     }
 
-    claim if succeeds { addresses.can_be_mailed(result) and (old tx).members.by_name(result) is none }
+    claim if succeeds {
+      addresses.can_be_mailed(result) and (old tx).members.by_name(result) is none
+    }
 
     member = tx.members.get(@id) else fail calls.not_found("That invitation has been withdrawn.")
     if not member.invited {
       fail calls.invalid("They've signed up, so their address can't be changed.")
     }
 
-    if member.disabled { fail calls.invalid("They've been marked as having left the company.") }
+    if member.disabled {
+      fail calls.invalid("They've been marked as having left the company.")
+    }
+
     email = addresses.check_new(tx.members, @email.over(member.name))
 
     // `as_staff` wouldn't cover someone who was invited as an administrator.
@@ -163,7 +168,8 @@ Correction is backend.Change {
 
     // Each try at a mail reads the address, but one that couldn't be mailed has had its last.
     number = db.latest_number()
-    if access.entry_of(db, staff, number, @id)?.reminder is some(reminder) and not reminder.is_sent {
+    if access.entry_of(db, staff, number, @id)?.reminder is some(reminder)
+        and not reminder.is_sent {
       reminder_mail.add(edit tx, number, @id, reminder.queued_at)
     }
 

@@ -2,6 +2,7 @@ import calls { Seen }
 import sim
 import test_tabs { open_tab }
 import server/scenarios { TestClient, anonymous, checkpoint, day, kill, set_peer, start, wait }
+import ../share/edition { this_edition }
 import ../share/enrollment { Standing }
 import ./account { mailed_code, signed_in }
 import ./amending { latest_period }
@@ -88,7 +89,8 @@ test "leaving the company stops a contribution, from the open period or else the
 
     admin.send(Server.people.set_has_left(id_of(admin, "Ann"), false))
     ann = signed_in("Ann")
-    results = ann.send(Server.history.mine()).map(it => it.enrollment.outcome().deducted_percent())
+    results = ann.send(Server.history.mine(this_edition))
+      .map(it => it.enrollment.outcome().deducted_percent())
     expect results == [if is_between_periods { 10 } else { 0 }, 0]
     expect question_for(ann).enrollment.outcome() is :out
   })
@@ -104,7 +106,7 @@ test "nothing is deducted for a newcomer who joins just as they're marked as lef
       bo.new_call(Server.answers.give(Seen.of(question_for(bo)), :contribute(5))),
     ])
     expect were_taken[0]
-    listed = admin.send(Server.overview.period(1)).participants
+    listed = admin.send(Server.overview.period(1, this_edition)).participants
     expect listed.size == if were_taken[1] { 1 } else { 0 }
     expect listed.all(it => it.enrollment.outcome() is :out)
   })
@@ -119,7 +121,7 @@ test "someone who is marked as left just as a period opens isn't carried on" (se
       admin.new_call(Server.people.set_has_left(id_of(admin, "Ann"), true)),
       admin.new_call(Server.periods.open(new_period("Summer", 15))),
     ]) == [true, true]
-    listed = admin.send(Server.overview.period(2)).participants
+    listed = admin.send(Server.overview.period(2, this_edition)).participants
     expect listed.map(it => it.enrollment.outcome()) == [Standing.out]
   })
 }
@@ -276,7 +278,7 @@ test "they can be marked as having left, before the first period or during it"
     office.close()
     expect accept("Ann") fails _
     if not is_open {
-      expect admin.send(Server.periods.outlook()).standings.size == 2
+      expect admin.send(Server.periods.outlook(this_edition)).standings.size == 2
       open_period(admin, "Spring", 15)
     }
 
@@ -354,7 +356,7 @@ test "withdrawing an invitation removes its starting point, and any mail that's 
     }
 
     import_roster(admin, "Name,Email\nAnn,ann@example.com")
-    expect admin.send(Server.periods.outlook()).standings.size == 2
+    expect admin.send(Server.periods.outlook(this_edition)).standings.size == 2
   })
 }
 
@@ -367,7 +369,8 @@ test "someone whose invitation is withdrawn as the first period opens is in it, 
       admin.new_call(Server.people.withdraw(id_of(admin, "Ann"))),
       admin.new_call(Server.periods.open(new_period("Spring", 15))),
     ])
-    listed = admin.send(Server.overview.period(1)).participants.map(it => it.name).sorted()
+    listed =
+      admin.send(Server.overview.period(1, this_edition)).participants.map(it => it.name).sorted()
     expect listed == if were_taken[0] { ["Bo, Jr.", "Cy"] } else { ["Ann", "Bo, Jr.", "Cy"] }
   })
 }

@@ -4,6 +4,7 @@ import tzdata
 import server/backend { Staff, Tx }
 import server/members { Members }
 import server/private_rows { Private }
+import ../share/edition { Edition }
 import ../share/enrollment { Enrollment, Standing, Terms }
 import ./access
 import ./last_call
@@ -22,7 +23,7 @@ const max_days_ahead = 90
 // What the next period would start from: a standing for each person who is in the plan.
 pub data Outlook { standings: List<Standing>, last_terms: Terms? }
 
-export query outlook(staff: Staff) -> Outlook {
+export query outlook(staff: Staff, _edition: Edition) -> Outlook {
   (db, accounts) = (database.state(), database.members())
   last = db.latest_number()
   results = ids_in(db, last)

@@ -2,6 +2,7 @@ import sim
 import test_tabs { css, open_blank_tab }
 import time
 import server/scenarios { TestClient, anonymous, day, wait }
+import ../share/edition { this_edition }
 import ./account { sign_in_by_form, signed_in }
 import ./overview { company, figures }
 import ./answers { ann_at_ten_percent, question_for }
@@ -73,7 +74,8 @@ test "of several periods that are opened at once, one opens" (seed: sim.Seed) {
 
     expect were_taken.count(it => it) == 1
     winner = were_taken.find(true) else never
-    expect admins[0].send(Server.overview.periods()).map(it => it.terms.limit) == [winner + 1]
+    expect admins[0].send(Server.overview.periods(this_edition)).map(it => it.terms.limit)
+      == [winner + 1]
   })
 }
 
@@ -86,7 +88,7 @@ test "a period opens once, with everyone carried into it, even if the server or 
     opening = Server.periods.open(new_period("Summer", 6, lasts: day * 30))
     _ = simulate(() => same_call.post_call(opening))
     expect same_call.send(opening) == 2
-    expect admin.send(Server.overview.period(2)).summary.tally.dropping == 1
+    expect admin.send(Server.overview.period(2, this_edition)).summary.tally.dropping == 1
     expect question_for(ann).enrollment.outcome() == :contributing(6)
   })
 }
@@ -138,7 +140,7 @@ test "a deadline is read in the administrator's time zone, and a past one is exp
     tab.type("Deadline", "2027-03-15")
     tab.click("Open the period")
     tab.click("Open it")
-    opened = copy signed_in("admin").send(Server.overview.periods())[0]
+    opened = copy signed_in("admin").send(Server.overview.periods(this_edition))[0]
     expect opened.deadline == time.parse("2027-03-15T21:00:00Z")
     expect opened.terms == Terms { limit: 10, needs_fresh_answers: true }
   })

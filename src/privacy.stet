@@ -7,6 +7,7 @@
 import calls { Seen }
 import server/backend { Tx, User }
 import server/private_rows { Private }
+import ../share/edition { Edition }
 import ../share/enrollment { Answer, Standing }
 import ./account
 import ./answers { Question }
@@ -49,20 +50,24 @@ fn outcome<T, E>(call: fn() -> T fails E) -> Outcome<T, E> {
   :replied(call() catch failure { return :refused(failure) })
 }
 
-pub fn queries_keep_secret(edit db: State, user: User, secret: Secret) -> ProofOnly<Bool>
-    fails nothing {
+pub fn queries_keep_secret(
+  edit db: State,
+  user: User,
+  edition: Edition,
+  secret: Secret,
+) -> ProofOnly<Bool> fails nothing {
   claim result
 
   if secret.id == user.id { return proof_only(true) }
   me = outcome(() => account.me(user, db))
-  current = outcome(() => answers.current(user, db))
-  past = outcome(() => history.mine(user, db))
-  start = outcome(() => starting_point.mine(user, db))
+  current = outcome(() => answers.current(user, db, edition))
+  past = outcome(() => history.mine(user, db, edition))
+  start = outcome(() => starting_point.mine(user, db, edition))
   hide(edit db, secret)
   other_me = outcome(() => account.me(user, db))
-  other_current = outcome(() => answers.current(user, db))
-  other_past = outcome(() => history.mine(user, db))
-  other_start = outcome(() => starting_point.mine(user, db))
+  other_current = outcome(() => answers.current(user, db, edition))
+  other_past = outcome(() => history.mine(user, db, edition))
+  other_start = outcome(() => starting_point.mine(user, db, edition))
   proof_only(
     identical((me, current, past, start), (other_me, other_current, other_past, other_start))
   )

@@ -6,6 +6,7 @@ import time
 import server/scenarios {
   Checkpoint, PeerResponse, TestClient, anonymous, checkpoint, day, kill, set_peer, start, wait,
 }
+import ../share/edition { this_edition }
 import ./account { mailed_code, signed_in }
 import ./answers { ann_at_ten_percent, question_for, reply }
 import ./history { table_rows }
@@ -90,7 +91,7 @@ test "dropping a second reminder doesn't make the list forget the first" with te
 }
 
 fn listed_ann(admin: TestClient) -> Participant {
-  copy admin.send(Server.overview.period(2)).participants[0]
+  copy admin.send(Server.overview.period(2, this_edition)).participants[0]
 }
 
 // The time that the list gives under "Reminded".

@@ -1,6 +1,7 @@
 import sim
 import test_tabs { css }
 import server/scenarios { Checkpoint, TestClient, checkpoint, day, kill, set_peer, start, wait }
+import ../share/edition { this_edition }
 import ./account { signed_in }
 import ./answers { ann_at_ten_percent, next_period, reply }
 import ./history { table_rows }
@@ -92,7 +93,7 @@ test "a reminder waits out a mail outage and a restart, and is dropped if they r
     set_peer("smtp", :down)
     expect remind_everyone(admin, 3) == 2
     wait(1m)
-    waiting = admin.send(Server.overview.period(3)).participants
+    waiting = admin.send(Server.overview.period(3, this_edition)).participants
     expect waiting.count(it => it.reminder?.is_sent == false) == 2
 
     reply(signed_in("Di"), :contribute(9))
@@ -102,8 +103,8 @@ test "a reminder waits out a mail outage and a restart, and is dropped if they r
     start([])
     wait(20m)
     expect mailed(since) == ["ann"]
-    reminded =
-      admin.send(Server.overview.period(3)).participants.filter(it => it.reminder is not none)
+    reminded = admin.send(Server.overview.period(3, this_edition)).participants
+      .filter(it => it.reminder is not none)
     expect reminded.map(it => (it.name, it.reminder?.is_sent)) == [("Ann", some(true))]
   })
 }

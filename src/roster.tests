@@ -1,6 +1,7 @@
 import sim
 import test_tabs { BrowserTab, css }
 import server/scenarios { TestClient, anonymous, checkpoint, day, kill, set_peer, start, wait }
+import ../share/edition { this_edition }
 import ../share/enrollment { Enrollment, Terms }
 import ../share/tally { Tally }
 import ../share/wording { standing_label }
@@ -63,7 +64,7 @@ fn effects(admin: TestClient, file: Str) -> List<Text> {
 
 // Where each person in period 1 began it, and where they'd end it.
 fn first_period(admin: TestClient) -> List<Text> {
-  admin.send(Server.overview.period(1)).participants
+  admin.send(Server.overview.period(1, this_edition)).participants
     .map(it => {
       "{it.name}: {standing_label(it.enrollment.before)} to {standing_label(it.enrollment.outcome())}"
     })
@@ -108,7 +109,7 @@ test "the first period takes a starting point as last period's result" {
   play(() => {
     (admin, bo) = imported_company()
     terms = Terms { limit: 6, needs_fresh_answers: false }
-    standings = admin.send(Server.periods.outlook()).standings
+    standings = admin.send(Server.periods.outlook(this_edition)).standings
     expect Tally(standings.map(before => Enrollment { terms, before }))
       == Tally { stopping: 0, dropping: 2, carrying_on: 1, replied: 0 }
 
@@ -117,7 +118,7 @@ test "the first period takes a starting point as last period's result" {
     expect reply(cy, :pause) fails e and e.message.starts_with("A pause lasts one period")
     reply(ann, :pause)
     ann.send(Server.answers.take_back(calls.Seen.of(question_for(ann))))
-    expect bo.send(Server.history.mine()).is_empty()
+    expect bo.send(Server.history.mine(this_edition)).is_empty()
 
     next_period(admin, "Fall", 15)
     expect payroll_lines(admin, 1) == [
@@ -126,7 +127,7 @@ test "the first period takes a starting point as last period's result" {
       "Cy,cy@example.com,0,6,Cut to the limit",
     ]
     expect question_for(ann).enrollment.outcome() == :contributing(6)
-    expect ann.send(Server.history.mine()).map(it => it.name) == ["Spring"]
+    expect ann.send(Server.history.mine(this_edition)).map(it => it.name) == ["Spring"]
   })
 }
 
@@ -296,7 +297,7 @@ test "5,000 people each get one invitation, through an outage and a restart, and
     expect mailed(since) == List.filled_by(5_000, i => "person{i}").sorted()
 
     open_period(admin, "Spring", 6, lasts: day * 30)
-    expect admin.send(Server.overview.period(1)).summary.tally.dropping == 5_000
+    expect admin.send(Server.overview.period(1, this_edition)).summary.tally.dropping == 5_000
     kill()
     wait(day * 30)
     start([])

@@ -1,5 +1,6 @@
 import test_tabs { css }
 import server/scenarios { wait }
+import ../share/edition { this_edition }
 import ./amending { latest_period }
 import ./answers { reply }
 import ./history { table_rows }
@@ -42,7 +43,7 @@ test "it stays on their screen until the first period closes, even if they answe
     expect not tab.screen().contains("company's records")
     expect table_rows(tab) == ["Spring | 3% | 2% | Chose a percentage"]
     open_period(admin, "Fall", 3)
-    expect bo.send(Server.starting_point.mine()) is none
+    expect bo.send(Server.starting_point.mine(this_edition)) is none
   })
 }
 

@@ -1,5 +1,7 @@
 // Tabs that stay open through an upgrade.
+import json
 import server/scenarios { Reply, TestClient }
+import ../share/edition { this_edition }
 import ./account { signed_in }
 import ./main { play }
 import ./periods { open_period }
@@ -64,8 +66,13 @@ test "no query gives the makings of an outcome to a page that may have other rul
     (admin, _) = ann_under_the_minimum()
     expect queries_with_outcomes().has("answers/current")
     for query in queries_with_outcomes() {
-      arguments = if query == "overview/period" { `{"number":1}` } else { `{}` }
-      expect (query, is_out_of_date(admin.post("/_calls/{query}", arguments))) == (query, true)
+      others = if query == "overview/period" { `{"number":1}` } else { `{}` }
+      expect (query, admin.post("/_calls/{query}", others).status()) == (query, 400)
+      replies = [Text("0123456789abcdef"), this_edition].map(edition => {
+        admin.post("/_calls/{query}", json.merged(others, json.fill(`{"_edition": ?}`, edition)))
+      })
+
+      expect is_out_of_date(replies[0]) and replies[1].status() == 200
     }
   })
 }

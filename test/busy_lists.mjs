@@ -4,6 +4,7 @@
 import assert from "node:assert/strict"
 import { spawn } from "node:child_process"
 import { setTimeout as sleep } from "node:timers/promises"
+import { edition } from "./edition.mjs"
 
 const admin = { email: "admin@example.com", password: "a-password" }
 const server = spawn(process.env.PROGRAM, {
@@ -52,8 +53,8 @@ for (let i = 0; i < 1000; i += 20) {
 
 // Period 1 closes with one person in the plan, who is carried into each period 2.
 await open(5000)
-await call("answers/give", { seen: (await call("answers/current")).question, answer: { contribute: 5 } })
-while (await call("answers/current")) await sleep(100)
+await call("answers/give", { seen: (await call("answers/current", edition)).question, answer: { contribute: 5 } })
+while (await call("answers/current", edition)) await sleep(100)
 
 const everyone = (await call("people/list")).map(it => it.id)
 const [staying, leaving] = [everyone.slice(0, 801), everyone.slice(801)]
@@ -64,7 +65,7 @@ async function change() {
     await call("people/withdraw", { id })
     await invite(`newcomer${i}`)
     await open(3_600_000)
-    const [{ number, name, terms, deadline }] = await call("overview/periods")
+    const [{ number, name, terms, deadline }] = await call("overview/periods", edition)
     await call("amending/cancel", { seen: { number, name, terms, deadline } })
   }
   isChanging = false
@@ -75,9 +76,9 @@ async function read() {
     const people = await call("people/list")
     assert.deepEqual(people.slice(0, 801).map(it => it.id), staying)
     assert.ok(people.slice(1).every(it => it.email === `${it.name}@example.com`))
-    assert.ok((await call("overview/periods")).every(it => it.contributing === 1))
-    assert.equal((await call("overview/period", { number: 1 })).participants[0].email, admin.email)
-    assert.deepEqual((await call("periods/outlook")).standings, [{ contributing: 5 }])
+    assert.ok((await call("overview/periods", edition)).every(it => it.contributing === 1))
+    assert.equal((await call("overview/period", { number: 1, ...edition })).participants[0].email, admin.email)
+    assert.deepEqual((await call("periods/outlook", edition)).standings, [{ contributing: 5 }])
   }
 }
 

@@ -6,6 +6,7 @@ import { spawn } from "node:child_process"
 import { createServer } from "node:net"
 import { createInterface } from "node:readline"
 import { setTimeout as sleep } from "node:timers/promises"
+import { edition } from "./edition.mjs"
 
 const names = Array.from({ length: Number(process.env.PEOPLE ?? 100) }, (_, i) => `person${i}`)
 const relayPort = Number(process.env.PORT) + 1
@@ -105,14 +106,14 @@ await forEveryone(async name => {
 
 await open(15, 8000 + 10 * names.length)
 await forEveryone(async name => {
-  const seen = (await call(name, "answers/current")).question
+  const seen = (await call(name, "answers/current", edition)).question
   await call(name, "answers/give", { seen, answer: { contribute: 10 } })
 })
-await until("the deadline", async () => !(await call("admin", "answers/current")))
+await until("the deadline", async () => !(await call("admin", "answers/current", edition)))
 
 // Most people's reminders go, four are held by the relay, and the last four aren't reminded.
 await open(6, 86_400_000)
-const details = () => call("admin", "overview/period", { number: 2 })
+const details = () => call("admin", "overview/period", { number: 2, ...edition })
 const ids = (await details()).participants.map(it => it.id)
 const most = ids.length - 8
 await call("admin", "reminders/send", { number: 2, ids: ids.slice(0, most) })

@@ -7,6 +7,7 @@ import { once } from "node:events"
 import { createServer } from "node:net"
 import { createInterface } from "node:readline"
 import { setTimeout as sleep } from "node:timers/promises"
+import { edition } from "./edition.mjs"
 
 const [people, bytes] = [5000, 5_000_000]
 const relayPort = Number(process.env.PORT) + 1
@@ -108,11 +109,11 @@ assert.deepEqual(mailed.toSorted(), emails.toSorted())
 // A minimum that they're all under would stop every one of them.
 const mistake = { name: "Mistake", terms: { minimum: 11, limit: 15, needs_fresh_answers: false }, deadline }
 await call("periods/open", { new: { ...mistake, note: "", time_zone: "UTC" } })
-assert.equal((await call("overview/period", { number: 1 })).summary.tally.stopping, people)
+assert.equal((await call("overview/period", { number: 1, ...edition })).summary.tally.stopping, people)
 await call("amending/cancel", { seen: { ...mistake, number: 1 } })
 
 await call("periods/open", { new: { name: "Spring", note: "", terms, deadline, time_zone: "UTC" } })
-const { summary, participants } = await call("overview/period", { number: 1 })
+const { summary, participants } = await call("overview/period", { number: 1, ...edition })
 assert.equal(summary.tally.dropping, people)
 
 // Each of them now gets a reminder, and a second invitation.

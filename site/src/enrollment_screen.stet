@@ -1,4 +1,5 @@
 // An employee's own screen, which leads with what happens if they do nothing.
+import ../../share/edition { this_edition }
 import ../../share/enrollment { Standing }
 import ../../src/account
 import ../../src/answers { OpenPeriod }
@@ -11,10 +12,10 @@ import ./layout { Shell }
 import ./outcome_card { AnswerCard, ResultCard, SilenceCard, StartCard }
 
 view EnrollmentScreen() at "/" in Shell {
-  live current = await Server.answers.current()
+  live current = await Server.answers.current(this_edition)
   live me = await Server.account.me()
-  live past = await Server.history.mine()
-  live start = await Server.starting_point.mine()
+  live past = await Server.history.mine(this_edition)
+  live start = await Server.starting_point.mine(this_edition)
 
   <title>"Your enrollment"</title>
   if @current is some(period) {

@@ -4,6 +4,7 @@ import locale
 import router
 import time
 import widgets/dialog
+import ../../share/edition { this_edition }
 import ../../share/enrollment { Enrollment, Percent, Standing, Terms }
 import ../../share/tally { Tally }
 import ../../share/wording
@@ -27,7 +28,7 @@ fn minimum_rule(limit: Percent) -> Text {
 }
 
 view NewPeriodScreen() at "/periods/new" in Shell {
-  live outlook = await Server.periods.outlook()
+  live outlook = await Server.periods.outlook(this_edition)
   var minimum = "{@outlook.last_terms?.minimum else 1}"
   var limit = @outlook.last_terms.map(it => "{it.limit}") else ""
   var is_fresh = false

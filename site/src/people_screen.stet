@@ -44,7 +44,11 @@ view PeopleScreen() at "/people" in Shell {
         "role" => "{role_label(person.role)}"
         "status" => <AccountStatus person={person}/>
         "starting_point" => "{wording.standing_label(person.start else :out)}"
-        "actions" => <PersonMenu person={person} on.rename={@renaming_id = person.id} on.correct={@correcting_id = person.id}/>
+        "actions" => <PersonMenu
+          person={person}
+          on.rename={@renaming_id = person.id}
+          on.correct={@correcting_id = person.id}
+        />
         else => "{@table.cell_text(person, field)}"
       }
     }

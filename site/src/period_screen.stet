@@ -1,6 +1,7 @@
 // One period, for an administrator: who to chase while it's open, and the results once it's closed.
 import icons { Icon }
 import widgets/tabs
+import ../../share/edition { this_edition }
 import ../../share/wording
 import ../../src/overview { PeriodDetails }
 import ./amend_buttons { AmendButtons }
@@ -11,7 +12,7 @@ import ./layout { Shell }
 import ./tally_chart { TallyChart }
 
 view PeriodScreen(number: Int) at "/periods/{number}" in Shell {
-  live details = await Server.overview.period(number)
+  live details = await Server.overview.period(number, this_edition)
   live period = @details.summary
 
   <title>{@period.name}</title>

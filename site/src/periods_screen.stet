@@ -2,6 +2,7 @@
 import fields
 import locale
 import extra/data_table
+import ../../share/edition { this_edition }
 import ../../share/wording
 import ../../src/overview { PeriodSummary }
 import ./deadline { Countdown }
@@ -9,7 +10,7 @@ import ./layout { Shell }
 import ./tally_chart { TallyChart }
 
 view PeriodsScreen() at "/periods" in Shell {
-  live periods = await Server.overview.periods()
+  live periods = await Server.overview.periods(this_edition)
   live closed = @periods.filter(period => period.is_final)
 
   <title>"Periods"</title>
