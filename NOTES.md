@@ -1,7 +1,7 @@
 # Notes
 
 ## Open questions
-- **What should silence do to someone whose percentage is under a new minimum,** such as 2% when the minimum is 3%? The ticket doesn't say. Raising it would break SPEC.md's "never rises by itself", and carrying it forward would deduct less than the minimum. So for now **their contribution stops** unless they reply. They're told so and chased, and the forecast counts them before the period opens. The alternatives are to let them stay under the minimum, or to refuse to open such a period unless it requires fresh answers.
+None.
 
 ## Rules that always hold
 ### Who may see and do what
@@ -17,6 +17,7 @@
 - Whoever has money deducted for a period has at least its minimum deducted.
 - My percentage never rises by itself, even to meet a minimum. If a limit cut it, it stays cut when the limit goes back up.
 - If I do nothing, my percentage carries forward, unless it's under the period's minimum, the period requires fresh answers or I've left the company. Then it stops.
+- If I'm under the minimum, silence stops my contribution, and I'm told so and chased. I may still pause, if I could otherwise.
 - If I'm not in the plan, doing nothing never puts me in it.
 - A pause lasts exactly one period, so I can't pause two in a row.
 - I'm only counted as having left the company if an administrator has shut my account.
@@ -53,7 +54,7 @@
 - The minimum's field begins with the last period's, canceled ones aside. It's 1% if it's left blank, and for periods that were saved before there were minimums.
 - A minimum above 1% is given with the limit when a period is opened, on its page, in the list of periods and in an employee's past periods. An employee's form always gives the range, or one figure if its ends are the same.
 - Someone who is stopped by a minimum is out of the plan, and stays out if the minimum comes down again. The reason that they and payroll are given is "Under the minimum", unless fresh answers were required anyway. Their form's percentage begins blank.
-- Someone under the minimum can still pause, and keeps their percentage. It only restarts if the next period's minimum allows it. Otherwise they're chased then, and silence stops it.
+- Someone who pauses under the minimum keeps their percentage. It only restarts if the next period's minimum allows it. Otherwise they're chased then, and silence stops it.
 - Only someone who contributed in the last period can pause. Someone who leaves the plan can join again in any later period.
 - A lower limit reaches someone who is paused. If they pause at 10% in a period whose limit is 6%, they come back at 6%. The form says so before they pause.
 - If fresh answers are required after a pause, silence ends the pause and nothing restarts, so they're out of the plan. They're listed and chased, like anyone else who would stop.
