@@ -67,6 +67,7 @@ pub fn Directory.find(self, email: Str) -> Member? {
 // too, or the limit on wrong passwords would show which addresses have accounts.
 pub fn account_name(accounts: Members, typed: Str) -> Text {
   email = unicode.trim(typed)
+  if not library.is_email(email) { return email }  // A visitor can send megabytes.
   Directory(accounts).find(email)?.name else key(email)
 }
 
