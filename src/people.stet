@@ -150,6 +150,10 @@ Correction is backend.Change {
       addresses.can_be_mailed(result) and (old tx).members.by_name(result) is none
     }
 
+    claim before members.set_name(_, id, new_address, _, _) {
+      id == @id and addresses.can_be_mailed(new_address)
+    }
+
     member = tx.members.get(@id) else fail calls.not_found("That invitation has been withdrawn.")
     if not member.invited {
       fail calls.invalid("They've signed up, so their address can't be changed.")
