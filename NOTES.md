@@ -1,7 +1,8 @@
 # Notes
 
 ## Open questions
-None.
+- **Is it acceptable that an administrator could sign up as someone who hasn't yet?** They could correct that person's address to a mailbox of their own, and then answer for them. The app can't tell that from a true correction, and the old address isn't told. People, the lists and payroll's file would show the new address.
+- **Does the company's mail relay offer SMTPUTF8?** An accent before the @, as in josé@example.com, needs it. Such an address is accepted without asking the relay. If it isn't offered, their invitation is given up, and their reminder stays at "Waiting to send".
 
 ## Rules that always hold
 ### Who may see and do what

@@ -3,7 +3,7 @@
 An employee share plan's enrollment form. It shows each person exactly what silence will mean this time, and chases only those it would affect.
 
 - **Employees** see what happens if they do nothing, and can choose a percentage, pause for one period or leave. They also see their own past periods.
-- **Administrators** open periods, each with a minimum and a limit, and see a forecast of whom the terms would affect. They get a list of those who would drop or stop, send reminders, and download the results for payroll. A last reminder goes out by itself, and if they cancel a period, those who were reminded about it are told. They also invite people, singly or from a roster, and any administrator can demote or remove another.
+- **Administrators** open periods, each with a minimum and a limit, and see a forecast of whom the terms would affect. They get a list of those who would drop or stop, send reminders, and download the results for payroll. A last reminder goes out by itself, and if they cancel a period, those who were reminded about it are told. They also invite people, singly or from a roster, and correct the address of anyone who hasn't signed up. Any administrator can demote or remove another.
 
 [NOTES.md](NOTES.md) has the rules.
 
@@ -90,8 +90,10 @@ Here a *record* is one person's part in one period: its terms, where they stood 
 - Only an administrator sets, changes or removes a starting point, and only while there's no period, canceled ones aside.
 - An import changes no period, record or answer. Everyone who was already here keeps their name.
 - For those people, an import makes just the changes of starting point that were confirmed. It's refused if one that it would replace has changed since the preview.
-- The step that compares a roster with the accounts picks for inviting exactly those who have none, and only changes a starting point to the roster's figure. Reading the file, that the preview shows every change, and all that an import does to newcomers, accounts and mail, are only tested.
+- The step that compares a roster with the accounts picks for inviting exactly those for whom it finds none, and only changes a starting point to the roster's figure. It always finds an account that's spelled as the roster has it. Finding one under its domain's other spelling, reading the file, that the preview shows every change, and all that an import does to newcomers, accounts and mail, are only tested.
 - An invitation is only withdrawn if its owner has no record in any period, and their starting point goes with it. That their waiting mail is dropped is only tested.
+- An address is only corrected for someone who hasn't signed up and hasn't left, and no other account's is set. That changes no name, starting point, period, record or answer. That their role stays, their links end and their mail follows them is only tested.
+- The new address passes the app's test of what can be mailed, and no account is already spelled that way. **That an accepted address really gets its mail, and can sign in, is only tested.**
 
 **Proved of reminders, and of the notices that a period was canceled:**
 - A reminder is only queued for someone who needs a chase, and not within 24 hours of when their record says that the last was asked for or went. The time of a mail is never erased from a record.
@@ -99,23 +101,25 @@ Here a *record* is one person's part in one period: its terms, where they stood 
 - The last check before a notice goes lets it through only if they still work here and their reminder is listed as sent or perhaps sent. It never drops such a notice. An answer from the mail relay only takes them off that list if it accepts their reminder about a later period.
 - **That the list of sent reminders is true is only tested.** So it isn't proved that everyone on it really had a reminder, or that any mail goes to the right person, or at all.
 
-The compiler also checks that only src/access.stet, the rules and the reminders can look inside a record or a starting point, that accounts are only shut, reopened or withdrawn in src/people.stet, and that no change skips its proof.
+The compiler also checks that only src/access.stet, the rules and the reminders can look inside a record or a starting point, that accounts are only shut, reopened or withdrawn in src/people.stet, that only a correction changes an address, and that no change skips its proof.
 
 **Where the proofs stop:**
 - They end at the server. That the page sends what was typed or previewed is only tested, and so is every word, figure and chart on it, including the headline about silence.
 - They take Stet's store, accounts and sign-in on trust. That includes who counts as an administrator, and keeping everyone else from the administrators' lists and payroll's file.
 - They say nothing of a call that panics, or of data that another release saved. The rules in src/state.stet are also checked as each change is saved.
 
-**Also only tested:** the administrator's lists and forecast; that a period can be opened, extended and canceled, and becomes final after its deadline; that it gets the terms that were typed, and a faulty minimum is refused; when mail goes, and what its body says; inviting people, and the new invitation that follows a reminder; the limit on password resets; and that the paycheck field can't stop or change an answer. The tests include:
-- the whole server beside a clerk's ledger, over random runs of rosters and periods (src/model.tests);
+**Also only tested:** the administrator's lists and forecast; that a period can be opened, extended and canceled, and becomes final after its deadline; that it gets the terms that were typed, and a faulty minimum is refused; when mail goes, and what its body says; inviting people, and the new invitation that follows a reminder; the limit on password resets; that a tab from another release is refused; and that the paycheck field can't stop or change an answer. The tests include:
+- the whole server beside a clerk's ledger, over random runs of rosters, periods and corrected addresses (src/model.tests);
 - every route, with a colleague's answer, pause, leaving, cut, reminder, departure or starting point as the secret (src/access.tests);
-- eleven races, each with 128 seeds that vary the order, the timing and the disk's speed;
+- fourteen races, each with 128 seeds that vary the order, the timing and the disk's speed;
 - random spells of a mail relay that's down or refuses (src/reminder_mail.tests);
 - random runs of reminders, cancellations and crashes, judged by what the relay was given (src/notice_mail.tests);
 - a cancellation on the built server, while a relay holds reminders that it then accepts or refuses (test/canceled_mail.mjs);
 - rosters in random layouts or with a stray comma, and random files (src/roster_file.tests);
 - the largest roster on the built server, through an outage and a crash (test/large_roster.mjs);
 - a store that was saved before periods had minimums (src/minimum.tests);
+- random addresses, invited, mailed and signed in with in Chromium, and a store that has accented and unmailable ones (src/addresses.tests);
+- the queries that a tab from before minimums sends, and a wrong edition on each query that outcomes come from (src/upgrade.tests). Real tabs were only taken through an upgrade by hand;
 - random text in the paycheck field, beside the answer that's saved (src/answers.tests);
 - the administrators' lists, read from the built server while it's being changed (test/busy_lists.mjs);
 - stale screens, lost replies, crashes and a clock that's set back.
@@ -134,5 +138,7 @@ For a hosting service, run `stet release --verify --target x86_64-linux-gnu` and
 - HOST=0.0.0.0 serves other machines, and PORT is 8080 by default. HOSTS lists the names that people call it by, separated by commas, such as notes.example.com or a router's nas.lan or nas.fritz.box. The server refuses any other, apart from an address or a local name such as localhost.
 - STET_BEHIND_PROXY=https says that a proxy in front of it handles TLS. With no proxy, as on a local network, set it to `none`. Passwords and cookies then travel unencrypted.
 - DATA is the folder that it saves in, which has to be on a disk that lasts. After the first start, set DATA_THERE=1, so that it won't start empty if that disk is missing. Back it up with `out/backup --from FOLDER --to NEW_FOLDER`, and never with cp.
-- ADMIN_EMAIL and ADMIN_PASSWORD add an administrator. Use an address that's yours, since its mail can reset the password. If no administrator can sign in, a new address adds another.
-- SMTP is the mail relay's HOST:PORT, and SMTP_LOGIN is user:password@HOST if it needs a login. MAIL_FROM is the sender's address, and SITE_URL is where a mail's links lead. Without these the server starts, but can't invite or remind anyone.
+- ADMIN_EMAIL and ADMIN_PASSWORD add an administrator. Use an address that's yours, since its mail can reset the password. One that can't be mailed is refused. If no administrator can sign in, a new address adds another.
+- SMTP is the mail relay's HOST:PORT, and SMTP_LOGIN is user:password@HOST if it needs a login. MAIL_FROM is the sender's address, and SITE_URL is where a mail's links lead. Without these the server starts, but can't invite or remind anyone. The relay has to offer SMTPUTF8 if any address has an accent before its @.
+
+After an upgrade that changes the page, tabs that are still open say that they're out of date, and show no new outcomes until they're reloaded. share/edition.stet does that. A script that asks for periods or enrollments has to give the edition too, as test/edition.mjs shows.
