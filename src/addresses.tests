@@ -260,6 +260,7 @@ test "ADMIN_EMAIL doesn't add a second account under a domain's other spelling" 
 test "whoever is invited gets back in by the address as typed or as mailed, and is only here once"
     with test_tabs {
   set_time_limit(6m)
+  quarter = each(0..4)
   play(() => {
     var rng = random.new(1)
     admin = signed_in("admin")
@@ -270,6 +271,7 @@ test "whoever is invited gets back in by the address as typed or as mailed, and 
 
     (office, tab) = (admin.open_tab("/people"), in_chromium("/"))
     for number, email in accepted {
+      if number % 4 != quarter { continue }
       (name, invited_at) = ("Person {number}", checkpoint())
       invite_by_form(office, name, email)
       mailbox = follow_link(invited_at)
