@@ -1,15 +1,14 @@
 # Notes
 
 ## Open questions
-- **Is it acceptable that an administrator could sign up as someone who hasn't yet?** They could correct that person's address to a mailbox of their own, and then answer for them. The app can't tell that from a true correction, and the old address isn't told. People, the lists and payroll's file would show the new address.
-- **Does the company's mail relay offer SMTPUTF8?** An accent before the @, as in josé@example.com, needs it. Such an address is accepted without asking the relay. If it isn't offered, their invitation is given up, and their reminder stays at "Waiting to send".
+There are none.
 
 ## Rules that always hold
 ### Who may see and do what
 - A visitor can only sign in or reset a password. Nobody joins without an invitation.
 - An employee sees the periods' terms and their own choices, and nothing about anyone else's. An administrator sees everyone's, since the list and payroll need them.
 - Only the administrators and I can see my starting point.
-- Only I can give, change or take back my answer. An administrator can't do it for me.
+- My answer can only be given, changed or taken back from my own account, and never from an administrator's. Administrators are trusted not to sign up as me before I do, by correcting my address to one of theirs.
 - Whatever I type as my paycheck, my answer is the one that I chose.
 - Only an administrator opens, extends or cancels a period, sees the lists, sends reminders, manages people, and previews or imports a roster. They take part in the plan like any employee.
 
@@ -38,7 +37,7 @@
 - Nobody is told of a cancellation that didn't happen, or of a period that they weren't mailed about.
 
 ### Addresses
-- Any address that's accepted can be mailed, and its owner can sign in with it on the page.
+- Any address that's accepted can be mailed, though one with an accent before the @ needs a relay that offers SMTPUTF8. Once its owner has signed up, they can sign in with it on the page.
 - A domain's two spellings, such as müller.example and xn--mller-kva.example, are one address. No second account is made under the other.
 - Only an administrator corrects an address, and only of someone who hasn't signed up and hasn't left. Once I've signed up, nobody can change mine.
 - Correcting an address changes nobody's name, role, starting point, percentage, answer, reminders or result.
@@ -94,5 +93,5 @@
 - Someone who hasn't accepted their invitation is carried forward, listed, reminded and sent to payroll like anyone else, and can be marked as having left. The chase list marks them as not signed up. Being marked as having left ends their link, so if that's undone they need a new invitation.
 - Each reminder to them says to look for a new invitation, which is sent once the reminder has gone and ends their earlier link. A reminder that's held up or dropped leaves their link alone.
 - Withdrawing an invitation also removes that person's starting point, and any mail that's waiting for them.
-- An invitation, even one that follows a reminder, is given up if the relay refuses it or is down for three days. Nothing shows that, and the next reminder or "Send a new invitation" replaces it.
+- An invitation, even one that follows a reminder, is given up at once only if the relay's codes say that the address or the message is bad, as with a plain 550 to the address or a plain 552 to the message, or if it needs SMTPUTF8 and the relay has none. After any other refusal, such as a 550 once the relay has taken all of it, it's sent again five minutes later. It's then tried at waits that grow to an hour, as it is while the relay is down, and given up after three days. Only the server's log shows that, and the next reminder or "Send a new invitation" replaces it.
 - An invitation says what the site is for before it gives its link.

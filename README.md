@@ -49,7 +49,7 @@ These are the timings with 5,000 people, from the press or the page's load until
 | Switching to everyone taking part | 0.06 s |
 | Searching any of those lists, or sorting People | 0.05 s or less |
 
-The invitations reached a local relay in 2 s. Check that yours will take that many at once, since an invitation that it refuses isn't tried again.
+The invitations reached a local relay in 2 s. Check that yours will take that many at once. An invitation that it refuses is tried again for three days, unless the refusal's codes say that the address or the message is bad, and some relays word a sending limit that way.
 
 ## What's proved, and what's only tested
 Here a *record* is one person's part in one period: its terms, where they stood before it, their answer and their last reminder. A period is *final* once the server has saved its closing, which is normally a moment after the deadline.
