@@ -4,17 +4,19 @@ import server/scenarios { Reply, TestClient, anonymous }
 import server/two_worlds
 import ../share/edition { this_edition }
 import ../share/enrollment { Answer }
-import ./account { signed_in }
-import ./amending { latest_period }
-import ./answers { next_period, question_for, reply }
+import ./amending
+import ./answers
 import ./history
 import ./overview
-import ./periods { open_period }
-import ./main { play }
-import ./people { invited }
+import ./periods
+import ./people
 import ./reminders
-import ./roster { Effect, proposal_for, StartChange }
+import ./roster { Effect, StartChange }
 import ./starting_point
+import ./helpers/scenes { play }
+import ./helpers/steps {
+  invited, latest_period, next_period, open_period, proposal_for, question_for, reply, signed_in,
+}
 
 // This fails if a user can see or change what's another's, or use what's only for administrators.
 // It finds each export by itself.

@@ -3,13 +3,13 @@ import sim
 import test_tabs { BrowserTab, css, open_tab }
 import unicode
 import server/scenarios { Checkpoint, TestClient, anonymous, checkpoint, kill, start, wait }
-import ./account { signed_in }
-import ./history { table_rows }
-import ./main { play, play_on }
 import ./people
-import ./reminders { mailed }
 import ./reset
-import ./roster { accept, import_roster, proposal_for }
+import ./roster
+import ./helpers/scenes { play, play_on }
+import ./helpers/screens { invite_by_form, row_for, table_rows }
+import ./helpers/sent_mail { mailed }
+import ./helpers/steps { accept, import_roster, proposal_for, signed_in }
 
 with scenarios
 
@@ -40,21 +40,10 @@ pub fn play_on_old_addresses(scene: fn(TestClient)) {
   })
 }
 
-pub fn row_for(tab: BrowserTab, name: Str) -> Text {
-  copy (table_rows(tab).first_where(row => row.starts_with("{name} ")) else "")
-}
-
 fn roster_faults(admin: TestClient, emails: [Str]) -> List<Text> {
   file: Text = "Name,Email\n{emails.map(email => "Someone,{email}\n").join("")}"
   :faulty(found) = admin.send(Server.roster.preview(file.bytes)) else return []
   found.map(it => "{it.row else 0}: {it.reason}")
-}
-
-fn invite_by_form(office: BrowserTab, name: Str, email: Str) {
-  office.click("Invite someone")
-  office.type("Their name", name)
-  office.type("Their email", email)
-  office.click("Send invitation")
 }
 
 fn addresses_here(admin: TestClient) -> List<Text> {

@@ -3,18 +3,16 @@ import test_tabs { css }
 import server/scenarios { TestClient, day, wait }
 import ../share/edition { this_edition }
 import ../share/enrollment { Answer }
-import ./answers { ann_at_ten_percent, next_period, question_for, reply }
-import ./main { play, race, scene_time, wait_until_nearly }
-import ./people { id_of }
-import ./periods { new_period, open_period }
-import ./overview
+import ./answers
+import ./people
+import ./periods
+import ./helpers/companies { ann_at_ten_percent }
+import ./helpers/scenes { play, race, scene_time, wait_until_nearly }
+import ./helpers/steps {
+  id_of, latest_period, new_period, next_period, open_period, question_for, reply,
+}
 
 with scenarios
-
-pub fn latest_period(admin: TestClient) -> Seen<ShownPeriod> {
-  it = copy admin.send(Server.overview.periods(this_edition))[0]
-  Seen.of(ShownPeriod { number: it.number, name: it.name, terms: it.terms, deadline: it.deadline })
-}
 
 test "a deadline moves later but not earlier, and answers are taken until then" with test_tabs {
   play(() => {

@@ -4,38 +4,18 @@ import test_tabs { BrowserTab, css, open_blank_tab }
 import server/scenarios { TestClient, anonymous, kill, move_clock, start, wait }
 import ../share/edition { this_edition }
 import ../share/enrollment { Standing }
-import ./account { sign_in_by_form, signed_in }
-import ./main { play, race, wait_until_nearly }
-import ./people { invited }
-import ./periods { new_period, open_period }
+import ./periods
 import ./history
+import ./helpers/companies { ann_at_ten_percent }
+import ./helpers/scenes { play, race, wait_until_nearly }
+import ./helpers/screens { sign_in_by_form }
+import ./helpers/steps {
+  invited, new_period, next_period, open_period, question_for, reply, signed_in,
+}
 
 with scenarios
 
-pub fn question_for(employee: TestClient) -> Question {
-  copy (employee.send(Server.answers.current(this_edition))
-    else panic("no period is open")).question
-}
-
-pub fn reply(employee: TestClient, answer: Answer) {
-  employee.send(Server.answers.give(Seen.of(question_for(employee)), answer))
-}
-
 fn outcome_for(employee: TestClient) -> Standing { question_for(employee).enrollment.outcome() }
-
-// Lets the open period's hour run out, and opens another.
-pub fn next_period(admin: TestClient, name: Str, limit: Int, is_fresh: Bool = false) {
-  wait(1h, jumps: 4)
-  open_period(admin, name, limit, is_fresh: is_fresh)
-}
-
-// Returns the administrator, and Ann, who has chosen 10% in a period that's still open.
-pub fn ann_at_ten_percent() -> (TestClient, TestClient) {
-  (admin, (ann, _)) = (signed_in("admin"), invited("Ann"))
-  open_period(admin, "Spring", 15)
-  reply(ann, :contribute(10))
-  (admin, ann)
-}
 
 test "a percentage carries forward, is cut by a lower limit, and doesn't come back" {
   play(() => {

@@ -2,10 +2,11 @@ import tasks
 import test_tabs { css }
 import server/scenarios { set_disk_fault, wait }
 import ../share/enrollment { Terms }
-import ./answers { ann_at_ten_percent, reply }
-import ./history { table_rows }
-import ./main { play }
 import ./state { Period }
+import ./helpers/companies { ann_at_ten_percent }
+import ./helpers/scenes { play }
+import ./helpers/screens { table_rows }
+import ./helpers/steps { reply }
 
 test "a closing is recorded at the deadline, and not if its job comes sooner" {
   (deadline, terms) = (Moment.epoch() + 24h, Terms { limit: 10, needs_fresh_answers: false })

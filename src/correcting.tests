@@ -6,17 +6,18 @@ import test_tabs { BrowserTab }
 import server/scenarios {
   Checkpoint, TestClient, anonymous, checkpoint, day, kill, listen_at, set_peer, start, wait, write,
 }
-import ./account { mailed_code, signed_in }
-import ./addresses { play_on_old_addresses, row_for }
-import ./amending { latest_period }
-import ./answers { reply }
-import ./history { table_rows }
-import ./main { play, race }
+import ./account
+import ./addresses { play_on_old_addresses }
+import ./amending
 import ./people { Person }
-import ./periods { open_period }
 import ./reminders
 import ./reset
-import ./roster { accept, import_roster, payroll_lines }
+import ./helpers/scenes { play, race }
+import ./helpers/screens { row_for, table_rows }
+import ./helpers/sent_mail { mailed_code }
+import ./helpers/steps {
+  accept, import_roster, latest_period, open_period, payroll_lines, reply, signed_in,
+}
 
 with scenarios
 

@@ -1,18 +1,12 @@
 import test_tabs { BrowserTab, css }
 import server/scenarios { becomes_true, wait }
 import ../share/edition { this_edition }
-import ./account { signed_in }
-import ./answers { ann_at_ten_percent, next_period, reply }
-import ./main { play }
-import ./people { invited }
+import ./helpers/companies { ann_at_ten_percent }
+import ./helpers/scenes { play }
+import ./helpers/screens { table_rows }
+import ./helpers/steps { invited, next_period, reply, signed_in }
 
 with scenarios, test_tabs
-
-// Returns each row of the screen's table, with a bar between its cells.
-pub fn table_rows(tab: BrowserTab) -> List<Text> {
-  cells = tab.texts(css("tbody td"))
-  cells.chunks(tab.count(css("thead th"))).map(row => row.join(" | "))
-}
 
 test "the table and the chart have each closed period, and why it ended as it did" {
   play(() => {

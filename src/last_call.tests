@@ -1,14 +1,12 @@
 import calls { Seen }
 import test_tabs { css }
 import server/scenarios { checkpoint, day, kill, start, wait }
-import ./account { signed_in }
-import ./amending { latest_period }
-import ./answers { ann_at_ten_percent, reply }
-import ./main { play, scene_time }
-import ./overview { company }
-import ./people { id_of }
-import ./periods { open_period }
-import ./reminders { mailed }
+import ./amending
+import ./reminders
+import ./helpers/companies { ann_at_ten_percent, company }
+import ./helpers/scenes { play, scene_time }
+import ./helpers/sent_mail { mailed }
+import ./helpers/steps { id_of, latest_period, open_period, reply, signed_in }
 
 with scenarios
 

@@ -3,17 +3,18 @@ import calls { Seen }
 import test_tabs { BrowserTab, css }
 import server/scenarios { TestClient, anonymous, checkpoint, wait }
 import ../share/edition { this_edition }
-import ./account { signed_in }
-import ./amending { latest_period }
-import ./answers { question_for, reply }
-import ./history { table_rows }
-import ./main { play, play_on }
-import ./overview { figures }
-import ./people { id_of }
-import ./periods { open_period }
-import ./reminders { mailed }
+import ./amending
+import ./answers
+import ./overview
+import ./people
 import ./reset
-import ./roster { accept, import_roster, payroll_lines }
+import ./helpers/scenes { play, play_on }
+import ./helpers/screens { figures, table_rows }
+import ./helpers/sent_mail { mailed }
+import ./helpers/steps {
+  accept, id_of, import_roster, latest_period, open_period, payroll_lines, question_for, reply,
+  signed_in,
+}
 
 with scenarios
 

@@ -8,16 +8,19 @@ import server/scenarios { Checkpoint, TestClient, anonymous, checkpoint, kill, s
 import ../share/edition { this_edition }
 import ../share/enrollment { Answer, Enrollment, Terms }
 import ../share/tally { Tally }
-import ./account { signed_in }
-import ./amending { latest_period }
-import ./answers { question_for }
+import ./amending
+import ./answers
 import ./history
-import ./main { play }
 import ./overview
-import ./people { id_of, invited }
-import ./periods { open_period }
-import ./reminders { mailed }
-import ./roster { import_roster, proposal_for }
+import ./people
+import ./periods
+import ./reminders
+import ./helpers/scenes { play }
+import ./helpers/sent_mail { mailed }
+import ./helpers/steps {
+  id_of, import_roster, invited, latest_period, open_period, proposal_for, question_for, reply,
+  signed_in,
+}
 
 // One person's line in the ledger. The two percentages are how the last period ended, or what the
 // latest roster said before there was one.

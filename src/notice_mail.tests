@@ -5,15 +5,14 @@ import server/scenarios {
   Checkpoint, PeerResponse, TestClient, checkpoint, day, kill, set_peer, start, wait,
 }
 import ../share/edition { this_edition }
-import ./account { signed_in }
-import ./amending { latest_period }
-import ./answers { ann_at_ten_percent, reply }
-import ./history { table_rows }
-import ./main { play, race }
-import ./people { id_of, invited }
-import ./periods { open_period }
+import ./amending
+import ./people
 import ./reminders
 import ./overview
+import ./helpers/companies { ann_at_ten_percent }
+import ./helpers/scenes { play, race }
+import ./helpers/screens { table_rows }
+import ./helpers/steps { id_of, invited, latest_period, open_period, reply, signed_in }
 
 with scenarios
 

@@ -2,37 +2,14 @@ import calls { Seen }
 import test_tabs { BrowserTab, css }
 import server/scenarios { TestClient, wait }
 import ../share/edition { this_edition }
-import ./account { signed_in }
-import ./answers { ann_at_ten_percent, next_period, question_for, reply }
-import ./history { table_rows }
-import ./main { play }
-import ./people { id_of, invited }
-import ./periods { open_period }
+import ./answers
+import ./people
+import ./helpers/companies { ann_at_ten_percent, company }
+import ./helpers/scenes { play }
+import ./helpers/screens { figures, table_rows }
+import ./helpers/steps { id_of, invited, next_period, open_period, question_for, reply, signed_in }
 
 with scenarios, test_tabs
-
-// Returns the administrator of a company in which two periods have closed. Ann is at 10%, Bo at 6%,
-// Di at 12% and Ed at 9%. Cy is paused at 8%, Flo has left the plan, and Gus was never in it.
-pub fn company() -> TestClient {
-  admin = signed_in("admin")
-  open_period(admin, "Spring", 15)
-  for (name, percent) in [("Ed", 9), ("Di", 12), ("Cy", 8), ("Bo", 6), ("Ann", 10), ("Flo", 11)] {
-    reply(invited(name).0, :contribute(percent))
-  }
-
-  _ = invited("Gus")
-  next_period(admin, "Summer", 15)
-  reply(signed_in("Cy"), :pause)
-  reply(signed_in("Flo"), :leave)
-  wait(1h)
-  admin
-}
-
-pub fn figures(tab: BrowserTab) -> List<Text> {
-  labels = tab.texts(css(".tally dt"))
-  counts = tab.texts(css(".tally dd"))
-  List.filled_by(labels.size, i => "{labels[i]} {counts[i]}")
-}
 
 test "a lower limit lists only those who are over it, until they reply or leave the company" {
   play(() => {

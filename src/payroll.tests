@@ -1,12 +1,10 @@
 import tasks
 import test_tabs
 import server/scenarios { anonymous, set_disk_fault, wait }
-import ./account { signed_in }
-import ./answers { ann_at_ten_percent, reply }
-import ./main { play }
-import ./overview { company }
-import ./people { id_of }
-import ./periods { open_period }
+import ./people
+import ./helpers/companies { ann_at_ten_percent, company }
+import ./helpers/scenes { play }
+import ./helpers/steps { id_of, open_period, reply, signed_in }
 
 with scenarios
 

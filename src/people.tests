@@ -4,31 +4,23 @@ import test_tabs { open_tab }
 import server/scenarios { TestClient, anonymous, checkpoint, day, kill, set_peer, start, wait }
 import ../share/edition { this_edition }
 import ../share/enrollment { Standing }
-import ./account { mailed_code, signed_in }
-import ./amending { latest_period }
-import ./answers { ann_at_ten_percent, next_period, question_for }
-import ./history { table_rows }
-import ./main { play, race }
+import ./account
+import ./amending
+import ./answers
+import ./history
 import ./overview
 import ./people
-import ./periods { new_period, open_period }
-import ./reminders { mailed }
+import ./periods
+import ./reminders
 import ./reset
 import ./roles { Role }
-import ./roster { accept, import_roster, imported_company, payroll_lines }
-
-// Returns someone whom the admin has invited, and their account's id.
-pub fn invited(name: Str, role: Role = :employee) -> (TestClient, Text) {
-  (admin, since) = (signed_in("admin"), checkpoint())
-  admin.send(Server.people.invite(name, "{name.lower_ascii()}@example.com", role))
-  anonymous().send(Server.reset.set_password(mailed_code(name, since), "a-password"))
-  (signed_in(name), id_of(admin, name))
-}
-
-pub fn id_of(admin: TestClient, name: Str) -> Text {
-  everyone = admin.send(Server.people.list())
-  copy (everyone.first_where(it => it.email == "{name.lower_ascii()}@example.com")
-    else panic("not listed")).id
+import ./helpers/companies { ann_at_ten_percent, imported_company }
+import ./helpers/scenes { play, race }
+import ./helpers/screens { table_rows }
+import ./helpers/sent_mail { mailed, mailed_code }
+import ./helpers/steps {
+  accept, id_of, import_roster, invited, latest_period, new_period, next_period, open_period,
+  payroll_lines, question_for, signed_in,
 }
 
 test "an admin invites another, demotes them, and disables them" with scenarios, test_tabs {

@@ -3,37 +3,14 @@ import test_tabs { css, open_blank_tab }
 import time
 import server/scenarios { TestClient, anonymous, day, wait }
 import ../share/edition { this_edition }
-import ./account { sign_in_by_form, signed_in }
-import ./overview { company, figures }
-import ./answers { ann_at_ten_percent, question_for }
-import ./main { play, race, scene_time }
-import ./people { id_of, invited }
+import ./overview
+import ./people
+import ./helpers/companies { ann_at_ten_percent, company }
+import ./helpers/scenes { play, race }
+import ./helpers/screens { figures, sign_in_by_form }
+import ./helpers/steps { id_of, invited, new_period, question_for, signed_in }
 
 with scenarios
-
-pub fn new_period(
-  name: Str,
-  limit: Int,
-  is_fresh: Bool = false,
-  lasts: Duration = 1h,
-  minimum: Int = 1,
-) -> NewPeriod {
-  terms = Terms { minimum, limit, needs_fresh_answers: is_fresh }
-  NewPeriod { name, note: "", terms, deadline: scene_time() + lasts, time_zone: "UTC" }
-}
-
-// Opens a period that lasts an hour, unless `lasts` says otherwise.
-pub fn open_period(
-  admin: TestClient,
-  name: Str,
-  limit: Int,
-  is_fresh: Bool = false,
-  lasts: Duration = 1h,
-  minimum: Int = 1,
-) {
-  new = new_period(name, limit, is_fresh: is_fresh, lasts: lasts, minimum: minimum)
-  _ = admin.send(Server.periods.open(new))
-}
 
 test "the next period opens only once the last one's deadline has passed" {
   play(() => {

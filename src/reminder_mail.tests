@@ -7,16 +7,16 @@ import server/scenarios {
   Checkpoint, PeerResponse, TestClient, anonymous, checkpoint, day, kill, set_peer, start, wait,
 }
 import ../share/edition { this_edition }
-import ./account { mailed_code, signed_in }
-import ./answers { ann_at_ten_percent, question_for, reply }
-import ./history { table_rows }
-import ./main { play, scene_time }
+import ./answers
 import ./overview { Participant }
-import ./people { id_of }
-import ./periods { open_period }
-import ./reminders { mailed }
-import ./roster { accept, imported_company, payroll_lines }
+import ./people
+import ./reminders
 import ./reset
+import ./helpers/companies { ann_at_ten_percent, imported_company }
+import ./helpers/scenes { play, scene_time }
+import ./helpers/screens { table_rows }
+import ./helpers/sent_mail { mailed, mailed_code }
+import ./helpers/steps { accept, id_of, open_period, payroll_lines, question_for, reply, signed_in }
 
 with scenarios
 

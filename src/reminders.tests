@@ -2,22 +2,16 @@ import sim
 import test_tabs { css }
 import server/scenarios { Checkpoint, TestClient, checkpoint, day, kill, set_peer, start, wait }
 import ../share/edition { this_edition }
-import ./account { signed_in }
-import ./answers { ann_at_ten_percent, next_period, reply }
-import ./history { table_rows }
-import ./main { play, race }
-import ./overview { company }
-import ./people { id_of }
-import ./periods { new_period, NewPeriod, open_period }
+import ./overview
+import ./people
+import ./periods { NewPeriod }
+import ./helpers/companies { ann_at_ten_percent, company }
+import ./helpers/scenes { play, race }
+import ./helpers/screens { table_rows }
+import ./helpers/sent_mail { mailed }
+import ./helpers/steps { id_of, new_period, next_period, open_period, reply, signed_in }
 
 with scenarios
-
-// Waits for the mail to go, and returns a name for each one that has been sent.
-pub fn mailed(since: Checkpoint) -> List<Text> {
-  wait(10s)
-  names = since.outgoing_calls("MAIL ").map(it => Text(it.text["MAIL ".size..].cut('@').0))
-  names.sorted()
-}
 
 fn remind_everyone(admin: TestClient, number: Int) -> Int {
   admin.send(Server.reminders.send(number, admin.send(Server.people.list()).map(it => it.id)))

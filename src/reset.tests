@@ -1,9 +1,10 @@
 import test_tabs { open_tab }
 import server/scenarios { anonymous, checkpoint, wait }
-import ./account { mailed_code, sign_in_by_form }
-import ./main { play, scene_time }
-import ./people { invited }
-import ./reminders { mailed }
+import ./account
+import ./helpers/scenes { play, scene_time }
+import ./helpers/screens { sign_in_by_form }
+import ./helpers/sent_mail { mailed, mailed_code }
+import ./helpers/steps { invited }
 
 test "a mailed link replaces a forgotten password, and works once" with scenarios, test_tabs {
   play(() => {

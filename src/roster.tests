@@ -5,52 +5,22 @@ import ../share/edition { this_edition }
 import ../share/enrollment { Enrollment, Terms }
 import ../share/tally { Tally }
 import ../share/wording { standing_label }
-import ./account { mailed_code, signed_in }
-import ./amending { latest_period }
-import ./answers { next_period, question_for, reply }
-import ./history { table_rows }
-import ./main { play, race }
+import ./amending
+import ./answers
+import ./history
 import ./overview
-import ./people { id_of, invited, Person }
-import ./periods { new_period, open_period }
-import ./reminders { mailed }
-import ./reset
-import ./roster_file { faulty_roster, first_roster, large_roster }
+import ./people { Person }
+import ./periods
+import ./helpers/companies { faulty_roster, first_roster, imported_company, large_roster }
+import ./helpers/scenes { play, race }
+import ./helpers/screens { choose_file, table_rows }
+import ./helpers/sent_mail { mailed }
+import ./helpers/steps {
+  accept, confirm_shown, id_of, import_roster, invited, latest_period, new_period, next_period,
+  open_period, payroll_lines, proposal_for, question_for, reply, signed_in,
+}
 
 with scenarios
-
-pub fn proposal_for(admin: TestClient, file: Str) -> Proposal {
-  :ready(proposal) = admin.send(Server.roster.preview(file.bytes)) else panic("it's faulty")
-  proposal
-}
-
-fn confirm_shown(admin: TestClient, file: Str, shown: Proposal) {
-  admin.send(Server.roster.confirm(file.bytes, shown.effect))
-}
-
-pub fn import_roster(admin: TestClient, file: Str) {
-  confirm_shown(admin, file, proposal_for(admin, file))
-}
-
-// Accepts the newest invitation that they've been mailed.
-pub fn accept(name: Str) -> TestClient {
-  code = mailed_code(name, scenarios.Checkpoint {})
-  anonymous().send(Server.reset.set_password(code, "a-password"))
-  signed_in(name)
-}
-
-// Returns the administrator and Bo. Ann starts at 10%, Bo at 4%, and Cy paused at 8%. Di isn't in
-// the plan. Only Bo has accepted his invitation.
-pub fn imported_company() -> (TestClient, TestClient) {
-  admin = signed_in("admin")
-  import_roster(admin, first_roster)
-  wait(10s)
-  (admin, accept("Bo"))
-}
-
-pub fn payroll_lines(admin: TestClient, number: Int) -> List<Text> {
-  admin.get("/payroll/{number}").body.lines()[1..].map(line => line.replace("\"", ""))
-}
 
 // What a roster would do, as a line for each person.
 fn effects(admin: TestClient, file: Str) -> List<Text> {
@@ -308,11 +278,6 @@ test "5,000 people each get one invitation, through an outage and a restart, and
 }
 
 // ## Through the page
-
-fn choose_file(tab: BrowserTab, contents: [u8]) {
-  tab.add_file("staff.csv", "text/csv", contents)
-  tab.type(css("input[type=file]"), "staff.csv")
-}
 
 // The numbers to invite, already here, and whose starting point would change.
 fn counts(tab: BrowserTab) -> List<Text> { tab.texts(css(".stats dd")) }

@@ -1,33 +1,6 @@
 import random
 import sim
-
-// The roster that the ticket's cases begin with.
-pub const first_roster = """
-  Email,Name,Salary,percent,Paused
-  ann@example.com,Ann,52000,10%,
-  bo@example.com,"Bo, Jr.",48000, 4 ,no
-  cy@example.com,Cy,61000,8,Yes
-  di@example.com,Di,39000,,
-
-  """
-
-// Rows 4 to 7 are faulty.
-pub const faulty_roster = """
-  Name,Email,Percent,Paused
-  Ed,ed@example.com,5,
-
-  Flo,flo@example.com,7.5,
-  Ed,ED@EXAMPLE.COM,5,
-  Gus,gus@example.com,0,yes
-  ,hal@example.com,,
-
-  """
-
-// Everyone in it is at 10%.
-pub fn large_roster(people: Int) -> Text {
-  rows = List.filled_by(people, i => "Person {i},person{i}@example.com,10\n")
-  "Name,Email,Percent\n{rows.join("")}"
-}
+import ./helpers/companies { faulty_roster, first_roster, large_roster }
 
 fn listed(name: Str, start: Standing?) -> Listed {
   Listed { name, email: "{name.cut(',').0.lower_ascii()}@example.com", start }

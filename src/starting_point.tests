@@ -1,12 +1,11 @@
 import test_tabs { css }
 import server/scenarios { wait }
 import ../share/edition { this_edition }
-import ./amending { latest_period }
-import ./answers { reply }
-import ./history { table_rows }
-import ./main { play }
-import ./periods { open_period }
-import ./roster { accept, imported_company }
+import ./amending
+import ./helpers/companies { imported_company }
+import ./helpers/scenes { play }
+import ./helpers/screens { table_rows }
+import ./helpers/steps { accept, latest_period, open_period, reply }
 
 with scenarios, test_tabs
 

@@ -2,10 +2,8 @@
 import json
 import server/scenarios { Reply, TestClient }
 import ../share/edition { this_edition }
-import ./account { signed_in }
-import ./main { play }
-import ./periods { open_period }
-import ./roster { accept, import_roster }
+import ./helpers/scenes { play }
+import ./helpers/steps { accept, import_roster, open_period, signed_in }
 
 with scenarios
 

@@ -1,8 +1,9 @@
-// Scenes run the real main on a simulated network, disk and clock.
+// Running a scene, which is the real main on a simulated network, disk and clock.
 import random
 import sim
 import tasks
 import server/scenarios { Call, set_disk_fault, wait }
+import ../main
 
 // Starts the server and runs a scene. Put any settings that the server needs here, as in "LIMIT=5".
 pub fn play(scene: fn()) { play_on([], scene) }
@@ -17,7 +18,7 @@ pub fn play_on(files: [(Str, [u8])], scene: fn()) {
     "SITE_URL=https://app.example",
   ]
 
-  scenarios.run(main, settings: settings, files: files, scene)
+  scenarios.run(main.main, settings: settings, files: files, scene)
 }
 
 // The time by the server's clock. A scene starts on Monday, March 1, 2027, at 09:00 UTC.
