@@ -8,7 +8,7 @@ import ./reset
 import ./roster
 import ./helpers/scenes { play, play_on }
 import ./helpers/screens { invite_by_form, row_for, table_rows }
-import ./helpers/sent_mail { mailed }
+import ./helpers/sent_mail { mailed, sent_mail }
 import ./helpers/steps { accept, import_roster, proposal_for, signed_in }
 
 with scenarios
@@ -103,8 +103,7 @@ test "an unusual address that can be mailed is accepted, and mailed" {
       admin.send(Server.people.invite("O'Neil", email, :employee))
     }
 
-    wait(10s)
-    expect since.outgoing_calls("MAIL {email}").size == 1
+    expect mailed(since) == [email]
   })
 }
 
@@ -163,14 +162,11 @@ fn ask_for_link(tab: BrowserTab, email: Str) {
 
 // Chooses a password by the one mail that has gone since then, and returns where that went.
 fn follow_link(since: Checkpoint) -> Text {
-  wait(10s)
-  mails = since.outgoing_calls("MAIL ")
-  expect mails.size == 1
-  code = (mails[0].body.cut_text("/reset#").1 else "").cut('\n').0
+  expect mailed(since).size == 1
+  mail = copy sent_mail(since)[0]
+  code = mail.code() else panic("it has no link")
   anonymous().send(Server.reset.set_password(code, "a-password"))
-
-  // Mail puts quotes around a name that has an odd dot.
-  mails[0].text["MAIL ".size..].cut('\n').0.cut(' ').0.replace("\"", "")
+  mail.to
 }
 
 test "saved accounts with accents get a reset link, and sign in, by what their owners type"

@@ -1,4 +1,5 @@
-// Correcting the address of someone who hasn't signed up.
+// Correcting the address of someone who hasn't signed up. In a log of mail, "ed" is his corrected
+// address, ed@example.com.
 import calls { Edit }
 import random
 import sim
@@ -14,7 +15,7 @@ import ./reminders
 import ./reset
 import ./helpers/scenes { play, race }
 import ./helpers/screens { row_for, table_rows }
-import ./helpers/sent_mail { mailed_code }
+import ./helpers/sent_mail { mail_log, mailed_code, sent_mail }
 import ./helpers/steps {
   accept, import_roster, latest_period, open_period, payroll_lines, reply, signed_in,
 }
@@ -30,27 +31,9 @@ fn ed_is_mistyped() -> (TestClient, TestClient) {
   (admin, accept("Ann"))
 }
 
-// Waits for the mail to go, and lists each one, as "ed@example.com invitation".
-fn mail_log(since: Checkpoint) -> List<Text> {
-  wait(20m, jumps: 20)
-  since.outgoing_calls("MAIL ").map(it => {
-    subject = it.header("subject")
-    kind = if subject.contains("invited") {
-      "invitation"
-    } else if subject.contains("canceled") {
-      "notice"
-    } else {
-      "reminder"
-    }
-
-    "{it.text["MAIL ".size..].cut('\n').0.cut(' ').0} {kind}"
-  })
-}
-
 // Tries each link that has ever gone there, and returns whether one let them sign up.
 fn any_link_works(email: Str) -> Bool {
-  Checkpoint {}.outgoing_calls("MAIL {email}").any(mail => {
-    code = (mail.body.cut_text("/reset#").1 else "").cut('\n').0
+  sent_mail(Checkpoint {}, to: email).filter_map(it => it.code()).any(code => {
     anonymous().post_call(Server.reset.set_password(code, "a-password")).status() == 200
   })
 }
@@ -89,7 +72,7 @@ test "Ed's address is corrected, he signs up and chooses, and payroll has one li
     expect table_rows(office)[1..]
       == ["Ed Not signed up | ed@example.com | 8% | Drops to 6% | Not yet | Remind"]
     office.close()
-    expect mail_log(since) == ["ed@example.com invitation"]
+    expect mail_log(since, after: 20m) == ["ed invitation"]
     expect not any_link_works("ed@exmaple.com")
 
     ed = accept("Ed")
@@ -128,7 +111,7 @@ test "a correction that's refused changes nothing, and mails nobody" {
       else => 400
     }
 
-    expect admin.send(Server.people.list()) == before and mail_log(since).is_empty()
+    expect admin.send(Server.people.list()) == before and mail_log(since, after: 20m).is_empty()
     expect any_link_works("ed@exmaple.com") == (wrong is not :left | :overtaken)
   })
 }
@@ -158,7 +141,7 @@ test "the form says why it's refused, and isn't offered for someone who has sign
     office.click("Manage Ed")
     expect office.is_visible("Change name") and not office.is_visible("Correct address")
     office.close()
-    expect listed(admin, "Ed").email == "ed@exmaple.com" and mail_log(since).is_empty()
+    expect listed(admin, "Ed").email == "ed@exmaple.com" and mail_log(since, after: 20m).is_empty()
   })
 }
 
@@ -221,9 +204,7 @@ fn remind_ed(admin: TestClient) {
   _ = admin.send(Server.reminders.send(1, [listed(admin, "Ed").id]))
 }
 
-fn without_invitations(log: [Text]) -> List<Text> {
-  log.filter(it => it != "ed@example.com invitation")
-}
+fn without_invitations(log: [Text]) -> List<Text> { log.filter(it => it != "ed invitation") }
 
 test "a reminder that's waiting goes once, to the new address" {
   play(() => {
@@ -240,7 +221,7 @@ test "a reminder that's waiting goes once, to the new address" {
     }
 
     set_peer("smtp", :ok)
-    expect without_invitations(mail_log(since)) == ["ed@example.com reminder"]
+    expect without_invitations(mail_log(since, after: 20m)) == ["ed reminder to sign up"]
     expect remind_ed(admin) fails e and e.message.contains("in the last 24 hours")
     expect accept("Ed").send(Server.account.me()).name == "Ed"
   })
@@ -256,8 +237,8 @@ test "a reminder that has gone isn't sent again, and a notice that's waiting fol
     if is_canceled { admin.send(Server.amending.cancel(latest_period(admin))) }
     correct(admin, "Ed", "ed@example.com")
     set_peer("smtp", :ok)
-    expect without_invitations(mail_log(since))
-      == if is_canceled { ["ed@example.com notice"] } else { [] }
+    expect without_invitations(mail_log(since, after: 20m))
+      == if is_canceled { ["ed notice"] } else { [] }
   })
 }
 
@@ -273,7 +254,7 @@ test "a correction that comes as a reminder is being sent leaves one reminder, a
       admin.new_call(Server.reminders.send(1, [ed.id])),
       admin.new_call(correction(ed, "ed@example.com")),
     ]) == [true, true]
-    expect mail_log(since).count(it => it.ends_with("reminder")) == 1
+    expect mail_log(since, after: 20m).count(it => it.contains("reminder")) == 1
     expect not any_link_works("ed@exmaple.com") and any_link_works("ed@example.com")
   })
 }
@@ -283,9 +264,9 @@ test "once an address that couldn't be mailed is corrected, its invitation and r
   play_on_old_addresses(admin => {
     since = checkpoint()
     correct(admin, "Cy", "cy@example.com")
-    log = mail_log(since)
-    expect log.has("cy@example.com invitation")
-    expect log.filter(it => it != "cy@example.com invitation") == ["cy@example.com reminder"]
+    log = mail_log(since, after: 20m)
+    expect log.has("cy invitation")
+    expect log.filter(it => it != "cy invitation") == ["cy reminder to sign up"]
     expect row_for(admin.open_tab("/people"), "Cy") == "Cy | cy@example.com | Employee | Invited | "
     expect row_for(admin.open_tab("/periods/1"), "Cy")
       == "Cy Not signed up | cy@example.com | 2% | Stops | 20 minutes ago | "

@@ -10,7 +10,7 @@ import ./people
 import ./reset
 import ./helpers/scenes { play, play_on }
 import ./helpers/screens { figures, table_rows }
-import ./helpers/sent_mail { mailed }
+import ./helpers/sent_mail { mailed, sent_mail }
 import ./helpers/steps {
   accept, id_of, import_roster, latest_period, open_period, payroll_lines, question_for, reply,
   signed_in,
@@ -129,9 +129,11 @@ test "someone under the minimum is reminded, and stops for good if they don't re
     expect chased(admin, 1) == ["Bo", "Cy"]
     wait(1h)
     expect mailed(since) == ["bo", "cy"]
-    mail = copy since.outgoing_calls("MAIL bo")[0]
-    expect mail.contains("your share plan contribution will stop")
-    expect mail.contains("Your 4% contribution stops.\n\nThis period's minimum is 9%, and your")
+    mail = copy sent_mail(since, to: "bo")[0]
+    expect mail.subject.contains("your share plan contribution will stop")
+    expect mail.body.contains(
+      "Your 4% contribution stops.\n\nThis period's minimum is 9%, and your"
+    )
     expect payroll_lines(admin, 1) == [
       "Ann,ann@example.com,10,10,Carried forward",
       "Bo,bo@example.com,4,0,Under the minimum",

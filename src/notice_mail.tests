@@ -12,6 +12,7 @@ import ./overview
 import ./helpers/companies { ann_at_ten_percent }
 import ./helpers/scenes { play, race }
 import ./helpers/screens { table_rows }
+import ./helpers/sent_mail { mail_log, sent_mail }
 import ./helpers/steps { id_of, invited, latest_period, open_period, reply, signed_in }
 
 with scenarios
@@ -33,17 +34,6 @@ fn remind(admin: TestClient, name: Str) {
 }
 
 fn cancel(admin: TestClient) { admin.send(Server.amending.cancel(latest_period(admin))) }
-
-const notice_subject = "A share plan enrollment period was canceled"
-
-// Waits for the mail to go, and lists each one in order, as "ann reminder" or "ann notice".
-fn mail_log(since: Checkpoint) -> List<Text> {
-  wait(30m, jumps: 30)
-  since.outgoing_calls("MAIL ").map(it => {
-    kind = if it.header("subject") == notice_subject { "notice" } else { "reminder" }
-    "{it.text["MAIL ".size..].cut('@').0} {kind}"
-  })
-}
 
 test "someone who was reminded twice gets one notice, and nobody else gets any" {
   play(() => {
@@ -124,7 +114,7 @@ test "a notice isn't a reminder, and a second cancellation gets its own" with te
     remind(admin, "Ann")
     cancel(admin)
     expect mail_log(since) == ["ann reminder", "ann notice", "ann reminder", "ann notice"]
-    expect since.outgoing_calls("MAIL ")[2].contains("Your contribution drops from 10% to 6%.")
+    expect sent_mail(since)[2].body.contains("Your contribution drops from 10% to 6%.")
   })
 }
 
@@ -166,8 +156,8 @@ test "a notice names the period, says what that changes, and is true once anothe
     wait(1h)
     open_period(admin, "Winter", 15, is_fresh: true, lasts: day * 14)
     set_peer("smtp", :ok)
-    expect mail_log(since) == ["ann notice"] and not notice_subject.has('%')
-    expect since.outgoing_calls("MAIL ")[0].body.lines().filter(it => not it.is_empty()) == [
+    expect mail_log(since) == ["ann notice"] and not sent_mail(since)[0].subject.has('%')
+    expect sent_mail(since)[0].body.lines().filter(it => not it.is_empty()) == [
       "Hello Ann,",
       "We reminded you about enrollment for Fall at 15%. That period was canceled on Monday, March 1, 2027 at 10:00 AM UTC.",
       "What that reminder told you no longer holds. If you do nothing, your contribution may now carry on.",
@@ -232,7 +222,7 @@ test "a later reminder that never goes doesn't take a notice's place, or get one
     each(cancel(admin), wait(2h))
     set_peer("smtp", :ok)
     expect mail_log(since) == ["ann reminder", "ann notice"]
-    expect since.outgoing_calls("MAIL ")[1].contains("enrollment for Fall.")
+    expect sent_mail(since)[1].body.contains("enrollment for Fall.")
   })
 }
 
@@ -242,10 +232,10 @@ test "a later reminder that never goes doesn't take a notice's place, or get one
 data SeenMail { at: Int, term: Int, is_notice: Bool }
 
 fn seen_by_relay(since: Checkpoint, name: Str) -> List<SeenMail> {
-  since.outgoing_calls("MAIL {name.lower_ascii()}@").map(it => SeenMail {
+  sent_mail(since, to: name).map(it => SeenMail {
     at: it.at,
     term: (it.body.cut_text("Term ").1 else "").cut('.').0.to_int() else panic("it names none"),
-    is_notice: it.header("subject") == notice_subject,
+    is_notice: it.kind is :notice,
   })
 }
 

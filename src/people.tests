@@ -17,7 +17,7 @@ import ./roles { Role }
 import ./helpers/companies { ann_at_ten_percent, imported_company }
 import ./helpers/scenes { play, race }
 import ./helpers/screens { table_rows }
-import ./helpers/sent_mail { mailed, mailed_code }
+import ./helpers/sent_mail { mailed, mailed_code, sent_mail }
 import ./helpers/steps {
   accept, id_of, import_roster, invited, latest_period, new_period, next_period, open_period,
   payroll_lines, question_for, signed_in,
@@ -150,7 +150,7 @@ test "an invitation says what the site is for before it gives its link" with sce
     wait(10s)
     admin.send(Server.people.invite_again(id_of(admin, "Bo")))
     expect mailed(since) == ["bo", "bo", "cy"]
-    for mail in since.outgoing_calls("MAIL ") {
+    for mail in sent_mail(since) {
       expect mail.body.starts_with("Your company uses this site for its employee share plan.")
       expect mail.body.lines()[2].starts_with("https://app.example/reset#")
     }

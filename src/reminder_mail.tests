@@ -15,7 +15,7 @@ import ./reset
 import ./helpers/companies { ann_at_ten_percent, imported_company }
 import ./helpers/scenes { play, scene_time }
 import ./helpers/screens { table_rows }
-import ./helpers/sent_mail { mailed, mailed_code }
+import ./helpers/sent_mail { mail_log, mailed, mailed_code, sent_mail }
 import ./helpers/steps { accept, id_of, open_period, payroll_lines, question_for, reply, signed_in }
 
 with scenarios
@@ -145,7 +145,7 @@ test "whatever the relay does, wanted mail goes, a day apart, and the list says 
       wait(lengths[rng.below(lengths.size)], jumps: 4)
     }
 
-    mails = from_the_start.outgoing_calls("MAIL ")
+    mails = sent_mail(from_the_start)
     for i in 1..mails.size {
       expect Duration.from_ms(mails[i].at - mails[i - 1].at) >= 24h
     }
@@ -153,17 +153,6 @@ test "whatever the relay does, wanted mail goes, a day apart, and the list says 
 }
 
 // ## Those who haven't accepted their invitation
-
-// What each mail to them was, in order. A reminder is marked if it says to look for an invitation.
-fn kinds_of_mail(name: Str, since: Checkpoint) -> List<Text> {
-  wait(10s)
-  since.outgoing_calls("MAIL {name}@").map(mail => match mail.header("subject") {
-    "You're invited to the employee share plan" => "invitation"
-    "Reset your password" => "reset"
-    _ if mail.body.contains("a new invitation. Look for an email") => "reminder to look"
-    else => "reminder"
-  })
-}
 
 test "a reminder comes with a new invitation, by which someone whose link ran out can answer" {
   play(() => {
@@ -176,8 +165,8 @@ test "a reminder comes with a new invitation, by which someone whose link ran ou
 
     since = checkpoint()
     expect admin.send(Server.reminders.send(1, [id_of(admin, "Ann"), id_of(admin, "Bo")])) == 2
-    expect kinds_of_mail("bo", since) == ["reminder"]
-    expect kinds_of_mail("ann", since) == ["reminder to look", "invitation"]
+    expect mail_log(since, to: "bo", after: 10s) == ["bo reminder"]
+    expect mail_log(since, to: "ann", after: 10s) == ["ann reminder to sign up", "ann invitation"]
     wait(day * 6)
     reply(accept("Ann"), :contribute(7))
 
@@ -190,7 +179,7 @@ test "a reminder comes with a new invitation, by which someone whose link ran ou
       "Bo, Jr.,bo@example.com,4,0,No fresh answer",
       "Cy,cy@example.com,0,0,Left the company",
     ]
-    expect kinds_of_mail("cy", since).is_empty()
+    expect mail_log(since, to: "cy", after: 10s).is_empty()
   })
 }
 
@@ -209,8 +198,8 @@ test "the automatic reminder comes with one too, even after an outage of over th
     }
 
     wait(1h)
-    expect kinds_of_mail("ann", since) == ["reminder to look", "invitation"]
-    expect kinds_of_mail("di", since).is_empty()
+    expect mail_log(since, to: "ann", after: 10s) == ["ann reminder to sign up", "ann invitation"]
+    expect mail_log(since, to: "di", after: 10s).is_empty()
     reply(accept("Ann"), :pause)
   })
 }
@@ -226,7 +215,7 @@ test "a reminder that's refused or dropped leaves their link alone" {
     set_peer("smtp", :ok)
     since = checkpoint()
     wait(2h)
-    expect kinds_of_mail("ann", since).is_empty()
+    expect mail_log(since, to: "ann", after: 10s).is_empty()
     anonymous().send(Server.reset.set_password(code, "a-password"))
   })
 }
@@ -242,8 +231,8 @@ test "someone who accepts before their reminder has gone is sent no further link
     _ = accept("Ann")
     set_peer("smtp", :ok)
     wait(1h)
-    expect kinds_of_mail("ann", since)
-      == [if is_being_sent { "reminder to look" } else { "reminder" }]
+    expect mail_log(since, to: "ann", after: 10s)
+      == [if is_being_sent { "ann reminder to sign up" } else { "ann reminder" }]
   })
 }
 
@@ -260,7 +249,7 @@ test "a crash as a reminder is sent doesn't lose its invitation" {
     wait(day * 8)
     start([])
     wait(1h)
-    expect kinds_of_mail("ann", since).last() == "invitation"
+    expect mail_log(since, to: "ann", after: 10s).last() == "ann invitation"
     _ = accept("Ann")
   })
 }

@@ -8,7 +8,7 @@ import ./periods { NewPeriod }
 import ./helpers/companies { ann_at_ten_percent, company }
 import ./helpers/scenes { play, race }
 import ./helpers/screens { table_rows }
-import ./helpers/sent_mail { mailed }
+import ./helpers/sent_mail { mailed, sent_mail }
 import ./helpers/steps { id_of, new_period, next_period, open_period, reply, signed_in }
 
 with scenarios
@@ -50,11 +50,12 @@ test "a reminder says what silence means for its reader, and by when to reply" {
     _ = admin.send(Server.periods.open(summer))
     since = checkpoint()
     expect remind_everyone(admin, 2) == 1 and mailed(since) == ["ann"]
-    mail = copy since.outgoing_calls("MAIL ann")[0]
-    expect mail.contains("your share plan contribution will {change}")
+    mail = copy sent_mail(since)[0]
+    expect mail.subject.contains("your share plan contribution will {change}")
     expect mail.body.starts_with("Hello Ann,")
-    expect mail.contains("Summer closes on Thursday, March 11, 2027 at 4:00 AM CST.")
-    expect mail.contains(headline) and mail.contains("You can reply at https://app.example/\n")
+    expect mail.body.contains("Summer closes on Thursday, March 11, 2027 at 4:00 AM CST.")
+    expect mail.body.contains(headline)
+      and mail.body.contains("You can reply at https://app.example/\n")
   })
 }
 
