@@ -6,39 +6,13 @@ import server/scenarios { Checkpoint, TestClient, anonymous, checkpoint, kill, s
 import ./people
 import ./reset
 import ./roster
-import ./helpers/scenes { play, play_on }
+import ./helpers/saved_stores { before_corrections, play_on_store }
+import ./helpers/scenes { play }
 import ./helpers/screens { invite_by_form, row_for, table_rows }
 import ./helpers/sent_mail { mailed, sent_mail }
-import ./helpers/steps { accept, import_roster, proposal_for, signed_in }
+import ./helpers/steps { import_roster, proposal_for, signed_in }
 
 with scenarios
-
-// The built server wrote these at da0eb62, for made-up people. Spring is open until March 15, 2027,
-// from 3% to 6%. Cy hasn't signed up, and his reminder was given up. Everyone else has.
-//
-//     José, 10%     josé@example.com
-//     Jo, 8%        jo@müller.example
-//     Lu            lu@xn--mller-kva.example
-//     Max One, 5%   max@müller.example
-//     Max Two       max@xn--mller-kva.example
-//     Cy, 2%        cy@example-.com
-const old_log: [u8] = embed "../test/before_corrections/state.1"
-const old_spare_log: [u8] = embed "../test/before_corrections/state.0"
-const old_log_end: [u8] = embed "../test/before_corrections/state.end"
-
-// The scene is given the administrator.
-pub fn play_on_old_addresses(scene: fn(TestClient)) {
-  files: [(Str, [u8])] = [
-    ("data/state.0", old_spare_log),
-    ("data/state.1", old_log),
-    ("data/state.end", old_log_end),
-  ]
-  play_on(files, () => {
-    // A scene can't check a password that was hashed outside one.
-    anonymous().send(Server.reset.send_link("admin@example.com"))
-    scene(accept("admin"))
-  })
-}
 
 fn roster_faults(admin: TestClient, emails: [Str]) -> List<Text> {
   file: Text = "Name,Email\n{emails.map(email => "Someone,{email}\n").join("")}"
@@ -116,7 +90,7 @@ test "ADMIN_EMAIL adds nobody at an address that can't be mailed" {
 }
 
 test "People and the chase list say when a saved address can't be mailed" with test_tabs {
-  play_on_old_addresses(admin => {
+  play_on_store(before_corrections, admin => {
     (office, chase) = (admin.open_tab("/people"), admin.open_tab("/periods/1"))
     expect row_for(office, "Cy") == "Cy | cy@example-.com | Employee | Can't be mailed | "
     expect row_for(office, "Jo") == "Jo | jo@müller.example | Employee | Active | "
@@ -172,7 +146,7 @@ fn follow_link(since: Checkpoint) -> Text {
 test "saved accounts with accents get a reset link, and sign in, by what their owners type"
     with test_tabs {
   set_time_limit(2m)
-  play_on_old_addresses(_ => {
+  play_on_store(before_corrections, _ => {
     tab = in_chromium("/")
     cases: [(Str, Str, Str)] = [
       ("josé@example.com", "José", "josé@example.com"),
@@ -196,7 +170,7 @@ test "saved accounts with accents get a reset link, and sign in, by what their o
 test "Invite someone refuses either spelling of a saved domain, and takes a new accented address"
     with test_tabs {
   set_time_limit(2m)
-  play_on_old_addresses(admin => {
+  play_on_store(before_corrections, admin => {
     (office, before) = (admin.open_tab("/people"), addresses_here(admin))
     _ = office.bounding_box(css("main"))
     for email in ["jo@müller.example", "jo@xn--mller-kva.example", "LU@MÜLLER.example"] {
@@ -214,7 +188,7 @@ test "Invite someone refuses either spelling of a saved domain, and takes a new 
 }
 
 test "to a roster, a domain's two spellings are one address" {
-  play_on_old_addresses(admin => {
+  play_on_store(before_corrections, admin => {
     for (email, name) in [
       ("jo@xn--mller-kva.example", "Jo"),
       ("lu@müller.example", "Lu"),
@@ -234,7 +208,7 @@ test "to a roster, a domain's two spellings are one address" {
 }
 
 test "ADMIN_EMAIL doesn't add a second account under a domain's other spelling" {
-  play_on_old_addresses(admin => {
+  play_on_store(before_corrections, admin => {
     before = addresses_here(admin)
     kill()
     start(["ADMIN_EMAIL=jo@xn--mller-kva.example"])

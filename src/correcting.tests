@@ -8,11 +8,11 @@ import server/scenarios {
   Checkpoint, TestClient, anonymous, checkpoint, day, kill, listen_at, set_peer, start, wait, write,
 }
 import ./account
-import ./addresses { play_on_old_addresses }
 import ./amending
 import ./people { Person }
 import ./reminders
 import ./reset
+import ./helpers/saved_stores { before_corrections, play_on_store }
 import ./helpers/scenes { play, race }
 import ./helpers/screens { row_for, table_rows }
 import ./helpers/sent_mail { mail_log, mailed_code, sent_mail }
@@ -261,7 +261,7 @@ test "a correction that comes as a reminder is being sent leaves one reminder, a
 
 test "once an address that couldn't be mailed is corrected, its invitation and reminder arrive"
     with test_tabs {
-  play_on_old_addresses(admin => {
+  play_on_store(before_corrections, admin => {
     since = checkpoint()
     correct(admin, "Cy", "cy@example.com")
     log = mail_log(since, after: 20m)

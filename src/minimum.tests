@@ -7,8 +7,8 @@ import ./amending
 import ./answers
 import ./overview
 import ./people
-import ./reset
-import ./helpers/scenes { play, play_on }
+import ./helpers/saved_stores { before_minimums, play_on_store }
+import ./helpers/scenes { play }
 import ./helpers/screens { figures, table_rows }
 import ./helpers/sent_mail { mailed, sent_mail }
 import ./helpers/steps {
@@ -323,28 +323,14 @@ test "the form's first percentage doesn't go by a canceled period's minimum" wit
 
 // ## Data from before there were minimums
 
-// The last release's built server wrote these, for made-up people. Ann and the administrator have a
-// record in Spring, which has closed, and in Fall, which is open until March 15, 2027.
-const old_log: [u8] = embed "../test/before_minimums/state.1"
-const old_spare_log: [u8] = embed "../test/before_minimums/state.0"
-const old_log_end: [u8] = embed "../test/before_minimums/state.end"
-
 test "periods that were saved before there were minimums have one of 1%" with test_tabs {
-  files: [(Str, [u8])] = [
-    ("data/state.0", old_spare_log),
-    ("data/state.1", old_log),
-    ("data/state.end", old_log_end),
-  ]
-  play_on(files, () => {
-    // A scene can't check a password that was hashed outside one.
-    anonymous().send(Server.reset.send_link("admin@example.com"))
-    admin = accept("admin")
+  play_on_store(before_minimums, admin => {
     for number in [1, 2] {
       tab = admin.open_tab("/periods/{number}")
       expect tab.has_text(css(".card"), "The limit is") and not mentions_minimum(tab)
     }
 
-    // This is the file that the last release gave.
+    // The release that saved this store gave the same file.
     expect admin.get("/payroll/1").body
       == [
         "\u{feff}Name,Email,Percent deducted last period,Percent to deduct,Why",

@@ -18,8 +18,8 @@ import ./reminders
 import ./helpers/scenes { play }
 import ./helpers/sent_mail { mailed }
 import ./helpers/steps {
-  id_of, import_roster, invited, latest_period, open_period, proposal_for, question_for, reply,
-  signed_in,
+  id_of, import_roster, invited, latest_period, open_period, payroll_lines, proposal_for,
+  question_for, reply, signed_in,
 }
 
 // One person's line in the ledger. The two percentages are how the last period ended, or what the
@@ -223,8 +223,7 @@ fn Ledger.close(edit self, terms: Terms) {
   wait(1h, jumps: 8)
   @expect_reminders(terms, since)  // The last call has gone out by itself.
   @closed += 1
-  file = @admin.get("/payroll/{@closed}").body.replace("\"", "").lines()
-  expect file[1..].map(line => Text(line.cut_last(',').0))
+  expect payroll_lines(@admin, @closed).map(line => Text(line.cut_last(',').0))
     == @everyone.filter(it => it.takes_part()).map(it => {
       "{it.name},{it.mailbox}@example.com,{it.deducted},{it.result(terms).1}"
     })

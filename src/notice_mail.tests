@@ -13,7 +13,9 @@ import ./helpers/companies { ann_at_ten_percent }
 import ./helpers/scenes { play, race }
 import ./helpers/screens { table_rows }
 import ./helpers/sent_mail { mail_log, sent_mail }
-import ./helpers/steps { id_of, invited, latest_period, open_period, reply, signed_in }
+import ./helpers/steps {
+  id_of, invited, latest_period, open_period, payroll_lines, reply, signed_in,
+}
 
 with scenarios
 
@@ -49,7 +51,7 @@ test "someone who was reminded twice gets one notice, and nobody else gets any" 
     open_period(admin, "Fall", 15, lasts: day * 14)
     wait(day * 14)
     expect mail_log(reopened) == []
-    expect admin.get("/payroll/2").body.replace("\"", "").lines()[1..]
+    expect payroll_lines(admin, 2)
       == ["Ann,ann@example.com,10,10,Carried forward", "Bo,bo@example.com,10,10,Carried forward"]
   })
 }

@@ -4,9 +4,11 @@ import server/scenarios { anonymous, set_disk_fault, wait }
 import ./people
 import ./helpers/companies { ann_at_ten_percent, company }
 import ./helpers/scenes { play }
-import ./helpers/steps { id_of, open_period, reply, signed_in }
+import ./helpers/steps { id_of, open_period, payroll_lines, reply, signed_in }
 
 with scenarios
+
+const headings = "\u{feff}Name,Email,Percent deducted last period,Percent to deduct,Why\r\n"
 
 test "payroll gets each person's final percentage, and later changes leave it alone"
     with test_tabs {
@@ -21,8 +23,8 @@ test "payroll gets each person's final percentage, and later changes leave it al
     open_period(admin, "Winter", 2)
 
     link = admin.open_tab("/periods/3").attribute("Download for payroll", "href") else ""
-    expect admin.get(link).body.replace("\u{feff}", "").replace("\"", "").lines() == [
-      "Name,Email,Percent deducted last period,Percent to deduct,Why",
+    expect link == "/payroll/3" and admin.get(link).body.starts_with(headings)
+    expect payroll_lines(admin, 3) == [
       "Ann,ann@example.com,10,9,Cut to the limit",
       "Bo,bo@example.com,6,0,Chose to pause",
       "Cy,cy@example.com,0,8,Pause ended",
@@ -59,8 +61,7 @@ test "the file is held back while a last answer is still on its way to the disk"
 
     set_disk_fault(:ok)
     wait(10s)
-    final = admin.get("/payroll/1")
-    expect final.body.replace("\"", "").contains("Ann,ann@example.com,0,3,")
+    expect payroll_lines(admin, 1) == ["Ann,ann@example.com,0,3,Chose a percentage"]
     expect first_try.status() == 409
   })
 }

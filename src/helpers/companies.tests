@@ -38,7 +38,7 @@ pub fn imported_company() -> (TestClient, TestClient) {
 
 // ## Rosters
 
-// The roster that the ticket's cases begin with.
+// The people of `imported_company`, with an ignored column and several ways to write a cell.
 pub const first_roster = """
   Email,Name,Salary,percent,Paused
   ann@example.com,Ann,52000,10%,

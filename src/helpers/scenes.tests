@@ -5,7 +5,7 @@ import tasks
 import server/scenarios { Call, set_disk_fault, wait }
 import ../main
 
-// Starts the server and runs a scene. Put any settings that the server needs here, as in "LIMIT=5".
+// Starts the server on an empty disk, with an administrator and a mail relay, and runs a scene.
 pub fn play(scene: fn()) { play_on([], scene) }
 
 // The same, on a disk that starts with these files.

@@ -97,6 +97,7 @@ pub fn latest_period(admin: TestClient) -> Seen<ShownPeriod> {
   Seen.of(ShownPeriod { number: it.number, name: it.name, terms: it.terms, deadline: it.deadline })
 }
 
+// The lines of payroll's file, without its headings or any quotes.
 pub fn payroll_lines(admin: TestClient, number: Int) -> List<Text> {
   admin.get("/payroll/{number}").body.lines()[1..].map(line => line.replace("\"", ""))
 }
