@@ -4,7 +4,7 @@ import ../share/edition { this_edition }
 import ./helpers/companies { ann_at_ten_percent }
 import ./helpers/scenes { play }
 import ./helpers/screens { table_rows }
-import ./helpers/steps { invited, next_period, reply, signed_in }
+import ./helpers/steps { accept, import_roster, invited, next_period, reply, signed_in }
 
 with scenarios, test_tabs
 
@@ -41,6 +41,31 @@ fn heights(tab: BrowserTab, part: Str) -> List<Text> {
     tab.count(css(".slot")),
     i => tab.attribute(css(".slot:nth-child({i + 1}) {part}"), "style") else "",
   )
+}
+
+test "the table has every period, and the chart only the last eight" {
+  play(() => {
+    admin = signed_in("admin")
+    import_roster(admin, "Name,Email,Percent\nAnn,ann@example.com,12")
+    ann = accept("Ann")
+    for number in 1..=9 { next_period(admin, "P{number}", 13 - number) }
+    wait(61m)
+
+    tab = ann.open_tab("/")
+    expect table_rows(tab) == [
+      "P9 | 4% | 4% | Cut to the limit",
+      "P8 | 5% | 5% | Cut to the limit",
+      "P7 | 6% | 6% | Cut to the limit",
+      "P6 | 7% | 7% | Cut to the limit",
+      "P5 | 8% | 8% | Cut to the limit",
+      "P4 | 9% | 9% | Cut to the limit",
+      "P3 | 10% | 10% | Cut to the limit",
+      "P2 | 11% | 11% | Cut to the limit",
+      "P1 | 12% | 12% | Carried forward",
+    ]
+    expect tab.texts(css(".slot small")) == ["P2", "P3", "P4", "P5", "P6", "P7", "P8", "P9"]
+    expect tab.texts(css(".slot strong")) == ["11%", "10%", "9%", "8%", "7%", "6%", "5%", "4%"]
+  })
 }
 
 test "between periods, the page says how the last one ended" {

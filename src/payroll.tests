@@ -1,10 +1,11 @@
+import calls { Edit }
 import tasks
 import test_tabs
 import server/scenarios { anonymous, set_disk_fault, wait }
 import ./people
 import ./helpers/companies { ann_at_ten_percent, company }
 import ./helpers/scenes { play }
-import ./helpers/steps { id_of, open_period, payroll_lines, reply, signed_in }
+import ./helpers/steps { id_of, import_roster, open_period, payroll_lines, reply, signed_in }
 
 with scenarios
 
@@ -43,6 +44,42 @@ test "only an administrator gets it, and only once the period has closed" with t
     tab.close()
     wait(1h)
     expect [admin, ann, anonymous()].map(it => it.get("/payroll/1").status()) == [200, 403, 401]
+  })
+}
+
+test "lines go by name and then address, and no name can pass for a formula or end its cell" {
+  play(() => {
+    admin = signed_in("admin")
+    import_roster(admin, """
+      Name,Email,Percent
+      Sam Lee,sam2@example.com,4
+      Sam Lee,sam1@example.com,10
+      =1+1,eq@example.com,3
+      Jo "JJ" Ray,jo@example.com,5
+      """)
+    open_period(admin, "Spring", 6)
+    wait(61m)
+    formula = `"'=1+1","eq@example.com","3","3","Carried forward"`
+    jo = `"Jo ""JJ"" Ray","jo@example.com","5","5","Carried forward"`
+    first_sam = `"Sam Lee","sam1@example.com","10","6","Cut to the limit"`
+    second_sam = `"Sam Lee","sam2@example.com","4","4","Carried forward"`
+    expect admin.get("/payroll/1").body == file_of([formula, jo, first_sam, second_sam])
+
+    _ = admin.send(Server.people.rename(id_of(admin, "sam2"), Edit.of("Sam Lee", "Abe Lee")))
+    abe = `"Abe Lee","sam2@example.com","4","4","Carried forward"`
+    expect admin.get("/payroll/1").body == file_of([formula, abe, jo, first_sam])
+  })
+}
+
+fn file_of(lines: [Str]) -> Text { "{headings}{lines.join("\r\n")}\r\n" }
+
+test "a period that has never opened has no file, and no page" with test_tabs {
+  play(() => {
+    admin = signed_in("admin")
+    open_period(admin, "Spring", 6)
+    wait(61m)
+    expect [0, 1, 2].map(number => admin.get("/payroll/{number}").status()) == [404, 200, 404]
+    expect admin.open_tab("/periods/2").is_visible("There's no such period.")
   })
 }
 

@@ -1,4 +1,5 @@
 import calls { Seen }
+import json
 import sim
 import test_tabs { open_tab }
 import server/scenarios { TestClient, anonymous, checkpoint, day, kill, set_peer, start, wait }
@@ -139,6 +140,22 @@ test "an invitation can be withdrawn until it's accepted" with scenarios, test_t
     office.click("Withdraw invitation")
     expect table_rows(office).size == 1
     expect admin.send(Server.people.withdraw(invited("Cy").1)) fails _
+  })
+}
+
+test "a name can have 100 characters, however many bytes they take" with scenarios {
+  play(() => {
+    admin = signed_in("admin")
+    replies = [101, 100].map(
+      length => admin.post(
+        "/_calls/people/invite",
+        json.fill(`{"name": ?, "email": "bo@example.com", "role": "employee"}`, "é".repeat(length)),
+      )
+    )
+
+    expect replies.map(it => it.status()) == [400, 200]
+    expect replies[0].contains("Enter a name of up to 100 characters.")
+    expect admin.send(Server.people.list())[1].name == "é".repeat(100)
   })
 }
 

@@ -1,7 +1,8 @@
+import json
 import sim
 import test_tabs { css, open_blank_tab }
 import time
-import server/scenarios { TestClient, anonymous, day, wait }
+import server/scenarios { Reply, TestClient, anonymous, day, wait }
 import ../share/edition { this_edition }
 import ./overview
 import ./people
@@ -31,6 +32,35 @@ test "a deadline has to be in the next 90 days" {
     expect admin.send(Server.periods.open(new_period("Spring", 10, lasts: day * 91))) fails far
       and far.message == "Choose a deadline within the next 90 days."
     expect admin.send(Server.periods.open(new_period("Spring", 10, lasts: day * 90))) == 1
+  })
+}
+
+// A call that's built from the export's types can't have a name or a note that's too long.
+fn post_period(admin: TestClient, name: Str, note: Str) -> Reply {
+  terms = json.fill_raw(`{"limit": 6, "needs_fresh_answers": false}`)
+  new = json.fill_raw(
+    `{"name": ?, "note": ?, "terms": ?, "deadline": "2027-03-15T17:00:00Z", "time_zone": "UTC"}`,
+    name,
+    note,
+    terms,
+  )
+  admin.post("/_calls/periods/open", json.fill(`{"new": ?}`, new))
+}
+
+test "a name can have 60 characters and a note 1,000, however many bytes they take" {
+  play(() => {
+    admin = signed_in("admin")
+    (name, note, reason) = each(
+      ("é".repeat(61), Text(""), "Enter a name of up to 60 characters."),
+      (Text("   "), Text(""), "Enter a name of up to 60 characters."),
+      (Text("Spring"), "é".repeat(1_001), "Keep the note to 1,000 characters."),
+    )
+    refusal = post_period(admin, name, note)
+    expect refusal.status() == 400 and refusal.contains(reason)
+
+    expect post_period(admin, "é".repeat(60), "é".repeat(1_000)).status() == 200
+    opened = admin.send(Server.overview.period(1, this_edition))
+    expect opened.summary.name == "é".repeat(60) and opened.note == "é".repeat(1_000)
   })
 }
 

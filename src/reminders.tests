@@ -1,5 +1,6 @@
 import sim
 import test_tabs { css }
+import time
 import server/scenarios { Checkpoint, TestClient, checkpoint, day, kill, set_peer, start, wait }
 import ../share/edition { this_edition }
 import ./overview
@@ -9,7 +10,9 @@ import ./helpers/companies { ann_at_ten_percent, company }
 import ./helpers/scenes { play, race }
 import ./helpers/screens { table_rows }
 import ./helpers/sent_mail { mailed, sent_mail }
-import ./helpers/steps { id_of, new_period, next_period, open_period, reply, signed_in }
+import ./helpers/steps {
+  accept, id_of, import_roster, new_period, next_period, open_period, reply, signed_in,
+}
 
 with scenarios
 
@@ -56,6 +59,20 @@ test "a reminder says what silence means for its reader, and by when to reply" {
     expect mail.body.contains("Summer closes on Thursday, March 11, 2027 at 4:00 AM CST.")
     expect mail.body.contains(headline)
       and mail.body.contains("You can reply at https://app.example/\n")
+  })
+}
+
+test "a period in a time zone that isn't known opens, and its reminder gives the time in UTC" {
+  play(() => {
+    admin = signed_in("admin")
+    import_roster(admin, "Name,Email,Percent\nAnn,ann@example.com,10")
+    _ = accept("Ann")
+    deadline = time.parse("2027-03-15T17:00:00Z") else never
+    spring = NewPeriod { ..new_period("Spring", 6), deadline, time_zone: "Mars/Olympus" }
+    expect admin.send(Server.periods.open(spring)) == 1
+    since = checkpoint()
+    expect remind_everyone(admin, 1) == 1 and mailed(since) == ["ann"]
+    expect sent_mail(since)[0].body.contains("closes on Monday, March 15, 2027 at 5:00 PM UTC.")
   })
 }
 

@@ -149,6 +149,25 @@ test "anyone who is already here keeps their name, role and account, and isn't m
   })
 }
 
+test "once an address is corrected, a roster finds its owner by the new one and not the old" {
+  play(() => {
+    (admin, mistyped) = (signed_in("admin"), "Name,Email,Percent\nEd,ed@exmaple.com,8")
+    import_roster(admin, mistyped)
+    ed = copy admin.send(Server.people.list())[1]
+    _ = admin.send(Server.people.correct_address(ed.id, calls.Edit.of(ed.email, "ed@example.com")))
+
+    corrected = "Name,Email,Percent\nEddie,ED@example.com,9"
+    expect proposal_for(admin, corrected).already_here
+      == [Known { id: ed.id, name: "Ed", email: "ed@example.com" }]
+    expect effects(admin, corrected) == ["Ed: 8% to 9%"]
+
+    again = proposal_for(admin, mistyped)
+    newcomer = Newcomer { name: "Ed", email: "ed@exmaple.com", start: :contributing(8) }
+    expect again.effect == Effect { newcomers: [newcomer], changes: [] }
+    expect again.already_here.is_empty()
+  })
+}
+
 test "a roster takes just the addresses that could be invited one by one" {
   play(() => {
     admin = signed_in("admin")
