@@ -5,7 +5,7 @@ import random
 import sim
 import test_tabs { BrowserTab }
 import server/scenarios {
-  Checkpoint, TestClient, anonymous, checkpoint, day, kill, listen_at, set_peer, start, wait, write,
+  Checkpoint, TestClient, anonymous, checkpoint, day, kill, set_peer, start, wait,
 }
 import ./account
 import ./amending
@@ -15,7 +15,7 @@ import ./reset
 import ./helpers/saved_stores { before_corrections, play_on_store }
 import ./helpers/scenes { play, race }
 import ./helpers/screens { row_for, table_rows }
-import ./helpers/sent_mail { mail_log, mailed_code, sent_mail }
+import ./helpers/sent_mail { become_relay, mail_log, mailed_code, relay_says, sent_mail }
 import ./helpers/steps {
   accept, import_roster, latest_period, open_period, payroll_lines, reply, signed_in,
 }
@@ -274,9 +274,6 @@ test "once an address that couldn't be mailed is corrected, its invitation and r
   })
 }
 
-// Says a line as the relay, and returns what the server says next.
-fn relay_says(line: Str) -> Text { write("relay", "{line}\r\n", 1m).map(it => it.body).join("") }
-
 test "a reminder or a notice that has been addressed, but not finished, is stopped by a correction" {
   play(() => {
     ((admin, _), is_notice) = (ed_is_mistyped(), each(false, true))
@@ -286,18 +283,16 @@ test "a reminder or a notice that has been addressed, but not finished, is stopp
       wait(10s)
     }
 
-    kill()
-    listen_at("relay", 2525)
-    start(["SMTP=127.0.0.1:2525"])
+    become_relay()
     if is_notice {
       admin.send(Server.amending.cancel(latest_period(admin)))
     } else {
       remind_ed(admin)
     }
 
-    said = ["220 hello", "250 ok", "250 ok", "250 ok"].map(line => relay_says(line)).join("")
+    said = relay_says(["220 hello", "250 ok", "250 ok", "250 ok"])
     expect said.contains("RCPT TO:<ed@exmaple.com>") and said.ends_with("DATA\r\n")
     if is_corrected { correct(admin, "Ed", "ed@example.com") }
-    expect relay_says("354 go on").ends_with("\r\n.\r\n") == not is_corrected
+    expect relay_says(["354 go on"]).ends_with("\r\n.\r\n") == not is_corrected
   })
 }

@@ -1,5 +1,7 @@
 // Reading the mail that the server has sent.
-import server/scenarios { Checkpoint, OutgoingCall, becomes_true, wait, write }
+import server/scenarios {
+  Checkpoint, OutgoingCall, becomes_true, kill, listen_at, start, wait, write, write,
+}
 
 pub table MailKind    | label: Str {
   invitation          | "invitation"
@@ -61,4 +63,18 @@ pub fn mail_log(since: Checkpoint, to: Str = "", after: Duration = 30m) -> List<
 pub fn mailed_code(name: Str, since: Checkpoint) -> Text {
   expect becomes_true(20s, () => sent_mail(since, to: name).any(it => it.code() is not none))
   copy (sent_mail(since, to: name).filter_map(it => it.code()).last() else never)
+}
+
+// ## Playing the relay by hand
+
+// Restarts the server with the test as its relay. `sent_mail` doesn't see what that's given.
+pub fn become_relay() {
+  kill()
+  listen_at("relay", 2525)
+  start(["SMTP=127.0.0.1:2525"])
+}
+
+// Says each line as the relay, and returns all that the server says in reply.
+pub fn relay_says(lines: [Str]) -> Text {
+  lines.flat_map(line => write("relay", "{line}\r\n", 1m).map(it => it.body)).join("")
 }
