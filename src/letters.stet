@@ -7,6 +7,10 @@ import server/jobs
 import ./mail_settings { Mailer }
 import ./state { Period }
 
+// A queue's owners take turns, and each new one goes to the back of the line. So a mailing to many
+// people has just one, whose name doesn't matter (`stet doc JOBS.calls`).
+pub const job_owner = "plan"
+
 // Call this in a job, which is given up if no mail could ever go to that address.
 pub fn addressed(mailer: Mailer, to: Str, subject: Str, text: Str) -> smtp.Mail {
   address = smtp.Address.parse_international(to) else fail jobs.give_up(error.other("bad address"))

@@ -1,9 +1,16 @@
 // Keeping track of whom the relay has been handed a reminder for. A period can be canceled while a
 // mail is on its way, and its entries go with it, so this is kept apart from them.
+import error
 import ./state { Mailing, Serial, State }
 
 // `lost` is for a disconnect or a crash, after which nobody can tell whether the mail went.
 pub type RelayAnswer = accepted | refused | lost
+
+pub table answer_in(verdict: error.Verdict<Text>) -> RelayAnswer {
+  :done(_)            => :accepted
+  :outcome_unknown(_) => :lost
+  else                => :refused
+}
 
 // Save this just before the relay gets the end of a reminder about the open period.
 pub fn hand_over(edit db: State, id: Str, job: Str) {

@@ -83,7 +83,7 @@ pub fn queue(edit db: State, edit tx: Tx, staff: Staff, number: PeriodNumber) {
       db.mailings.put((id, serial), Mailing { ..mailing, may_have_gone: true })
     }
 
-    Outbox {}.add(edit tx, "plan", Notice { id, serial })
+    Outbox {}.add(edit tx, letters.job_owner, Notice { id, serial })
   }
 }
 

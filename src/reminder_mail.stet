@@ -1,7 +1,10 @@
 // Writing to those who are being chased. Each mail tells one person what silence means for them.
+// mailings.stet says how the records that this keeps fit together.
 import json { Json }
+import smtp
 import server/jobs
 import server/mail
+import server/members { Members }
 import server/password_reset
 import server/private_rows { Private }
 import server/rules
@@ -16,8 +19,8 @@ import ./mail_settings { Mailer }
 import ./mailings { RelayAnswer }
 import ./state { database, Entry, Period, PeriodNumber, State }
 
-// A job only says which reminder it's for, so each try goes by what's true at that time. One that
-// an earlier release saved has no `queued_at`, and stands for whichever reminder is waiting.
+// A job only says which reminder it's for, so each try goes by what's true at that time. Without
+// `queued_at`, it's for whichever is waiting.
 data Recipient { number: Int, id: Text, queued_at: Moment? = none }
 
 Recipient is Json { is_saved = true }
@@ -31,11 +34,8 @@ Outbox is jobs.Queue {
 
 // A reminder still only goes once if it has several jobs.
 pub fn add(edit tx: Tx, number: PeriodNumber, id: Str, queued_at: Moment) {
-  recipient = Recipient { number, id, queued_at }
-  Outbox {}.add(edit tx, "plan", recipient)
+  Outbox {}.add(edit tx, letters.job_owner, Recipient { number, id, queued_at })
 }
-
-data Ending { job: Text, was_sent: Bool }
 
 // Runs until the server stops. account_mail.stet logs what's wrong with the settings.
 pub fn send_queued() {
@@ -46,80 +46,42 @@ pub fn send_queued() {
   Outbox {}.run(
     database,
     :one_peer,
-    job => Ending {
-      job: job.idempotency_key,
-      was_sent: send(mailer, site_url, job.value, job.idempotency_key),
-    },
-    mark_as_sent,
+    job => send(mailer, site_url, job.value, job.idempotency_key),
+    finish,
     options: jobs.Options { give_up: :not_ever },
   )
 }
 
-// Returns false if the mail is no longer wanted. If this fails, it's called again later.
-fn send(mailer: Mailer, site_url: Href, recipient: Recipient, job: Str) -> Bool {
-  note_answer(recipient.id, job, :lost)  // in case the last try was cut short
-  db = database.state()
-  entry = awaiting_mail(db, recipient, Clock.now()) else return false
-  if not entry.enrollment.needs_chasing() { return false }
-  period = db.periods.get(recipient.number) else panic("it's open")
-  member = database.members().get(recipient.id) else return false
-  name = account.name_of(db, recipient.id)
-  text = letter(name, period, entry.enrollment, site_url, member.invited)
-  message = letters.addressed(mailer, member.name, subject(entry.enrollment), text)
+// ## One try
 
-  // The handover is a change, so a cancellation either comes first and stops the mail, or finds it.
-  // The same goes for a corrected address, and for another job.
-  verdict = mail.try_send_smtp_if(mailer.relay, "", message, confirm: () => {
-    database.change(rules.no_caller(), (latest, tx) => {
-      is_wanted = awaiting_mail(latest, recipient, tx.now) == entry
-        and tx.members.get(recipient.id)?.name == member.name
-        and not mailings.is_with_relay(latest, recipient.id)
-      if not is_wanted { return false }
-      mailings.hand_over(edit latest, recipient.id, job)
-      true
-    })
+type Ending = sent(job: Text) | not_wanted
+
+// A mailbox may hide a second mail that has the same key, and a later try can say something new,
+// such as a later deadline. So unlike a notice, a reminder doesn't go under its job's key.
+const no_key = ""
+
+// If this fails, it's called again later.
+fn send(mailer: Mailer, site_url: Href, recipient: Recipient, job: Str) -> Ending {
+  note_failed_try(recipient.id, job, :lost)  // in case a crash cut the last try short
+  (basis, message) = write(mailer, site_url, recipient) else return :not_wanted
+  verdict = mail.try_send_smtp_if(mailer.relay, no_key, message, confirm: () => {
+    database.change(rules.no_caller(), (db, tx) => hand_over(edit db, tx, recipient, job, basis))
   })
 
-  match verdict {
-    :done(_) => {}  // `mark_as_sent` saves this.
-    :outcome_unknown(_) => note_answer(recipient.id, job, :lost)
-    else => note_answer(recipient.id, job, :refused)
-  }
-
+  answer = mailings.answer_in(verdict)
+  if answer is not :accepted { note_failed_try(recipient.id, job, answer) }
   jobs.require_sent(verdict)
-  true
+  :sent(job)
 }
 
-// Most tries that fail never get as far as the handover, and save nothing.
-fn note_answer(id: Str, job: Str, answer: RelayAnswer) {
-  if mailings.unanswered(database.state(), id, job) is none { return }
-  database.change(rules.no_caller(), (db, tx) => save_answer(edit db, edit tx, id, job, answer))
-}
+// What a mail relies on. If any of it changes while the relay is taking the mail, that try is off.
+data Basis { entry: Entry, email: Text } where entry.enrollment.needs_chasing()
 
-// A new invitation ends the last, so it waits until its reminder may have gone. Anyone who has
-// accepted by then would get a password reset instead.
-fn save_answer(edit db: State, edit tx: Tx, id: Str, job: Str, answer: RelayAnswer) {
-  mailings.settle(edit db, id, job, answer)
-  if answer is not :refused and tx.members.get(id)?.invited == true {
-    password_reset.queue_code(edit tx, id, database)
-  }
-}
-
-// A reminder that wasn't needed after all is forgotten, so that the list doesn't say it was sent.
-fn mark_as_sent(edit db: State, edit tx: Tx, recipient: Recipient, ending: Ending) {
-  if ending.was_sent {
-    save_answer(edit db, edit tx, recipient.id, ending.job, :accepted)
-  }
-
-  var entry = awaiting_mail(db, recipient, tx.now) else return
-  if ending.was_sent {
-    entry.reminder = entry.reminder.map(it => Reminder { ..it, is_sent: true })
-    entry.mailed_at = tx.now
-  } else {
-    entry.reminder = none
-  }
-
-  db.entries.put((recipient.number, recipient.id), Private(recipient.id, entry))
+// Returns none if the reminder is no longer wanted.
+fn basis_for(db: State, accounts: Members, recipient: Recipient, now: Moment) -> Basis? {
+  entry = try awaiting_mail(db, recipient, now)
+  if not entry.enrollment.needs_chasing() { return none }
+  Basis { entry, email: try accounts.get(recipient.id)?.name }
 }
 
 // Jobs run side by side, so one whose reminder has been replaced mustn't send the new one as well.
@@ -130,6 +92,71 @@ fn awaiting_mail(db: State, recipient: Recipient, now: Moment) -> Entry? {
   waiting = try entry.reminder
   is_replaced = recipient.queued_at is some(time) and time != waiting.queued_at
   if waiting.is_sent or is_replaced { none } else { entry }
+}
+
+// Runs when the relay has all but the end of the mail, and returns whether to finish it. This is a
+// change, so any other either comes first and stops the mail, or finds that it was handed over.
+fn hand_over(edit db: State, tx: Tx, recipient: Recipient, job: Str, basis: Basis) -> Bool {
+  if basis_for(db, tx.members, recipient, tx.now) != basis { return false }
+  if mailings.is_with_relay(db, recipient.id) { return false }  // Another job got there first.
+  mailings.hand_over(edit db, recipient.id, job)
+  true
+}
+
+// ## Saving what became of it
+
+// Most tries that fail never get as far as the handover, and save nothing.
+fn note_failed_try(id: Str, job: Str, answer: RelayAnswer) {
+  if mailings.unanswered(database.state(), id, job) is none { return }
+  database.change(rules.no_caller(), (db, tx) => {
+    mailings.settle(edit db, id, job, answer)
+    if answer is :lost { renew_invitation(edit tx, id) }
+  })
+}
+
+// Runs in the change that removes the job.
+fn finish(edit db: State, edit tx: Tx, recipient: Recipient, ending: Ending) {
+  match ending {
+    :sent(job) => {
+      mailings.settle(edit db, recipient.id, job, :accepted)
+      renew_invitation(edit tx, recipient.id)
+      mark_as_sent(edit db, recipient, tx.now)
+    }
+    :not_wanted => forget_unsent(edit db, recipient, tx.now)
+  }
+}
+
+// A new invitation ends the last, so only call this once a reminder may have gone. Anyone who has
+// accepted by then would get a password reset instead, so they're sent nothing.
+fn renew_invitation(edit tx: Tx, id: Str) {
+  if tx.members.get(id)?.invited == true { password_reset.queue_code(edit tx, id, database) }
+}
+
+fn mark_as_sent(edit db: State, recipient: Recipient, now: Moment) {
+  var entry = awaiting_mail(db, recipient, now) else return
+  entry.reminder = entry.reminder.map(it => Reminder { ..it, is_sent: true })
+  entry.mailed_at = now
+  db.entries.put((recipient.number, recipient.id), Private(recipient.id, entry))
+}
+
+// Otherwise the list would go on saying that it's waiting.
+fn forget_unsent(edit db: State, recipient: Recipient, now: Moment) {
+  var entry = awaiting_mail(db, recipient, now) else return
+  entry.reminder = none
+  db.entries.put((recipient.number, recipient.id), Private(recipient.id, entry))
+}
+
+// ## The letter
+
+// Returns none if the reminder is no longer wanted.
+fn write(mailer: Mailer, site_url: Href, recipient: Recipient) -> (Basis, smtp.Mail)? {
+  (db, accounts) = (database.state(), database.members())
+  basis = try basis_for(db, accounts, recipient, Clock.now())
+  period = db.periods.get(recipient.number) else panic("it's open")
+  (name, enrollment) = (account.name_of(db, recipient.id), basis.entry.enrollment)
+  is_invited = accounts.get(recipient.id)?.invited == true
+  text = letter(name, period, enrollment, site_url, is_invited)
+  (basis, letters.addressed(mailer, basis.email, subject(enrollment), text))
 }
 
 // This has no percentage in it, since a subject can show on a locked screen.
