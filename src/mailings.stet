@@ -1,5 +1,23 @@
-// Keeping track of whom the relay has been handed a reminder for. A period can be canceled while a
-// mail is on its way, and its entries go with it, so this is kept apart from them.
+// Keeping track of whom the relay has been handed a reminder for.
+//
+// Whether someone was mailed about a period is saved in three places, which answer three questions.
+// - `Entry.reminder`: is a mail waiting? It's only the latest that was asked for, and `is_sent`
+//   once the relay has accepted it. A newer one replaces it, and it's erased if it's no longer
+//   wanted.
+// - `Entry.mailed_at`: when did one last go? It's set along with `is_sent`, but never erased, so
+//   the chase list and the 24 hours between reminders can go by it.
+// - `Mailing`, which this module keeps: would they be owed a notice? It's saved at the handover,
+//   before the relay answers, and apart from the entries, which a cancellation removes.
+//
+// So a mail that's accepted marks all three, or only the Mailing if its period has ended or a newer
+// reminder has replaced it by then. One whose answer is lost marks only the Mailing, since it may
+// have gone and still has to be tried again. One that's refused marks none.
+//
+// Earlier releases saved less, and their data is read as it is.
+// - An entry may have `is_sent` but no `mailed_at`. So `Entry.was_mailed` tests both, and the chase
+//   list falls back on when the reminder was asked for.
+// - An entry that was mailed may have no Mailing, so `notice_mail.queue` adds one.
+// - A waiting job may have no `queued_at`, and is then for whichever reminder is waiting.
 import error
 import ./state { Mailing, Serial, State }
 

@@ -77,7 +77,7 @@ pub fn queue(edit db: State, edit tx: Tx, staff: Staff, number: PeriodNumber) {
           and now.unanswered.size == (earlier.mailings.row(key) else Mailing {}).unanswered.size)
     }
 
-    // An earlier release only recorded a mail in the entry.
+    // The entry is about to go, and may be the only sign of a mail (see mailings.stet).
     if access.entry_of(db, staff, number, id)?.was_mailed() == true {
       mailing = db.mailings.get((id, serial)) else Mailing {}
       db.mailings.put((id, serial), Mailing { ..mailing, may_have_gone: true })

@@ -1,5 +1,5 @@
 // Writing to those who are being chased. Each mail tells one person what silence means for them.
-// mailings.stet says how the records that this keeps fit together.
+// mailings.stet says where it's saved that one has gone.
 import json { Json }
 import smtp
 import server/jobs

@@ -32,8 +32,9 @@ pub data Period {
   time_zone: Text = "UTC",  // Mail gives the deadline in this, since it can't know the reader's.
 }
 
-// One person's record for one period. Everyone who is in the plan gets one when a period opens, and
-// anyone else when they answer.
+// One person's part in one period, which README.md calls their record. Everyone who is in the plan
+// gets one when a period opens, and anyone else when they answer. mailings.stet says how
+// `reminder`, `mailed_at` and a Mailing relate.
 pub data Entry {
   enrollment: Enrollment,
   answered_at: Moment? = none,
@@ -41,7 +42,6 @@ pub data Entry {
   mailed_at: Moment? = none,  // when a reminder last went, whatever became of any newer one
 }
 
-// An earlier release saved that a reminder had gone, but not when.
 pub fn Entry.was_mailed(self) -> Bool { @mailed_at is not none or @reminder?.is_sent == true }
 
 pub data Cancellation { period: Period, at: Moment }
