@@ -1,6 +1,7 @@
-// Signing in, and a user's own account. Nobody joins by themselves, since the plan is for one
-// company's employees. people.stet invites them.
+// Looking up an account, and what its owner can do with it, such as signing in. Nobody joins by
+// themselves, since the plan is for one company's employees. people.stet invites them.
 import server/backend { Password, Session, User }
+import server/members { Members }
 import ./addresses
 import ./roles
 import ./state { database, State }
@@ -8,6 +9,9 @@ import ./state { database, State }
 pub type UserName = state.UserName
 
 pub fn name_of(db: State, user_id: Str) -> Text { db.names.get(user_id) else "" }
+
+// Marking someone as having left shuts their account, which the library calls disabling it.
+pub fn has_left_company(accounts: Members, id: Str) -> Bool { accounts.get(id)?.disabled == true }
 
 pub data Me { name: Text, is_administrator: Bool }
 

@@ -6,7 +6,7 @@ import ../share/edition { Edition }
 import ../share/enrollment { Answer, Enrollment }
 import ../share/wording
 import ./access
-import ./people
+import ./account
 import ./state { Entry, Period, PeriodNumber, State }
 
 // All that an answer depends on. The page sends it back with the answer, which is refused if this
@@ -62,7 +62,7 @@ export mutation take_back(user: User, edit db: State, edit tx: Tx, seen: Seen<Qu
 
 fn save_answer(user: User, edit db: State, tx: Tx, seen: Seen<Question>, answer: Answer?) {
   // They've been signed out too. If they got this far, a new entry would lack their mark.
-  if people.has_left_company(tx.members, user.id) {
+  if account.has_left_company(tx.members, user.id) {
     fail calls.forbidden("You've been marked as having left the company.")
   }
 

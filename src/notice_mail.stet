@@ -9,7 +9,6 @@ import ./access
 import ./account
 import ./letters
 import ./mail_settings { Mailer }
-import ./people
 import ./state { Cancellation, database, Mailing, PeriodNumber, Serial, State }
 
 data Notice { id: Text, serial: Serial }
@@ -110,7 +109,7 @@ fn next_step(db: State, accounts: Members, notice: Notice) -> Step {
 
   claim if works_here and is_owed(db, notice.id, notice.serial) { result is not :drop }
 
-  if people.has_left_company(accounts, notice.id) { return :drop }
+  if account.has_left_company(accounts, notice.id) { return :drop }
   mailing = db.mailings.get((notice.id, notice.serial)) else return :drop
 
   // The relay may yet refuse the reminder that this is about, or accept a later period's.

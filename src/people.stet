@@ -4,7 +4,6 @@
 // Nothing here sets a password, or the address of someone who has signed up, since whoever can do
 // that can sign in as them. People choose their own passwords, by a link that's mailed to them.
 import calls { Edit }
-import error
 import fields
 import server/backend { After, Staff, Tx }
 import server/members
@@ -20,32 +19,6 @@ import ./reminder_mail
 import ./roles
 import ./roles { Role }
 import ./state { database, Entry, State }
-
-// If the role went to whoever joined first, a stranger could take over a new server. If no admin
-// can sign in, a new ADMIN_EMAIL adds another, who can then disable the old ones.
-pub fn add_first_admin() {
-  members.add_admin_from_env_with(
-    "ADMIN_EMAIL",
-    "ADMIN_PASSWORD",
-    database,
-    Role.administrator.rank(),
-    (draft, admin) => {
-      check_admin_address(draft.tx.members, admin.name)
-      draft.state.names.insert(admin.id, "Admin")
-    },
-  )
-}
-
-// `accounts` already has the new administrator's.
-fn check_admin_address(accounts: members.Members, email: Str) {
-  if not addresses.is_valid(email) {
-    fail error.bad_request("ADMIN_EMAIL isn't a valid email address.")
-  }
-
-  if accounts.list().items.count(it => addresses.key(it.name) == addresses.key(email)) > 1 {
-    fail error.bad_request("ADMIN_EMAIL already has an account, under its domain's other spelling.")
-  }
-}
 
 pub data Person {
   key id: Text,
@@ -255,12 +228,8 @@ export mutation set_has_left(staff: Staff, edit db: State, edit tx: Tx, id: Text
   var entry = access.entry_of(db, staff, number, id) else return
   entry.enrollment = Enrollment {
     ..entry.enrollment,
-    has_left_company: has_left_company(tx.members, id),
+    has_left_company: account.has_left_company(tx.members, id),
   }
 
   db.entries.put((number, id), Private(id, entry))
-}
-
-pub fn has_left_company(accounts: members.Members, id: Str) -> Bool {
-  accounts.get(id)?.disabled == true
 }

@@ -7,8 +7,8 @@ import server/private_rows { Private }
 import ../share/edition { Edition }
 import ../share/enrollment { Enrollment, Standing, Terms }
 import ./access
+import ./account
 import ./last_call
-import ./people
 import ./state { database, Entry, Period, PeriodNumber, State }
 
 pub type PeriodName = state.PeriodName
@@ -27,7 +27,7 @@ export query outlook(staff: Staff, _edition: Edition) -> Outlook {
   (db, accounts) = (database.state(), database.members())
   last = db.latest_number()
   results = ids_in(db, last)
-    .filter(id => not people.has_left_company(accounts, id))
+    .filter(id => not account.has_left_company(accounts, id))
     .map(id => result_of(db, staff, last, id))
   Outlook {
     standings: results.filter(it => it is not :out),
@@ -105,7 +105,7 @@ fn carried_entry(
 ) -> Private<Entry>? {
   before = result_of(db, staff, last, id)
   if before is :out { return none }
-  has_left_company = people.has_left_company(accounts, id)
+  has_left_company = account.has_left_company(accounts, id)
   Private(id, Entry { enrollment: Enrollment { terms, before, has_left_company } })
 }
 
