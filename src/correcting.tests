@@ -1,5 +1,4 @@
-// Correcting the address of someone who hasn't signed up. In a log of mail, "ed" is his corrected
-// address, ed@example.com.
+// In a log of mail, "ed" is Ed's corrected address, ed@example.com.
 import calls { Edit }
 import random
 import sim

@@ -14,6 +14,7 @@ import server/members
 import server/private_rows
 import server/saved_state
 import ./access
+import ./correcting
 import ./first_admin
 import ./people
 import ./privacy
@@ -42,8 +43,8 @@ claim never uses members.remove_account
 claim never uses members.delete_account
 
 // Nothing else changes an address, or goes past the library's own test of who may edit an account.
-claim never uses members.set_name except [people.Correction.save]
-claim never uses members.allowed_by_app except [people.Correction.save]
+claim never uses members.set_name except [correcting.Correction.save]
+claim never uses members.allowed_by_app except [correcting.Correction.save]
 claim never uses members.change_name
 
 fn main() {

@@ -1,5 +1,5 @@
-// What administrators do to other people's accounts, including each other's. Nobody can change
-// their own, so an administrator is always left.
+// What administrators do on the People screen, including to each other's accounts. Nobody can
+// demote or remove themselves, so an administrator is always left.
 //
 // Nothing here sets a password, or the address of someone who has signed up, since whoever can do
 // that can sign in as them. People choose their own passwords, by a link that's mailed to them.
@@ -14,8 +14,8 @@ import ./access
 import ./account { UserName }
 import ./account_mail
 import ./addresses
+import ./correcting { Correction }
 import ./mailings
-import ./reminder_mail
 import ./roles
 import ./roles { Role }
 import ./state { database, Entry, State }
@@ -100,58 +100,10 @@ Renewal is backend.Change {
   }
 }
 
-// Ends their links, and invites them at the new address. Everything else is saved under their id.
+// Only for someone who hasn't signed up. correcting.stet makes the change.
 export mutation correct_address(_: Staff, id: Text, email: Edit<Text>) -> After<Correction, Text> {
   account_mail.check_can_send()
   After(Correction { id, email })
-}
-
-data Correction { id: Text, email: Edit<Text> }
-
-Correction is backend.Change {
-  fn save(self, staff: Staff, edit db: State, edit tx: Tx) -> Text {
-    // Nobody's name, starting point, percentage, answer or result changes.
-    claim identical(db, old db)
-
-    // It's only ever for someone who hasn't signed up or left, and to an address that's new and can
-    // be mailed.
-    claim if succeeds {
-      (old tx).members.get(@id) is some(was) and was.invited and not was.disabled
-    }
-
-    claim if succeeds {
-      addresses.can_be_mailed(result) and (old tx).members.by_name(result) is none
-    }
-
-    claim before members.set_name(_, id, new_address, _, _) {
-      id == @id and addresses.can_be_mailed(new_address)
-    }
-
-    member = tx.members.get(@id) else fail calls.not_found("That invitation has been withdrawn.")
-    if not member.invited {
-      fail calls.invalid("They've signed up, so their address can't be changed.")
-    }
-
-    if member.disabled {
-      fail calls.invalid("They've been marked as having left the company.")
-    }
-
-    email = addresses.check_new(tx.members, @email.over(member.name))
-
-    // `as_staff` wouldn't cover someone who was invited as an administrator.
-    members.set_name(edit tx, @id, email, members.allowed_by_app(), database)
-    members.confirm_address(edit tx, @id, email, members.allowed_by_app(), database)
-    _ = password_reset.invite(edit tx, email, members.as_staff(staff), database)
-
-    // Each try at a mail reads the address, but one that couldn't be mailed has had its last.
-    number = db.latest_number()
-    if access.entry_of(db, staff, number, @id)?.reminder is some(reminder)
-        and not reminder.is_sent {
-      reminder_mail.add(edit tx, number, @id, reminder.queued_at)
-    }
-
-    email
-  }
 }
 
 // Removes someone who hasn't accepted, which ends their link, drops their waiting mail and frees

@@ -2,6 +2,7 @@
 // mailings.stet says where it's saved that one has gone.
 import json { Json }
 import smtp
+import server/backend { Staff }
 import server/jobs
 import server/mail
 import server/members { Members }
@@ -12,6 +13,7 @@ import server/saved_state { Tx }
 import ../share/enrollment { Enrollment }
 import ../share/reminder { Reminder }
 import ../share/wording
+import ./access
 import ./account
 import ./account_mail
 import ./letters
@@ -35,6 +37,15 @@ Outbox is jobs.Queue {
 // A reminder still only goes once if it has several jobs.
 pub fn add(edit tx: Tx, number: PeriodNumber, id: Str, queued_at: Moment) {
   Outbox {}.add(edit tx, letters.job_owner, Recipient { number, id, queued_at })
+}
+
+// Call this when their address changes. A job is given up if its address can't be mailed, while its
+// reminder goes on waiting. So this gives any reminder that's waiting a new job.
+pub fn retry_waiting(db: State, edit tx: Tx, staff: Staff, id: Str) {
+  number = db.latest_number()
+  if access.entry_of(db, staff, number, id)?.reminder is some(reminder) and not reminder.is_sent {
+    add(edit tx, number, id, reminder.queued_at)
+  }
 }
 
 // Runs until the server stops. account_mail.stet logs what's wrong with the settings.
