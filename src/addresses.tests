@@ -216,6 +216,32 @@ test "ADMIN_EMAIL doesn't add a second account under a domain's other spelling" 
   })
 }
 
+test "a roster, an invitation and ADMIN_EMAIL agree on which addresses are the same" {
+  (one, other, is_same) = each(
+    ("zoë@example.com", "ZOE\u{308}@example.com", true),
+    ("kay@example.com", "\u{212a}ay@example.com", true),
+    ("jo@müller.example", "jo@XN--MLLER-KVA.example", true),
+    ("nikos@οδος.example", "nikos@ΟΔΟΣ.example", true),
+    ("zoë@example.com", "zoe@example.com", false),
+    ("jo@müller.example", "jo@muller.example", false),
+  )
+  (first, second) = each((one, other), (other, one))
+  play(() => {
+    admin = signed_in("admin")
+    expect roster_faults(admin, [first, second])
+      == if is_same { ["3: The same email address is in row 2."] } else { [] }
+    admin.send(Server.people.invite("First", first, :employee))
+    if each(false, true) {
+      _ = admin.post_call(Server.people.invite("Second", second, :employee))
+    } else {
+      kill()
+      start(["ADMIN_EMAIL={second}"])
+    }
+
+    expect addresses_here(admin)[1..] == if is_same { [first] } else { [first, second] }
+  })
+}
+
 test "whoever is invited gets back in by the address as typed or as mailed, and is only here once"
     with test_tabs {
   set_time_limit(6m)
