@@ -10,6 +10,8 @@ pub type UserName = state.UserName
 
 pub fn name_of(db: State, user_id: Str) -> Text { db.names.get(user_id) else "" }
 
+pub fn email_of(accounts: Members, id: Str) -> Text? { accounts.get(id)?.name }
+
 // Marking someone as having left shuts their account, which the library calls disabling it.
 pub fn has_left_company(accounts: Members, id: Str) -> Bool { accounts.get(id)?.disabled == true }
 

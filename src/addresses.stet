@@ -1,4 +1,7 @@
 // Which email addresses an account may have, and which account an address belongs to.
+//
+// The library calls an account a member, and a member's `name` is their email address. The name
+// that people see is in `State.names`.
 import calls
 import smtp
 import unicode
@@ -36,31 +39,68 @@ pub fn check_new(accounts: Members, typed: Str) -> Text {
   email
 }
 
-// Accounts ignore an address's case, and whether an accent is a character of its own.
-pub fn folded(email: Str) -> Text { unicode.nfc(unicode.fold_simple(unicode.nfc(email))) }
+// ## When two addresses are the same
 
-// This is also the same for a domain's two spellings, which accounts tell apart.
-pub fn key(email: Str) -> Text {
-  (local_part, some(domain)) = email.cut('@') else return folded(email)
-  folded("{local_part}@{ascii_domain(domain) else domain}")
+// Two addresses are the same if they have a form in common. Everything below goes by this, and no
+// other module compares addresses. The ASCII form alone would nearly do, but accounts take οδος and
+// ΟΔΟΣ for one domain, though their ASCII spellings differ.
+fn forms(email: Str) -> List<Text> { [caseless_form(email), ascii_form(email)] }
+
+// Ignores case, and whether an accent is a character of its own, much as `Members.by_name` does.
+fn caseless_form(email: Str) -> Text { unicode.nfc(unicode.fold_simple(unicode.nfc(email))) }
+
+// The same, once the domain is in ASCII. `Members.by_name` tells a domain's two spellings apart.
+fn ascii_form(email: Str) -> Text {
+  (local_part, some(domain)) = email.cut('@') else return caseless_form(email)
+  caseless_form("{local_part}@{ascii_domain(domain) else domain}")
+}
+
+// Unlike a Directory, which finds one account, this can tell that a new one has a twin.
+pub fn count_accounts(accounts: Members, email: Str) -> Int {
+  wanted = forms(email)
+  accounts.list().items.count(member => forms(member.name).any(form => wanted.has(form)))
+}
+
+// Finds the addresses that a file repeats.
+pub type Repeats { first_rows: Map<Text, Int> }  // by form
+
+pub fn Repeats.new() -> Repeats { Repeats { first_rows: Map() } }
+
+// Notes that the address is in this row, and returns the first earlier row that has it.
+pub fn Repeats.add(edit self, email: Str, row: Int) -> Int? {
+  its_forms = forms(email)
+  earlier = its_forms.filter_map(form => @first_rows.get(form)).min()
+  for form in its_forms {
+    if not @first_rows.has(form) { @first_rows[form] = row }
+  }
+
+  earlier
 }
 
 // Finds accounts by address. Making one reads them all, so make just one for a whole roster.
 pub type Directory {
   accounts: Members,
-  accented: Map<Text, Member>,  // those whose address isn't saved in ASCII, by `key`
+
+  // Those whose address isn't saved in ASCII, by its ASCII form. `by_name` finds the rest by
+  // theirs.
+  accented: Map<Text, Member>,
 }
 
 pub fn Directory.new(accounts: Members) -> Directory {
   accented = accounts.list().items.filter(it => not it.name.bytes.is_ascii())
-  Directory { accounts: copy accounts, accented: Map.of(accented, it => (key(it.name), it)) }
+  Directory { accounts: copy accounts, accented: Map.of(accented, it => (ascii_form(it.name), it)) }
 }
 
 pub fn Directory.find(self, email: Str) -> Member? {
   // An earlier release may have saved both spellings, and then each is found by its own.
   claim if @accounts.by_name(email) is some(member) { result == member }
 
-  @accounts.by_name(email) else @accounts.by_name(key(email)) else @accented.get(key(email))
+  // The library looks up the caseless form.
+  @accounts.by_name(email) else @with_ascii_form(ascii_form(email))
+}
+
+fn Directory.with_ascii_form(self, form: Str) -> Member? {
+  @accounts.by_name(form) else @accented.get(form)
 }
 
 // The name to give the library for what a visitor typed. An unknown address gets just one spelling
@@ -68,7 +108,7 @@ pub fn Directory.find(self, email: Str) -> Member? {
 pub fn account_name(accounts: Members, typed: Str) -> Text {
   email = unicode.trim(typed)
   if not library.is_email(email) { return email }  // A visitor can send megabytes.
-  Directory(accounts).find(email)?.name else key(email)
+  Directory(accounts).find(email)?.name else ascii_form(email)
 }
 
 // Gives xn--mller-kva.example for müller.example, or none if it isn't a name that mail can find.

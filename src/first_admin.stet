@@ -27,7 +27,7 @@ fn check_admin_address(accounts: members.Members, email: Str) {
     fail error.bad_request("ADMIN_EMAIL isn't a valid email address.")
   }
 
-  if accounts.list().items.count(it => addresses.key(it.name) == addresses.key(email)) > 1 {
+  if addresses.count_accounts(accounts, email) > 1 {
     fail error.bad_request("ADMIN_EMAIL already has an account, under its domain's other spelling.")
   }
 }

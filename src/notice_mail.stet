@@ -130,15 +130,17 @@ fn send(mailer: Mailer, site_url: Href, notice: Notice, job: Str) {
   }
 
   cancellation = db.cancellations.get(notice.serial) else panic("it's saved with the job")
-  member = database.members().get(notice.id) else return  // It has just been withdrawn.
+
+  // There's no address if their invitation has just been withdrawn.
+  email = account.email_of(database.members(), notice.id) else return
   text = letter(account.name_of(db, notice.id), cancellation, site_url)
-  message = letters.addressed(mailer, member.name, subject, text)
+  message = letters.addressed(mailer, email, subject, text)
 
   // Every try says the same, so the job's key lets a mailbox hide a second copy.
   jobs.require_sent(mail.try_send_smtp_if(mailer.relay, job, message, confirm: () => {
     accounts = database.members()
     next_step(database.state(), accounts, notice) is :send
-      and accounts.get(notice.id)?.name == member.name
+      and account.email_of(accounts, notice.id) == email
   }))
 }
 

@@ -59,7 +59,7 @@ fn final_results(db: State, accounts: Members, staff: Staff, number: PeriodNumbe
   lines = overview.entries(db, staff, number).map((id, entry) => Line {
     id,
     name: account.name_of(db, id),
-    email: accounts.get(id)?.name else "",
+    email: account.email_of(accounts, id) else "",
     last_percent: entry.enrollment.before.deducted_percent(),
     percent: entry.enrollment.outcome().deducted_percent(),
     cause: wording.cause_label(entry.enrollment),

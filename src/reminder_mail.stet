@@ -92,7 +92,7 @@ data Basis { entry: Entry, email: Text } where entry.enrollment.needs_chasing()
 fn basis_for(db: State, accounts: Members, recipient: Recipient, now: Moment) -> Basis? {
   entry = try awaiting_mail(db, recipient, now)
   if not entry.enrollment.needs_chasing() { return none }
-  Basis { entry, email: try accounts.get(recipient.id)?.name }
+  Basis { entry, email: try account.email_of(accounts, recipient.id) }
 }
 
 // Jobs run side by side, so one whose reminder has been replaced mustn't send the new one as well.

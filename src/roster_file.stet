@@ -3,7 +3,7 @@ import csv
 import unicode
 import ../share/enrollment { Percent, Standing }
 import ../share/roster_limits { max_bytes, max_people }
-import ./addresses
+import ./addresses { Repeats }
 import ./state { UserName }
 
 // `start` is none if the roster doesn't say where they start.
@@ -58,7 +58,7 @@ type Reading {
   row: Int = 1,
   columns: Columns? = none,
   rows_of_people: Int = 0,
-  first_rows: Map<Text, Int> = Map(),  // by `addresses.folded`, and by `addresses.key`
+  repeats: Repeats = Repeats(),
   people: List<Listed> = [],
   faults: List<Fault> = [],
   is_hopeless: Bool = false,  // The headings are wrong, or there are too many people.
@@ -156,11 +156,10 @@ fn Reading.read_email(edit self, cell: Str) -> Text? {
     @report("The email address has a line break in it.")
   } else if not addresses.is_valid(email) {
     @report("The email address isn't valid.")
-  } else {
-    // Accounts take οδος and ΟΔΟΣ for one domain, though their ASCII spellings differ.
-    first_row = min(@first_row_with(addresses.folded(email)), @first_row_with(addresses.key(email)))
-    if first_row == @row { return email }
+  } else if @repeats.add(email, @row) is some(first_row) {
     @report("The same email address is in row {first_row}.")
+  } else {
+    return email
   }
 
   none
@@ -182,8 +181,6 @@ fn Reading.read_start(edit self, percent_cell: Str, paused_cell: Str) -> Standin
     else => none
   }
 }
-
-fn Reading.first_row_with(edit self, key: Str) -> Int { @first_rows.get_or_insert(key, @row) }
 
 // A blank cell is 0.
 fn whole_percentage(cell: Str) -> Int? {
