@@ -81,8 +81,7 @@ pub fn Repeats.add(edit self, email: Str, row: Int) -> Int? {
 pub type Directory {
   accounts: Members,
 
-  // Those whose address isn't saved in ASCII, by its ASCII form. `by_name` finds the rest by
-  // theirs.
+  // By ASCII form, those whose address isn't saved in ASCII. `by_name` finds the rest.
   accented: Map<Text, Member>,
 }
 

@@ -1,4 +1,5 @@
 // The reminder that goes out by itself, so that nobody depends on an administrator remembering.
+// README.md and NOTES.md call it the last reminder.
 import server/jobs
 import server/saved_state { Tx }
 import ./reminders

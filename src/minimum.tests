@@ -92,7 +92,7 @@ test "a minimum changes nothing for those who are within it or over the limit" {
   })
 }
 
-test "pausing and leaving are allowed as ever" {
+test "pausing and leaving are allowed in a period that has a minimum" {
   play(() => {
     (admin, ann, bo) = (spring(), signed_in("Ann"), signed_in("Bo"))
     reply(ann, :pause)

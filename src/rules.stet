@@ -64,7 +64,7 @@ pub fn keeps_terms(before: State, after: State) -> Bool {
 
 // ## Entries
 
-// The claim in main.stet only lets this be reached from those two.
+// A claim in main.stet only lets this be reached from `State.rules` and `State.invariants`.
 fn inside<T: Copy>(stored: Private<T>?) -> T? {
   row = try stored
   row.read(private_rows.read_as(row.owner))
