@@ -15,7 +15,7 @@ You need Stet, and Node 22.15 or later. Run this in the project's folder. It wri
 
 1. Once it prints `ready 8080`, open http://127.0.0.1:8080, and sign in as `admin@example.com` with the password `try-the-plan`.
 2. Press **People**, **Import a roster** and **Choose a file**, and pick tmp/roster.csv. Then press **Confirm import**. The server prints its mail in your terminal, in place of sending it.
-3. Open the link from Ann's invitation in a private window. Choose a password, and sign in there as `ann@example.com`.
+3. Find the mail to Ann in your terminal, and open its link, without the quotes, in a private window. Choose a password, and sign in there as `ann@example.com`.
 4. Back in the first window, press **Periods** and **Open a period**. Name it Spring, set its limit to 6, and give it a deadline that's five minutes away. Press **Open the period** and **Open it**. Ann and Bo are both listed to chase.
 5. Ann's window now says "Your contribution drops from 10% to 6%." Enter 5 under **Percent of pay**, and press **Send my answer**. Bo doesn't reply.
 6. Once the deadline has passed, press **Download for payroll** in the first window. You get this file:
