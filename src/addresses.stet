@@ -42,7 +42,7 @@ pub fn check_new(accounts: Members, typed: Str) -> Text {
 // ## When two addresses are the same
 
 // Two addresses are the same if they have a form in common. Everything below goes by this, and no
-// other module compares addresses. The ASCII form alone would nearly do, but accounts take οδος and
+// other module decides it. The ASCII form alone would nearly do, but accounts take οδος and
 // ΟΔΟΣ for one domain, though their ASCII spellings differ.
 fn forms(email: Str) -> List<Text> { [caseless_form(email), ascii_form(email)] }
 
